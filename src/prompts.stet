@@ -1,0 +1,35 @@
+// Decides whether a line is one of the declared prompts.
+import glob
+import json { Json }
+
+// A prompt that the operator has declared. In its wording, * stands for any text.
+pub data Prompt is Json { wording: Wording, destructive: Bool = false, context_lines: Size = 2 }
+
+type Wording = Text where is_wording(it), "must be one line that isn't blank"
+
+fn is_wording(text: Str) -> Bool { not text.is_blank() and not text.contains("\n") }
+
+// Only * is special, since so many prompts have a question mark. The match may start anywhere in
+// the line, since a prompt often follows a timestamp or an unfinished "Checking...".
+pub fn Prompt.matches(self, line: Str) -> Bool {
+  pattern = @wording.trim().replace("\\", "\\\\").replace("?", "\\?")
+  glob.matches_wildcard("*{pattern}", line)
+}
+
+// What the declarations say about a line.
+pub data Match { is_destructive: Bool, context_lines: Size }
+
+// If several prompts match, the most careful reading wins, whatever their order.
+pub fn classify(declared: [Prompt], line: Str) -> Match? {
+  claim (result is not none) == declared.any(prompt => prompt.matches(line))
+  claim if result is some(found) {
+    found.is_destructive == declared.any(prompt => prompt.matches(line) and prompt.destructive)
+  }
+
+  matching = declared.filter(prompt => prompt.matches(line))
+  widest = try matching.max_by(prompt => prompt.context_lines)
+  Match {
+    is_destructive: matching.any(prompt => prompt.destructive),
+    context_lines: widest.context_lines,
+  }
+}

@@ -1,0 +1,28 @@
+fn matches(wording: Wording, line: Str) -> Bool { Prompt { wording }.matches(line) }
+
+test "a prompt has to end the line" {
+  expect matches("Restart? [y/n] ", "Restart? [y/n]")
+  expect matches("Restart? [y/n]", "03:00:01 Checking... Restart? [y/n]")
+  expect not matches("Restart? [y/n]", "Restart? [y/n] skipped")
+  expect not matches("Restart? [y/n]", "restart? [y/n]")
+}
+
+test "only a star is special" {
+  expect matches("Drop * tables?", "Drop 12 old tables?")
+  expect not matches("Continue?", "Continue.")
+  expect not matches("[yn]", "y")
+  expect matches(`Use C:\*?`, `Use C:\data?`)
+}
+
+test "a line that matches nothing isn't a prompt" {
+  expect classify([Prompt { wording: "Continue?" }], "Copying files") is none
+  expect classify([], "Continue?") is none
+}
+
+test "a broad declaration doesn't hide a destructive one, in either order" {
+  broad = Prompt { wording: "?", context_lines: 3 }
+  drop = Prompt { wording: "Drop *?", destructive: true, context_lines: 0 }
+  declared = each([broad, drop], [drop, broad])
+  expect classify(declared, "Drop users?") == Match { is_destructive: true, context_lines: 3 }
+  expect classify(declared, "Continue?") == Match { is_destructive: false, context_lines: 3 }
+}
