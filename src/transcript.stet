@@ -1,0 +1,116 @@
+// Keeps the last few lines of a script's output, much as a terminal would show them. Blank lines,
+// colors and other escape sequences are left out.
+
+// A line this long loses its first half, so that a script can't use up the memory.
+const max_line_bytes = 65_536
+
+const escape_byte = 0x1b
+const bell_byte = 0x07
+
+pub type Line { bytes: List<u8> = [], pub readonly is_cut: Bool = false }
+
+// Returns text that's safe to print. Other bytes are spelled out, and not replaced by one mark, so
+// that lines which differ only in those bytes still differ.
+pub fn Line.text(self) -> Text {
+  bytes = @bytes.trim()
+  var text = if @is_cut { "[...]" } else { "" }, at = 0
+  while at < bytes.size {
+    if bytes.decode_char(at) is some((char, size))
+        and (char == '\t' or not char.is_unsafe_to_print()) {
+      text.push_char(char)
+      at += size
+    } else {
+      text.add("\\x{Int(bytes[at]).hex(2)}")
+      at += 1
+    }
+  }
+
+  text
+}
+
+fn Line.is_blank(self) -> Bool { @bytes.trim().is_empty() }
+
+type Mode = text | escape | control_sequence | control_string
+
+pub type Transcript {
+  kept_lines: Size,
+  finished: Deque<Line> = Deque(),
+  current: Line = Line {},
+  mode: Mode = :text,
+  // A carriage return has come, so more text would replace the current line.
+  is_at_margin: Bool = false,
+  // Something visible has been printed since the last `mark_seen`.
+  pub readonly has_news: Bool = false,
+}
+
+pub fn Transcript.new(kept_lines: Size) -> Transcript { Transcript { kept_lines } }
+
+// The output may be split anywhere, even inside a character or an escape sequence.
+pub fn Transcript.add(edit self, output: [u8]) {
+  for byte in output {
+    if byte == '\n' {
+      @end_line()
+    } else if @mode is :text {
+      @add_text(byte)
+    } else {
+      @mode = @mode.after(byte)
+    }
+  }
+}
+
+fn Mode.after(self, byte: u8) -> Mode {
+  if byte == escape_byte { return :escape }
+  match self {
+    :text => :text
+    :escape => match byte {
+      '[' => :control_sequence
+      ']' => :control_string
+      ' '..='/' => :escape
+      else => :text
+    }
+    :control_sequence => if byte is '@'..='~' { :text } else { :control_sequence }
+    :control_string => if byte == bell_byte { :text } else { :control_string }
+  }
+}
+
+fn Transcript.add_text(edit self, byte: u8) {
+  if byte == escape_byte {
+    @mode = :escape
+  } else if byte == '\r' {
+    @is_at_margin = true
+  } else if byte != 0 and byte != bell_byte {
+    if replace(edit @is_at_margin, false) { @current = Line {} }
+    if @current.bytes.size == max_line_bytes {
+      @current.bytes.remove_range(0, max_line_bytes / 2)
+      @current.is_cut = true
+    }
+
+    @current.bytes.push(byte)
+    if not byte.is_space() { @has_news = true }
+  }
+}
+
+// This ends an escape sequence too, so that a broken one can't hide all the later prompts.
+fn Transcript.end_line(edit self) {
+  (@mode, @is_at_margin) = (:text, false)
+  line = replace(edit @current, Line {})
+  if not line.is_blank() { @finished.push_back(line) }
+  if @finished.size > @kept_lines { _ = @finished.pop_front() }
+}
+
+pub fn Transcript.mark_seen(edit self) { @has_news = false }
+
+// Adds an answer as a terminal would echo it, which makes it context for the next question.
+pub fn Transcript.echo(edit self, answer: Str) {
+  if @is_at_margin { @end_line() }
+  @mode = :text
+  @add("{answer}\n")
+  @mark_seen()
+}
+
+// Returns the lines that are kept, oldest first. The last one may be unfinished.
+pub fn Transcript.lines(self) -> List<Line> {
+  var lines = @finished.map(line => line)
+  if not @current.is_blank() { lines.push(@current) }
+  lines
+}

@@ -1,0 +1,52 @@
+fn Transcript.texts(self) -> List<Text> { @lines().map(line => line.text()) }
+
+fn shown(output: [u8]) -> List<Text> {
+  var transcript = Transcript.new(3)
+  transcript.add(output)
+  transcript.texts()
+}
+
+test "the last line needs no line ending" {
+  expect shown("one\n\n  \ntwo\r\nReady? ") == ["one", "two", "Ready?"]
+  expect shown("1\n2\n3\n4\n5") == ["2", "3", "4", "5"]
+}
+
+test "colors, titles and bells are left out" {
+  expect shown("\u{1b}[1;31mReady?\u{1b}(B\u{1b}[m\u{7} ") == ["Ready?"]
+  expect shown("\u{1b}]0;title\u{7}a\u{1b}]0;title\u{1b}\\b") == ["ab"]
+  expect shown("\u{1b}]never closed\nReady?") == ["Ready?"]
+}
+
+test "a progress bar leaves only its last state" {
+  expect shown("10%\r55%\r100%\r\nReady?") == ["100%", "Ready?"]
+}
+
+test "bytes that aren't safe to print are spelled out" {
+  expect shown([0xe9, 'a', 0x08]) == [`\xe9a\x08`]
+  expect shown("é\t\u{202e}") == ["é\t" + `\xe2\x80\xae`]
+}
+
+test "a very long line keeps its end, and is marked" {
+  var transcript = Transcript.new(3)
+  transcript.add("x".repeat(200_000) + "Ready?")
+  [line] = transcript.lines() else panic("there is one line")
+  expect line.is_cut and line.text().ends_with("xReady?") and line.bytes.size <= 65_536
+}
+
+test "an answer is echoed, and neither it nor blank output is news" {
+  var transcript = Transcript.new(3)
+  transcript.add("Which? ")
+  expect transcript.has_news
+  transcript.echo("blue")
+  transcript.add(" \n")
+  expect transcript.texts() == ["Which? blue"] and not transcript.has_news
+}
+
+test "any output is safe to print, and reads the same however it's split" (pieces: List<List<u8>>) {
+  var transcript = Transcript.new(3)
+  for piece in pieces { transcript.add(piece) }
+  expect transcript.texts() == shown(pieces.flat_map(piece => piece))
+  for text in transcript.texts() {
+    for char in text.chars { expect char == '\t' or not char.is_unsafe_to_print() }
+  }
+}
