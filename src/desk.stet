@@ -1,0 +1,107 @@
+// The queue of questions, and the numbered listings of it that the operator has been shown.
+//
+// An answer names a listing, and a listing never changes. If a script joins a group later, the
+// group is listed again under a new number, so nothing that happens while the operator is typing
+// can widen an answer.
+
+// Only ordinary questions are ever grouped. The wording or context of one that's too long has been
+// cut, so it can't be compared or classified in full.
+pub type Kind = ordinary | destructive | undeclared | too_long
+
+pub data Ask { wording: Text, context: List<Text>, kind: Kind }
+
+// One script's one stop at a prompt. If it asks the same thing again, that's a new question.
+pub data Question { id: Int, script: Text, ask: Ask }
+
+pub spec fn may_share(a: Question, b: Question) -> Bool {
+  a.ask.wording == b.ask.wording
+    and a.ask.context == b.ask.context
+    and a.ask.kind is :ordinary
+    and b.ask.kind is :ordinary
+}
+
+pub spec fn is_group(questions: [Question]) -> Bool {
+  every a in questions {
+    every b in questions { a == b or may_share(a, b) }
+  }
+}
+
+pub type Listing { pub readonly number: Int, pub readonly questions: List<Question> }
+  claim is_group(@questions)
+
+pub type Desk {
+  // The questions that are waiting for an answer, oldest first.
+  pub readonly open: List<Question> = [],
+  pub readonly listings: List<Listing> = [],
+  next_id: Int = 1,
+  // Every open question with a lower id is in a listing.
+  first_unlisted_id: Int = 1,
+}
+  claim @open.all_distinct(question => question.id)
+  claim every question in @open { question.id < @next_id }
+  claim every at, listing in @listings { listing.number == at + 1 }
+  // A question that's asked later is in none of the listings so far.
+  claim every listing in @listings {
+    every question in listing.questions { question.id < @next_id }
+  }
+  // A number means the same scripts for as long as the program runs.
+  claim every method { @listings.starts_with(old @listings) }
+
+pub fn Desk.new() -> Desk { Desk {} }
+
+pub fn Desk.add(edit self, script: Str, ask: Ask) -> Question {
+  claim @open == old @open + [result] and result.script == script and result.ask == ask
+  claim every listing in @listings { not listing.questions.has(result) }
+
+  question = Question { id: @next_id, script, ask }
+  @next_id += 1
+  @open.push(question)
+  question
+}
+
+pub fn Desk.question_of(self, script: Str) -> Question? {
+  @open.first_where(question => question.script == script)
+}
+
+// Closes the question of a script that has moved on.
+pub fn Desk.withdraw(edit self, script: Str) {
+  claim @open == (old @open).filter(question => question.script != script)
+
+  @open.retain(question => question.script != script)
+}
+
+pub fn Desk.has_unlisted(self) -> Bool { @open.any(question => question.id >= @first_unlisted_id) }
+
+pub type Scope = all | changed
+
+// Returns a listing for each group, or just for those that have a new member. The group that has
+// waited longest comes first. The caller has to show them all.
+pub fn Desk.list(edit self, scope: Scope) -> List<Listing> {
+  claim every listing in result { @listings.has(listing) }
+  claim @open == old @open
+
+  var shown = List<Listing>(), seen = Set<Int>()
+  for first in copy @open {
+    if seen.has(first.id) { continue }
+    group = @open.filter(other => other == first or is_match(first.ask, other.ask))
+    for member in group { seen.add(member.id) }
+    if scope is :all or group.any(member => member.id >= @first_unlisted_id) {
+      shown.push(listing_for(edit @listings, group))
+    }
+  }
+
+  @first_unlisted_id = @next_id
+  shown
+}
+
+fn is_match(a: Ask, b: Ask) -> Bool { a.kind is :ordinary and a == b }
+
+// A group whose members haven't changed keeps its number.
+fn listing_for(edit listings: List<Listing>, group: [Question]) -> Listing {
+  proved require is_group(group)
+
+  if listings.last_where(listing => listing.questions == group) is some(same) { return same }
+  listing = Listing { number: listings.size + 1, questions: group }
+  listings.push(listing)
+  listing
+}
