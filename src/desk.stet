@@ -36,7 +36,12 @@ pub type Desk {
   next_id: Int = 1,
   // Every open question with a lower id is in a listing.
   first_unlisted_id: Int = 1,
+  // The id of every question that `answer` has ever returned.
+  answered: ProofOnly<List<Int>> = proof_only([]),
 }
+  // No question is answered twice.
+  claim @answered.all_distinct(id => id)
+  claim every id in @answered { id < @next_id and @open.all(question => question.id != id) }
   claim @open.all_distinct(question => question.id)
   claim every question in @open { question.id < @next_id }
   claim every at, listing in @listings { listing.number == at + 1 }
@@ -104,4 +109,76 @@ fn listing_for(edit listings: List<Listing>, group: [Question]) -> Listing {
   listing = Listing { number: listings.size + 1, questions: group }
   listings.push(listing)
   listing
+}
+
+// Which of a listing's scripts an answer is for.
+pub type Choice = everyone | only(List<Text>) | except(List<Text>)
+
+fn Choice.includes(self, script: Text) -> Bool {
+  match self {
+    :everyone => true
+    :only(names) => names.has(script)
+    :except(names) => not names.has(script)
+  }
+}
+
+fn Choice.names(self) -> List<Text> {
+  match self {
+    :everyone => []
+    :only(names) | :except(names) => names
+  }
+}
+
+pub type Refusal = no_such_listing | not_listed(Text)
+
+// `gone` has the chosen questions that were already answered or withdrawn.
+pub data Reach { recipients: List<Question>, gone: List<Question> }
+
+// Closes the chosen questions that are still open, and returns them to be sent the answer.
+pub fn Desk.answer(edit self, number: Int, choice: Choice) -> Reach {
+  // A misspelled exception would get the very answer that it was meant to be spared.
+  claim succeeds
+    == (1 <= number <= @listings.size
+      and choice.names().all(name => @listings[number - 1].questions.any(q => q.script == name)))
+  claim if fails { identical(self, old self) }
+  claim if succeeds {
+    every question: Question {
+      result.recipients.has(question)
+        == (@listings[number - 1].questions.has(question)
+          and choice.includes(question.script)
+          and (old @open).has(question))
+    }
+  }
+
+  claim if succeeds {
+    every question in old @open { @open.has(question) != result.recipients.has(question) }
+  }
+
+  claim if succeeds {
+    @answered == old @answered + result.recipients.map(question => question.id)
+  }
+
+  // These are the harms that it must never do.
+  claim if succeeds {
+    every question in result.recipients {
+      (if question.ask.kind is :destructive { result.recipients.size == 1 })
+        and (if choice is :except(spared) { not spared.has(question.script) })
+        and (if choice is :only(picked) { picked.has(question.script) })
+    }
+  }
+
+  if not (1 <= number <= @listings.size) { fail Refusal.no_such_listing }
+  listed = @listings[number - 1].questions
+  for name in choice.names() {
+    if not listed.any(question => question.script == name) { fail Refusal.not_listed(name) }
+  }
+
+  chosen = listed.filter(question => choice.includes(question.script))
+  recipients = @open.filter(question => chosen.has(question))
+  prove is_group(recipients) and recipients.all_distinct(question => question.id)
+  prove if recipients.size > 1 { recipients[0] != recipients[1] }
+  gone = chosen.filter(question => not recipients.has(question))
+  @open.retain(question => not chosen.has(question))
+  @answered = proof_only(@answered + recipients.map(question => question.id))
+  Reach { recipients, gone }
 }
