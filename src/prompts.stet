@@ -1,6 +1,8 @@
-// Decides whether a line is one of the declared prompts.
+// Decides whether a script's output ends in one of the declared prompts.
 import glob
 import json { Json }
+import ./desk { Ask, Kind }
+import ./transcript { Line }
 
 // A prompt that the operator has declared. In its wording, * stands for any text.
 pub data Prompt is Json { wording: Wording, destructive: Bool = false, context_lines: Size = 2 }
@@ -17,10 +19,10 @@ pub fn Prompt.matches(self, line: Str) -> Bool {
 }
 
 // What the declarations say about a line.
-pub data Match { is_destructive: Bool, context_lines: Size }
+data Match { is_destructive: Bool, context_lines: Size }
 
 // If several prompts match, the most careful reading wins, whatever their order.
-pub fn classify(declared: [Prompt], line: Str) -> Match? {
+fn classify(declared: [Prompt], line: Str) -> Match? {
   claim (result is not none) == declared.any(prompt => prompt.matches(line))
   claim if result is some(found) {
     found.is_destructive == declared.any(prompt => prompt.matches(line) and prompt.destructive)
@@ -32,4 +34,24 @@ pub fn classify(declared: [Prompt], line: Str) -> Match? {
     is_destructive: matching.any(prompt => prompt.destructive),
     context_lines: widest.context_lines,
   }
+}
+
+// Returns what a script is asking, if the last of its lines is a declared prompt.
+pub fn spot(declared: [Prompt], lines: [Line]) -> Ask? {
+  claim if result is some(ask) and ask.kind is :ordinary {
+    every prompt in declared { not (prompt.destructive and prompt.matches(ask.wording)) }
+  }
+
+  wording = (try lines.last()).text()
+  found = try classify(declared, wording)
+  context = lines[..lines.size - 1].last_items(found.context_lines)
+  kind: Kind = if found.is_destructive {
+    :destructive
+  } else if lines.last_items(context.size + 1).any(line => line.is_cut) {
+    :too_long
+  } else {
+    :ordinary
+  }
+
+  Ask { wording, context: context.map(line => line.text()), kind }
 }

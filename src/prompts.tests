@@ -1,3 +1,5 @@
+import ./transcript { Transcript }
+
 fn matches(wording: Wording, line: Str) -> Bool { Prompt { wording }.matches(line) }
 
 test "a prompt has to end the line" {
@@ -25,4 +27,25 @@ test "a broad declaration doesn't hide a destructive one, in either order" {
   declared = each([broad, drop], [drop, broad])
   expect classify(declared, "Drop users?") == Match { is_destructive: true, context_lines: 3 }
   expect classify(declared, "Continue?") == Match { is_destructive: false, context_lines: 3 }
+}
+
+fn spot_in(output: Str) -> Ask? {
+  var printed = Transcript.new(9)
+  printed.add(output)
+  declared = [Prompt { wording: "Restart?" }, Prompt { wording: "Drop *?", destructive: true }]
+  spot(declared, printed.lines())
+}
+
+test "a prompt is spotted with or without a line ending, with the lines before it" {
+  expect spot_in("a\nb\nc\nRestart?" + each("", " ", "\n", "\r\n\n"))
+    == Ask { wording: "Restart?", context: ["b", "c"], kind: :ordinary }
+  expect spot_in("Drop users? ") == Ask { wording: "Drop users?", context: [], kind: :destructive }
+}
+
+test "only the last line can be a prompt" { expect spot_in(each("", "Restart?\nNo need")) is none }
+
+test "a question with a line that was cut isn't grouped" {
+  long = "x".repeat(70_000)
+  expect spot_in(each("Drop {long} Restart?", "{long}\nRestart?"))?.kind == :too_long
+  expect spot_in("{long}\na\nb\nRestart?")?.kind == :ordinary
 }
