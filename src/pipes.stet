@@ -1,0 +1,106 @@
+// Runs each script as a child process, with one pipe for its input and one for all of its output.
+import children { Children }
+import exec
+import net { Conn }
+import tasks
+import ./scripts { Ending, Event, Scripts }
+
+// How much is read from one script in one turn, so that a chatty one can't starve the others.
+const turn_bytes = 65_536
+
+// The most that a script can enlarge its pipe to, unless root has raised the system's limit.
+const max_pipe_bytes = 1 << 20
+
+// The number under which a script holds its own input open. It's above those that scripts use.
+const spare_descriptor = 63
+
+type Pipe { reader: Conn, writer: Conn }
+
+type NoPipe { reason: Text }
+
+fn Pipe.new() -> Pipe {
+  match Exec.pipe() {
+    :ok(reader, writer) => Pipe { reader, writer }
+    :failed(reason) => fail NoPipe { reason: "{reason}" }
+  }
+}
+
+// Returns what's in the pipe now, up to `max_bytes`.
+fn Pipe.drain(self, max_bytes: Size) -> List<u8> {
+  var bytes = List<u8>()
+  while Net.read_some(@reader, edit bytes, max_bytes - bytes.size) is :ok(count) and count > 0 {}
+  bytes
+}
+
+type Link { input: Pipe, output: Pipe }
+
+pub type Pipes {
+  processes: Children<Text>,
+  links: Map<Text, Link> = Map(),
+  failed_starts: List<Event> = [],
+}
+
+pub fn Pipes.new() -> Pipes { Pipes { processes: Children<Text>.new(max_queued_bytes: 0) } }
+
+pub Pipes is Scripts {
+  fn start(edit self, name: Str, shell_line: Str) -> Scripts.start {
+    link = (Link { input: Pipe.new(), output: Pipe.new() }) catch e {
+      @failed_starts.push(:ended(name, :not_started(e.reason)))
+      return :tried
+    }
+
+    options = exec.Start {
+      input: :conn(link.input.reader.id()),
+      output: :conn(link.output.writer.id()),
+      error: :same_as_output,
+      // Many scripts take the end of their input for the default answer. With a writer of its own,
+      // a script never sees that end, even if this program is killed.
+      extra_fds: [link.input.writer.id()],
+      first_extra_fd: spare_descriptor,
+      // A script can't reach the operator's terminal, and a service that it restarts outlives it.
+      group: :tree_until_exit,
+      input_permit: exec.any_input(),
+    }
+
+    started = exec.start(exec.any_shell("/bin/sh", shell_line), options)
+    if not @processes.add(name, started) { panic("a plan's names are all different") }
+    @links[name] = link
+    :tried
+  }
+
+  fn wait(edit self) -> Scripts.wait {
+    if not @failed_starts.is_empty() { return :ready }
+    outputs = @links.map((_, link) => link.output.reader.id())
+    _ = tasks.race(() => @processes.wait(), () => Net.wait_for_any(outputs, []))
+    :ready
+  }
+
+  fn poll(edit self) -> List<Event> {
+    var events = replace(edit @failed_starts, [])
+    while @processes.next() is some(event) {
+      :exited(name, result) = event else panic("the children's streams are all handled here")
+      link = @links.swap_remove(name) else panic("each process has a link")
+      last_words = link.output.drain(max_pipe_bytes)
+      if not last_words.is_empty() { events.push(:output(name, last_words)) }
+      events.push(:ended(name, ending_of(result.status)))
+    }
+
+    for name, link in @links {
+      output = link.output.drain(turn_bytes)
+      if not output.is_empty() { events.push(:output(name, output)) }
+    }
+
+    events
+  }
+}
+
+fn ending_of(status: exec.ExitStatus) -> Ending {
+  match status {
+    :exited(code) => :exited(code)
+    :killed(signal) => :killed(signal)
+    :canceled => :stopped
+    :not_runnable => :not_started("its command can't be run")
+    :failed(reason) => :not_started("{reason}")
+    :timed_out | :too_large | :needs_terminal => panic("a script has no limits and no terminal")
+  }
+}

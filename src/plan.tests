@@ -1,0 +1,28 @@
+fn plan_with(scripts: Str = "", prompts: Str = "") -> Plan {
+  parse("\{\"scripts\": \{{scripts}}, \"prompts\": [{prompts}]}")
+}
+
+test "a plan keeps its scripts in order, and a prompt needs only its wording" {
+  plan = plan_with(`"b": "./up b", "é.com": "./up e"`, `{"wording": "Go?"}`)
+  expect plan.scripts.keys() == ["b", "é.com"]
+  expect plan.prompts == [Prompt { wording: "Go?", destructive: false, context_lines: 2 }]
+}
+
+test "a name has to be one word" {
+  name = each("", "a b", "a:b", "a,b", `a\u001b`)
+  expect plan_with(scripts: "\"{name}\": \"true\"") fails InvalidName { .. }
+}
+
+test "two scripts can't share a name" {
+  expect plan_with(scripts: `"a": "true", "a": "false"`) fails json.Error { .. }
+}
+
+test "a mistake in a prompt is refused" {
+  prompt = each(
+    `{"wording": "Go?", "distructive": true}`,
+    `{"wording": " "}`,
+    `{"wording": "a\nb"}`,
+    `{"wording": "Go?", "context_lines": -1}`,
+  )
+  expect plan_with(prompts: prompt) fails json.Error { .. }
+}

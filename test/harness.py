@@ -1,0 +1,52 @@
+"""Plays the operator, against the built program and real shell scripts."""
+import json
+import os
+import re
+import select
+import subprocess
+import tempfile
+import time
+import unittest
+
+PROGRAM = os.path.abspath(os.environ["PROGRAM"])
+PATIENCE = 60  # Seconds. Only a test that fails waits this long.
+
+
+class Case(unittest.TestCase):
+    def setUp(self):
+        folder = tempfile.TemporaryDirectory()
+        self.addCleanup(folder.cleanup)
+        os.chdir(folder.name)
+        self.output = ""
+        self.seen = 0
+
+    def start(self, scripts, prompts=(), options=(), stdin=subprocess.PIPE, **popen_options):
+        with open("plan.json", "w") as file:
+            json.dump({"scripts": scripts, "prompts": list(prompts)}, file)
+        self.process = subprocess.Popen(
+            [PROGRAM, "plan.json", *options],
+            stdin=stdin, stdout=subprocess.PIPE, bufsize=0, **popen_options)
+        self.addCleanup(self.process.__exit__, None, None, None)
+        self.addCleanup(self.process.kill)
+
+    def expect(self, pattern):
+        """Waits for the pattern to be printed after the last one that was expected."""
+        deadline = time.monotonic() + PATIENCE
+        while not (found := re.compile(pattern, re.M).search(self.output, self.seen)):
+            left = max(deadline - time.monotonic(), 0)
+            ready = select.select([self.process.stdout], [], [], left)[0]
+            chunk = os.read(self.process.stdout.fileno(), 1 << 16) if ready else b""
+            self.assertTrue(chunk, f"expected {pattern!r} in:\n{self.output[-4000:]}")
+            self.output += chunk.decode("latin-1")
+        self.seen = found.end()
+        return found
+
+    def expect_exit(self, code):
+        self.expect(r"^\d+ of \d+ scripts? finished\..*\n")
+        self.assertEqual(self.process.wait(PATIENCE), code, self.output[-4000:])
+
+    def until(self, condition):
+        deadline = time.monotonic() + PATIENCE
+        while not condition():
+            self.assertLess(time.monotonic(), deadline, "gave up waiting")
+            time.sleep(0.01)

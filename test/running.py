@@ -1,0 +1,30 @@
+#!/usr/bin/env python3
+"""How real scripts start and end."""
+import os
+import unittest
+
+from harness import Case
+
+
+class Running(Case):
+    def test_each_ending_is_reported(self):
+        self.start({
+            "good": "echo fine",
+            "bad": "echo out; echo err >&2; exit 3",
+            "shot": "kill -9 $$",
+        })
+        self.expect_exit(1)
+        self.assertIn("good finished\n", self.output)
+        self.assertIn("bad failed with exit code 3\n    | out\n    | err\n", self.output)
+        self.assertIn("shot was killed by signal 9\n", self.output)
+        self.assertIn("1 of 3 scripts finished. These didn't: bad shot\n", self.output)
+
+    def test_a_service_that_a_script_starts_outlives_it(self):
+        service = "timeout 60 sh -c 'until [ -e go ]; do sleep 0.05; done; touch alive'"
+        self.start({"a": service + " &"})
+        self.expect_exit(0)
+        open("go", "w").close()
+        self.until(lambda: os.path.exists("alive"))
+
+
+unittest.main()
