@@ -75,7 +75,7 @@ pub fn Desk.withdraw(edit self, script: Str) {
   @open.retain(question => question.script != script)
 }
 
-pub fn Desk.has_unlisted(self) -> Bool { @open.any(question => question.id >= @first_unlisted_id) }
+pub fn Desk.is_listed(self, question: Question) -> Bool { question.id < @first_unlisted_id }
 
 pub type Scope = all | changed
 

@@ -31,9 +31,9 @@ test "only ordinary questions are grouped" {
 
 test "a group gets a new number only when its members change" {
   var desk = desk_with([("a", restart), ("b", drop)])
-  expect desk.has_unlisted()
+  expect not desk.is_listed(desk.open[0])
   expect desk.summary(:changed) == ["1: a", "2: b"]
-  expect not desk.has_unlisted()
+  expect desk.is_listed(desk.open[0])
   expect desk.summary(:changed) == []
 
   _ = desk.add("c", restart)

@@ -1,19 +1,45 @@
 // The event loop. It owns all the state, and runs until every script has ended.
 import io
+import tasks
+import ./desk { Ask, Desk, Scope }
 import ./display
 import ./plan { Plan }
+import ./prompts { Prompt }
 import ./scripts { Ending, Event, Scripts }
 import ./transcript { Transcript }
+
+// A script has to be quiet for this long before its last line counts as a question.
+const settle_time = 100ms
+
+// New questions are listed once no more have come for a moment, so that a group is shown once and
+// not forty times.
+const gather_time = 500ms
+const max_gather_time = 3s
 
 // How many of its last lines are shown when a script fails.
 const failure_lines = 5
 
 type State = running | ended(Ending)
 
-type Script { transcript: Transcript, state: State = :running }
+type Script {
+  transcript: Transcript,
+  state: State = :running,
+  // When to look for a prompt, if there's no more output by then.
+  settles_at: MonotonicTime? = none,
+}
+
+// The questions that are yet to be listed.
+type Gathering { first_asked: MonotonicTime, last_asked: MonotonicTime }
+
+fn Gathering.ends_at(self) -> MonotonicTime {
+  min(@last_asked + gather_time, @first_asked + max_gather_time)
+}
 
 type Session {
+  prompts: List<Prompt>,
   scripts: Map<Text, Script> = Map(),
+  desk: Desk,
+  gathering: Gathering? = none,
   // What's to be printed at the end of this round.
   unprinted: Text = "",
 }
@@ -21,24 +47,41 @@ type Session {
 pub type Outcome = all_finished | some_failed
 
 pub fn run(plan: Plan) -> Outcome {
-  var session = Session {}
+  var session = Session { prompts: plan.prompts, desk: Desk.new() }
   session.start(plan)
   while session.scripts.any((_, script) => script.state is not :ended(_)) {
     session.print()
-    _ = Scripts.wait()
-    for event in Scripts.poll() { session.handle_event(event) }
+    session.run_round()
   }
 
   session.finish()
 }
 
 fn Session.start(edit self, plan: Plan) {
+  kept_lines = max(@prompts.map(prompt => prompt.context_lines).max() else 0, failure_lines)
   for name, shell_line in plan.scripts {
-    @scripts[name] = Script { transcript: Transcript.new(failure_lines) }
+    @scripts[name] = Script { transcript: Transcript.new(kept_lines) }
     _ = Scripts.start(name, shell_line)
   }
 
   @say("Running {@scripts.size.with_noun("script", "scripts")}.")
+}
+
+fn Session.run_round(edit self) {
+  patience = @time_until_due()
+  _ = tasks.race(() => Scripts.wait(), () => tasks.sleep(patience))
+
+  // The time is taken first, so that a script only counts as quiet if it was polled after that.
+  now = Clock.monotonic()
+  for event in Scripts.poll() { @handle_event(event) }
+  @spot_questions(now)
+  if @gathering is some(gathering) and gathering.ends_at() <= now { @show_queue(:changed) }
+}
+
+fn Session.time_until_due(self) -> Duration {
+  var due = @scripts.filter_map((_, script) => script.settles_at)
+  if @gathering is some(gathering) { due.push(gathering.ends_at()) }
+  if due.min() is some(first) { max(first - Clock.monotonic(), 0s) } else { forever }
 }
 
 fn Session.finish(edit self) -> Outcome {
@@ -56,13 +99,51 @@ fn Session.print(edit self) {
 
 fn Session.handle_event(edit self, event: Event) {
   match event {
-    :output(name, bytes) => @scripts[name].transcript.add(bytes)
+    :output(name, bytes) => {
+      @withdraw(name)
+      @scripts[name].transcript.add(bytes)
+      @scripts[name].settles_at = Clock.monotonic() + settle_time
+    }
     :ended(name, ending) => {
+      @withdraw(name)
       @scripts[name].state = :ended(ending)
       @say("{name} {display.ending(ending)}")
       if ending is not :exited(0) { @show_tail(name, failure_lines) }
     }
   }
+}
+
+fn Session.spot_questions(edit self, now: MonotonicTime) {
+  settled = @scripts.filter_map((name, script) => {
+    if script.settles_at is some(time) and time <= now { some(name) } else { none }
+  })
+
+  for name in settled {
+    edit script = @scripts[name]
+    script.settles_at = none
+    if not script.transcript.has_news { continue }
+    if prompts.spot(@prompts, script.transcript.lines()) is some(ask) { @enqueue(name, ask) }
+  }
+}
+
+fn Session.enqueue(edit self, name: Str, ask: Ask) {
+  _ = @desk.add(name, ask)
+  @scripts[name].transcript.mark_seen()
+  now = Clock.monotonic()
+  @gathering = Gathering { first_asked: @gathering?.first_asked else now, last_asked: now }
+}
+
+// Closes whatever the script was asking, or was about to be found asking.
+fn Session.withdraw(edit self, name: Str) {
+  @scripts[name].settles_at = none
+  question = @desk.question_of(name) else return
+  if @desk.is_listed(question) { @say("{name} left its question unanswered") }
+  @desk.withdraw(name)
+}
+
+fn Session.show_queue(edit self, scope: Scope) {
+  @gathering = none
+  for listing in @desk.list(scope) { @unprinted += display.listing(listing) }
 }
 
 fn Session.show_tail(edit self, name: Str, count: Size) {
