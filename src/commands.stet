@@ -1,0 +1,53 @@
+// Reads a line that the operator has typed.
+import ./desk { Choice }
+
+// With its line ending, an answer has to fit in one atomic write to a pipe.
+const max_answer_bytes = 4095
+
+// An answer is one line. A script could take a control character for the start of a second one.
+pub type Answer = Text
+  where it.size <= max_answer_bytes and it.bytes.all(b => b >= ' ' and b != 127)
+
+pub type Command = answer(number: Int, choice: Choice, text: Answer) | list | help
+
+pub table Mistake | message: Str {
+  unknown         | "That isn't a command. An answer looks like \"1: yes\", and \"help\" has the rest."
+  not_utf8        | "That line isn't UTF-8."
+  bad_answer      | "An answer can have no control characters, and at most 4,095 bytes."
+}
+
+pub const help = """
+  3: TEXT                  answer the scripts that were listed under [3]
+  3 only NAME...: TEXT     answer just these, of those
+  3 except NAME...: TEXT   answer all but these, which keep waiting
+  3:                       answer with an empty line
+  list, or just Enter      show every question that's waiting
+  """
+
+const separators = ascii_set(" \t,")
+
+pub fn parse(bytes: [u8]) -> Command {
+  line = bytes.utf8() else fail Mistake.not_utf8
+  (head, tail) = line.cut(':')
+  words: List<Text> = head.split_in(separators).filter(word => word != "").map(word => Text(word))
+  if tail is some(text) { return parse_answer(words, text) }
+
+  match words {
+    [] | ["list"] => :list
+    ["help"] => :help
+    else => fail Mistake.unknown
+  }
+}
+
+fn parse_answer(words: [Text], typed: Str) -> Command {
+  number = words.first()?.to_int() else fail Mistake.unknown
+  choice: Choice = match words[1..] {
+    [] => :everyone
+    ["only", _, ..] => :only(words[2..])
+    ["except", _, ..] => :except(words[2..])
+    else => fail Mistake.unknown
+  }
+
+  text = Answer.of(typed.trim_prefix(" ")) else fail Mistake.bad_answer
+  :answer(number, choice, text)
+}

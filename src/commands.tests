@@ -1,0 +1,29 @@
+test "an answer is everything after the colon and one space" {
+  expect parse("3: yes") == :answer(3, :everyone, "yes")
+  expect parse(" 3 :yes") == :answer(3, :everyone, "yes")
+  expect parse("3:  db:5432, only é ") == :answer(3, :everyone, " db:5432, only é ")
+  expect parse("3:") == :answer(3, :everyone, "")
+}
+
+test "exceptions are separated by spaces or commas" {
+  expect parse("3 only a: n") == :answer(3, :only(["a"]), "n")
+  expect parse("3 except a, b c: y") == :answer(3, :except(["a", "b", "c"]), "y")
+}
+
+test "a line that's only nearly an answer is refused" {
+  line = each("yes", "3", "3 yes", ": y", "x: y", "3 4: y", "3 a: y", "3 only: y", "3 except: y")
+  expect parse(line) fails :unknown
+  expect parse("99999999999999999999: y") fails :unknown
+  expect parse(['1', ':', 0xff]) fails :not_utf8
+}
+
+test "an answer can't hide a second one, or outgrow one write" {
+  expect parse("1: y" + each("\r", "\n", "\u{4}", "\u{1b}[A") + "y") fails :bad_answer
+  expect parse("1: " + "y".repeat(4095)) is :answer(_, _, _)
+  expect parse("1: " + "y".repeat(4096)) fails :bad_answer
+}
+
+test "the other commands" {
+  expect parse(each("", " ", "list")) == :list
+  expect parse("help") == :help
+}
