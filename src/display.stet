@@ -1,5 +1,7 @@
 // The words that the operator reads.
-import ./desk { Kind, Listing, Question }
+import printf
+import ./delivery { Receipt }
+import ./desk { Kind, Listing, Question, Reach, Refusal }
 import ./scripts { Ending }
 
 pub fn quoted(lines: [Text]) -> Text { lines.map(line => "    | {line}\n").join("") }
@@ -34,4 +36,36 @@ pub fn listing(shown: Listing) -> Text {
   note: Text = warning(ask.kind) else shown.questions.size.with_noun("script", "scripts")
   heading = "[{shown.number}] {names(shown.questions)} ({note})"
   "\n{heading}\n{quoted(ask.context)}    > {ask.wording}\n"
+}
+
+pub fn refusal(number: Int, reason: Refusal) -> Text {
+  match reason {
+    :no_such_listing => "Nothing was sent: there is no [{number}]."
+    :not_listed(name) =>
+      "Nothing was sent: {printf.replace_control_chars(name)} isn't in [{number}]."
+  }
+}
+
+// Says what became of each of a listing's scripts, with a line for each outcome.
+pub fn answer_report(reach: Reach, receipts: [Receipt], waiting: [Question]) -> Text {
+  var outcomes = Map<Text, List<Question>>()
+  for at, question in reach.recipients {
+    outcomes.get_or_insert(describe(receipts[at]), []).push(question)
+  }
+
+  for question in reach.gone {
+    outcomes.get_or_insert(describe(:moved_on), []).push(question)
+  }
+
+  if not waiting.is_empty() { outcomes["Still waiting"] = waiting }
+  if outcomes.is_empty() { return "Nothing was sent: that leaves out every script.\n" }
+  outcomes.map((outcome, questions) => "{outcome}: {names(questions)}\n").join("")
+}
+
+fn describe(receipt: Receipt) -> Text {
+  match receipt {
+    :read(text) => "Answered \"{printf.replace_control_chars(text)}\""
+    :unread => "Not read, so taken back"
+    :moved_on => "Not sent, no longer on that question"
+  }
 }

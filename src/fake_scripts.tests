@@ -1,18 +1,36 @@
 // Scripts that follow a list of steps, in simulated time.
 import tasks
+import ./commands { Answer }
 import ./scripts { Event, Scripts }
 
-pub type Step = print(Text) | sleep(Duration) | exit(Int)
+// `read` waits that long for a line.
+pub type Step = print(Text) | sleep(Duration) | read(Duration) | exit(Int)
 
-type FakeScript { steps: List<Step>, step_began: MonotonicTime }
+type FakeScript {
+  steps: List<Step>,
+  step_began: MonotonicTime,
+  input: Text? = none,
+  is_held: Bool = false,
+}
 
 pub type FakeMachine {
   programs: Map<Text, List<Step>> = Map(),
   running: Map<Text, FakeScript> = Map(),
   events: List<Event> = [],
+  // Each line that a script has read, as "NAME=LINE".
+  received: List<Text> = [],
 }
 
-pub shared port Machine = FakeMachine { define, start, has_events, take_events }
+pub shared port Machine = FakeMachine {
+  define,
+  start,
+  has_events,
+  take_events,
+  offer,
+  has_read_offer,
+  end_offer,
+  answers,
+}
 
 pub fn FakeMachine.new() -> FakeMachine { FakeMachine {} }
 
@@ -23,6 +41,25 @@ fn FakeMachine.start(edit self, name: Str) {
 }
 
 fn FakeMachine.take_events(edit self) -> List<Event> { replace(edit @events, []) }
+
+fn FakeMachine.answers(self) -> Text { @received.join(" ") }
+
+fn FakeMachine.offer(edit self, name: Str, answer: Text) -> Bool {
+  if @events.any(event => event is :output(from, _) and from == name) { return false }
+  edit script = @running.get(name) else return false
+  (script.input, script.is_held) = (answer, true)
+  true
+}
+
+fn FakeMachine.has_read_offer(edit self, name: Str) -> Bool {
+  _ = @has_events()
+  @running[name].input is none
+}
+
+fn FakeMachine.end_offer(edit self, name: Str) -> Size {
+  @running[name].is_held = false
+  if @running[name].input.take() is some(unread) { unread.size + 1 } else { 0 }
+}
 
 // Takes every step that's due.
 fn FakeMachine.has_events(edit self) -> Bool {
@@ -37,8 +74,14 @@ fn FakeMachine.has_events(edit self) -> Bool {
 fn FakeMachine.try_step(edit self, name: Text, now: MonotonicTime) -> Bool {
   edit script = @running[name]
   match copy script.steps.first() else Step.exit(0) {
+    :print(_) | :exit(_) if script.is_held => return false
     :print(text) => @events.push(:output(name, text.bytes))
     :sleep(time) => if now < script.step_began + time { return false }
+    :read(patience) => if script.input.take() is some(line) {
+      @received.push("{name}={line}")
+    } else if now < script.step_began + patience {
+      return false
+    }
     :exit(code) => {
       _ = @running.swap_remove(name)
       @events.push(:ended(name, :exited(code)))
@@ -65,4 +108,10 @@ pub FakeScripts is Scripts {
   }
 
   fn poll(self) -> List<Event> { Machine.take_events() }
+
+  fn offer(self, name: Str, answer: Answer) -> Bool { Machine.offer(name, answer) }
+
+  fn has_read_offer(self, name: Str) -> Bool { Machine.has_read_offer(name) }
+
+  fn end_offer(self, name: Str) -> Size { Machine.end_offer(name) }
 }

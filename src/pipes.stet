@@ -3,6 +3,7 @@ import children { Children }
 import exec
 import net { Conn }
 import tasks
+import ./commands { Answer }
 import ./scripts { Ending, Event, Scripts }
 
 // How much is read from one script in one turn, so that a chatty one can't starve the others.
@@ -13,6 +14,9 @@ const max_pipe_bytes = 1 << 20
 
 // The number under which a script holds its own input open. It's above those that scripts use.
 const spare_descriptor = 63
+
+// One page, which a pipe takes whole or not at all. A terminal shows nothing for these bytes.
+const filler: [u8; 4096] = [0; 4096]
 
 type Pipe { reader: Conn, writer: Conn }
 
@@ -32,7 +36,50 @@ fn Pipe.drain(self, max_bytes: Size) -> List<u8> {
   bytes
 }
 
-type Link { input: Pipe, output: Pipe }
+// This program keeps both ends of both pipes. That lets it read back an answer, and hold up the
+// script's output by leaving no room for it.
+type Link {
+  input: Pipe,
+  output: Pipe,
+  // How much of what's in the output pipe is filler.
+  filler_bytes: Size = 0,
+  // The script's output that came out with the filler, and that `poll` has yet to return.
+  unreported: List<u8> = [],
+}
+
+// Fills the output pipe, and returns how much that took.
+fn Link.fill(edit self) -> Size {
+  while Net.write_some(@output.writer, filler) is :sent(count) and count > 0 {
+    @filler_bytes += count
+  }
+
+  @filler_bytes
+}
+
+fn Link.remove_filler(edit self) {
+  while @filler_bytes > 0 {
+    bytes = @output.drain(@filler_bytes)
+    if bytes.is_empty() { panic("only this program reads a script's output") }
+    for byte in bytes {
+      if byte == 0 { @filler_bytes -= 1 } else { @unreported.push(byte) }
+    }
+  }
+}
+
+// Blocks the script's output, but only if there's none that hasn't been reported. The first fill
+// flushes out any that there is, and measures the pipe. The second takes as much only if the script
+// still hasn't written a byte, and from then on it can't.
+fn Link.hold_if_quiet(edit self) -> Bool {
+  capacity = @fill()
+  @remove_filler()
+  if capacity > 0 and @unreported.is_empty() and @fill() == capacity { return true }
+  @remove_filler()
+  false
+}
+
+fn Link.take_output(edit self, max_bytes: Size) -> List<u8> {
+  replace(edit @unreported, []) + @output.drain(max_bytes)
+}
 
 pub type Pipes {
   processes: Children<Text>,
@@ -69,7 +116,8 @@ pub Pipes is Scripts {
   }
 
   fn wait(edit self) -> Scripts.wait {
-    if not @failed_starts.is_empty() { return :ready }
+    has_unreported = @links.any((_, link) => not link.unreported.is_empty())
+    if has_unreported or not @failed_starts.is_empty() { return :ready }
     outputs = @links.map((_, link) => link.output.reader.id())
     _ = tasks.race(() => @processes.wait(), () => Net.wait_for_any(outputs, []))
     :ready
@@ -79,18 +127,41 @@ pub Pipes is Scripts {
     var events = replace(edit @failed_starts, [])
     while @processes.next() is some(event) {
       :exited(name, result) = event else panic("the children's streams are all handled here")
-      link = @links.swap_remove(name) else panic("each process has a link")
-      last_words = link.output.drain(max_pipe_bytes)
+      var link = @links.swap_remove(name) else panic("each process has a link")
+      last_words = link.take_output(max_pipe_bytes)
       if not last_words.is_empty() { events.push(:output(name, last_words)) }
       events.push(:ended(name, ending_of(result.status)))
     }
 
-    for name, link in @links {
-      output = link.output.drain(turn_bytes)
+    for name, edit link in @links {
+      output = link.take_output(turn_bytes)
       if not output.is_empty() { events.push(:output(name, output)) }
     }
 
     events
+  }
+
+  fn offer(edit self, name: Str, answer: Answer) -> Bool {
+    process = @processes.child(name) else return false
+    edit link = @links[name]
+    if Exec.has_ended(process) or not link.hold_if_quiet() { return false }
+
+    line = "{answer}\n"
+    if Net.write_some(link.input.writer, line) != :sent(line.size) {
+      panic("an empty pipe that has a reader takes a short line whole")
+    }
+
+    true
+  }
+
+  fn has_read_offer(self, name: Str) -> Bool { Net.peek(@links[name].input.reader) is :quiet }
+
+  // The order matters: the answer has to be gone before the script can print its next prompt.
+  fn end_offer(edit self, name: Str) -> Size {
+    edit link = @links[name]
+    unread = link.input.drain(max_pipe_bytes)
+    link.remove_filler()
+    unread.size
   }
 }
 

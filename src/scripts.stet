@@ -1,4 +1,5 @@
 // What a session needs from the operating system. pipes.stet provides it.
+import ./commands { Answer }
 
 pub type Ending = exited(Int) | killed(Int) | stopped | not_started(Text)
 
@@ -14,4 +15,14 @@ pub port Scripts {
 
   // Returns what has happened since the last call, without waiting.
   poll() -> List<Event>
+
+  // Puts the answer and a line ending in the script's input, and keeps the script from printing
+  // until `end_offer`. So it can't show another prompt while the answer is there to be read.
+  // Returns false, and does neither, if the script has printed or ended since the last `poll`.
+  offer(name: Str, answer: Answer) -> Bool
+
+  has_read_offer(name: Str) -> Bool
+
+  // Takes back the bytes that the script hasn't read, and returns how many they were.
+  end_offer(name: Str) -> Size
 }

@@ -1,7 +1,11 @@
 // The event loop. It owns all the state, and runs until every script has ended.
 import io
+import streams { LineReader }
+import system
 import tasks
-import ./desk { Ask, Desk, Scope }
+import ./commands { Answer, Command }
+import ./delivery { Receipt }
+import ./desk { Ask, Choice, Desk, Question }
 import ./display
 import ./plan { Plan }
 import ./prompts { Prompt }
@@ -40,6 +44,9 @@ type Session {
   scripts: Map<Text, Script> = Map(),
   desk: Desk,
   gathering: Gathering? = none,
+  wants_whole_queue: Bool = false,
+  typed: LineReader,
+  has_operator: Bool = true,
   // What's to be printed at the end of this round.
   unprinted: Text = "",
 }
@@ -47,7 +54,12 @@ type Session {
 pub type Outcome = all_finished | some_failed
 
 pub fn run(plan: Plan) -> Outcome {
-  var session = Session { prompts: plan.prompts, desk: Desk.new() }
+  var session = Session {
+    prompts: plan.prompts,
+    desk: Desk.new(),
+    typed: LineReader.new(system.no_limit),
+  }
+
   session.start(plan)
   while session.scripts.any((_, script) => script.state is not :ended(_)) {
     session.print()
@@ -64,21 +76,34 @@ fn Session.start(edit self, plan: Plan) {
     _ = Scripts.start(name, shell_line)
   }
 
-  @say("Running {@scripts.size.with_noun("script", "scripts")}.")
+  @say("Running {@scripts.size.with_noun("script", "scripts")}. Type \"help\" for the commands.")
 }
 
 fn Session.run_round(edit self) {
-  patience = @time_until_due()
-  _ = tasks.race(() => Scripts.wait(), () => tasks.sleep(patience))
+  (patience, has_operator) = (@time_until_due(), @has_operator)
+  (_, input, _) =
+    tasks.race(() => Scripts.wait(), () => read_input(has_operator), () => tasks.sleep(patience))
 
   // The time is taken first, so that a script only counts as quiet if it was polled after that.
   now = Clock.monotonic()
   for event in Scripts.poll() { @handle_event(event) }
   @spot_questions(now)
-  if @gathering is some(gathering) and gathering.ends_at() <= now { @show_queue(:changed) }
+  match take input {
+    :ok(bytes) => @handle_input(bytes)
+    :closed | :failed(_) | :malformed => @has_operator = false
+    // A listing is only made when no input is waiting, so nothing typed ahead can answer it unseen.
+    :timed_out | :canceled => @show_queue_if_due(now)
+  }
+}
+
+fn read_input(has_operator: Bool) -> Stdin.read {
+  if has_operator { return Stdin.read(65_536) }
+  _ = tasks.sleep(forever)
+  :canceled
 }
 
 fn Session.time_until_due(self) -> Duration {
+  if @wants_whole_queue { return 0s }
   var due = @scripts.filter_map((_, script) => script.settles_at)
   if @gathering is some(gathering) { due.push(gathering.ends_at()) }
   if due.min() is some(first) { max(first - Clock.monotonic(), 0s) } else { forever }
@@ -141,12 +166,58 @@ fn Session.withdraw(edit self, name: Str) {
   @desk.withdraw(name)
 }
 
-fn Session.show_queue(edit self, scope: Scope) {
-  @gathering = none
-  for listing in @desk.list(scope) { @unprinted += display.listing(listing) }
+fn Session.show_queue_if_due(edit self, now: MonotonicTime) {
+  is_gathered = @gathering is some(gathering) and gathering.ends_at() <= now
+  if not is_gathered and not @wants_whole_queue { return }
+
+  listings = @desk.list(if @wants_whole_queue { :all } else { :changed })
+  for listing in listings { @unprinted += display.listing(listing) }
+  if @wants_whole_queue and listings.is_empty() { @say("No questions are waiting.") }
+  (@gathering, @wants_whole_queue) = (none, false)
 }
 
 fn Session.show_tail(edit self, name: Str, count: Size) {
   lines = @scripts[name].transcript.lines()
   @unprinted += display.quoted(lines.last_items(count).map(line => line.text()))
+}
+
+// A line counts only once it has ended, since half of an answer may be another answer.
+fn Session.handle_input(edit self, take bytes: List<u8>) {
+  while @typed.next_from_buffer(edit bytes, false) {
+    command = commands.parse(@typed.line()) catch mistake {
+      @say(mistake.message)
+      continue
+    }
+
+    @obey(command)
+  }
+}
+
+fn Session.obey(edit self, command: Command) {
+  match command {
+    :answer(number, choice, text) => @answer(number, choice, text)
+    :list => @wants_whole_queue = true
+    :help => @say(commands.help)
+  }
+}
+
+fn Session.answer(edit self, number: Int, choice: Choice, text: Answer) {
+  reach = @desk.answer(number, choice) catch refusal {
+    return @say(display.refusal(number, refusal))
+  }
+
+  receipts = delivery.send(reach.recipients, text)
+  for at, question in reach.recipients { @settle(question, receipts[at]) }
+
+  waiting = @desk.listings[number - 1].questions.filter(question => @desk.open.has(question))
+  @unprinted += display.answer_report(reach, receipts, waiting)
+}
+
+fn Session.settle(edit self, question: Question, receipt: Receipt) {
+  match receipt {
+    :read(received) => @scripts[question.script].transcript.echo(received)
+    // It may just be slow. If it has moved on, its next output withdraws this.
+    :unread => @enqueue(question.script, question.ask)
+    :moved_on => {}
+  }
 }

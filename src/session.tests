@@ -1,9 +1,15 @@
 // Whole sessions, with fake scripts and simulated time. The scripts in test/ use real ones.
-import system { FakeStdout }
+import system { FakeStdin, FakeStdout }
 import ./fake_scripts { FakeMachine, FakeScripts, Machine, Step }
 import ./prompts { Prompt }
 
-with Machine = FakeMachine.new(), Scripts = FakeScripts {}, Stdout, Console = FakeStdout.new()
+with Machine = FakeMachine.new(),
+  Scripts = FakeScripts {},
+  Stdout, Console = FakeStdout.new(),
+  Stdin = FakeStdin { input: [], stays_open: true }
+
+const restart: List<Step> = [:print("Restart? "), :read(1h)]
+const drop: List<Step> = [:print("Drop logs? "), :read(1h)]
 
 fn run_scripts(programs: [(Text, List<Step>)]) -> Outcome {
   for (name, steps) in programs { Machine.define(name, steps) }
@@ -60,4 +66,50 @@ test "a steady stream of questions doesn't put off the listing" {
   }))
 
   expect screen().contains("[3] s0 s1 ") and not screen().contains("[4]")
+}
+
+test "the operator picks out an exception, while another script carries on" {
+  Stdin.after(10s, "1 except b: yes\n")
+  Stdin.after(20s, "1: no\n")
+  outcome = run_scripts([("a", restart), ("b", restart), ("c", restart), ("busy", [:sleep(5s)])])
+  expect outcome == :all_finished and Machine.answers() == "a=yes c=yes b=no"
+  expect screen().contains("busy finished\nAnswered \"yes\": a c\nStill waiting: b\n")
+}
+
+test "an answer goes to those that were shown and are still asking" {
+  Stdin.after(10s, "1: yes\n1: again\n")
+  _ = run_scripts([
+    ("stays", restart + restart),
+    ("leaves", [:print("Restart? "), :read(3s), :print("\n")] + restart),
+    ("late", [:sleep(5s)] + restart),
+  ])
+  expect Machine.answers() == "stays=yes"
+  expect screen().contains("Not sent, no longer on that question: leaves\n")
+}
+
+test "each destructive question takes its own answer" {
+  Stdin.after(10s, "2: yes\n")
+  _ = run_scripts([("a", drop), ("b", drop)])
+  expect Machine.answers() == "b=yes"
+}
+
+test "an answer that's typed before its listing is shown, or never ended, isn't sent" {
+  Stdin.after(200ms, "list\n1: early\n")
+  Stdin.after(10s, "1: ye")
+  _ = run_scripts([("a", restart)])
+  expect Machine.answers() == "" and screen().contains("there is no [1]")
+}
+
+test "a script that isn't reading yet is listed again" {
+  Stdin.after(2s, "1: early\n")
+  Stdin.after(10s, "2: yes\n")
+  _ = run_scripts([("a", [:print("Restart? "), :sleep(5s), :read(1h)])])
+  expect Machine.answers() == "a=yes" and screen().contains("Not read, so taken back: a\n")
+}
+
+test "scripts that got different answers are asked their next question apart" {
+  Stdin.after(10s, "1 only a: no\n1: yes\n")
+  _ = run_scripts([("a", restart + restart), ("b", restart + restart), ("c", restart + restart)])
+  expect screen().contains("[2] a (1 script)\n    | Restart? no\n")
+  expect screen().contains("[3] b c (2 scripts)\n    | Restart? yes\n")
 }

@@ -29,6 +29,18 @@ class Case(unittest.TestCase):
         self.addCleanup(self.process.__exit__, None, None, None)
         self.addCleanup(self.process.kill)
 
+    def type(self, line):
+        self.process.stdin.write(line.encode() + b"\n")
+
+    def expect_listing(self, count, wording):
+        """Waits for a group of that many scripts, and returns its number."""
+        heading = rf"^\[(\d+)\]( \S+){{{count}}} \(.*\)\n"
+        return self.expect(heading + rf"(    \| .*\n)*    > {re.escape(wording)}\n")[1]
+
+    def read(self, path):
+        with open(path) as file:
+            return file.read()
+
     def expect(self, pattern):
         """Waits for the pattern to be printed after the last one that was expected."""
         deadline = time.monotonic() + PATIENCE

@@ -1,0 +1,57 @@
+// Hands an answer to scripts, and takes back whatever they don't read.
+//
+// A script may have given up on its prompt without a word. An answer that was left in its pipe
+// would then be read by its next prompt, which might be a destructive one.
+import tasks
+import ./commands { Answer }
+import ./desk { Question }
+import ./scripts { Scripts }
+
+// A script that's waiting at its prompt reads at once. This allows for a very busy machine.
+const time_to_read = 1s
+const poll_interval = 1ms
+
+// `read` holds what the script got. That's only the start of the answer if it reads single keys.
+pub type Receipt = read(Text) | unread | moved_on
+
+// Returns a receipt for each question. No answer is left in any pipe.
+pub fn send(questions: [Question], answer: Answer) -> List<Receipt> {
+  claim result.size == questions.size
+  claim before Scripts.offer(name, text) {
+    text == answer and questions.any(question => question.script == name)
+  }
+
+  claim Scripts.offer.calls.size == questions.size
+
+  var receipts = List<Receipt>(), offered = List<Size>()
+  for at, question in questions {
+    receipts.push(:moved_on)
+    if Scripts.offer(question.script, answer) { offered.push(at) }
+  }
+
+  deadline = Clock.monotonic() + time_to_read
+  while not offered.is_empty() {
+    is_late = tasks.sleep(poll_interval) is not :woke or Clock.monotonic() >= deadline
+    for at in replace(edit offered, []) {
+      name = questions[at].script
+      if is_late or Scripts.has_read_offer(name) {
+        receipts[at] = receipt_for(answer, Scripts.end_offer(name))
+      } else {
+        offered.push(at)
+      }
+    }
+  }
+
+  receipts
+}
+
+fn receipt_for(answer: Str, unread_bytes: Size) -> Receipt {
+  read_bytes = answer.size + 1 - unread_bytes
+  if read_bytes <= 0 { :unread } else { :read(answer.bytes.first_items(read_bytes).utf8_lossy()) }
+}
+
+expect receipt_for("yes", each(0, 1)) == :read("yes")
+expect receipt_for("yes", 3) == :read("y")
+expect receipt_for("yes", 4) == :unread
+expect receipt_for("", 0) == :read("")
+expect receipt_for("", 1) == :unread

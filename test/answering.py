@@ -1,0 +1,52 @@
+#!/usr/bin/env python3
+"""What real scripts read from their pipes, however they time their prompts."""
+import os
+import time
+import unittest
+
+from harness import Case
+
+PROMPTS = [{"wording": "Restart?"}, {"wording": "Drop?", "destructive": True}]
+RESTART = "printf 'Restart? '; read -r a; "
+DROP = "printf 'Drop? '; read -r b; "
+
+
+class Answering(Case):
+    def test_a_group_with_an_exception(self):
+        self.start({name: RESTART + f'echo "$a" > {name}' for name in "xyz"}, PROMPTS)
+        number = self.expect_listing(3, "Restart?")
+        self.type(f"{number} except y: yes")
+        self.expect("^Still waiting: y$")
+        self.type(f"{number}: " + "n" * 4095)
+        self.expect_exit(0)
+        self.assertEqual([self.read(name) for name in "xyz"], ["yes\n", "n" * 4095 + "\n", "yes\n"])
+
+    def test_a_script_that_silently_gave_up_does_not_read_it_at_the_next_prompt(self):
+        give_up = "printf 'Restart? '; until [ -e go ]; do sleep 0.01; done; echo; "
+        self.start({"x": give_up + DROP + 'echo "$b" > x'}, PROMPTS)
+        self.type(self.expect_listing(1, "Restart?") + ": yes")
+        time.sleep(0.3)  # By now the answer is in the pipe.
+        open("go", "w").close()
+        self.type(self.expect_listing(1, "Drop?") + ": no")
+        self.expect_exit(0)
+        self.assertEqual(self.read("x"), "no\n")
+
+    def test_what_a_single_key_prompt_leaves_is_taken_back(self):
+        one_key = "printf 'Restart? '; a=$(dd bs=1 count=1 2> /dev/null); "
+        self.start({"x": one_key + DROP + 'echo "$a,$b" > x'}, PROMPTS)
+        self.type(self.expect_listing(1, "Restart?") + ": yes")
+        self.expect('^Answered "y": x$')
+        self.type(self.expect_listing(1, "Drop?") + ": no")
+        self.expect_exit(0)
+        self.assertEqual(self.read("x"), "y,no\n")
+
+    def test_a_paused_script_is_listed_again(self):
+        self.start({"x": "echo $$ > pid; printf 'Restart? '; kill -STOP $$; read -r a"}, PROMPTS)
+        self.type(self.expect_listing(1, "Restart?") + ": yes")
+        self.expect("^Not read, so taken back: x$")
+        os.system(f"kill -CONT {self.read('pid')}")
+        self.type(self.expect_listing(1, "Restart?") + ": yes")
+        self.expect_exit(0)
+
+
+unittest.main()
