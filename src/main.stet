@@ -1,28 +1,35 @@
-// answer-once PLAN
+// answer-once PLAN [--record FILE]
 //
 // Runs the plan's scripts, and lets one operator answer their matching questions together.
 import cli
 import io
 import ./pipes { Pipes }
 import ./plan
+import ./record { Record }
 import ./scripts { Scripts }
 import ./session
 
 // Runs many scripts, and lets you answer their matching questions together.
 data Options {
-  plan: cli.File,  // a JSON file of the scripts to run and the prompts to look for
+  plan: cli.File,     // a JSON file of the scripts to run and the prompts to look for
+  record: cli.File?,  // the file to add the questions and answers to, if not answers.jsonl
 }
 
-Options is cli.Cli { plan as "PLAN" }
+Options is cli.Cli { plan as "PLAN", record as "--record FILE" }
 
 fn main() -> u8 {
   options = cli.read<Options>("answer-once") catch e { return cli.report(e) }
   source = io.read(options.plan.path()) catch e { return io.report(2, "answer-once: {e}") }
   work = plan.parse(source) catch e { return io.report(2, "answer-once: {options.plan}: {e}") }
 
-  outcome = with Scripts = Pipes.new() { session.run(work) }
+  record_path: Path = options.record?.path() else "answers.jsonl"
+  outcome = with Scripts = Pipes.new() { session.run(work, Record.open(record_path)) } catch e {
+    return io.report(2, "answer-once: {e}")
+  }
+
   match outcome {
     :all_finished => 0
     :some_failed => 1
+    :record_incomplete => 3
   }
 }

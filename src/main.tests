@@ -23,3 +23,12 @@ test "a missing or wrong plan starts nothing" with scenarios {
     expect result.exit_code == 2 and result.stderr.contains("\"a b\" can't name a script")
   })
 }
+
+test "a record that can't be written starts nothing" with scenarios {
+  with_plan(`{"scripts": {"a": "true"}, "prompts": []}`, () => {
+    result = run_command("plan.json --record nowhere/record")
+    expect result.exit_code == 2
+      and result.stdout == ""
+      and result.stderr.contains("nowhere/record")
+  })
+}

@@ -9,6 +9,7 @@ import ./desk { Ask, Choice, Desk, Question }
 import ./display
 import ./plan { Plan }
 import ./prompts { Prompt }
+import ./record { Record }
 import ./scripts { Ending, Event, Scripts }
 import ./transcript { Transcript }
 
@@ -43,6 +44,7 @@ type Session {
   prompts: List<Prompt>,
   scripts: Map<Text, Script> = Map(),
   desk: Desk,
+  record: Record,
   gathering: Gathering? = none,
   wants_whole_queue: Bool = false,
   typed: LineReader,
@@ -51,12 +53,14 @@ type Session {
   unprinted: Text = "",
 }
 
-pub type Outcome = all_finished | some_failed
+pub type Outcome = all_finished | some_failed | record_incomplete
 
-pub fn run(plan: Plan) -> Outcome {
+// Fails only before any script has started.
+pub fn run(plan: Plan, take record: Record) -> Outcome {
   var session = Session {
     prompts: plan.prompts,
     desk: Desk.new(),
+    record,
     typed: LineReader.new(system.no_limit),
   }
 
@@ -64,12 +68,16 @@ pub fn run(plan: Plan) -> Outcome {
   while session.scripts.any((_, script) => script.state is not :ended(_)) {
     session.print()
     session.run_round()
+    if session.record.has_new_entries { _ = session.save_record() }
   }
 
   session.finish()
 }
 
 fn Session.start(edit self, plan: Plan) {
+  for name, shell_line in plan.scripts { @record.note_script(:started, name, shell_line) }
+  @record.save()
+
   kept_lines = max(@prompts.map(prompt => prompt.context_lines).max() else 0, failure_lines)
   for name, shell_line in plan.scripts {
     @scripts[name] = Script { transcript: Transcript.new(kept_lines) }
@@ -110,16 +118,35 @@ fn Session.time_until_due(self) -> Duration {
 }
 
 fn Session.finish(edit self) -> Outcome {
+  is_saved = @save_record()
   failed = @scripts.keys().filter(name => @scripts[name].state is not :ended(:exited(0)))
   @unprinted += display.summary(@scripts.size, failed)
   @print()
-  if failed.is_empty() { :all_finished } else { :some_failed }
+  if not is_saved {
+    :record_incomplete
+  } else if failed.is_empty() {
+    :all_finished
+  } else {
+    :some_failed
+  }
+}
+
+fn Session.save_record(edit self) -> Bool {
+  @record.save() catch e {
+    @say("The record can't be saved: {e}")
+    return false
+  }
+
+  true
 }
 
 fn Session.say(edit self, line: Str) { @unprinted += "{line}\n" }
 
 fn Session.print(edit self) {
-  if not @unprinted.is_empty() { io.write_stdout(replace(edit @unprinted, "")) }
+  if @unprinted.is_empty() { return }
+
+  // Nobody may answer a listing that couldn't be shown.
+  io.write_stdout(replace(edit @unprinted, "")) catch _ { @has_operator = false }
 }
 
 fn Session.handle_event(edit self, event: Event) {
@@ -132,6 +159,7 @@ fn Session.handle_event(edit self, event: Event) {
     :ended(name, ending) => {
       @withdraw(name)
       @scripts[name].state = :ended(ending)
+      @record.note_script(:ended, name, display.ending(ending))
       @say("{name} {display.ending(ending)}")
       if ending is not :exited(0) { @show_tail(name, failure_lines) }
     }
@@ -152,7 +180,7 @@ fn Session.spot_questions(edit self, now: MonotonicTime) {
 }
 
 fn Session.enqueue(edit self, name: Str, ask: Ask) {
-  _ = @desk.add(name, ask)
+  @record.note_question(:asked, @desk.add(name, ask))
   @scripts[name].transcript.mark_seen()
   now = Clock.monotonic()
   @gathering = Gathering { first_asked: @gathering?.first_asked else now, last_asked: now }
@@ -163,6 +191,7 @@ fn Session.withdraw(edit self, name: Str) {
   @scripts[name].settles_at = none
   question = @desk.question_of(name) else return
   if @desk.is_listed(question) { @say("{name} left its question unanswered") }
+  @record.note_question(:withdrawn, question)
   @desk.withdraw(name)
 }
 
@@ -183,7 +212,7 @@ fn Session.show_tail(edit self, name: Str, count: Size) {
 
 // A line counts only once it has ended, since half of an answer may be another answer.
 fn Session.handle_input(edit self, take bytes: List<u8>) {
-  while @typed.next_from_buffer(edit bytes, false) {
+  while (@typed.next_from_buffer(edit bytes, false) catch _ { panic("lines have no limit") }) {
     command = commands.parse(@typed.line()) catch mistake {
       @say(mistake.message)
       continue
@@ -206,6 +235,15 @@ fn Session.answer(edit self, number: Int, choice: Choice, text: Answer) {
     return @say(display.refusal(number, refusal))
   }
 
+  @record.save_sending(reach.recipients, text) catch e {
+    for question in reach.recipients {
+      @record.note_question(:not_sent, question)
+      @enqueue(question.script, question.ask)
+    }
+
+    return @say("Nothing was sent, since it couldn't be recorded: {e}")
+  }
+
   receipts = delivery.send(reach.recipients, text)
   for at, question in reach.recipients { @settle(question, receipts[at]) }
 
@@ -215,9 +253,16 @@ fn Session.answer(edit self, number: Int, choice: Choice, text: Answer) {
 
 fn Session.settle(edit self, question: Question, receipt: Receipt) {
   match receipt {
-    :read(received) => @scripts[question.script].transcript.echo(received)
-    // It may just be slow. If it has moved on, its next output withdraws this.
-    :unread => @enqueue(question.script, question.ask)
-    :moved_on => {}
+    :read(received) => {
+      @record.note_question(:answered, question, received)
+      @scripts[question.script].transcript.echo(received)
+    }
+    :unread => {
+      @record.note_question(:taken_back, question)
+
+      // It may just be slow. If it has moved on, its next output withdraws this.
+      @enqueue(question.script, question.ask)
+    }
+    :moved_on => @record.note_question(:not_sent, question)
   }
 }

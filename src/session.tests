@@ -1,10 +1,15 @@
 // Whole sessions, with fake scripts and simulated time. The scripts in test/ use real ones.
-import system { FakeStdin, FakeStdout }
+import clock { FakeRandom }
+import json
+import system { FakeDisk, FakeStdin, FakeStdout }
 import ./fake_scripts { FakeMachine, FakeScripts, Machine, Step }
 import ./prompts { Prompt }
+import ./record { Entry }
 
 with Machine = FakeMachine.new(),
   Scripts = FakeScripts {},
+  Fs, Disk, FileInfo, FileControl = FakeDisk.new(),
+  Random = FakeRandom.new(),
   Stdout, Console = FakeStdout.new(),
   Stdin = FakeStdin { input: [], stays_open: true }
 
@@ -13,10 +18,12 @@ const drop: List<Step> = [:print("Drop logs? "), :read(1h)]
 
 fn run_scripts(programs: [(Text, List<Step>)]) -> Outcome {
   for (name, steps) in programs { Machine.define(name, steps) }
-  run(Plan {
+  plan = Plan {
     scripts: Map.of(programs, ((name, _)) => (name, Text())),
     prompts: [Prompt { wording: "Restart?" }, Prompt { wording: "Drop *?", destructive: true }],
-  })
+  }
+
+  run(plan, Record.open("record"))
 }
 
 // Everything after the greeting.
@@ -112,4 +119,56 @@ test "scripts that got different answers are asked their next question apart" {
   _ = run_scripts([("a", restart + restart), ("b", restart + restart), ("c", restart + restart)])
   expect screen().contains("[2] a (1 script)\n    | Restart? no\n")
   expect screen().contains("[3] b c (2 scripts)\n    | Restart? yes\n")
+}
+
+fn entries() -> List<Entry> {
+  io.read_text("record").lines().map(line => json.decode<Entry>(line))
+}
+
+fn history(script: Str) -> Text {
+  own = entries().filter(entry => entry.script == script)
+  steps = own.map(entry => {
+    subject = entry.answer else entry.wording
+    if subject is some(text) { "{entry.event.name} {text}" } else { Text(entry.event.name) }
+  })
+
+  steps.join(", ")
+}
+
+test "the record shows who was asked what, and what they got" {
+  Stdin.after(2s, "1: yes\n")
+  _ = run_scripts([("a", restart), ("b", [:print("Restart? "), :sleep(1m)])])
+  expect history("a") == "started, asked Restart?, sending yes, answered yes, ended"
+  expect history("b")
+    == "started, asked Restart?, sending yes, taken_back Restart?, asked Restart?, "
+      + "withdrawn Restart?, ended"
+}
+
+// Runs one script that asks a question, while the record can't be written for a time.
+fn run_with_locked_record(from: Duration, length: Duration) -> Outcome {
+  tasks.cancel_when(
+    () => run_scripts([("a", restart)]),
+    () => {
+      _ = tasks.sleep(from)
+      lock = io.lock("record") catch e { panic("{e}") }
+      _ = tasks.sleep(length)
+      _ = take lock
+      _ = tasks.sleep(forever)
+    },
+  )
+}
+
+test "an answer that can't be recorded isn't sent, and can be given again later" {
+  Stdin.after(10s, "1: lost\n")
+  Stdin.after(1m, "2: kept\n")
+  expect run_with_locked_record(5s, 30s) == :all_finished
+  expect Machine.answers() == "a=kept"
+  expect history("a")
+    == "started, asked Restart?, sending lost, not_sent Restart?, asked Restart?, "
+      + "sending kept, answered kept, ended"
+}
+
+test "a record that's still unsaved at the end is reported" {
+  expect run_with_locked_record(5s, 2h) == :record_incomplete
+  expect screen().contains("The record can't be saved")
 }

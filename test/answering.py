@@ -21,6 +21,19 @@ class Answering(Case):
         self.expect_exit(0)
         self.assertEqual([self.read(name) for name in "xyz"], ["yes\n", "n" * 4095 + "\n", "yes\n"])
 
+    def test_the_record_is_private_and_has_the_answer_before_the_script_does(self):
+        self.start({"x": "echo Done; " + RESTART + "cp answers.jsonl copy"}, PROMPTS)
+        self.type(self.expect_listing(1, "Restart?") + ": yes")
+        self.expect_exit(0)
+        self.assertRegex(self.read("copy"), '"sending".*"answer":"yes"')
+        self.assertEqual(os.stat("answers.jsonl").st_mode & 0o777, 0o600)
+        [asked] = self.recorded("asked")
+        del asked["time"]
+        self.assertEqual(asked, {
+            "event": "asked", "script": "x", "question": 1,
+            "wording": "Restart?", "context": ["Done"], "kind": "ordinary",
+        })
+
     def test_a_script_that_silently_gave_up_does_not_read_it_at_the_next_prompt(self):
         give_up = "printf 'Restart? '; until [ -e go ]; do sleep 0.01; done; echo; "
         self.start({"x": give_up + DROP + 'echo "$b" > x'}, PROMPTS)

@@ -41,6 +41,10 @@ class Case(unittest.TestCase):
         with open(path) as file:
             return file.read()
 
+    def recorded(self, event):
+        entries = map(json.loads, self.read("answers.jsonl").splitlines())
+        return [entry for entry in entries if entry["event"] == event]
+
     def expect(self, pattern):
         """Waits for the pattern to be printed after the last one that was expected."""
         deadline = time.monotonic() + PATIENCE

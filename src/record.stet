@@ -1,0 +1,74 @@
+// The record of who was asked what and which answer they got: a file with a line of JSON for each
+// event.
+import file_details
+import io
+import json { Json }
+import ./desk { Kind, Question }
+
+// How long to wait for another run that's adding to the same file.
+const lock_patience = 2s
+
+// `sending` is saved before an answer leaves. One of the next three then says what became of it.
+pub type Event = started | asked | withdrawn | sending | answered | taken_back | not_sent | ended
+
+pub data Entry is Json {
+  time: Moment,
+  event: Event,
+  script: Text,
+  question: Int? = none,
+  wording: Text? = none,
+  context: List<Text>? = none,
+  kind: Kind? = none,
+  answer: Text? = none,
+  detail: Text? = none,
+}
+
+// Entries that can't be saved are kept, and saved with the next ones.
+pub type Record {
+  path: Path,
+  unsaved: List<Entry> = [],
+  pub readonly has_new_entries: Bool = false,
+}
+
+// Answers may be secrets, so a new file is private.
+pub fn Record.open(path: Path) -> Record {
+  file_details.append(path, [], 0o600)
+  Record { path }
+}
+
+pub fn Record.note_script(edit self, event: Event, script: Str, detail: Str) {
+  @add(Entry { time: Clock.now(), event, script, detail })
+}
+
+pub fn Record.note_question(edit self, event: Event, question: Question, answer: Text? = none) {
+  is_first_mention = event is :asked
+  @add(Entry {
+    time: Clock.now(),
+    event,
+    script: question.script,
+    question: question.id,
+    wording: question.ask.wording,
+    context: if is_first_mention { question.ask.context } else { none },
+    kind: if is_first_mention { question.ask.kind } else { none },
+    answer,
+  })
+}
+
+fn Record.add(edit self, take entry: Entry) {
+  @unsaved.push(entry)
+  @has_new_entries = true
+}
+
+// Once this returns, the record shows the answer even after a power cut.
+pub fn Record.save_sending(edit self, questions: [Question], answer: Text) {
+  for question in questions { @note_question(:sending, question, answer) }
+  @save()
+}
+
+pub fn Record.save(edit self) {
+  @has_new_entries = false
+  if @unsaved.is_empty() { return }
+  lines = @unsaved.map(entry => json.encode(entry) + "\n").join("")
+  io.append_lines(@path, lines, wait: lock_patience)
+  @unsaved.clear()
+}
