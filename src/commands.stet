@@ -8,7 +8,12 @@ const max_answer_bytes = 4095
 pub type Answer = Text
   where it.size <= max_answer_bytes and it.bytes.all(b => b >= ' ' and b != 127)
 
-pub type Command = answer(number: Int, choice: Choice, text: Answer) | list | help
+pub type Command =
+  | answer(number: Int, choice: Choice, text: Answer)
+  | list
+  | stop(Text)
+  | quit
+  | help
 
 pub table Mistake | message: Str {
   unknown         | "That isn't a command. An answer looks like \"1: yes\", and \"help\" has the rest."
@@ -22,6 +27,8 @@ pub const help = """
   3 except NAME...: TEXT   answer all but these, which keep waiting
   3:                       answer with an empty line
   list, or just Enter      show every question that's waiting
+  stop NAME                stop a script
+  quit                     stop them all
   """
 
 const separators = ascii_set(" \t,")
@@ -34,6 +41,8 @@ pub fn parse(bytes: [u8]) -> Command {
 
   match words {
     [] | ["list"] => :list
+    ["stop", name] => :stop(name)
+    ["quit"] => :quit
     ["help"] => :help
     else => fail Mistake.unknown
   }

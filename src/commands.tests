@@ -25,5 +25,7 @@ test "an answer can't hide a second one, or outgrow one write" {
 
 test "the other commands" {
   expect parse(each("", " ", "list")) == :list
+  expect parse("stop acme") == :stop("acme") and parse("quit") == :quit
+  expect parse(each("stop", "stop a b", "quit a")) fails :unknown
   expect parse("help") == :help
 }

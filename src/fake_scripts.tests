@@ -29,6 +29,7 @@ pub shared port Machine = FakeMachine {
   offer,
   has_read_offer,
   end_offer,
+  stop,
   answers,
 }
 
@@ -59,6 +60,10 @@ fn FakeMachine.has_read_offer(edit self, name: Str) -> Bool {
 fn FakeMachine.end_offer(edit self, name: Str) -> Size {
   @running[name].is_held = false
   if @running[name].input.take() is some(unread) { unread.size + 1 } else { 0 }
+}
+
+fn FakeMachine.stop(edit self, name: Str) {
+  if @running.swap_remove(name) is not none { @events.push(:ended(name, :stopped)) }
 }
 
 // Takes every step that's due.
@@ -114,4 +119,6 @@ pub FakeScripts is Scripts {
   fn has_read_offer(self, name: Str) -> Bool { Machine.has_read_offer(name) }
 
   fn end_offer(self, name: Str) -> Size { Machine.end_offer(name) }
+
+  fn stop(self, name: Str) { Machine.stop(name) }
 }

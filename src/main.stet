@@ -1,8 +1,9 @@
-// answer-once PLAN [--record FILE]
+// answer-once PLAN [--record FILE] [--grace DURATION]
 //
 // Runs the plan's scripts, and lets one operator answer their matching questions together.
 import cli
 import io
+import sockets
 import ./pipes { Pipes }
 import ./plan
 import ./record { Record }
@@ -11,11 +12,17 @@ import ./session
 
 // Runs many scripts, and lets you answer their matching questions together.
 data Options {
-  plan: cli.File,     // a JSON file of the scripts to run and the prompts to look for
-  record: cli.File?,  // the file to add the questions and answers to, if not answers.jsonl
+  plan: cli.File,      // a JSON file of the scripts to run and the prompts to look for
+  record: cli.File?,   // the file to add the questions and answers to, if not answers.jsonl
+  grace: Grace = 30s,  // how long a script that's stopped has to clean up
 }
 
-Options is cli.Cli { plan as "PLAN", record as "--record FILE" }
+// The runtime kills what's left of a script a minute after it was told to stop.
+type Grace = Duration where 0s <= it <= 1m
+
+Options is cli.Cli {
+  plan as "PLAN", record as "--record FILE", grace as "--grace DURATION"
+}
 
 fn main() -> u8 {
   options = cli.read<Options>("answer-once") catch e { return cli.report(e) }
@@ -23,7 +30,9 @@ fn main() -> u8 {
   work = plan.parse(source) catch e { return io.report(2, "answer-once: {options.plan}: {e}") }
 
   record_path: Path = options.record?.path() else "answers.jsonl"
-  outcome = with Scripts = Pipes.new() { session.run(work, Record.open(record_path)) } catch e {
+  outcome = sockets.receive_signals([:int, :term, :hup], signals => {
+    with Scripts = Pipes.new(options.grace) { session.run(work, Record.open(record_path), signals) }
+  }) catch e {
     return io.report(2, "answer-once: {e}")
   }
 

@@ -83,11 +83,15 @@ fn Link.take_output(edit self, max_bytes: Size) -> List<u8> {
 
 pub type Pipes {
   processes: Children<Text>,
+  // How long a script has to clean up, between SIGTERM and SIGKILL.
+  grace: Duration,
   links: Map<Text, Link> = Map(),
   failed_starts: List<Event> = [],
 }
 
-pub fn Pipes.new() -> Pipes { Pipes { processes: Children<Text>.new(max_queued_bytes: 0) } }
+pub fn Pipes.new(grace: Duration) -> Pipes {
+  Pipes { processes: Children<Text>.new(max_queued_bytes: 0), grace }
+}
 
 pub Pipes is Scripts {
   fn start(edit self, name: Str, shell_line: Str) -> Scripts.start {
@@ -110,7 +114,8 @@ pub Pipes is Scripts {
     }
 
     started = exec.start(exec.any_shell("/bin/sh", shell_line), options)
-    if not @processes.add(name, started) { panic("a plan's names are all different") }
+    is_new = @processes.add(name, started, stop: exec.StopOptions { grace: @grace })
+    if not is_new { panic("a plan's names are all different") }
     @links[name] = link
     :tried
   }
@@ -163,6 +168,8 @@ pub Pipes is Scripts {
     link.remove_filler()
     unread.size
   }
+
+  fn stop(edit self, name: Str) { @processes.stop(name) }
 }
 
 fn ending_of(status: exec.ExitStatus) -> Ending {

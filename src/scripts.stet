@@ -25,4 +25,7 @@ pub port Scripts {
 
   // Takes back the bytes that the script hasn't read, and returns how many they were.
   end_offer(name: Str) -> Size
+
+  // Asks the script and all that it started to stop, and kills them if they take too long.
+  stop(name: Str)
 }

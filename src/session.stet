@@ -1,8 +1,11 @@
 // The event loop. It owns all the state, and runs until every script has ended.
 import io
+import printf
+import sockets { SignalQueue }
 import streams { LineReader }
 import system
 import tasks
+import unix
 import ./commands { Answer, Command }
 import ./delivery { Receipt }
 import ./desk { Ask, Choice, Desk, Question }
@@ -21,10 +24,13 @@ const settle_time = 100ms
 const gather_time = 500ms
 const max_gather_time = 3s
 
+// People press Ctrl-C to drop a half-typed line, so it takes two within this time to quit.
+const confirm_time = 3s
+
 // How many of its last lines are shown when a script fails.
 const failure_lines = 5
 
-type State = running | ended(Ending)
+type State = running | stopping | ended(Ending)
 
 type Script {
   transcript: Transcript,
@@ -49,6 +55,7 @@ type Session {
   wants_whole_queue: Bool = false,
   typed: LineReader,
   has_operator: Bool = true,
+  interrupted_at: MonotonicTime? = none,
   // What's to be printed at the end of this round.
   unprinted: Text = "",
 }
@@ -56,7 +63,7 @@ type Session {
 pub type Outcome = all_finished | some_failed | record_incomplete
 
 // Fails only before any script has started.
-pub fn run(plan: Plan, take record: Record) -> Outcome {
+pub fn run(plan: Plan, take record: Record, signals: SignalQueue) -> Outcome {
   var session = Session {
     prompts: plan.prompts,
     desk: Desk.new(),
@@ -67,7 +74,7 @@ pub fn run(plan: Plan, take record: Record) -> Outcome {
   session.start(plan)
   while session.scripts.any((_, script) => script.state is not :ended(_)) {
     session.print()
-    session.run_round()
+    session.run_round(signals)
     if session.record.has_new_entries { _ = session.save_record() }
   }
 
@@ -87,20 +94,29 @@ fn Session.start(edit self, plan: Plan) {
   @say("Running {@scripts.size.with_noun("script", "scripts")}. Type \"help\" for the commands.")
 }
 
-fn Session.run_round(edit self) {
+fn Session.run_round(edit self, signals: SignalQueue) {
   (patience, has_operator) = (@time_until_due(), @has_operator)
-  (_, input, _) =
-    tasks.race(() => Scripts.wait(), () => read_input(has_operator), () => tasks.sleep(patience))
+  (_, input, signal) = tasks.race(
+    () => Scripts.wait(),
+    () => read_input(has_operator),
+    () => signals.next(wait: patience),
+  )
 
   // The time is taken first, so that a script only counts as quiet if it was polled after that.
   now = Clock.monotonic()
   for event in Scripts.poll() { @handle_event(event) }
   @spot_questions(now)
+  if signal is some(kind) { @handle_signal(kind, now) }
   match take input {
     :ok(bytes) => @handle_input(bytes)
-    :closed | :failed(_) | :malformed => @has_operator = false
+    :closed if Terminal.is_terminal(:input) => @drop_typing("To stop every script, type \"quit\".")
+    :closed | :failed(_) | :malformed => @lose_operator()
     // A listing is only made when no input is waiting, so nothing typed ahead can answer it unseen.
     :timed_out | :canceled => @show_queue_if_due(now)
+  }
+
+  if not @has_operator {
+    for question in copy @desk.open { @stop(question.script) }
   }
 }
 
@@ -111,7 +127,8 @@ fn read_input(has_operator: Bool) -> Stdin.read {
 }
 
 fn Session.time_until_due(self) -> Duration {
-  if @wants_whole_queue { return 0s }
+  has_unanswerable = not @has_operator and not @desk.open.is_empty()
+  if @wants_whole_queue or has_unanswerable { return 0s }
   var due = @scripts.filter_map((_, script) => script.settles_at)
   if @gathering is some(gathering) { due.push(gathering.ends_at()) }
   if due.min() is some(first) { max(first - Clock.monotonic(), 0s) } else { forever }
@@ -146,7 +163,7 @@ fn Session.print(edit self) {
   if @unprinted.is_empty() { return }
 
   // Nobody may answer a listing that couldn't be shown.
-  io.write_stdout(replace(edit @unprinted, "")) catch _ { @has_operator = false }
+  io.write_stdout(replace(edit @unprinted, "")) catch _ { @lose_operator() }
 }
 
 fn Session.handle_event(edit self, event: Event) {
@@ -226,6 +243,8 @@ fn Session.obey(edit self, command: Command) {
   match command {
     :answer(number, choice, text) => @answer(number, choice, text)
     :list => @wants_whole_queue = true
+    :stop(name) => if @is_script(name) { @stop(name) }
+    :quit => @stop_all()
     :help => @say(commands.help)
   }
 }
@@ -264,5 +283,57 @@ fn Session.settle(edit self, question: Question, receipt: Receipt) {
       @enqueue(question.script, question.ask)
     }
     :moved_on => @record.note_question(:not_sent, question)
+  }
+}
+
+// Says so if it isn't.
+fn Session.is_script(edit self, name: Str) -> Bool {
+  if not @scripts.has(name) {
+    @say("There is no script named {printf.replace_control_chars(name)}.")
+  }
+
+  @scripts.has(name)
+}
+
+fn Session.handle_signal(edit self, kind: unix.SignalKind, now: MonotonicTime) {
+  is_confirmed = @interrupted_at is some(earlier) and now - earlier <= confirm_time
+  if kind is :hup {
+    @lose_operator()
+  } else if kind is :int and not is_confirmed {
+    @interrupted_at = now
+    @drop_typing("\nTo stop every script, press Ctrl-C again.")
+  } else {
+    @stop_all()
+  }
+}
+
+fn Session.drop_typing(edit self, hint: Str) {
+  @typed = LineReader.new(system.no_limit)
+  @say(hint)
+}
+
+// The scripts run on, since a prompt is a safer place to stop than the middle of a step.
+fn Session.lose_operator(edit self) {
+  if replace(edit @has_operator, false) {
+    @say("No more answers can be given, so each script will be stopped at its next question.")
+  }
+}
+
+fn Session.stop_all(edit self) {
+  for name in @scripts.keys() {
+    if @scripts[name].state is not :ended(_) { @stop(name) }
+  }
+}
+
+fn Session.stop(edit self, name: Str) {
+  @withdraw(name)
+  match @scripts[name].state {
+    :running => {
+      @scripts[name].state = :stopping
+      Scripts.stop(name)
+      @say("Stopping {name}")
+    }
+    :stopping => @say("{name} is already stopping")
+    :ended(_) => @say("{name} has already ended")
   }
 }

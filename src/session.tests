@@ -1,7 +1,9 @@
 // Whole sessions, with fake scripts and simulated time. The scripts in test/ use real ones.
 import clock { FakeRandom }
 import json
+import sockets { FakeSignals }
 import system { FakeDisk, FakeStdin, FakeStdout }
+import unix { FakeTerminal }
 import ./fake_scripts { FakeMachine, FakeScripts, Machine, Step }
 import ./prompts { Prompt }
 import ./record { Entry }
@@ -9,6 +11,8 @@ import ./record { Entry }
 with Machine = FakeMachine.new(),
   Scripts = FakeScripts {},
   Fs, Disk, FileInfo, FileControl = FakeDisk.new(),
+  Signals = FakeSignals.new(),
+  Terminal = FakeTerminal { attached: false },
   Random = FakeRandom.new(),
   Stdout, Console = FakeStdout.new(),
   Stdin = FakeStdin { input: [], stays_open: true }
@@ -23,7 +27,7 @@ fn run_scripts(programs: [(Text, List<Step>)]) -> Outcome {
     prompts: [Prompt { wording: "Restart?" }, Prompt { wording: "Drop *?", destructive: true }],
   }
 
-  run(plan, Record.open("record"))
+  sockets.receive_signals([:int, :term, :hup], signals => run(plan, Record.open("record"), signals))
 }
 
 // Everything after the greeting.
@@ -171,4 +175,36 @@ test "an answer that can't be recorded isn't sent, and can be given again later"
 test "a record that's still unsaved at the end is reported" {
   expect run_with_locked_record(5s, 2h) == :record_incomplete
   expect screen().contains("The record can't be saved")
+}
+
+test "a script that's stopped leaves its group" {
+  Stdin.after(10s, "stop b\nstop nobody\n1: yes\n")
+  expect run_scripts([("a", restart), ("b", restart)]) == :some_failed
+  expect Machine.answers() == "a=yes" and screen().contains("There is no script named nobody.")
+  expect screen().ends_with("1 of 2 scripts finished. These didn't: b\n")
+}
+
+test "quit, SIGTERM or two Ctrl-Cs stop every script" {
+  match each(0..3) {
+    0 => Stdin.after(10s, "quit\n")
+    1 => Signals.after(10s, :term)
+    else => for time in [10s, 11s] { Signals.after(time, :int) }
+  }
+
+  _ = run_scripts([("asking", restart), ("busy", [:sleep(1m)]), ("done", [])])
+  expect screen().ends_with("These didn't: asking busy\n")
+}
+
+test "one Ctrl-C only drops what was being typed" {
+  Stdin.after(5s, "1: ye")
+  for time in [10s, 20s] { Signals.after(time, :int) }
+  Stdin.after(30s, "1: no\n")
+  expect run_scripts([("a", restart)]) == :all_finished and Machine.answers() == "a=no"
+}
+
+test "without an operator, each script runs on until it asks something" {
+  if each(true, false) { Signals.after(10s, :hup) } else { Stdin.stays_open = false }
+  _ = run_scripts([("now", restart), ("later", [:sleep(1m)] + drop), ("never", [:sleep(2m)])])
+  expect Machine.answers() == "" and screen().ends_with("These didn't: now later\n")
+  expect history("later") == "started, asked Drop logs?, withdrawn Drop logs?, ended"
 }
