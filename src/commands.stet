@@ -11,6 +11,9 @@ pub type Answer = Text
 pub type Command =
   | answer(number: Int, choice: Choice, text: Answer)
   | list
+  | scripts
+  | tail(Text)
+  | queue(Text)
   | stop(Text)
   | quit
   | help
@@ -27,6 +30,9 @@ pub const help = """
   3 except NAME...: TEXT   answer all but these, which keep waiting
   3:                       answer with an empty line
   list, or just Enter      show every question that's waiting
+  scripts                  show what each script is doing
+  tail NAME                show the last lines that a script printed
+  queue NAME               make a question of a prompt that wasn't declared
   stop NAME                stop a script
   quit                     stop them all
   """
@@ -41,6 +47,9 @@ pub fn parse(bytes: [u8]) -> Command {
 
   match words {
     [] | ["list"] => :list
+    ["scripts"] => :scripts
+    ["tail", name] => :tail(name)
+    ["queue", name] => :queue(name)
     ["stop", name] => :stop(name)
     ["quit"] => :quit
     ["help"] => :help

@@ -27,5 +27,7 @@ test "the other commands" {
   expect parse(each("", " ", "list")) == :list
   expect parse("stop acme") == :stop("acme") and parse("quit") == :quit
   expect parse(each("stop", "stop a b", "quit a")) fails :unknown
+  expect parse("tail a") == :tail("a") and parse("queue a") == :queue("a")
+  expect parse("scripts") == :scripts
   expect parse("help") == :help
 }

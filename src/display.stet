@@ -3,8 +3,14 @@ import printf
 import ./delivery { Receipt }
 import ./desk { Kind, Listing, Question, Reach, Refusal }
 import ./scripts { Ending }
+import ./transcript { Line }
 
 pub fn quoted(lines: [Text]) -> Text { lines.map(line => "    | {line}\n").join("") }
+
+pub fn running(quiet_for: Duration, lines: [Line]) -> Text {
+  status = "is running, quiet for {quiet_for.seconds()}s"
+  if lines.last() is some(line) { "{status}: {line.text()}" } else { status }
+}
 
 pub fn ending(how: Ending) -> Text {
   match how {

@@ -55,3 +55,13 @@ pub fn spot(declared: [Prompt], lines: [Line]) -> Ask? {
 
   Ask { wording, context: context.map(line => line.text()), kind }
 }
+
+// Takes a script's last line for a question, because the operator says that it's one.
+pub fn assume(declared: [Prompt], lines: [Line]) -> Ask {
+  claim result.kind is not :ordinary
+
+  var context = lines.map(line => line.text())
+  wording = context.pop() else "(it has printed nothing)"
+  is_destructive = classify(declared, wording) is some(found) and found.is_destructive
+  Ask { wording, context, kind: if is_destructive { :destructive } else { :undeclared } }
+}

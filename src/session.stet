@@ -27,14 +27,16 @@ const max_gather_time = 3s
 // People press Ctrl-C to drop a half-typed line, so it takes two within this time to quit.
 const confirm_time = 3s
 
-// How many of its last lines are shown when a script fails.
-const failure_lines = 5
+// How many of a script's last lines are shown by `tail`, and when it fails or is queued by hand.
+const tail_lines = 20
+const excerpt_lines = 5
 
 type State = running | stopping | ended(Ending)
 
 type Script {
   transcript: Transcript,
   state: State = :running,
+  quiet_since: MonotonicTime,
   // When to look for a prompt, if there's no more output by then.
   settles_at: MonotonicTime? = none,
 }
@@ -85,9 +87,13 @@ fn Session.start(edit self, plan: Plan) {
   for name, shell_line in plan.scripts { @record.note_script(:started, name, shell_line) }
   @record.save()
 
-  kept_lines = max(@prompts.map(prompt => prompt.context_lines).max() else 0, failure_lines)
+  kept_lines = max(@prompts.map(prompt => prompt.context_lines).max() else 0, tail_lines)
   for name, shell_line in plan.scripts {
-    @scripts[name] = Script { transcript: Transcript.new(kept_lines) }
+    @scripts[name] = Script {
+      transcript: Transcript.new(kept_lines),
+      quiet_since: Clock.monotonic(),
+    }
+
     _ = Scripts.start(name, shell_line)
   }
 
@@ -170,15 +176,17 @@ fn Session.handle_event(edit self, event: Event) {
   match event {
     :output(name, bytes) => {
       @withdraw(name)
-      @scripts[name].transcript.add(bytes)
-      @scripts[name].settles_at = Clock.monotonic() + settle_time
+      edit script = @scripts[name]
+      script.transcript.add(bytes)
+      script.quiet_since = Clock.monotonic()
+      script.settles_at = script.quiet_since + settle_time
     }
     :ended(name, ending) => {
       @withdraw(name)
       @scripts[name].state = :ended(ending)
       @record.note_script(:ended, name, display.ending(ending))
       @say("{name} {display.ending(ending)}")
-      if ending is not :exited(0) { @show_tail(name, failure_lines) }
+      if ending is not :exited(0) { @show_tail(name, excerpt_lines) }
     }
   }
 }
@@ -218,7 +226,10 @@ fn Session.show_queue_if_due(edit self, now: MonotonicTime) {
 
   listings = @desk.list(if @wants_whole_queue { :all } else { :changed })
   for listing in listings { @unprinted += display.listing(listing) }
-  if @wants_whole_queue and listings.is_empty() { @say("No questions are waiting.") }
+  if @wants_whole_queue and listings.is_empty() {
+    @say("No questions are waiting. Type \"scripts\" to see what each one is doing.")
+  }
+
   (@gathering, @wants_whole_queue) = (none, false)
 }
 
@@ -243,6 +254,9 @@ fn Session.obey(edit self, command: Command) {
   match command {
     :answer(number, choice, text) => @answer(number, choice, text)
     :list => @wants_whole_queue = true
+    :scripts => for name in @scripts.keys() { @say("{name} {@status(name)}") }
+    :tail(name) => if @is_script(name) { @show_tail(name, tail_lines) }
+    :queue(name) => if @is_script(name) { @queue_by_hand(name) }
     :stop(name) => if @is_script(name) { @stop(name) }
     :quit => @stop_all()
     :help => @say(commands.help)
@@ -284,6 +298,26 @@ fn Session.settle(edit self, question: Question, receipt: Receipt) {
     }
     :moved_on => @record.note_question(:not_sent, question)
   }
+}
+
+fn Session.status(self, name: Str) -> Text {
+  if @desk.question_of(name) is some(question) { return "is asking: {question.ask.wording}" }
+  script = @scripts[name]
+  match script.state {
+    :running => display.running(Clock.monotonic() - script.quiet_since, script.transcript.lines())
+    :stopping => "is stopping"
+    :ended(ending) => display.ending(ending)
+  }
+}
+
+// Without this, a script that's stuck at a prompt which nobody foresaw could only be stopped.
+fn Session.queue_by_hand(edit self, name: Str) {
+  if @scripts[name].state is :ended(_) or @desk.question_of(name) is not none {
+    return @say("{name} {@status(name)}")
+  }
+
+  lines = @scripts[name].transcript.lines()
+  @enqueue(name, prompts.assume(@prompts, lines.last_items(excerpt_lines)))
 }
 
 // Says so if it isn't.
@@ -333,7 +367,6 @@ fn Session.stop(edit self, name: Str) {
       Scripts.stop(name)
       @say("Stopping {name}")
     }
-    :stopping => @say("{name} is already stopping")
-    :ended(_) => @say("{name} has already ended")
+    :stopping | :ended(_) => @say("{name} {@status(name)}")
   }
 }

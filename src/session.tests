@@ -208,3 +208,25 @@ test "without an operator, each script runs on until it asks something" {
   expect Machine.answers() == "" and screen().ends_with("These didn't: now later\n")
   expect history("later") == "started, asked Drop logs?, withdrawn Drop logs?, ended"
 }
+
+test "the operator can see what each script is doing" {
+  Stdin.after(10500ms, "scripts\ntail busy\n")
+  _ = run_scripts([("a", restart), ("busy", [:print("one\ntwo"), :sleep(1m)]), ("bad", [:exit(3)])])
+  expect screen().contains("""
+    a is asking: Restart?
+    busy is running, quiet for 10s: two
+    bad failed with exit code 3
+        | one
+        | two
+    """)
+}
+
+test "an undeclared prompt can be queued by hand, once, and is answered alone" {
+  unforeseen: List<Step> = [:print("Disk is low\nGo on? "), :read(1h)]
+  Stdin.after(10s, "queue a\nqueue a\nqueue b\nqueue done\n")
+  Stdin.after(20s, "1: yes\n")
+  _ = run_scripts([("a", unforeseen), ("b", unforeseen), ("done", [])])
+  expect screen().contains("[1] a (not a declared prompt)\n    | Disk is low\n    > Go on?\n")
+  expect screen().contains("[2] b ") and not screen().contains("[3]")
+  expect Machine.answers() == "a=yes"
+}
