@@ -15,6 +15,9 @@ const max_pipe_bytes = 1 << 20
 // The number under which a script holds its own input open. It's above those that scripts use.
 const spare_descriptor = 63
 
+// How many pipes' worth of descriptors are left over for the rest of the program.
+const spare_pipes = 4
+
 // One page, which a pipe takes whole or not at all. A terminal shows nothing for these bytes.
 const filler: [u8; 4096] = [0; 4096]
 
@@ -87,15 +90,24 @@ pub type Pipes {
   grace: Duration,
   links: Map<Text, Link> = Map(),
   failed_starts: List<Event> = [],
+  // These only hold descriptors while the scripts start. Otherwise too large a plan would leave
+  // none for waiting on its scripts or for saving the record, and so nobody could be answered.
+  reserve: List<Pipe> = [],
 }
 
 pub fn Pipes.new(grace: Duration) -> Pipes {
   Pipes { processes: Children<Text>.new(max_queued_bytes: 0), grace }
 }
 
+fn Pipes.new_link(edit self) -> Link {
+  // Waiting on a script takes as many descriptors as a pipe does.
+  while @reserve.size <= @links.size + spare_pipes { @reserve.push(Pipe.new()) }
+  Link { input: Pipe.new(), output: Pipe.new() }
+}
+
 pub Pipes is Scripts {
   fn start(edit self, name: Str, shell_line: Str) -> Scripts.start {
-    link = (Link { input: Pipe.new(), output: Pipe.new() }) catch e {
+    link = @new_link() catch e {
       @failed_starts.push(:ended(name, :not_started(e.reason)))
       return :tried
     }
@@ -121,6 +133,7 @@ pub Pipes is Scripts {
   }
 
   fn wait(edit self) -> Scripts.wait {
+    @reserve.clear()
     has_unreported = @links.any((_, link) => not link.unreported.is_empty())
     if has_unreported or not @failed_starts.is_empty() { return :ready }
     outputs = @links.map((_, link) => link.output.reader.id())

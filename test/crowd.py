@@ -1,0 +1,53 @@
+#!/usr/bin/env python3
+"""Many real scripts at once."""
+import os
+import resource
+import time
+import unittest
+
+from harness import Case
+
+PROMPTS = [{"wording": "Restart?"}, {"wording": "Drop?", "destructive": True}]
+RESTART = "printf 'Restart? '; read -r a; "
+
+
+class Crowd(Case):
+    def test_forty_customers_are_answered_while_others_flood_their_output(self):
+        scripts = {f"c{n}": RESTART + f'echo "$a" > c{n}' for n in range(40)}
+        scripts["lines"] = "yes"
+        scripts["endless-line"] = "yes | tr -d '\\n'"
+        self.start(scripts, PROMPTS)
+        self.type(self.expect_listing(40, "Restart?") + " except c7: yes")
+        self.expect("^Still waiting: c7$")
+        self.type("quit")
+        self.expect_exit(1)
+        answered = {entry["script"] for entry in self.recorded("answered")}
+        self.assertEqual(answered, {f"c{n}" for n in range(40) if n != 7})
+
+    def test_scripts_that_give_up_just_as_the_answer_comes(self):
+        # Each stops waiting at its own moment after "go", some before the answer and some after.
+        self.start({
+            f"s{n}": "printf 'Restart? '; exec 3<&0; head -n 1 <&3 > got%d & " % n
+                     + f"until [ -e go ]; do sleep 0.01; done; sleep 0.{n * 3:03}; kill -9 $!; wait; "
+                     + f"printf 'Drop? '; read -r b; echo \"$b\" > s{n}"
+            for n in range(40)
+        }, PROMPTS)
+        number = self.expect_listing(40, "Restart?")
+        open("go", "w").close()
+        time.sleep(0.06)
+        self.type(f"{number}: yes")
+        for _ in range(40):
+            self.type(self.expect(r"^\[(\d+)\] \S+ \(DESTRUCTIVE\)")[1] + ": no")
+        self.expect_exit(0)
+        self.assertEqual([self.read(f"s{n}") for n in range(40)], ["no\n"] * 40)
+
+    def test_running_out_of_descriptors_fails_only_the_scripts_that_do_not_fit(self):
+        limit = lambda: resource.setrlimit(resource.RLIMIT_NOFILE, (128, 128))
+        self.start({f"s{n}": RESTART for n in range(40)}, PROMPTS, preexec_fn=limit)
+        self.expect("^s39 didn't start: ")
+        self.type(self.expect(r"^\[(\d+)\] s")[1] + ": yes")
+        self.expect('^Answered "yes": s')
+        self.expect_exit(1)
+
+
+unittest.main()
