@@ -11,12 +11,17 @@ type Wording = Text where is_wording(it), "must be one line that isn't blank"
 
 fn is_wording(text: Str) -> Bool { not text.is_blank() and not text.contains("\n") }
 
-// Only * is special, since so many prompts have a question mark. The match may start anywhere in
-// the line, since a prompt often follows a timestamp or an unfinished "Checking...".
-pub fn Prompt.matches(self, line: Str) -> Bool {
-  pattern = @wording.trim().replace("\\", "\\\\").replace("?", "\\?")
-  glob.matches_wildcard("*{pattern}", line)
+// The wording has to end the line, but may follow a timestamp or an unfinished "Checking...".
+pub fn Prompt.matches(self, line: Str) -> Bool { glob.matches_wildcard("*{@pattern()}", line) }
+
+// A destructive wording counts anywhere in a line, so "Drop *?" covers "Drop logs? [y/n]" even if
+// it's a broad "[y/n]" that spots that line.
+pub fn Prompt.marks_destructive(self, line: Str) -> Bool {
+  @destructive and glob.matches_wildcard("*{@pattern()}*", line)
 }
+
+// Only * is special, since so many prompts have a question mark.
+fn Prompt.pattern(self) -> Text { @wording.trim().replace("\\", "\\\\").replace("?", "\\?") }
 
 // What the declarations say about a line.
 data Match { is_destructive: Bool, context_lines: Size }
@@ -25,13 +30,13 @@ data Match { is_destructive: Bool, context_lines: Size }
 fn classify(declared: [Prompt], line: Str) -> Match? {
   claim (result is not none) == declared.any(prompt => prompt.matches(line))
   claim if result is some(found) {
-    found.is_destructive == declared.any(prompt => prompt.matches(line) and prompt.destructive)
+    found.is_destructive == declared.any(prompt => prompt.marks_destructive(line))
   }
 
   matching = declared.filter(prompt => prompt.matches(line))
   widest = try matching.max_by(prompt => prompt.context_lines)
   Match {
-    is_destructive: matching.any(prompt => prompt.destructive),
+    is_destructive: declared.any(prompt => prompt.marks_destructive(line)),
     context_lines: widest.context_lines,
   }
 }
@@ -39,7 +44,7 @@ fn classify(declared: [Prompt], line: Str) -> Match? {
 // Returns what a script is asking, if the last of its lines is a declared prompt.
 pub fn spot(declared: [Prompt], lines: [Line]) -> Ask? {
   claim if result is some(ask) and ask.kind is :ordinary {
-    every prompt in declared { not (prompt.destructive and prompt.matches(ask.wording)) }
+    every prompt in declared { not prompt.marks_destructive(ask.wording) }
   }
 
   wording = (try lines.last()).text()
@@ -62,6 +67,6 @@ pub fn assume(declared: [Prompt], lines: [Line]) -> Ask {
 
   var context = lines.map(line => line.text())
   wording = context.pop() else "(it has printed nothing)"
-  is_destructive = classify(declared, wording) is some(found) and found.is_destructive
+  is_destructive = declared.any(prompt => prompt.marks_destructive(wording))
   Ask { wording, context, kind: if is_destructive { :destructive } else { :undeclared } }
 }

@@ -49,3 +49,8 @@ test "a question with a line that was cut isn't grouped" {
   expect spot_in(each("Drop {long} Restart?", "{long}\nRestart?"))?.kind == :too_long
   expect spot_in("{long}\na\nb\nRestart?")?.kind == :ordinary
 }
+
+test "a destructive wording counts even if it doesn't end the line" {
+  expect spot_in("Drop users? Restart? ")?.kind == :destructive
+  expect spot_in("Drop users? [y/n] ") is none
+}
