@@ -199,7 +199,7 @@ fn Session.spot_questions(edit self, now: MonotonicTime) {
   for name in settled {
     edit script = @scripts[name]
     script.settles_at = none
-    if not script.transcript.has_news { continue }
+    if not script.transcript.has_news() { continue }
     if prompts.spot(@prompts, script.transcript.lines()) is some(ask) { @enqueue(name, ask) }
   }
 }

@@ -7,7 +7,12 @@ const max_line_bytes = 65_536
 const escape_byte = 0x1b
 const bell_byte = 0x07
 
-pub type Line { bytes: List<u8> = [], pub readonly is_cut: Bool = false }
+pub type Line {
+  bytes: List<u8> = [],
+  pub readonly is_cut: Bool = false,
+  // Something visible has been added to it since the last `mark_seen`.
+  is_new: Bool = false,
+}
 
 // Returns text that's safe to print. Other bytes are spelled out, and not replaced by one mark, so
 // that lines which differ only in those bytes still differ.
@@ -39,8 +44,6 @@ pub type Transcript {
   mode: Mode = :text,
   // A carriage return has come, so more text would replace the current line.
   is_at_margin: Bool = false,
-  // Something visible has been printed since the last `mark_seen`.
-  pub readonly has_news: Bool = false,
 }
 
 pub fn Transcript.new(kept_lines: Size) -> Transcript { Transcript { kept_lines } }
@@ -86,7 +89,7 @@ fn Transcript.add_text(edit self, byte: u8) {
     }
 
     @current.bytes.push(byte)
-    if not byte.is_space() { @has_news = true }
+    if not byte.is_space() { @current.is_new = true }
   }
 }
 
@@ -98,7 +101,15 @@ fn Transcript.end_line(edit self) {
   if @finished.size > @kept_lines { _ = @finished.pop_front() }
 }
 
-pub fn Transcript.mark_seen(edit self) { @has_news = false }
+// Returns whether the last line is one that hasn't been dealt with.
+pub fn Transcript.has_news(self) -> Bool {
+  if @current.is_blank() { @finished.last()?.is_new else false } else { @current.is_new }
+}
+
+pub fn Transcript.mark_seen(edit self) {
+  @current.is_new = false
+  if not @finished.is_empty() { @finished[@finished.size - 1].is_new = false }
+}
 
 // Adds an answer as a terminal would echo it, which makes it context for the next question.
 pub fn Transcript.echo(edit self, answer: Str) {

@@ -36,10 +36,18 @@ test "a very long line keeps its end, and is marked" {
 test "an answer is echoed, and neither it nor blank output is news" {
   var transcript = Transcript.new(3)
   transcript.add("Which? ")
-  expect transcript.has_news
+  expect transcript.has_news()
   transcript.echo("blue")
   transcript.add(" \n")
-  expect transcript.texts() == ["Which? blue"] and not transcript.has_news
+  expect transcript.texts() == ["Which? blue"] and not transcript.has_news()
+}
+
+test "a spinner that erases itself doesn't make news of the line above" {
+  var transcript = Transcript.new(3)
+  transcript.add("Restart? ")
+  transcript.echo("")
+  transcript.add("wait\r    \r")
+  expect transcript.texts() == ["Restart?"] and not transcript.has_news()
 }
 
 test "any output is safe to print, and reads the same however it's split" (pieces: List<List<u8>>) {
