@@ -4,11 +4,16 @@
 import cli
 import io
 import sockets
+import ./delivery
 import ./pipes { Pipes }
 import ./plan
 import ./record { Record }
 import ./scripts { Scripts }
 import ./session
+
+// The claims about answers are on these two functions, and there's no way around them.
+claim never uses Scripts.offer except [delivery.send]
+claim never uses delivery.send except [session.Session.answer]
 
 // Runs many scripts, and lets you answer their matching questions together.
 data Options {

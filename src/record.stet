@@ -61,6 +61,8 @@ fn Record.add(edit self, take entry: Entry) {
 
 // Once this returns, the record shows the answer even after a power cut.
 pub fn Record.save_sending(edit self, questions: [Question], answer: Text) {
+  claim if succeeds and not questions.is_empty() { io.append_lines returned _ }
+
   for question in questions { @note_question(:sending, question, answer) }
   @save()
 }

@@ -264,6 +264,16 @@ fn Session.obey(edit self, command: Command) {
 }
 
 fn Session.answer(edit self, number: Int, choice: Choice, text: Answer) {
+  // The answer goes once, to just those that the desk chose, and only after it has been recorded.
+  claim delivery.send.calls.size <= 1
+  claim before delivery.send(questions, sent) {
+    sent == text
+      and last Desk.answer(_, number, choice) returned chosen
+      and chosen.recipients == questions
+  }
+
+  claim before delivery.send(questions, sent) { Record.save_sending(_, questions, sent) returned _ }
+
   reach = @desk.answer(number, choice) catch refusal {
     return @say(display.refusal(number, refusal))
   }
