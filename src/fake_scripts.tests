@@ -11,14 +11,17 @@ type FakeScript {
   step_began: MonotonicTime,
   input: Text? = none,
   is_held: Bool = false,
+  last_printed: Text = "",
 }
+
+// A line that a script read, and what it had last printed.
+pub data Reading { script: Text, prompt: Text, line: Text }
 
 pub type FakeMachine {
   programs: Map<Text, List<Step>> = Map(),
   running: Map<Text, FakeScript> = Map(),
   events: List<Event> = [],
-  // Each line that a script has read, as "NAME=LINE".
-  received: List<Text> = [],
+  received: List<Reading> = [],
 }
 
 pub shared port Machine = FakeMachine {
@@ -30,6 +33,7 @@ pub shared port Machine = FakeMachine {
   has_read_offer,
   end_offer,
   stop,
+  readings,
   answers,
 }
 
@@ -43,7 +47,11 @@ fn FakeMachine.start(edit self, name: Str) {
 
 fn FakeMachine.take_events(edit self) -> List<Event> { replace(edit @events, []) }
 
-fn FakeMachine.answers(self) -> Text { @received.join(" ") }
+fn FakeMachine.readings(self) -> List<Reading> { @received }
+
+fn FakeMachine.answers(self) -> Text {
+  @received.map(reading => "{reading.script}={reading.line}").join(" ")
+}
 
 fn FakeMachine.offer(edit self, name: Str, answer: Text) -> Bool {
   if @events.any(event => event is :output(from, _) and from == name) { return false }
@@ -80,10 +88,13 @@ fn FakeMachine.try_step(edit self, name: Text, now: MonotonicTime) -> Bool {
   edit script = @running[name]
   match copy script.steps.first() else Step.exit(0) {
     :print(_) | :exit(_) if script.is_held => return false
-    :print(text) => @events.push(:output(name, text.bytes))
+    :print(text) => {
+      @events.push(:output(name, text.bytes))
+      script.last_printed = text
+    }
     :sleep(time) => if now < script.step_began + time { return false }
     :read(patience) => if script.input.take() is some(line) {
-      @received.push("{name}={line}")
+      @received.push(Reading { script: name, prompt: script.last_printed, line })
     } else if now < script.step_began + patience {
       return false
     }

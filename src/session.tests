@@ -230,3 +230,81 @@ test "an undeclared prompt can be queued by hand, once, and is answered alone" {
   expect screen().contains("[2] b ") and not screen().contains("[3]")
   expect Machine.answers() == "a=yes"
 }
+
+type Patience = waits | times_out | gives_up_silently
+
+data Stage { is_destructive: Bool, patience: Patience, pause: Moments }
+
+// Pauses are in thirds of a second, so that scripts and commands often cross.
+type Moments = Int where 0 <= it <= 6
+
+type Pick = everyone | only_a | except_a
+
+data Typing { pause: Moments, number: Int where 1 <= it <= 6, pick: Pick }
+
+type Stages = [Stage; 3]
+type Typings = [Typing; 12]
+
+// No script asks the same thing twice, so a wording tells which of its questions is meant.
+fn steps_for(stages: [Stage]) -> List<Step> {
+  var steps = List<Step>()
+  for index, stage in stages {
+    steps.push(:print(if stage.is_destructive { "\nDrop {index}?" } else { "\n{index} Restart?" }))
+    steps.push(match stage.patience {
+      :waits => :read(15s)
+      :times_out => :read(1s)
+      :gives_up_silently => :sleep(1500ms)
+    })
+
+    steps.push(:sleep(333ms * stage.pause))
+  }
+
+  steps
+}
+
+// Reads a listing's scripts and wording back from the screen.
+fn listed(number: Int) -> (List<Text>, Text) {
+  text = screen()
+  (_, some(rest)) = text.cut_text("\n[{number}] ") else panic("[{number}] was never shown")
+  wording = rest.lines().first_where(line => line.starts_with("    > ")) else panic("no wording")
+  (rest.cut('(').0.words().map(name => Text(name)), Text(wording.trim_prefix("    > ")))
+}
+
+test "whatever the timing, a script reads only what was meant for that question" (
+  a: Stages,
+  b: Stages,
+  c: Stages,
+  typings: Typings,
+) {
+  // Each answer is its own index, which tells which command a script got it from.
+  var time = 500ms
+  for index, typing in typings {
+    time += 333ms * typing.pause
+    pick = match typing.pick {
+      :everyone => ""
+      :only_a => " only a"
+      :except_a => " except a"
+    }
+
+    Stdin.after(time, "{typing.number}{pick}: {index}\n")
+  }
+
+  _ = run_scripts([("a", steps_for(a)), ("b", steps_for(b)), ("c", steps_for(c))])
+
+  readings = Machine.readings()
+  for reading in readings {
+    typing = typings[reading.line.to_int() else panic("nobody typed {reading.line}")]
+    (names, wording) = listed(typing.number)
+    expect names.has(reading.script) and wording == reading.prompt.trim()
+    expect typing.pick != (if reading.script == "a" { Pick.except_a } else { Pick.only_a })
+    if wording.contains("Drop") {
+      expect readings.count(other => other.line == reading.line) == 1
+    }
+  }
+
+  recorded = entries().filter(entry => entry.event is :answered)
+  expect recorded
+      .map(entry => "{entry.script} {entry.wording else ""} {entry.answer else ""}")
+      .sorted()
+    == readings.map(reading => "{reading.script} {reading.prompt.trim()} {reading.line}").sorted()
+}
