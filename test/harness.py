@@ -58,7 +58,7 @@ class Case(unittest.TestCase):
         return found
 
     def expect_exit(self, code):
-        self.expect(r"^\d+ of \d+ scripts? finished\..*\n")
+        self.expect(r"^[\d,]+ of [\d,]+ scripts? finished\..*\n")
         self.assertEqual(self.process.wait(PATIENCE), code, self.output[-4000:])
 
     def until(self, condition):
