@@ -22,6 +22,7 @@ pub fn send(questions: [Question], answer: Answer) -> List<Receipt> {
   }
 
   claim Scripts.offer.calls.size == questions.size
+  claim every at, call in Scripts.offer.calls { call.args.name == questions[at].script }
 
   var receipts = List<Receipt>(), offered = List<Size>()
   for at, question in questions {

@@ -23,7 +23,8 @@ pub fn ending(how: Ending) -> Text {
 }
 
 pub fn summary(total: Int, failed: [Text]) -> Text {
-  count = "{(total - failed.size).with_commas()} of {total.with_noun("script", "scripts")} finished."
+  count =
+    "{(total - failed.size).with_commas()} of {total.with_noun("script", "scripts")} finished."
   if failed.is_empty() { "{count}\n" } else { "{count} These didn't: {failed.join(" ")}\n" }
 }
 
