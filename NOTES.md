@@ -14,3 +14,20 @@
 5. Scripts are shown together only if they ask the same thing after the same lines.
 6. No script gets an answer that isn't in the record.
 7. A script that's waiting, chatty or broken doesn't hold up the others.
+
+## Other rules that a user would notice
+- A line counts as a prompt once its script has been quiet for 100 ms. New questions are listed when none has come for half a second, or after 3 seconds at most.
+- Standard output and standard error are read as one. Blank lines, colors and text that a carriage return overwrote are left out, and other control characters are shown as `\xNN`.
+- An answer is echoed into its script's context, so scripts that got different answers aren't grouped at a question that follows closely.
+- A prompt is destructive if a destructive wording is anywhere in its line, whatever else matches. If several wordings match, the largest `context_lines` is used.
+- A line loses its start once it passes 64 KB. A question with such a line is answered individually, and so is one that was queued by hand.
+- A script's name is one word, with no colon or comma. A plan with an unknown field or a repeated name is refused.
+- An answer is what follows the colon and one space. It has at most 4,095 bytes and no control characters, and counts only once its line has ended.
+- An answer to a number that hasn't been shown yet is refused.
+- If a script reads only the start of an answer, the rest is taken back, and the record has the part that it read.
+- No script's output is read during the second that an answer may wait to be read, or while the operator's terminal is paused. A script then runs on until its pipe is full.
+- If the record can't be written, no answer is sent, and its questions are listed again. The missing entries are saved with the next ones. Later runs add to the same file, and number their questions from 1 again.
+- One Ctrl-C, or a Ctrl-D at a terminal, only drops the half-typed line. Two Ctrl-Cs within 3 seconds, or SIGTERM, act as `quit`.
+- A script has no terminal, and never sees its input end. It inherits descriptor 63 for that.
+- What a script leaves running when it exits is left alone, but can no longer write to the script's output. Stopping a script, or killing this program, ends all that the script started.
+- A script that can't be started, as when there are too few file descriptors (each takes nine), fails alone.
