@@ -66,7 +66,7 @@ That can't see past a program that reads ahead, as `ssh` does, or tell apart two
 
 ## What's proved, and what's tested
 Proved:
-- An answer is offered once to each script that's in its listing, wasn't left out, and still has that question in the queue, and to no other. A name that isn't in the listing refuses the whole answer.
+- An answer's recipients are exactly the scripts that are in its listing, weren't left out, and still have that question in the queue. It's offered to no other, and at most once for each question. A name that isn't in the listing refuses the whole answer.
 - A listing never changes, and a question that's asked later is never in it.
 - Questions that are listed together have the same wording and context.
 - A prompt that's found to have a destructive wording is listed alone, and its answer is offered to that script alone.
