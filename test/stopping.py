@@ -55,6 +55,12 @@ class Stopping(Case):
         self.until(lambda: not any(is_running(self.read(f"pid{n}")) for n in range(20)))
         self.assertFalse(os.path.exists("dropped"))
 
+    def test_killing_this_program_ends_what_its_scripts_started(self):
+        self.start({"a": "setsid sleep 100 & echo $! > pid; " + CARELESS}, PROMPTS)
+        self.expect_listing(1, "Drop?")
+        self.process.kill()
+        self.until(lambda: not is_running(self.read("pid")))
+
     def test_a_stray_ctrl_c_or_ctrl_d_stops_nothing(self):
         keyboard = self.start_on_terminal({"a": CARELESS})
         number = self.expect_listing(1, "Drop?")
