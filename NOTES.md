@@ -25,7 +25,8 @@
 - An answer is what follows the colon and one space. It has at most 4,095 bytes and no control characters, and counts only once its line has ended.
 - An answer to a number that hasn't been shown yet is refused.
 - If a script reads only the start of an answer, the rest is taken back, and the record has the part that it read.
-- No script's output is read during the second that an answer may wait to be read, or while the operator's terminal is paused. A script then runs on until its pipe is full.
+- No script's output is read while the operator's terminal is paused, or while the record is being written. A script then runs on until its pipe is full.
+- Answers are reported in the order they were typed. A script that's being answered can't be queued, and is stopped only once it has read the answer or that has been taken back.
 - If the record can't be written, no answer is sent, and its questions are listed again. The missing entries are saved with the next ones. Later runs add to the same file, and number their questions from 1 again.
 - One Ctrl-C, or a Ctrl-D at a terminal, only drops the half-typed line. Two Ctrl-Cs within 3 seconds, or SIGTERM, act as `quit`.
 - A script has no terminal, and never sees its input end. It inherits descriptor 63 for that.

@@ -2,21 +2,34 @@
 //
 // A script may have given up on its prompt without a word. An answer that was left in its pipe
 // would then be read by its next prompt, which might be a destructive one.
-import tasks
 import ./commands { Answer }
 import ./desk { Question }
 import ./scripts { Scripts }
 
 // A script that's waiting at its prompt reads at once. This allows for a very busy machine.
 const time_to_read = 1s
-const poll_interval = 1ms
+
+// How often to call `collect`.
+pub const poll_interval = 1ms
 
 // `read` holds what the script got. That's only the start of the answer if it reads single keys.
 pub type Receipt = read(Text) | unread | moved_on
 
-// Returns a receipt for each question. No answer is left in any pipe.
-pub fn send(questions: [Question], answer: Answer) -> List<Receipt> {
-  claim result.size == questions.size
+// One answer on its way to its recipients. Nothing here waits, so a script that doesn't read holds
+// up no other.
+pub type Delivery {
+  questions: List<Question>,
+  answer: Answer,
+  // One for each question, and final once that question's offer has ended.
+  pub readonly receipts: List<Receipt>,
+  // The positions of the questions whose offer hasn't ended.
+  offered: List<Size>,
+  deadline: MonotonicTime,
+}
+  claim @receipts.size == @questions.size
+
+pub fn send(questions: [Question], answer: Answer) -> Delivery {
+  claim result.receipts.size == questions.size
   claim before Scripts.offer(name, text) {
     text == answer and questions.any(question => question.script == name)
   }
@@ -30,20 +43,30 @@ pub fn send(questions: [Question], answer: Answer) -> List<Receipt> {
     if Scripts.offer(question.script, answer) { offered.push(at) }
   }
 
-  deadline = Clock.monotonic() + time_to_read
-  while not offered.is_empty() {
-    is_late = tasks.sleep(poll_interval) is not :woke or Clock.monotonic() >= deadline
-    for at in replace(edit offered, []) {
-      name = questions[at].script
-      if is_late or Scripts.has_read_offer(name) {
-        receipts[at] = receipt_for(answer, Scripts.end_offer(name))
-      } else {
-        offered.push(at)
-      }
+  Delivery { questions, answer, receipts, offered, deadline: Clock.monotonic() + time_to_read }
+}
+
+pub fn Delivery.is_done(self) -> Bool { @offered.is_empty() }
+
+pub fn Delivery.is_offered_to(self, script: Str) -> Bool {
+  @offered.any(at => @questions[at].script == script)
+}
+
+// Ends the offers that are over or late, and returns what became of each.
+pub fn Delivery.collect(edit self) -> List<(Question, Receipt)> {
+  is_late = Clock.monotonic() >= @deadline
+  var ended = List<(Question, Receipt)>()
+  for at in replace(edit @offered, []) {
+    name = @questions[at].script
+    if is_late or Scripts.is_offer_over(name) {
+      @receipts[at] = receipt_for(@answer, Scripts.end_offer(name))
+      ended.push((@questions[at], @receipts[at]))
+    } else {
+      @offered.push(at)
     }
   }
 
-  receipts
+  ended
 }
 
 fn receipt_for(answer: Str, unread_bytes: Size) -> Receipt {

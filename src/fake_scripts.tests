@@ -15,13 +15,15 @@ type FakeScript {
 }
 
 // A line that a script read, and what it had last printed.
-pub data Reading { script: Text, prompt: Text, line: Text }
+pub data Reading { script: Text, prompt: Text, line: Text, time: MonotonicTime }
 
 pub type FakeMachine {
   programs: Map<Text, List<Step>> = Map(),
   running: Map<Text, FakeScript> = Map(),
   events: List<Event> = [],
   received: List<Reading> = [],
+  polled_at: MonotonicTime? = none,
+  longest_pause: Duration = 0s,
 }
 
 pub shared port Machine = FakeMachine {
@@ -29,12 +31,14 @@ pub shared port Machine = FakeMachine {
   start,
   has_events,
   take_events,
+  note_attention,
   offer,
-  has_read_offer,
+  is_offer_over,
   end_offer,
   stop,
   readings,
   answers,
+  longest_hold_up,
 }
 
 pub fn FakeMachine.new() -> FakeMachine { FakeMachine {} }
@@ -45,7 +49,19 @@ fn FakeMachine.start(edit self, name: Str) {
   @running[name] = FakeScript { steps: @programs[name], step_began: Clock.monotonic() }
 }
 
-fn FakeMachine.take_events(edit self) -> List<Event> { replace(edit @events, []) }
+fn FakeMachine.take_events(edit self) -> List<Event> {
+  @note_attention()
+  replace(edit @events, [])
+}
+
+fn FakeMachine.note_attention(edit self) {
+  now = Clock.monotonic()
+  @longest_pause = max(@longest_pause, now - (@polled_at else now))
+  @polled_at = now
+}
+
+// The longest time for which the session neither read the scripts' output nor waited for it.
+fn FakeMachine.longest_hold_up(self) -> Duration { @longest_pause }
 
 fn FakeMachine.readings(self) -> List<Reading> { @received }
 
@@ -56,11 +72,12 @@ fn FakeMachine.answers(self) -> Text {
 fn FakeMachine.offer(edit self, name: Str, answer: Text) -> Bool {
   if @events.any(event => event is :output(from, _) and from == name) { return false }
   edit script = @running.get(name) else return false
+  if script.is_held { panic("{name} already has an offer") }
   (script.input, script.is_held) = (answer, true)
   true
 }
 
-fn FakeMachine.has_read_offer(edit self, name: Str) -> Bool {
+fn FakeMachine.is_offer_over(edit self, name: Str) -> Bool {
   _ = @has_events()
   @running[name].input is none
 }
@@ -71,7 +88,9 @@ fn FakeMachine.end_offer(edit self, name: Str) -> Size {
 }
 
 fn FakeMachine.stop(edit self, name: Str) {
-  if @running.swap_remove(name) is not none { @events.push(:ended(name, :stopped)) }
+  script = @running.swap_remove(name) else return
+  if script.is_held { panic("{name} was stopped with an answer in its pipe") }
+  @events.push(:ended(name, :stopped))
 }
 
 // Takes every step that's due.
@@ -94,7 +113,7 @@ fn FakeMachine.try_step(edit self, name: Text, now: MonotonicTime) -> Bool {
     }
     :sleep(time) => if now < script.step_began + time { return false }
     :read(patience) => if script.input.take() is some(line) {
-      @received.push(Reading { script: name, prompt: script.last_printed, line })
+      @received.push(Reading { script: name, prompt: script.last_printed, line, time: now })
     } else if now < script.step_began + patience {
       return false
     }
@@ -119,7 +138,7 @@ pub FakeScripts is Scripts {
   }
 
   fn wait(self) -> Scripts.wait {
-    while not Machine.has_events() and tasks.sleep(10ms) is :woke {}
+    while not Machine.has_events() and tasks.sleep(10ms) is :woke { Machine.note_attention() }
     :ready
   }
 
@@ -127,7 +146,7 @@ pub FakeScripts is Scripts {
 
   fn offer(self, name: Str, answer: Answer) -> Bool { Machine.offer(name, answer) }
 
-  fn has_read_offer(self, name: Str) -> Bool { Machine.has_read_offer(name) }
+  fn is_offer_over(self, name: Str) -> Bool { Machine.is_offer_over(name) }
 
   fn end_offer(self, name: Str) -> Size { Machine.end_offer(name) }
 

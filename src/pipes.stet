@@ -48,6 +48,13 @@ type Link {
   filler_bytes: Size = 0,
   // The script's output that came out with the filler, and that `poll` has yet to return.
   unreported: List<u8> = [],
+  has_offer: Bool = false,
+  // How the script ended, if `poll` has yet to say so.
+  ending: Ending? = none,
+}
+
+fn Link.has_news(self) -> Bool {
+  not @has_offer and (not @unreported.is_empty() or @ending is not none)
 }
 
 // Fills the output pipe, and returns how much that took.
@@ -134,9 +141,11 @@ pub Pipes is Scripts {
 
   fn wait(edit self) -> Scripts.wait {
     @reserve.clear()
-    has_unreported = @links.any((_, link) => not link.unreported.is_empty())
-    if has_unreported or not @failed_starts.is_empty() { return :ready }
-    outputs = @links.map((_, link) => link.output.reader.id())
+    if @links.any((_, link) => link.has_news()) or not @failed_starts.is_empty() { return :ready }
+    outputs = @links.filter_map((_, link) => {
+      if link.has_offer { none } else { some(link.output.reader.id()) }
+    })
+
     _ = tasks.race(() => @processes.wait(), () => Net.wait_for_any(outputs, []))
     :ready
   }
@@ -145,23 +154,27 @@ pub Pipes is Scripts {
     var events = replace(edit @failed_starts, [])
     while @processes.next() is some(event) {
       :exited(name, result) = event else panic("the children's streams are all handled here")
-      var link = @links.swap_remove(name) else panic("each process has a link")
-      last_words = link.take_output(max_pipe_bytes)
-      if not last_words.is_empty() { events.push(:output(name, last_words)) }
-      events.push(:ended(name, ending_of(result.status)))
+      @links[name].ending = ending_of(result.status)
     }
 
     for name, edit link in @links {
-      output = link.take_output(turn_bytes)
+      if link.has_offer { continue }
+      output = link.take_output(if link.ending is none { turn_bytes } else { max_pipe_bytes })
       if not output.is_empty() { events.push(:output(name, output)) }
+      if link.ending is some(ending) { events.push(:ended(name, ending)) }
     }
 
+    @links.retain((_, link) => link.has_offer or link.ending is none)
     events
   }
 
   fn offer(edit self, name: Str, answer: Answer) -> Bool {
     process = @processes.child(name) else return false
     edit link = @links[name]
+    if link.has_offer {
+      panic("a script that's being answered has no question in the queue")
+    }
+
     if Exec.has_ended(process) or not link.hold_if_quiet() { return false }
 
     line = "{answer}\n"
@@ -169,16 +182,21 @@ pub Pipes is Scripts {
       panic("an empty pipe that has a reader takes a short line whole")
     }
 
+    link.has_offer = true
     true
   }
 
-  fn has_read_offer(self, name: Str) -> Bool { Net.peek(@links[name].input.reader) is :quiet }
+  fn is_offer_over(self, name: Str) -> Bool {
+    link = @links[name]
+    link.ending is not none or Net.peek(link.input.reader) is :quiet
+  }
 
   // The order matters: the answer has to be gone before the script can print its next prompt.
   fn end_offer(edit self, name: Str) -> Size {
     edit link = @links[name]
     unread = link.input.drain(max_pipe_bytes)
     link.remove_filler()
+    link.has_offer = false
     unread.size
   }
 

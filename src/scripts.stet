@@ -13,7 +13,8 @@ pub port Scripts {
   // Waits until `poll` may find something. Canceling it loses nothing.
   wait() within forever -> ready
 
-  // Returns what has happened since the last call, without waiting.
+  // Returns what has happened since the last call, without waiting. What happens to a script
+  // during an offer is kept until `end_offer`.
   poll() -> List<Event>
 
   // Puts the answer and a line ending in the script's input, and keeps the script from printing
@@ -21,11 +22,13 @@ pub port Scripts {
   // Returns false, and does neither, if the script has printed or ended since the last `poll`.
   offer(name: Str, answer: Answer) -> Bool
 
-  has_read_offer(name: Str) -> Bool
+  // Returns whether the script has read all of the answer, or has ended.
+  is_offer_over(name: Str) -> Bool
 
   // Takes back the bytes that the script hasn't read, and returns how many they were.
   end_offer(name: Str) -> Size
 
-  // Asks the script and all that it started to stop, and kills them if they take too long.
+  // Asks the script and all that it started to stop, and kills them if they take too long. Its
+  // offer has to have ended, or its cleanup could read the answer.
   stop(name: Str)
 }

@@ -7,8 +7,8 @@ import system
 import tasks
 import unix
 import ./commands { Answer, Command }
-import ./delivery { Receipt }
-import ./desk { Ask, Choice, Desk, Question }
+import ./delivery { Delivery, Receipt }
+import ./desk { Ask, Choice, Desk, Question, Reach }
 import ./display
 import ./plan { Plan }
 import ./prompts { Prompt }
@@ -39,6 +39,7 @@ type Script {
   quiet_since: MonotonicTime,
   // When to look for a prompt, if there's no more output by then.
   settles_at: MonotonicTime? = none,
+  stops_after_offer: Bool = false,
 }
 
 // The questions that are yet to be listed.
@@ -48,11 +49,15 @@ fn Gathering.ends_at(self) -> MonotonicTime {
   min(@last_asked + gather_time, @first_asked + max_gather_time)
 }
 
+// An answer whose outcome the operator has yet to be told.
+type Answering { number: Int, reach: Reach, delivery: Delivery }
+
 type Session {
   prompts: List<Prompt>,
   scripts: Map<Text, Script> = Map(),
   desk: Desk,
   record: Record,
+  answering: List<Answering> = [],
   gathering: Gathering? = none,
   wants_whole_queue: Bool = false,
   typed: LineReader,
@@ -108,6 +113,8 @@ fn Session.run_round(edit self, signals: SignalQueue) {
     () => signals.next(wait: patience),
   )
 
+  @collect_receipts()
+
   // The time is taken first, so that a script only counts as quiet if it was polled after that.
   now = Clock.monotonic()
   for event in Scripts.poll() { @handle_event(event) }
@@ -137,6 +144,7 @@ fn Session.time_until_due(self) -> Duration {
   if @wants_whole_queue or has_unanswerable { return 0s }
   var due = @scripts.filter_map((_, script) => script.settles_at)
   if @gathering is some(gathering) { due.push(gathering.ends_at()) }
+  if not @answering.is_empty() { due.push(Clock.monotonic() + delivery.poll_interval) }
   if due.min() is some(first) { max(first - Clock.monotonic(), 0s) } else { forever }
 }
 
@@ -287,11 +295,37 @@ fn Session.answer(edit self, number: Int, choice: Choice, text: Answer) {
     return @say("Nothing was sent, since it couldn't be recorded: {e}")
   }
 
-  receipts = delivery.send(reach.recipients, text)
-  for at, question in reach.recipients { @settle(question, receipts[at]) }
+  sent = delivery.send(reach.recipients, text)
+  for question in reach.recipients {
+    if not sent.is_offered_to(question.script) { @settle(question, :moved_on) }
+  }
 
-  waiting = @desk.listings[number - 1].questions.filter(question => @desk.open.has(question))
-  @unprinted += display.answer_report(reach, receipts, waiting)
+  @answering.push(Answering { number, reach, delivery: sent })
+  @report_answers()
+}
+
+fn Session.is_answering(self, name: Str) -> Bool {
+  @answering.any(answering => answering.delivery.is_offered_to(name))
+}
+
+fn Session.collect_receipts(edit self) {
+  var ended = List<(Question, Receipt)>()
+  for edit answering in @answering { ended += answering.delivery.collect() }
+  for (question, receipt) in ended {
+    @settle(question, receipt)
+    if replace(edit @scripts[question.script].stops_after_offer, false) { @stop(question.script) }
+  }
+
+  @report_answers()
+}
+
+// Answers are reported in the order in which they were typed.
+fn Session.report_answers(edit self) {
+  while @answering.first() is some(first) and first.delivery.is_done() {
+    done = @answering.remove(0)
+    waiting = @desk.listings[done.number - 1].questions.filter(question => @desk.open.has(question))
+    @unprinted += display.answer_report(done.reach, done.delivery.receipts, waiting)
+  }
 }
 
 fn Session.settle(edit self, question: Question, receipt: Receipt) {
@@ -312,6 +346,7 @@ fn Session.settle(edit self, question: Question, receipt: Receipt) {
 
 fn Session.status(self, name: Str) -> Text {
   if @desk.question_of(name) is some(question) { return "is asking: {question.ask.wording}" }
+  if @is_answering(name) { return "is being answered" }
   script = @scripts[name]
   match script.state {
     :running => display.running(Clock.monotonic() - script.quiet_since, script.transcript.lines())
@@ -322,7 +357,9 @@ fn Session.status(self, name: Str) -> Text {
 
 // Without this, a script that's stuck at a prompt which nobody foresaw could only be stopped.
 fn Session.queue_by_hand(edit self, name: Str) {
-  if @scripts[name].state is :ended(_) or @desk.question_of(name) is not none {
+  if @scripts[name].state is :ended(_)
+      or @desk.question_of(name) is not none
+      or @is_answering(name) {
     return @say("{name} {@status(name)}")
   }
 
@@ -370,6 +407,12 @@ fn Session.stop_all(edit self) {
 }
 
 fn Session.stop(edit self, name: Str) {
+  // The answer was given first, and the script's cleanup mustn't find it still in the pipe.
+  if @is_answering(name) {
+    @scripts[name].stops_after_offer = true
+    return
+  }
+
   @withdraw(name)
   match @scripts[name].state {
     :running => {

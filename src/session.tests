@@ -1,6 +1,7 @@
 // Whole sessions, with fake scripts and simulated time. The scripts in test/ use real ones.
 import clock { FakeRandom }
 import json
+import sim
 import sockets { FakeSignals }
 import system { FakeDisk, FakeStdin, FakeStdout }
 import unix { FakeTerminal }
@@ -116,6 +117,37 @@ test "a script that isn't reading yet is listed again" {
   Stdin.after(10s, "2: yes\n")
   _ = run_scripts([("a", [:print("Restart? "), :sleep(5s), :read(1h)])])
   expect Machine.answers() == "a=yes" and screen().contains("Not read, so taken back: a\n")
+}
+
+const deaf: List<Step> = [:print("Drop logs? "), :sleep(1m)]
+
+test "answers that nobody reads hold up neither the output nor a later answer" {
+  sim.set_max_delay(0ms)  // Writing the record then takes no time.
+  began = Clock.monotonic()
+  Stdin.after(10s, List.filled_by(11, n => "{n + 1}: yes\n").join(""))
+  _ = run_scripts(List.filled_by(11, n => ("s{n}", if n < 10 { deaf } else { restart })))
+  [reading] = Machine.readings() else panic("one script reads")
+  expect reading.script == "s10" and reading.time - began <= 10s + 20ms
+  expect Machine.longest_hold_up() <= 20ms
+
+  // The ten are taken back together, and every answer is reported in its turn.
+  taken_back = entries().filter(entry => entry.event is :taken_back)
+  expect taken_back.size == 10 and taken_back[9].time == taken_back[0].time
+  expect screen().contains("taken back: s8\nNot read, so taken back: s9\nAnswered \"yes\": s10\n")
+}
+
+test "a script that has read its answer doesn't wait for the rest of its group" {
+  Stdin.after(10s, "1: yes\n")
+  _ = run_scripts([("deaf", [:print("Restart? "), :sleep(1m)]), ("a", restart)])
+  expect screen().contains("a finished\nNot read, so taken back: deaf\nAnswered \"yes\": a\n")
+}
+
+test "a script that's being answered can't be queued, and is stopped only afterward" {
+  Stdin.after(10s, "1: yes\nqueue a\n" + each("quit\n", "stop a\nstop b\n"))
+  _ = run_scripts([("a", restart + [:sleep(1m)]), ("b", [:print("Restart? "), :sleep(1m)])])
+  expect screen().contains("a is being answered\n") and not screen().contains("[2]")
+  expect history("a") == "started, asked Restart?, sending yes, answered yes, ended"
+  expect screen().ends_with("These didn't: a b\n")
 }
 
 test "scripts that got different answers are asked their next question apart" {
@@ -290,6 +322,9 @@ test "whatever the timing, a script reads only what was meant for that question"
   }
 
   _ = run_scripts([("a", steps_for(a)), ("b", steps_for(b)), ("c", steps_for(c))])
+
+  // This allows for all twelve answers to be written to the fake disk in one round.
+  expect Machine.longest_hold_up() <= 100ms
 
   readings = Machine.readings()
   for reading in readings {

@@ -4,6 +4,7 @@ import os
 import resource
 import time
 import unittest
+from datetime import datetime
 
 from harness import Case
 
@@ -23,6 +24,20 @@ class Crowd(Case):
         self.expect_exit(1)
         answered = {entry["script"] for entry in self.recorded("answered")}
         self.assertEqual(answered, {f"c{n}" for n in range(40) if n != 7})
+
+    def test_answers_that_nobody_reads_hold_up_no_other_script(self):
+        scripts = {f"deaf{n}": "printf 'Drop? '; sleep 100" for n in range(30)}
+        scripts["chatty"] = RESTART + "head -c 1000000 /dev/zero"
+        self.start(scripts, PROMPTS)
+        listed = dict(self.expect(r"^\[(\d+)\] (\S+) \(").groups()[::-1] for _ in scripts)
+        self.type("\n".join(f"{listed[name]}: yes" for name in scripts))
+        self.expect("^chatty finished$")
+        self.type("quit")
+        self.expect_exit(1)
+        # One after another, they'd take 30 seconds.
+        times = [datetime.fromisoformat(entry["time"][:19])
+                 for entry in self.recorded("sending") + self.recorded("ended")]
+        self.assertLess((max(times) - min(times)).total_seconds(), 10)
 
     def test_scripts_that_give_up_just_as_the_answer_comes(self):
         # Each stops waiting at its own moment after "go", some before the answer and some after.
