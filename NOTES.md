@@ -4,6 +4,7 @@
 - **How alike is "the same recent context"?** Here it's exact: the last two lines that aren't blank, unless the plan gives another number. So scripts that print their customer's name just above a prompt don't group until that prompt's `context_lines` is lowered. Guessing which differences don't matter seemed worse than asking twice.
 - **When has a script left its question?** Here, as soon as it prints anything more, exits or is told to stop. That includes output from a job that it runs in the background.
 - **What if the operator is gone,** because the terminal hung up or the input ended? Here each script runs on to its next question, and is stopped there. Closing its input would pick the default answer for it.
+- **May a script behind a filter be answered if it's never seen waiting,** because it only checks its input between sleeps? Here it isn't, since it looks just like one that gave up. It has to be run without the filter.
 - **May an answer be a secret?** The spec wants every answer in the record, so none is hidden. The record is created readable by its owner alone.
 
 ## Rules that must always hold
@@ -24,6 +25,7 @@
 - A script's name is one word, with no colon or comma. A plan with an unknown field or a repeated name is refused.
 - An answer is what follows the colon and one space. It has at most 4,095 bytes and no control characters, and counts only once its line has ended.
 - An answer to a number that hasn't been shown yet is refused.
+- A script that has printed into a filter since its question has moved on, even if the filter shows nothing. It can then be queued by hand.
 - If a script reads only the start of an answer, the rest is taken back, and the record has the part that it read.
 - No script's output is read while the operator's terminal is paused, or while the record is being written. A script then runs on until its pipe is full.
 - Answers are reported in the order they were typed. A script that's being answered can't be queued, and is stopped only once it has read the answer or that has been taken back.

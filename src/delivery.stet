@@ -15,8 +15,8 @@ pub const poll_interval = 1ms
 // `read` holds what the script got. That's only the start of the answer if it reads single keys.
 pub type Receipt = read(Text) | unread | moved_on
 
-// One answer on its way to its recipients. Nothing here waits, so a script that doesn't read holds
-// up no other.
+// One answer on its way to its recipients. Nothing here waits for a script, so one that doesn't
+// read holds up no other.
 pub type Delivery {
   questions: List<Question>,
   answer: Answer,
@@ -40,7 +40,11 @@ pub fn send(questions: [Question], answer: Answer) -> Delivery {
   var receipts = List<Receipt>(), offered = List<Size>()
   for at, question in questions {
     receipts.push(:moved_on)
-    if Scripts.offer(question.script, answer) { offered.push(at) }
+    match Scripts.offer(question.script, answer) {
+      :offered => offered.push(at)
+      :moved_on => {}
+      :timed_out | :canceled | :malformed => panic("nothing interrupts a session")
+    }
   }
 
   Delivery { questions, answer, receipts, offered, deadline: Clock.monotonic() + time_to_read }
@@ -58,7 +62,7 @@ pub fn Delivery.collect(edit self) -> List<(Question, Receipt)> {
   var ended = List<(Question, Receipt)>()
   for at in replace(edit @offered, []) {
     name = @questions[at].script
-    if is_late or Scripts.is_offer_over(name) {
+    if is_late or Scripts.tend_offer(name) is not :open {
       @receipts[at] = receipt_for(@answer, Scripts.end_offer(name))
       ended.push((@questions[at], @receipts[at]))
     } else {

@@ -33,7 +33,7 @@ pub shared port Machine = FakeMachine {
   take_events,
   note_attention,
   offer,
-  is_offer_over,
+  has_read_offer,
   end_offer,
   stop,
   readings,
@@ -77,7 +77,7 @@ fn FakeMachine.offer(edit self, name: Str, answer: Text) -> Bool {
   true
 }
 
-fn FakeMachine.is_offer_over(edit self, name: Str) -> Bool {
+fn FakeMachine.has_read_offer(edit self, name: Str) -> Bool {
   _ = @has_events()
   @running[name].input is none
 }
@@ -144,9 +144,15 @@ pub FakeScripts is Scripts {
 
   fn poll(self) -> List<Event> { Machine.take_events() }
 
-  fn offer(self, name: Str, answer: Answer) -> Bool { Machine.offer(name, answer) }
+  fn note_question(self, _name: Str) -> Scripts.note_question { :noted }
 
-  fn is_offer_over(self, name: Str) -> Bool { Machine.is_offer_over(name) }
+  fn offer(self, name: Str, answer: Answer) -> Scripts.offer {
+    if Machine.offer(name, answer) { :offered } else { :moved_on }
+  }
+
+  fn tend_offer(self, name: Str) -> Scripts.tend_offer {
+    if Machine.has_read_offer(name) { :over } else { :open }
+  }
 
   fn end_offer(self, name: Str) -> Size { Machine.end_offer(name) }
 

@@ -4,6 +4,8 @@ import exec
 import net { Conn }
 import tasks
 import ./commands { Answer }
+import ./processes { Family, Observer }
+import ./readiness
 import ./scripts { Ending, Event, Scripts }
 
 // How much is read from one script in one turn, so that a chatty one can't starve the others.
@@ -39,22 +41,33 @@ fn Pipe.drain(self, max_bytes: Size) -> List<u8> {
   bytes
 }
 
+type Offer {
+  // What hasn't been put in the script's input.
+  unsent: List<u8>,
+  last_look: Family,
+  // The process that should wake up and read, if the script can't be kept from printing.
+  reader: Int? = none,
+}
+
 // This program keeps both ends of both pipes. That lets it read back an answer, and hold up the
 // script's output by leaving no room for it.
 type Link {
+  pid: Int = 0,
   input: Pipe,
   output: Pipe,
   // How much of what's in the output pipe is filler.
   filler_bytes: Size = 0,
   // The script's output that came out with the filler, and that `poll` has yet to return.
   unreported: List<u8> = [],
-  has_offer: Bool = false,
+  // How its processes stood when it last asked something.
+  asked: Family = Family { members: [] },
+  offer: Offer? = none,
   // How the script ended, if `poll` has yet to say so.
   ending: Ending? = none,
 }
 
 fn Link.has_news(self) -> Bool {
-  not @has_offer and (not @unreported.is_empty() or @ending is not none)
+  @offer is none and (not @unreported.is_empty() or @ending is not none)
 }
 
 // Fills the output pipe, and returns how much that took.
@@ -87,6 +100,40 @@ fn Link.hold_if_quiet(edit self) -> Bool {
   false
 }
 
+fn Link.has_unread_input(self) -> Bool { Net.peek(@input.reader) is not :quiet }
+
+fn Link.has_output(self) -> Bool {
+  not @unreported.is_empty() or Net.peek(@output.reader) is not :quiet
+}
+
+// Puts the answer in the script's input if it's ready. Returns false if it has moved on.
+fn Link.try_to_give(edit self, edit offer: Offer, now: Family) -> Bool {
+  match readiness.judge(@asked, replace(edit offer.last_look, now), now) {
+    :moved_on => return false
+    :not_yet => return not @has_output()
+    :ready => if not @hold_if_quiet() { return false }
+  }
+
+  line = replace(edit offer.unsent, [])
+  if Net.write_some(@input.writer, line) != :sent(line.size) {
+    panic("an empty pipe that has a reader takes a short line whole")
+  }
+
+  if readiness.can_bypass_hold(now) { offer.reader = readiness.reader(now)?.pid }
+  true
+}
+
+// Returns whether the offer is over.
+fn Link.tend(edit self, edit offer: Offer, observer: Observer) -> Bool {
+  if @ending is not none { return true }
+  if not offer.unsent.is_empty() { return not @try_to_give(edit offer, observer.look(@pid)) }
+  if not @has_unread_input() { return true }
+
+  // The answer would have woken a process that was really waiting for it.
+  reader = offer.reader else return false
+  not observer.look(@pid).members.any(process => process.pid == reader and process.is_running)
+}
+
 fn Link.take_output(edit self, max_bytes: Size) -> List<u8> {
   replace(edit @unreported, []) + @output.drain(max_bytes)
 }
@@ -95,6 +142,7 @@ pub type Pipes {
   processes: Children<Text>,
   // How long a script has to clean up, between SIGTERM and SIGKILL.
   grace: Duration,
+  observer: Observer,
   links: Map<Text, Link> = Map(),
   failed_starts: List<Event> = [],
   // These only hold descriptors while the scripts start. Otherwise too large a plan would leave
@@ -103,7 +151,7 @@ pub type Pipes {
 }
 
 pub fn Pipes.new(grace: Duration) -> Pipes {
-  Pipes { processes: Children<Text>.new(max_queued_bytes: 0), grace }
+  Pipes { processes: Children<Text>.new(max_queued_bytes: 0), grace, observer: Observer.new() }
 }
 
 fn Pipes.new_link(edit self) -> Link {
@@ -114,7 +162,7 @@ fn Pipes.new_link(edit self) -> Link {
 
 pub Pipes is Scripts {
   fn start(edit self, name: Str, shell_line: Str) -> Scripts.start {
-    link = @new_link() catch e {
+    var link = @new_link() catch e {
       @failed_starts.push(:ended(name, :not_started(e.reason)))
       return :tried
     }
@@ -135,15 +183,21 @@ pub Pipes is Scripts {
     started = exec.start(exec.any_shell("/bin/sh", shell_line), options)
     is_new = @processes.add(name, started, stop: exec.StopOptions { grace: @grace })
     if not is_new { panic("a plan's names are all different") }
+    if @processes.child(name) is some(child) { link.pid = Exec.pid(child) }
     @links[name] = link
     :tried
   }
 
   fn wait(edit self) -> Scripts.wait {
-    @reserve.clear()
+    // The first wait comes once every script has started.
+    if not @reserve.is_empty() {
+      @reserve.clear()
+      @observer.find_pipes()
+    }
+
     if @links.any((_, link) => link.has_news()) or not @failed_starts.is_empty() { return :ready }
     outputs = @links.filter_map((_, link) => {
-      if link.has_offer { none } else { some(link.output.reader.id()) }
+      if link.offer is none { some(link.output.reader.id()) } else { none }
     })
 
     _ = tasks.race(() => @processes.wait(), () => Net.wait_for_any(outputs, []))
@@ -158,46 +212,52 @@ pub Pipes is Scripts {
     }
 
     for name, edit link in @links {
-      if link.has_offer { continue }
+      if link.offer is not none { continue }
       output = link.take_output(if link.ending is none { turn_bytes } else { max_pipe_bytes })
       if not output.is_empty() { events.push(:output(name, output)) }
       if link.ending is some(ending) { events.push(:ended(name, ending)) }
     }
 
-    @links.retain((_, link) => link.has_offer or link.ending is none)
+    @links.retain((_, link) => link.offer is not none or link.ending is none)
     events
   }
 
-  fn offer(edit self, name: Str, answer: Answer) -> Bool {
-    process = @processes.child(name) else return false
+  fn note_question(edit self, name: Str) -> Scripts.note_question {
     edit link = @links[name]
-    if link.has_offer {
+    link.asked = @observer.look(link.pid)
+    :noted
+  }
+
+  fn offer(edit self, name: Str, answer: Answer) -> Scripts.offer {
+    process = @processes.child(name) else return :moved_on
+    edit link = @links[name]
+    if link.offer is not none {
       panic("a script that's being answered has no question in the queue")
     }
 
-    if Exec.has_ended(process) or not link.hold_if_quiet() { return false }
+    if Exec.has_ended(process) { return :moved_on }
 
-    line = "{answer}\n"
-    if Net.write_some(link.input.writer, line) != :sent(line.size) {
-      panic("an empty pipe that has a reader takes a short line whole")
-    }
-
-    link.has_offer = true
-    true
+    var offer = Offer { unsent: concat([answer, "\n"]), last_look: link.asked }
+    if not link.try_to_give(edit offer, @observer.look(link.pid)) { return :moved_on }
+    link.offer = offer
+    :offered
   }
 
-  fn is_offer_over(self, name: Str) -> Bool {
-    link = @links[name]
-    link.ending is not none or Net.peek(link.input.reader) is :quiet
+  fn tend_offer(edit self, name: Str) -> Scripts.tend_offer {
+    edit link = @links[name]
+    var offer = link.offer.take() else panic("{name} has no offer")
+    is_over = link.tend(edit offer, @observer)
+    link.offer = offer
+    if is_over { :over } else { :open }
   }
 
   // The order matters: the answer has to be gone before the script can print its next prompt.
   fn end_offer(edit self, name: Str) -> Size {
     edit link = @links[name]
+    offer = link.offer.take() else panic("{name} has no offer")
     unread = link.input.drain(max_pipe_bytes)
     link.remove_filler()
-    link.has_offer = false
-    unread.size
+    unread.size + offer.unsent.size
   }
 
   fn stop(edit self, name: Str) { @processes.stop(name) }

@@ -17,13 +17,18 @@ pub port Scripts {
   // during an offer is kept until `end_offer`.
   poll() -> List<Event>
 
+  // Notes how a script stands as it asks a question, for `offer` to compare with.
+  note_question(name: Str) within forever -> noted
+
   // Puts the answer and a line ending in the script's input, and keeps the script from printing
   // until `end_offer`. So it can't show another prompt while the answer is there to be read.
-  // Returns false, and does neither, if the script has printed or ended since the last `poll`.
-  offer(name: Str, answer: Answer) -> Bool
+  // Does neither if the script has printed or ended since the last `poll`, or
+  // has printed into a filter since its question. If it isn't ready to read, the answer is left
+  // for `tend_offer` to put in.
+  offer(name: Str, answer: Answer) within forever -> offered | moved_on
 
-  // Returns whether the script has read all of the answer, or has ended.
-  is_offer_over(name: Str) -> Bool
+  // An offer is over once the script has read it all, or isn't going to.
+  tend_offer(name: Str) within forever -> open | over
 
   // Takes back the bytes that the script hasn't read, and returns how many they were.
   end_offer(name: Str) -> Size

@@ -208,7 +208,10 @@ fn Session.spot_questions(edit self, now: MonotonicTime) {
     edit script = @scripts[name]
     script.settles_at = none
     if not script.transcript.has_news() { continue }
-    if prompts.spot(@prompts, script.transcript.lines()) is some(ask) { @enqueue(name, ask) }
+    if prompts.spot(@prompts, script.transcript.lines()) is some(ask) {
+      _ = Scripts.note_question(name)
+      @enqueue(name, ask)
+    }
   }
 }
 
@@ -364,6 +367,7 @@ fn Session.queue_by_hand(edit self, name: Str) {
   }
 
   lines = @scripts[name].transcript.lines()
+  _ = Scripts.note_question(name)
   @enqueue(name, prompts.assume(@prompts, lines.last_items(excerpt_lines)))
 }
 

@@ -1,0 +1,197 @@
+// Reads from /proc what a script's processes are waiting for, and where their output goes.
+import io
+import unix
+
+// What a descriptor leads to. `ours` is one of a script's two pipes, and `pipe` is any other.
+pub type Route = ours | pipe(inode: Int) | elsewhere
+
+pub data Process {
+  pid: Int,
+  // The pids of its parent, that one's parent and so on, as far as the script's shell.
+  ancestors: List<Int> = [],
+  input: Route? = none,
+  // Its standard output and standard error, if they're open.
+  outputs: List<Route> = [],
+  // What its threads are asleep on. For a poll, which can't be seen into, that's its input.
+  awaited: List<Route> = [],
+  is_running: Bool = false,
+  // These count every file, and the children that it has waited for.
+  bytes_read: Int = 0,
+  bytes_written: Int = 0,
+}
+
+// A script's shell and its descendants. One that belongs to another user, as under sudo, is hidden.
+pub data Family { members: List<Process>, has_hidden: Bool = false }
+
+type Call = read | select | poll | other
+
+// The system calls that wait for input.
+table x86_call(number: Int) -> Call {
+  0 or 19 or 275                => :read
+  23 or 270                     => :select
+  7 or 232 or 271 or 281 or 441 => :poll
+  else                          => :other
+}
+
+table arm_call(number: Int) -> Call {
+  63 or 65 or 76  => :read
+  72              => :select
+  22 or 73 or 441 => :poll
+  else            => :other
+}
+
+type Machine = x86_64 | aarch64
+
+// Returns the descriptors that a thread is asleep on, given its line from /proc, or none if it's
+// running. A line that begins with -1 is for a pause outside any call, such as a page fault.
+fn awaited_descriptors(machine: Machine, line: Str) -> List<Int>? {
+  words = line.words().list()
+  number = try words.first()?.parse_digits(10)
+  argument = words.get(1)?.trim_prefix("0x").parse_digits(16) else 0
+  call = if machine is :x86_64 { x86_call(number) } else { arm_call(number) }
+  descriptors: List<Int> = match call {
+    :read => [argument]
+    // Its argument is one more than the highest descriptor, and with none it's just a sleep.
+    :select => if argument == 0 { [] } else { [0, argument - 1] }
+    :poll => [0]
+    :other => []
+  }
+
+  descriptors
+}
+
+// Returns what follows "NAME:" on one of the lines.
+fn field(text: Str, name: Str) -> Str? {
+  text.lines().first_where(line => line.cut(':').0 == name)?.cut(':').1?.trim()
+}
+
+data File { mount: Int, inode: Int }
+data Descriptor { file: File, flags: Int }
+
+const access_flags = 0o3
+const write_only = 0o1
+
+// Returns none if the descriptor is closed, or can't be seen.
+fn descriptor(pid: Int, number: Int) -> Descriptor? {
+  info = try read_entry("/proc/{pid}/fdinfo/{number}")
+  Descriptor {
+    file: File {
+      mount: try field(info, "mnt_id")?.to_int(),
+      inode: try field(info, "ino")?.to_int(),
+    },
+    flags: try field(info, "flags")?.parse_digits(8),
+  }
+}
+
+// A process may end at any moment, so a failure is only something that can't be seen.
+fn read_entry(path: Path) -> Text? {
+  bytes = io.read(path) catch _ { return none }
+  bytes.utf8_lossy()
+}
+
+fn numbers_in(folder: Path) -> List<Int> {
+  names = io.list_names(folder) catch _ { return [] }
+  names.filter_map(name => name.to_int())
+}
+
+// A thread that has just been woken still shows the call that it slept in.
+fn is_asleep(pid: Int, thread: Int) -> Bool {
+  status = read_entry("/proc/{pid}/task/{thread}/stat") else return false
+  status.cut_last(')').1?.words().first() is some(state) and state != "R" and state != "D"
+}
+
+fn files_open_for_writing() -> List<File> {
+  pid = unix.Process.pid()
+  open = numbers_in("/proc/{pid}/fdinfo").filter_map(number => descriptor(pid, number))
+  open.filter(each => (each.flags & access_flags) == write_only).map(each => each.file)
+}
+
+pub type Observer {
+  machine: Machine?,
+  inherited: List<File>,
+  our_pipes: Set<File> = Set(),
+  // Every pipe has the same mount.
+  pipe_mount: Int? = none,
+}
+
+// Call this before any script's pipes are made, and `find_pipes` once they all have been.
+pub fn Observer.new() -> Observer {
+  machine = if unix.Process.uname(:machine) is :ok(name) { Machine.from_name(name) } else { none }
+  Observer { machine, inherited: files_open_for_writing() }
+}
+
+pub fn Observer.find_pipes(edit self) {
+  pipes = files_open_for_writing().filter(file => not @inherited.has(file))
+  @our_pipes = Set.of(pipes)
+  @pipe_mount = pipes.first()?.mount
+}
+
+fn Observer.route(self, file: File) -> Route {
+  if @our_pipes.has(file) {
+    :ours
+  } else if file.mount == @pipe_mount {
+    :pipe(file.inode)
+  } else {
+    :elsewhere
+  }
+}
+
+// On a system that shows too little, the whole family is hidden.
+pub fn Observer.look(self, shell: Int) -> Family {
+  var members = List<Process>()
+  var has_hidden = false
+  var unvisited: List<Process> = [Process { pid: shell }]
+  while unvisited.pop() is some(found) {
+    pid = found.pid
+    threads = numbers_in("/proc/{pid}/task")
+    for thread in threads {
+      children = read_entry("/proc/{pid}/task/{thread}/children") else continue
+      for child in children.words().filter_map(word => word.to_int()) {
+        unvisited.push(Process { pid: child, ancestors: [pid] + found.ancestors })
+      }
+    }
+
+    if @examine(found, threads) is some(process) {
+      members.push(process)
+    } else if read_entry("/proc/{pid}/cmdline") is some(command) and command != "" {
+      has_hidden = true  // One that has ended has no command.
+    }
+  }
+
+  Family { members, has_hidden: has_hidden or members.is_empty() }
+}
+
+fn Observer.examine(self, found: Process, threads: [Int]) -> Process? {
+  if @our_pipes.is_empty() { return none }
+  pid = found.pid
+  var awaited = List<Int>(), is_running = false
+  for thread in threads {
+    line = read_entry("/proc/{pid}/task/{thread}/syscall") else {
+      if thread == pid { return none }
+      continue
+    }
+
+    if awaited_descriptors(try @machine, line) is some(numbers)
+        and (numbers.is_empty() or is_asleep(pid, thread)) {
+      for number in numbers { awaited.push_unique(number) }
+    } else {
+      is_running = true
+    }
+  }
+
+  // These are read last, so they include all that it did before it was seen asleep.
+  counts = try read_entry("/proc/{pid}/io")
+  Process {
+    ..found,
+    input: @routes(pid, [0]).first(),
+    outputs: @routes(pid, [1, 2]),
+    awaited: @routes(pid, awaited),
+    is_running,
+    bytes_read: try field(counts, "rchar")?.to_int(),
+    bytes_written: try field(counts, "wchar")?.to_int(),
+  }
+}
+
+fn Observer.routes(self, pid: Int, numbers: [Int]) -> List<Route> {
+  numbers.filter_map(number => descriptor(pid, number)).map(open => @route(open.file))
+}

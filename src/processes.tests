@@ -1,0 +1,22 @@
+// The scripts in test/ try the rest on the real /proc.
+
+test "a thread's line says which descriptors it's asleep on" {
+  expect awaited_descriptors(:x86_64, "0 0x1f 0x7fff4bd33ed0 0x2000\n") == [31]
+  expect awaited_descriptors(:aarch64, "63 0x0 0xffff4bd33ed0 0x1\n") == [0]
+  expect awaited_descriptors(:x86_64, "270 0x4 0x7ffed87315c0 0x0\n") == [0, 3]
+  expect awaited_descriptors(:x86_64, "232 0x3 0x7f2531831a40 0x40\n") == [0]
+}
+
+test "a sleep, or a wait for a child, isn't a wait for input" {
+  line = each("230 0x0 0x0 0x7ffeab8bf320", "23 0x0 0x0 0x0", "61 0xffffffffffffffff 0x7ffe 0x0")
+  expect awaited_descriptors(:x86_64, line) == []
+}
+
+test "a thread that's in no call is running" {
+  expect awaited_descriptors(:x86_64, each("running\n", "-1 0x7ffe 0x7f8c\n")) is none
+}
+
+test "a field is found by its whole name" {
+  expect field("mnt_id:\t20\nino:\t9067\ntfd: 4 ino:411\n", "ino") == "9067"
+  expect field("mnt_id:\t20\n", "id") is none
+}

@@ -1,0 +1,65 @@
+// Decides from a script's processes whether an answer may be put in its input now.
+//
+// Holding a script's output pipe doesn't stop it from printing into a filter, such as `| tee log`.
+// So such a script has to be seen waiting for input, with nothing printed since its question.
+import ./processes { Family, Process, Route }
+
+pub type Verdict = ready | not_yet | moved_on
+
+// Returns a process that's asleep on the script's input.
+pub fn reader(family: Family) -> Process? {
+  family.members.first_where(process => process.awaited.has(:ours))
+}
+
+// Returns whether the script could print a prompt while its output pipe is held.
+pub fn can_bypass_hold(family: Family) -> Bool {
+  family.members.any(process => {
+    process.outputs.any(
+      route => route is :pipe(_) or route is :elsewhere and process.input == :ours
+    )
+  })
+}
+
+// `asked` is from when the question was spotted, and `previous` is the last look before `now`.
+pub fn judge(asked: Family, previous: Family, now: Family) -> Verdict {
+  waiting = reader(now) else {
+    // A script that only checks its input now and then is never seen waiting, nor is a hidden one.
+    is_hidden = asked.has_hidden and now.has_hidden
+    is_unseen_reader = reader(asked) is none and (is_hidden or not can_bypass_hold(now))
+    return if is_unseen_reader { :ready } else { :not_yet }
+  }
+
+  // The prompt may come from a shell above the process that reads its answer.
+  speakers = [waiting.pid] + waiting.ancestors
+  pipes = pipes_from(now, speakers)
+  written = bytes_written(now, speakers)
+
+  // Writes alone may be to a log or a socket, and reads alone may be a filter starting up.
+  if written != bytes_written(asked, speakers)
+      and bytes_filtered(now, pipes) != bytes_filtered(asked, pipes) {
+    return :moved_on
+  }
+
+  // A filter that's asleep on its pipe has read all that was written before the previous look.
+  is_drained = written == bytes_written(previous, speakers)
+    and pipes.all(pipe => now.members.any(process => process.awaited.has(pipe)))
+  if pipes.is_empty() or is_drained { :ready } else { :not_yet }
+}
+
+// Returns the pipes that lead from these processes to a filter.
+fn pipes_from(family: Family, pids: [Int]) -> List<Route> {
+  outputs =
+    family.members.filter(process => pids.has(process.pid)).flat_map(process => process.outputs)
+  outputs.filter(
+    route => route is :pipe(_) and family.members.any(process => process.input == route)
+  )
+}
+
+fn bytes_written(family: Family, pids: [Int]) -> Int {
+  family.members.filter(process => pids.has(process.pid)).sum(process => process.bytes_written)
+}
+
+fn bytes_filtered(family: Family, pipes: [Route]) -> Int {
+  filters = family.members.filter(process => process.input is some(route) and pipes.has(route))
+  filters.sum(process => process.bytes_read)
+}

@@ -1,0 +1,67 @@
+// `script | tee`, while the script is at its prompt.
+const script = Process {
+  pid: 1,
+  input: :ours,
+  outputs: [:pipe(7), :ours],
+  awaited: [:ours],
+  bytes_written: 9,
+}
+
+const tee = Process {
+  pid: 2,
+  input: :pipe(7),
+  outputs: [:ours, :ours],
+  awaited: [:pipe(7)],
+  bytes_read: 9,
+}
+
+fn family(members: [Process]) -> Family { Family { members } }
+
+const asking = family([script, tee])
+
+test "a script that's still waiting behind an idle filter is ready" {
+  expect judge(asking, asking, asking) == :ready
+}
+
+test "a script behind a filter has to be seen waiting" {
+  asleep = family([Process { ..script, awaited: [] }, tee])
+  expect judge(each(asking, asleep), asleep, asleep) == :not_yet
+}
+
+test "a script whose filter has kept its next prompt has moved on" {
+  child = Process { pid: 3, ancestors: [1], input: :ours, awaited: [:ours] }
+  printed = Process { ..script, bytes_written: 15 }
+  readers = each(family([printed]), family([Process { ..printed, awaited: [] }, child]))
+  now = family(readers.members + [Process { ..tee, bytes_read: 15 }])
+  expect judge(asking, each(asking, now), now) == :moved_on
+}
+
+test "what's written may be a prompt, until the filter is seen idle after it" {
+  wrote = Process { ..script, bytes_written: 15 }
+  idle = family([wrote, tee])
+  busy = family([wrote, Process { ..tee, awaited: [] }])
+  expect judge(asking, asking, idle) == :not_yet
+  expect judge(asking, idle, busy) == :not_yet
+  expect judge(asking, idle, idle) == :ready
+}
+
+test "a pipeline beside the script isn't its filter" {
+  direct = Process { ..script, outputs: [:ours, :ours] }
+  dump = Process { pid: 3, input: :elsewhere, outputs: [:pipe(7)], bytes_written: 500 }
+  asked = family([direct, dump, tee])
+  now = family([direct, dump, Process { ..tee, awaited: [], bytes_read: 500 }])
+  expect judge(asked, asked, now) == :ready
+}
+
+test "without a filter, only a script that was seen waiting has to be seen so again" {
+  waiting = family([Process { ..script, outputs: [:ours, :ours] }])
+  asleep = family([Process { ..script, outputs: [:ours, :ours], awaited: [] }])
+  expect judge(waiting, waiting, asleep) == :not_yet
+  expect judge(asleep, asleep, asleep) == :ready
+}
+
+test "a hidden script can be answered, but a hidden step doesn't excuse one that was seen" {
+  hidden = Family { members: [Process { ..script, awaited: [] }, tee], has_hidden: true }
+  expect judge(hidden, hidden, hidden) == :ready
+  expect judge(each(asking, family(hidden.members)), hidden, hidden) == :not_yet
+}

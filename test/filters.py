@@ -1,0 +1,95 @@
+#!/usr/bin/env python3
+"""Scripts whose output can't be held, so that they have to be seen waiting for their answer."""
+import os
+import shlex
+import time
+import unittest
+
+from harness import Case
+
+PROMPTS = [{"wording": "Restart?"}, {"wording": "Drop?", "destructive": True}]
+DROP = "echo; printf 'Drop? '; read -r b; echo \"$b\" > got"
+UNTIL_GO = "until [ -e go ]; do sleep 0.01; done; "
+# It stops reading at SIGUSR1, as it would at the end of `read -t`.
+GIVES_UP = "echo $$ > pid; trap : USR1; printf 'Restart? '; read -r a; : > gave-up; "
+
+
+def run(program, code):
+    return f"{program} -c {shlex.quote(code)}"
+
+
+class Filters(Case):
+    def give_up(self):
+        os.system(f"kill -USR1 {self.read('pid')}")
+        self.until(lambda: os.path.exists("gave-up"))
+
+    def check_next_prompt_gets_its_own_answer(self, number):
+        self.type(f"{number}: y")
+        time.sleep(0.3)  # This is within the second that the answer is given to be read.
+        open("go", "w").close()
+        self.type(self.expect_listing(1, "Drop?") + ": no")
+        self.expect_exit(0)
+        self.assertEqual(self.read("got"), "no\n")
+        self.assertEqual([(entry["wording"], entry["answer"]) for entry in self.recorded("answered")],
+                         [("Drop?", "no")])
+
+    def test_a_timed_read_before_tee(self):
+        script = "printf 'Restart? '; read -t 1 a; : > gave-up; " + UNTIL_GO + DROP
+        self.start({"x": run("bash", script) + " | tee log"}, PROMPTS)
+        number = self.expect_listing(1, "Restart?")
+        self.until(lambda: os.path.exists("gave-up"))
+        self.check_next_prompt_gets_its_own_answer(number)
+
+    def test_a_script_that_never_read_and_has_its_own_filter(self):
+        script = "exec > >(cat | tee log) 2>&1; printf 'Restart? '; x=$(" + UNTIL_GO + "); " + DROP
+        self.start({"x": run("bash", script)}, PROMPTS)
+        self.check_next_prompt_gets_its_own_answer(self.expect_listing(1, "Restart?"))
+
+    def test_a_filter_that_starts_only_with_the_next_step(self):
+        self.start({"x": GIVES_UP + UNTIL_GO + run("sh", DROP) + " | tee log"}, PROMPTS)
+        number = self.expect_listing(1, "Restart?")
+        self.give_up()
+        self.check_next_prompt_gets_its_own_answer(number)
+
+    def test_a_script_that_is_polling_something_else(self):
+        code = ("import subprocess; print('Restart?', flush=True); "
+                f"subprocess.run({UNTIL_GO!r}, shell=True, capture_output=True); "
+                "print('Drop?', flush=True); print(input(), file=open('got', 'w'))")
+        self.start({"x": run("python3", code) + " | tee log"}, PROMPTS)
+        self.check_next_prompt_gets_its_own_answer(self.expect_listing(1, "Restart?"))
+
+    def test_a_prompt_that_a_filter_keeps_until_its_line_ends(self):
+        script = GIVES_UP.replace("Restart? ", "Restart?\\n") + DROP.removeprefix("echo; ")
+        self.start({"x": run("sh", script) + ' | while read -r line; do echo "$line"; done'}, PROMPTS)
+        number = self.expect_listing(1, "Restart?")
+        self.give_up()
+        self.type(f"{number}: y")
+        # It's listed again if the answer came before the script had reached its next read.
+        while self.expect("^Not (sent|read).*: x$")[1] == "read":
+            self.type(self.expect_listing(1, "Restart?") + ": y")
+        self.assertFalse(os.path.exists("got") or self.recorded("answered"))
+
+    def test_every_way_of_waiting_is_answered_behind_a_filter(self):
+        python = "import os, select, sys, threading; print('Restart?', flush=True); "
+        save = "open('%s', 'wb').write(os.read(0, 99))"
+        readers = {
+            "plain": run("sh", "printf 'Restart? '; read -r a; echo $a > plain"),
+            "timed": run("bash", "printf 'Restart? '; read -t 99 a; echo $a > timed"),
+            "child": run("sh", "printf 'Restart? '; a=$(head -n 1 | cat); echo $a > child"),
+            "other": run("bash", "exec 3<&0 < /dev/null; printf 'Restart? '; "
+                                 "read -t 99 -u 3 a; echo $a > other"),
+            "beside": run("sh", "until [ -e beside ]; do echo; sleep 0.01; done | cat > /dev/null & "
+                                "printf 'Restart? '; read -r a; echo $a > beside"),
+            "select": run("python3", python + "select.select([0], [], []); " + save % "select"),
+            "epoll": run("python3", python + "e = select.epoll(); e.register(0); e.poll(); "
+                                    + save % "epoll"),
+            "thread": run("python3", python + f"threading.Thread(target=lambda: {save % 'thread'}).start()"),
+        }
+        self.start({name: line + " | tee -a log" for name, line in readers.items()}, PROMPTS)
+        self.type(self.expect_listing(len(readers), "Restart?") + ": yes")
+        self.expect_exit(0)
+        for name in readers:
+            self.assertEqual(self.read(name), "yes\n", name)
+
+
+unittest.main()
