@@ -111,8 +111,11 @@ fn Link.try_to_give(edit self, edit offer: Offer, now: Family) -> Bool {
   match readiness.judge(@asked, replace(edit offer.last_look, now), now) {
     :moved_on => return false
     :not_yet => return not @has_output()
-    :ready => if not @hold_if_quiet() { return false }
+    :ready => {}
   }
+
+  is_quiet = if readiness.may_hold(now) { @hold_if_quiet() } else { not @has_output() }
+  if not is_quiet { return false }
 
   line = replace(edit offer.unsent, [])
   if Net.write_some(@input.writer, line) != :sent(line.size) {

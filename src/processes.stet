@@ -12,6 +12,8 @@ pub data Process {
   input: Route? = none,
   // Its standard output and standard error, if they're open.
   outputs: List<Route> = [],
+  // A write to our pipe would fail if that were full, in place of waiting.
+  has_non_blocking_output: Bool = false,
   // What its threads are asleep on. For a poll, which can't be seen into, that's its input.
   awaited: List<Route> = [],
   is_running: Bool = false,
@@ -70,6 +72,7 @@ data Descriptor { file: File, flags: Int }
 
 const access_flags = 0o3
 const write_only = 0o1
+const non_blocking = 0o4000
 
 // Returns none if the descriptor is closed, or can't be seen.
 fn descriptor(pid: Int, number: Int) -> Descriptor? {
@@ -181,10 +184,14 @@ fn Observer.examine(self, found: Process, threads: [Int]) -> Process? {
 
   // These are read last, so they include all that it did before it was seen asleep.
   counts = try read_entry("/proc/{pid}/io")
+  outputs = [1, 2].filter_map(number => descriptor(pid, number))
   Process {
     ..found,
     input: @routes(pid, [0]).first(),
-    outputs: @routes(pid, [1, 2]),
+    outputs: outputs.map(open => @route(open.file)),
+    has_non_blocking_output: outputs.any(open => {
+      @our_pipes.has(open.file) and (open.flags & non_blocking) != 0
+    }),
     awaited: @routes(pid, awaited),
     is_running,
     bytes_read: try field(counts, "rchar")?.to_int(),

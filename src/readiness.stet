@@ -1,7 +1,8 @@
 // Decides from a script's processes whether an answer may be put in its input now.
 //
-// Holding a script's output pipe doesn't stop it from printing into a filter, such as `| tee log`.
-// So such a script has to be seen waiting for input, with nothing printed since its question.
+// Holding a script's output pipe doesn't stop it from printing into a filter, such as `| tee log`,
+// and makes it fail if its output is non-blocking. So such a script has to be seen waiting for
+// input, with nothing printed since its question.
 import ./processes { Family, Process, Route }
 
 pub type Verdict = ready | not_yet | moved_on
@@ -11,9 +12,14 @@ pub fn reader(family: Family) -> Process? {
   family.members.first_where(process => process.awaited.has(:ours))
 }
 
-// Returns whether the script could print a prompt while its output pipe is held.
+// Returns whether the script's output pipe can be filled without making its writes fail.
+pub fn may_hold(family: Family) -> Bool {
+  not family.members.any(process => process.has_non_blocking_output)
+}
+
+// Returns whether the script could print a prompt while an answer is in its input.
 pub fn can_bypass_hold(family: Family) -> Bool {
-  family.members.any(process => {
+  not may_hold(family) or family.members.any(process => {
     process.outputs.any(
       route => route is :pipe(_) or route is :elsewhere and process.input == :ours
     )

@@ -65,3 +65,11 @@ test "a hidden script can be answered, but a hidden step doesn't excuse one that
   expect judge(hidden, hidden, hidden) == :ready
   expect judge(each(asking, family(hidden.members)), hidden, hidden) == :not_yet
 }
+
+test "a script whose output is non-blocking isn't held, and has to be seen waiting" {
+  waiting = Process { ..script, outputs: [:ours, :ours], has_non_blocking_output: true }
+  asleep = family([Process { ..waiting, awaited: [] }])
+  expect may_hold(asking) and not may_hold(family([waiting]))
+  expect judge(asleep, asleep, asleep) == :not_yet
+  expect judge(asleep, asleep, family([waiting])) == :ready
+}

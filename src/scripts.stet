@@ -24,7 +24,7 @@ pub port Scripts {
   // until `end_offer`. So it can't show another prompt while the answer is there to be read.
   // Does neither if the script has printed or ended since the last `poll`, or
   // has printed into a filter since its question. If it isn't ready to read, the answer is left
-  // for `tend_offer` to put in.
+  // for `tend_offer` to put in. Output that's non-blocking is watched, since it can't be held.
   offer(name: Str, answer: Answer) within forever -> offered | moved_on
 
   // An offer is over once the script has read it all, or isn't going to.

@@ -53,6 +53,13 @@ class Answering(Case):
         self.expect_exit(0)
         self.assertEqual(self.read("x"), "y,no\n")
 
+    def test_a_script_that_only_checks_its_input_between_sleeps(self):
+        polls = "bash -c 'printf Restart?; until read -t 0; do sleep 0.02; done; read a; echo $a > x'"
+        self.start({"x": polls}, PROMPTS)
+        self.type(self.expect_listing(1, "Restart?") + ": yes")
+        self.expect_exit(0)
+        self.assertEqual(self.read("x"), "yes\n")
+
     def test_a_paused_script_is_listed_again(self):
         self.start({"x": "echo $$ > pid; printf 'Restart? '; kill -STOP $$; read -r a"}, PROMPTS)
         self.type(self.expect_listing(1, "Restart?") + ": yes")

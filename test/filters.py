@@ -12,6 +12,7 @@ DROP = "echo; printf 'Drop? '; read -r b; echo \"$b\" > got"
 UNTIL_GO = "until [ -e go ]; do sleep 0.01; done; "
 # It stops reading at SIGUSR1, as it would at the end of `read -t`.
 GIVES_UP = "echo $$ > pid; trap : USR1; printf 'Restart? '; read -r a; : > gave-up; "
+NON_BLOCKING = "import os; os.set_blocking(1, False); os.write(1, b'Restart? '); "
 
 
 def run(program, code):
@@ -68,6 +69,18 @@ class Filters(Case):
         while self.expect("^Not (sent|read).*: x$")[1] == "read":
             self.type(self.expect_listing(1, "Restart?") + ": y")
         self.assertFalse(os.path.exists("got") or self.recorded("answered"))
+
+    def test_non_blocking_output_can_follow_an_answer_at_once(self):
+        code = NON_BLOCKING + "line = input(); os.write(1, b'Restarting\\n'); exit(line != 'yes')"
+        self.start({f"s{n}": run("python3", code) for n in range(10)}, PROMPTS)
+        self.type(self.expect_listing(10, "Restart?") + ": yes")
+        self.expect_exit(0)
+
+    def test_a_script_with_non_blocking_output_that_gave_up(self):
+        code = (NON_BLOCKING + f"os.system({UNTIL_GO!r}); os.write(1, b'\\nDrop? '); "
+                "print(input(), file=open('got', 'w'))")
+        self.start({"x": run("python3", code)}, PROMPTS)
+        self.check_next_prompt_gets_its_own_answer(self.expect_listing(1, "Restart?"))
 
     def test_every_way_of_waiting_is_answered_behind_a_filter(self):
         python = "import os, select, sys, threading; print('Restart?', flush=True); "
