@@ -26,7 +26,7 @@
 - An answer is what follows the colon and one space. It has at most 4,095 bytes and no control characters, and counts only once its line has ended.
 - An answer to a number that hasn't been shown yet is refused.
 - A script that has printed into a filter since its question has moved on, even if the filter shows nothing. It can then be queued by hand.
-- If a script reads only the start of an answer, the rest is taken back, and the record has the part that it read.
+- If a script reads only the start of an answer, the rest is taken back, and the record has the part that it read. One that was given its first key alone has 10 seconds to read the rest.
 - No script's output is read while the operator's terminal is paused, or while the record is being written. A script then runs on until its pipe is full.
 - Answers are reported in the order they were typed. A script that's being answered can't be queued, and is stopped only once it has read the answer or that has been taken back.
 - If the record can't be written, no answer is sent, and its questions are listed again. The missing entries are saved with the next ones. Later runs add to the same file, and number their questions from 1 again.

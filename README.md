@@ -62,7 +62,7 @@ A question is `asked`, and then `withdrawn` if its script moves on. Otherwise `s
 ## How an answer stays with its question
 A script may give up on a prompt without a word, and its next prompt would then read an answer that was left in the pipe. So while an answer is there, the script's output pipe is kept full, and it can't print. What it hasn't read within a second is taken back before it can print again. If it read nothing and stays quiet, it's listed again, as a new question.
 
-A filter, as in `upgrade.sh | tee log`, takes a script's output even then. And output that's non-blocking isn't held, since its writes would fail. So the script's processes are also looked at, in /proc. In both cases the answer goes in only when one of them is seen waiting for input, and has printed nothing since the question, even into the filter. Any other script that was seen waiting at its question has to be seen waiting again.
+A filter, as in `upgrade.sh | tee log`, takes a script's output even then. And output that's non-blocking isn't held, since its writes would fail. So the script's processes are also looked at, in /proc. In both cases the answer goes in only when one of them is seen waiting for input, and has printed nothing since the question, even into the filter. A shell there gets the first character alone, and the rest if it's still waiting, in case it wanted just one key. Any other script that was seen waiting at its question has to be seen waiting again.
 
 That can't see past a program that reads ahead, as `ssh` does, or tell apart two reads with no output between them. There an answer is withheld only if the script's next output has already arrived.
 

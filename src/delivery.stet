@@ -9,11 +9,17 @@ import ./scripts { Scripts }
 // A script that's waiting at its prompt reads at once. This allows for a very busy machine.
 const time_to_read = 1s
 
+// One that has begun to read gets longer, since it would be left with half of an answer.
+const time_to_finish = 10s
+
 // How often to call `collect`.
 pub const poll_interval = 1ms
 
 // `read` holds what the script got. That's only the start of the answer if it reads single keys.
 pub type Receipt = read(Text) | unread | moved_on
+
+// `at` is its question's position, and `since` is when it was made or the script last got a part.
+data Offer { at: Size, since: MonotonicTime }
 
 // One answer on its way to its recipients. Nothing here waits for a script, so one that doesn't
 // read holds up no other.
@@ -22,9 +28,7 @@ pub type Delivery {
   answer: Answer,
   // One for each question, and final once that question's offer has ended.
   pub readonly receipts: List<Receipt>,
-  // The positions of the questions whose offer hasn't ended.
-  offered: List<Size>,
-  deadline: MonotonicTime,
+  open: List<Offer>,
 }
   claim @receipts.size == @questions.size
 
@@ -37,36 +41,38 @@ pub fn send(questions: [Question], answer: Answer) -> Delivery {
   claim Scripts.offer.calls.size == questions.size
   claim every at, call in Scripts.offer.calls { call.args.name == questions[at].script }
 
-  var receipts = List<Receipt>(), offered = List<Size>()
+  var receipts = List<Receipt>(), open = List<Offer>()
   for at, question in questions {
     receipts.push(:moved_on)
     match Scripts.offer(question.script, answer) {
-      :offered => offered.push(at)
+      :offered => open.push(Offer { at, since: Clock.monotonic() })
       :moved_on => {}
       :timed_out | :canceled | :malformed => panic("nothing interrupts a session")
     }
   }
 
-  Delivery { questions, answer, receipts, offered, deadline: Clock.monotonic() + time_to_read }
+  Delivery { questions, answer, receipts, open }
 }
 
-pub fn Delivery.is_done(self) -> Bool { @offered.is_empty() }
+pub fn Delivery.is_done(self) -> Bool { @open.is_empty() }
 
 pub fn Delivery.is_offered_to(self, script: Str) -> Bool {
-  @offered.any(at => @questions[at].script == script)
+  @open.any(offer => @questions[offer.at].script == script)
 }
 
 // Ends the offers that are over or late, and returns what became of each.
 pub fn Delivery.collect(edit self) -> List<(Question, Receipt)> {
-  is_late = Clock.monotonic() >= @deadline
   var ended = List<(Question, Receipt)>()
-  for at in replace(edit @offered, []) {
-    name = @questions[at].script
-    if is_late or Scripts.tend_offer(name) is not :open {
-      @receipts[at] = receipt_for(@answer, Scripts.end_offer(name))
-      ended.push((@questions[at], @receipts[at]))
-    } else {
-      @offered.push(at)
+  for offer in replace(edit @open, []) {
+    (question, now) = (@questions[offer.at], Clock.monotonic())
+    match Scripts.tend_offer(question.script) {
+      :given => @open.push(Offer { ..offer, since: now })
+      :open if now < offer.since + time_to_read => @open.push(offer)
+      :begun if now < offer.since + time_to_finish => @open.push(offer)
+      :open | :begun | :over | :timed_out | :canceled | :malformed => {
+        @receipts[offer.at] = receipt_for(@answer, Scripts.end_offer(question.script))
+        ended.push((question, @receipts[offer.at]))
+      }
     }
   }
 

@@ -44,6 +44,7 @@ fn Pipe.drain(self, max_bytes: Size) -> List<u8> {
 type Offer {
   // What hasn't been put in the script's input.
   unsent: List<u8>,
+  has_read_first_key: Bool = false,
   last_look: Family,
   // The process that should wake up and read, if the script can't be kept from printing.
   reader: Int? = none,
@@ -102,8 +103,10 @@ fn Link.hold_if_quiet(edit self) -> Bool {
 
 fn Link.has_unread_input(self) -> Bool { Net.peek(@input.reader) is not :quiet }
 
+fn Link.is_held(self) -> Bool { @filler_bytes > 0 }
+
 fn Link.has_output(self) -> Bool {
-  not @unreported.is_empty() or Net.peek(@output.reader) is not :quiet
+  not @is_held() and (not @unreported.is_empty() or Net.peek(@output.reader) is not :quiet)
 }
 
 // Puts the answer in the script's input if it's ready. Returns false if it has moved on.
@@ -114,27 +117,45 @@ fn Link.try_to_give(edit self, edit offer: Offer, now: Family) -> Bool {
     :ready => {}
   }
 
-  is_quiet = if readiness.may_hold(now) { @hold_if_quiet() } else { not @has_output() }
+  needs_hold = readiness.may_hold(now) and not @is_held()
+  is_quiet = if needs_hold { @hold_if_quiet() } else { not @has_output() }
   if not is_quiet { return false }
 
-  line = replace(edit offer.unsent, [])
-  if Net.write_some(@input.writer, line) != :sent(line.size) {
+  var size = offer.unsent.size
+  if readiness.can_bypass_hold(now) and readiness.reader(now) is some(reader) {
+    offer.reader = reader.pid
+
+    // If it wants just one key, nothing would keep its next prompt from reading the rest.
+    if reader.reads_bytes and not offer.has_read_first_key {
+      size = (offer.unsent.decode_char(0) else panic("an answer is a line of text")).1
+    }
+  }
+
+  if Net.write_some(@input.writer, offer.unsent[..size]) != :sent(size) {
     panic("an empty pipe that has a reader takes a short line whole")
   }
 
-  if readiness.can_bypass_hold(now) { offer.reader = readiness.reader(now)?.pid }
+  offer.unsent.remove_range(0, size)
   true
 }
 
 // Returns whether the offer is over.
 fn Link.tend(edit self, edit offer: Offer, observer: Observer) -> Bool {
   if @ending is not none { return true }
-  if not offer.unsent.is_empty() { return not @try_to_give(edit offer, observer.look(@pid)) }
-  if not @has_unread_input() { return true }
+  if @has_unread_input() {
+    // The answer would have woken a process that was really waiting for it.
+    reader = offer.reader else return false
+    return not readiness.is_running(observer.look(@pid), reader) and @has_unread_input()
+  }
 
-  // The answer would have woken a process that was really waiting for it.
-  reader = offer.reader else return false
-  not observer.look(@pid).members.any(process => process.pid == reader and process.is_running)
+  if offer.unsent.is_empty() { return true }
+  now = observer.look(@pid)
+  if offer.reader is some(reader) {
+    offer.has_read_first_key = true
+    if readiness.reader(now) is none { return not readiness.is_running(now, reader) }
+  }
+
+  not @try_to_give(edit offer, now)
 }
 
 fn Link.take_output(edit self, max_bytes: Size) -> List<u8> {
@@ -249,9 +270,19 @@ pub Pipes is Scripts {
   fn tend_offer(edit self, name: Str) -> Scripts.tend_offer {
     edit link = @links[name]
     var offer = link.offer.take() else panic("{name} has no offer")
-    is_over = link.tend(edit offer, @observer)
+    unsent_bytes = offer.unsent.size
+    progress: Scripts.tend_offer = if link.tend(edit offer, @observer) {
+      :over
+    } else if offer.unsent.size < unsent_bytes {
+      :given
+    } else if offer.has_read_first_key {
+      :begun
+    } else {
+      :open
+    }
+
     link.offer = offer
-    if is_over { :over } else { :open }
+    progress
   }
 
   // The order matters: the answer has to be gone before the script can print its next prompt.

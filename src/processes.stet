@@ -17,6 +17,8 @@ pub data Process {
   // What its threads are asleep on. For a poll, which can't be seen into, that's its input.
   awaited: List<Route> = [],
   is_running: Bool = false,
+  // It reads a byte at a time, as a shell does, and so may stop after one key.
+  reads_bytes: Bool = false,
   // These count every file, and the children that it has waited for.
   bytes_read: Int = 0,
   bytes_written: Int = 0,
@@ -25,18 +27,20 @@ pub data Process {
 // A script's shell and its descendants. One that belongs to another user, as under sudo, is hidden.
 pub data Family { members: List<Process>, has_hidden: Bool = false }
 
-type Call = read | select | poll | other
+type Call = read | bulk_read | select | poll | other
 
 // The system calls that wait for input.
 table x86_call(number: Int) -> Call {
-  0 or 19 or 275                => :read
+  0                             => :read
+  19 or 275                     => :bulk_read
   23 or 270                     => :select
   7 or 232 or 271 or 281 or 441 => :poll
   else                          => :other
 }
 
 table arm_call(number: Int) -> Call {
-  63 or 65 or 76  => :read
+  63              => :read
+  65 or 76        => :bulk_read
   72              => :select
   22 or 73 or 441 => :poll
   else            => :other
@@ -44,22 +48,31 @@ table arm_call(number: Int) -> Call {
 
 type Machine = x86_64 | aarch64
 
-// Returns the descriptors that a thread is asleep on, given its line from /proc, or none if it's
-// running. A line that begins with -1 is for a pause outside any call, such as a page fault.
-fn awaited_descriptors(machine: Machine, line: Str) -> List<Int>? {
+// `max_bytes` is none if the thread isn't in a plain read.
+data Wait { descriptors: List<Int>, max_bytes: Int? = none }
+
+// Returns what a thread is asleep on, given its line from /proc, or none if it's running. A line
+// that begins with -1 is for a pause outside any call, such as a page fault.
+fn parse_wait(machine: Machine, line: Str) -> Wait? {
   words = line.words().list()
   number = try words.first()?.parse_digits(10)
-  argument = words.get(1)?.trim_prefix("0x").parse_digits(16) else 0
+  arguments = words[1..].map(word => word.trim_prefix("0x").parse_digits(16) else -1)
+  [first, _, third, ..] = arguments else return Wait { descriptors: [] }
   call = if machine is :x86_64 { x86_call(number) } else { arm_call(number) }
-  descriptors: List<Int> = match call {
-    :read => [argument]
+  match call {
+    :read => Wait { descriptors: [first], max_bytes: third }
+    :bulk_read => Wait { descriptors: [first] }
     // Its argument is one more than the highest descriptor, and with none it's just a sleep.
-    :select => if argument == 0 { [] } else { [0, argument - 1] }
-    :poll => [0]
-    :other => []
+    :select if first > 0 => Wait { descriptors: [0, first - 1] }
+    :poll => Wait { descriptors: [0] }
+    :select | :other => Wait { descriptors: [] }
   }
+}
 
-  descriptors
+// A shell's timed read polls first, which doesn't show how much it will then read.
+fn is_shell(pid: Int) -> Bool {
+  command = read_entry("/proc/{pid}/cmdline") else return false
+  command.cut(0).0.split('/').last() is some("sh" | "ash" | "bash" | "ksh" | "mksh" | "zsh")
 }
 
 // Returns what follows "NAME:" on one of the lines.
@@ -167,18 +180,20 @@ pub fn Observer.look(self, shell: Int) -> Family {
 fn Observer.examine(self, found: Process, threads: [Int]) -> Process? {
   if @our_pipes.is_empty() { return none }
   pid = found.pid
-  var awaited = List<Int>(), is_running = false
+  var awaited = List<Int>(), is_running = false, reads_bytes = false
   for thread in threads {
     line = read_entry("/proc/{pid}/task/{thread}/syscall") else {
       if thread == pid { return none }
       continue
     }
 
-    if awaited_descriptors(try @machine, line) is some(numbers)
-        and (numbers.is_empty() or is_asleep(pid, thread)) {
-      for number in numbers { awaited.push_unique(number) }
-    } else {
-      is_running = true
+    match parse_wait(try @machine, line) {
+      some(wait) if wait.descriptors.is_empty() => {}
+      some(wait) if is_asleep(pid, thread) => {
+        for number in wait.descriptors { awaited.push_unique(number) }
+        reads_bytes = if wait.max_bytes is some(count) { count == 1 } else { is_shell(pid) }
+      }
+      else => is_running = true
     }
   }
 
@@ -194,6 +209,7 @@ fn Observer.examine(self, found: Process, threads: [Int]) -> Process? {
     }),
     awaited: @routes(pid, awaited),
     is_running,
+    reads_bytes,
     bytes_read: try field(counts, "rchar")?.to_int(),
     bytes_written: try field(counts, "wchar")?.to_int(),
   }

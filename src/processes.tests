@@ -1,19 +1,21 @@
 // The scripts in test/ try the rest on the real /proc.
 
 test "a thread's line says which descriptors it's asleep on" {
-  expect awaited_descriptors(:x86_64, "0 0x1f 0x7fff4bd33ed0 0x2000\n") == [31]
-  expect awaited_descriptors(:aarch64, "63 0x0 0xffff4bd33ed0 0x1\n") == [0]
-  expect awaited_descriptors(:x86_64, "270 0x4 0x7ffed87315c0 0x0\n") == [0, 3]
-  expect awaited_descriptors(:x86_64, "232 0x3 0x7f2531831a40 0x40\n") == [0]
+  expect parse_wait(:x86_64, "0 0x1f 0x7fff4bd33ed0 0x2000\n")
+    == Wait { descriptors: [31], max_bytes: 8192 }
+  expect parse_wait(:aarch64, "63 0x0 0xffff4bd33ed0 0x1\n")
+    == Wait { descriptors: [0], max_bytes: 1 }
+  expect parse_wait(:x86_64, "270 0x4 0x7ffed87315c0 0x0\n") == Wait { descriptors: [0, 3] }
+  expect parse_wait(:x86_64, "232 0x3 0x7f2531831a40 0x40\n") == Wait { descriptors: [0] }
 }
 
 test "a sleep, or a wait for a child, isn't a wait for input" {
   line = each("230 0x0 0x0 0x7ffeab8bf320", "23 0x0 0x0 0x0", "61 0xffffffffffffffff 0x7ffe 0x0")
-  expect awaited_descriptors(:x86_64, line) == []
+  expect parse_wait(:x86_64, line) == Wait { descriptors: [] }
 }
 
 test "a thread that's in no call is running" {
-  expect awaited_descriptors(:x86_64, each("running\n", "-1 0x7ffe 0x7f8c\n")) is none
+  expect parse_wait(:x86_64, each("running\n", "-1 0x7ffe 0x7f8c\n")) is none
 }
 
 test "a field is found by its whole name" {

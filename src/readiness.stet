@@ -12,6 +12,10 @@ pub fn reader(family: Family) -> Process? {
   family.members.first_where(process => process.awaited.has(:ours))
 }
 
+pub fn is_running(family: Family, pid: Int) -> Bool {
+  family.members.any(process => process.pid == pid and process.is_running)
+}
+
 // Returns whether the script's output pipe can be filled without making its writes fail.
 pub fn may_hold(family: Family) -> Bool {
   not family.members.any(process => process.has_non_blocking_output)

@@ -27,8 +27,10 @@ pub port Scripts {
   // for `tend_offer` to put in. Output that's non-blocking is watched, since it can't be held.
   offer(name: Str, answer: Answer) within forever -> offered | moved_on
 
-  // An offer is over once the script has read it all, or isn't going to.
-  tend_offer(name: Str) within forever -> open | over
+  // `given` means that this call put in the answer or a part of it, which happens at most twice.
+  // `begun` means that the script was given the first key alone, and has read that. An offer is
+  // `over` once the script has read it all, or isn't going to.
+  tend_offer(name: Str) within forever -> open | given | begun | over
 
   // Takes back the bytes that the script hasn't read, and returns how many they were.
   end_offer(name: Str) -> Size
