@@ -44,6 +44,8 @@ pub type Desk {
   claim every id in @answered { id < @next_id and @open.all(question => question.id != id) }
   claim @open.all_distinct(question => question.id)
   claim every question in @open { question.id < @next_id }
+  // A script has at most one open question.
+  claim @open.all_distinct(question => question.script)
   claim every at, listing in @listings { listing.number == at + 1 }
   // A question that's asked later is in none of the listings so far.
   claim every listing in @listings {
@@ -55,6 +57,7 @@ pub type Desk {
 pub fn Desk.new() -> Desk { Desk {} }
 
 pub fn Desk.add(edit self, script: Str, ask: Ask) -> Question {
+  proved require @open.all(question => question.script != script)
   claim @open == old @open + [result] and result.script == script and result.ask == ask
   claim every listing in @listings { not listing.questions.has(result) }
 
@@ -65,6 +68,9 @@ pub fn Desk.add(edit self, script: Str, ask: Ask) -> Question {
 }
 
 pub fn Desk.question_of(self, script: Str) -> Question? {
+  claim every question in @open { (question.script == script) == (result == question) }
+  claim if result is some(question) { @open.has(question) }
+
   @open.first_where(question => question.script == script)
 }
 

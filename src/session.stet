@@ -181,6 +181,12 @@ fn Session.print(edit self) {
 }
 
 fn Session.handle_event(edit self, event: Event) {
+  // A script that prints or ends has left its question, and no other script has.
+  claim match event {
+    :output(name, _) | :ended(name, _) =>
+      @desk.open == (old @desk.open).filter(question => question.script != name)
+  }
+
   match event {
     :output(name, bytes) => {
       @withdraw(name)
@@ -216,6 +222,7 @@ fn Session.spot_questions(edit self, now: MonotonicTime) {
 }
 
 fn Session.enqueue(edit self, name: Str, ask: Ask) {
+  @withdraw(name)  // A new question replaces any that the script had.
   @record.note_question(:asked, @desk.add(name, ask))
   @scripts[name].transcript.mark_seen()
   now = Clock.monotonic()
@@ -224,6 +231,8 @@ fn Session.enqueue(edit self, name: Str, ask: Ask) {
 
 // Closes whatever the script was asking, or was about to be found asking.
 fn Session.withdraw(edit self, name: Str) {
+  claim @desk.open == (old @desk.open).filter(question => question.script != name)
+
   @scripts[name].settles_at = none
   question = @desk.question_of(name) else return
   if @desk.is_listed(question) { @say("{name} left its question unanswered") }
@@ -411,6 +420,8 @@ fn Session.stop_all(edit self) {
 }
 
 fn Session.stop(edit self, name: Str) {
+  claim (old self).is_answering(name) or @desk.question_of(name) is none
+
   // The answer was given first, and the script's cleanup mustn't find it still in the pipe.
   if @is_answering(name) {
     @scripts[name].stops_after_offer = true
