@@ -26,6 +26,15 @@ pub spec fn is_group(questions: [Question]) -> Bool {
   }
 }
 
+// One of the listings has this question, along with every waiting one that matches it.
+pub spec fn is_shown(question: Question, open: [Question], listings: [Listing]) -> Bool {
+  any listing in listings {
+    listing.questions.has(question) and every other in open {
+      if may_share(question, other) { listing.questions.has(other) }
+    }
+  }
+}
+
 pub type Listing { pub readonly number: Int, pub readonly questions: List<Question> }
   claim is_group(@questions)
 
@@ -34,7 +43,6 @@ pub type Desk {
   pub readonly open: List<Question> = [],
   pub readonly listings: List<Listing> = [],
   next_id: Int = 1,
-  // Every open question with a lower id is in a listing.
   first_unlisted_id: Int = 1,
   // The id of every question that `answer` has ever returned.
   answered: ProofOnly<List<Int>> = proof_only([]),
@@ -50,6 +58,11 @@ pub type Desk {
   // A question that's asked later is in none of the listings so far.
   claim every listing in @listings {
     every question in listing.questions { question.id < @next_id }
+  }
+  // A waiting question has been listed if, and only if, it came before the last call of `list`.
+  claim @first_unlisted_id <= @next_id
+  claim every question in @open {
+    (question.id < @first_unlisted_id) == @listings.any(listing => listing.questions.has(question))
   }
   // A number means the same scripts for as long as the program runs.
   claim every method { @listings.starts_with(old @listings) }
@@ -91,11 +104,40 @@ pub fn Desk.list(edit self, scope: Scope) -> List<Listing> {
   claim every listing in result { @listings.has(listing) }
   claim @open == old @open
 
+  // No waiting question is left out, and no group is split.
+  claim every question in @open {
+    @is_listed(question)
+      and if scope is :all or not (old self).is_listed(question) {
+        is_shown(question, @open, result)
+      }
+  }
+
+  // No number is given out without being shown, and nobody is shown who isn't waiting.
+  claim every at, listing in @listings { at < old @listings.size or result.has(listing) }
+  claim every listing in result {
+    not listing.questions.is_empty() and listing.questions.all(question => @open.has(question))
+  }
+
   var shown = List<Listing>(), seen = Set<Int>()
-  for first in copy @open {
+  for at, first in copy @open {
+    invariant @listings.starts_with(old @listings)
+    invariant every index in 0..at { seen.has(@open[index].id) }
+    invariant every question in @open {
+      if seen.has(question.id) and (scope is :all or question.id >= @first_unlisted_id) {
+        is_shown(question, @open, shown)
+      }
+    }
+
     if seen.has(first.id) { continue }
     group = @open.filter(other => other == first or is_match(first.ask, other.ask))
-    for member in group { seen.add(member.id) }
+    spec seen_before = seen
+    seen.extend(group.map(member => member.id))
+    prove group.has(first)
+    prove every member in group { seen.has(member.id) }
+    prove every question in @open {
+      seen.has(question.id) == (seen_before.has(question.id) or group.has(question))
+    }
+
     if scope is :all or group.any(member => member.id >= @first_unlisted_id) {
       shown.push(listing_for(edit @listings, group))
     }
@@ -110,6 +152,9 @@ fn is_match(a: Ask, b: Ask) -> Bool { a.kind is :ordinary and a == b }
 // A group whose members haven't changed keeps its number.
 fn listing_for(edit listings: List<Listing>, group: [Question]) -> Listing {
   proved require is_group(group)
+  claim result.questions == group and listings.has(result)
+  claim listings == old listings
+    or listings == old listings + [result] and result.number == listings.size
 
   if listings.last_where(listing => listing.questions == group) is some(same) { return same }
   listing = Listing { number: listings.size + 1, questions: group }
