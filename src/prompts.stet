@@ -33,6 +33,17 @@ fn classify(declared: [Prompt], line: Str) -> Match? {
     found.is_destructive == declared.any(prompt => prompt.marks_destructive(line))
   }
 
+  claim if result is some(found) {
+    declared.all(prompt => if prompt.matches(line) {
+      prompt.context_lines <= found.context_lines
+    } else {
+      true
+    })
+      and declared.any(
+        prompt => prompt.matches(line) and prompt.context_lines == found.context_lines
+      )
+  }
+
   matching = declared.filter(prompt => prompt.matches(line))
   widest = try matching.max_by(prompt => prompt.context_lines)
   Match {
@@ -45,6 +56,44 @@ fn classify(declared: [Prompt], line: Str) -> Match? {
 pub fn spot(declared: [Prompt], lines: [Line]) -> Ask? {
   claim if result is some(ask) and ask.kind is :ordinary {
     every prompt in declared { not prompt.marks_destructive(ask.wording) }
+  }
+
+  claim (result is not none)
+    == (lines.last() is some(line) and declared.any(prompt => prompt.matches(line.text())))
+
+  // The question is the script's last lines, in order.
+  claim if result is some(ask) {
+    ask.context.size < lines.size
+      and ask.wording == lines[lines.size - 1].text()
+      and every at, text in ask.context {
+        text == lines[lines.size - 1 - ask.context.size + at].text()
+      }
+  }
+
+  // It has as much context as the most careful matching prompt asks for, if there is that much.
+  claim if result is some(ask) {
+    (every prompt in declared {
+      if prompt.matches(ask.wording) {
+        ask.context.size >= min(prompt.context_lines, lines.size - 1)
+      }
+    })
+      and declared.any(
+        prompt => prompt.matches(ask.wording) and ask.context.size <= prompt.context_lines
+      )
+  }
+
+  // It may be grouped unless it's destructive, or a part of what would be compared is missing.
+  claim if result is some(ask) {
+    is_destructive = declared.any(prompt => prompt.marks_destructive(ask.wording))
+    is_cut = any at in lines.size - 1 - ask.context.size..lines.size { lines[at].is_cut }
+    ask.kind
+      == if is_destructive {
+        Kind.destructive
+      } else if is_cut {
+        Kind.too_long
+      } else {
+        Kind.ordinary
+      }
   }
 
   wording = (try lines.last()).text()

@@ -54,3 +54,32 @@ test "a destructive wording counts even if it doesn't end the line" {
   expect spot_in("Drop users? Restart? ")?.kind == :destructive
   expect spot_in("Drop users? [y/n] ") is none
 }
+
+// The claims take `matches` and `marks_destructive` on trust, so this checks them against the
+// README.
+fn fits(wording: [u8], line: [u8]) -> Bool {
+  first = wording.first() else return line.is_empty()
+  if first == '*' {
+    return fits(wording[1..], line) or not line.is_empty() and fits(wording, line[1..])
+  }
+
+  line.first() == first and fits(wording[1..], line[1..])
+}
+
+// Returns every text of one to `size` characters, from those that a pattern might treat specially.
+fn all_texts(size: Size) -> List<Text> {
+  letters: List<Text> = ["a", "*", "?", "\\", "[", "]"]
+  if size <= 1 { return letters }
+  letters + all_texts(size - 1).flat_map(start => letters.map(letter => start + letter))
+}
+
+test "every short wording matches just the lines that it should" {
+  lines = all_texts(3)
+  for wording in all_texts(3) {
+    prompt = Prompt { wording, destructive: true }
+    for line in lines {
+      expect prompt.matches(line) == fits("*{wording}", line)
+      expect prompt.marks_destructive(line) == fits("*{wording}*", line)
+    }
+  }
+}
