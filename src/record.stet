@@ -59,18 +59,50 @@ fn Record.add(edit self, take entry: Entry) {
   @has_new_entries = true
 }
 
+spec fn is_sending(entry: Entry, question: Question, answer: Text) -> Bool {
+  entry.event is :sending
+    and entry.script == question.script
+    and entry.question == question.id
+    and entry.wording == question.ask.wording
+    and entry.answer == answer
+}
+
 // Once this returns, the record shows the answer even after a power cut.
 pub fn Record.save_sending(edit self, questions: [Question], answer: Text) {
   claim if succeeds and not questions.is_empty() { io.append_lines returned _ }
+  claim if succeeds and not questions.is_empty() {
+    any append(path, entries) returned _ {
+      identical(path, old @path) and every question in questions {
+        entries.any(entry => is_sending(entry, question, answer))
+      }
+    }
+  }
 
   for question in questions { @note_question(:sending, question, answer) }
   @save()
 }
 
 pub fn Record.save(edit self) {
+  // No entry is dropped until it has been written.
+  claim if fails { @unsaved == old @unsaved }
+  claim if succeeds and not (old @unsaved).is_empty() {
+    any append(_, entries) returned _ { entries == old @unsaved }
+  }
+
   @has_new_entries = false
   if @unsaved.is_empty() { return }
-  lines = @unsaved.map(entry => json.encode(entry) + "\n").join("")
-  io.append_lines(@path, lines, wait: lock_patience)
+  append(@path, @unsaved)
   @unsaved.clear()
+}
+
+fn append(path: Path, entries: [Entry]) {
+  claim if succeeds {
+    any io.append_lines(file, lines, _, _) returned _ {
+      identical(file, path)
+        and lines == entries.map(entry => json.encode(entry) + "\n").join("").bytes
+    }
+  }
+
+  lines = entries.map(entry => json.encode(entry) + "\n").join("")
+  io.append_lines(path, lines, wait: lock_patience)
 }
