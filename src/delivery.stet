@@ -31,6 +31,7 @@ pub type Delivery {
   open: List<Offer>,
 }
   claim @receipts.size == @questions.size
+  claim every offer in @open { offer.at < @questions.size }
 
 pub fn send(questions: [Question], answer: Answer) -> Delivery {
   claim result.receipts.size == questions.size
@@ -38,11 +39,21 @@ pub fn send(questions: [Question], answer: Answer) -> Delivery {
     text == answer and questions.any(question => question.script == name)
   }
 
+  // Every offer that's made is kept for `collect` to end.
+  claim every at, call in Scripts.offer.calls {
+    (call.result is :offered) == result.open.any(offer => offer.at == at)
+  }
+
   claim Scripts.offer.calls.size == questions.size
   claim every at, call in Scripts.offer.calls { call.args.name == questions[at].script }
 
   var receipts = List<Receipt>(), open = List<Offer>()
   for at, question in questions {
+    invariant Scripts.offer.calls.size == at and open.all(offer => offer.at < at)
+    invariant every index, call in Scripts.offer.calls {
+      (call.result is :offered) == open.any(offer => offer.at == index)
+    }
+
     receipts.push(:moved_on)
     match Scripts.offer(question.script, answer) {
       :offered => open.push(Offer { at, since: Clock.monotonic() })
@@ -62,6 +73,14 @@ pub fn Delivery.is_offered_to(self, script: Str) -> Bool {
 
 // Ends the offers that are over or late, and returns what became of each.
 pub fn Delivery.collect(edit self) -> List<(Question, Receipt)> {
+  // No offer is forgotten with its answer still in the pipe.
+  claim every offer in old @open {
+    @open.any(kept => kept.at == offer.at)
+      or any Scripts.end_offer(name) returned _ { name == @questions[offer.at].script }
+  }
+
+  claim result.size + @open.size == old @open.size
+
   var ended = List<(Question, Receipt)>()
   for offer in replace(edit @open, []) {
     (question, now) = (@questions[offer.at], Clock.monotonic())

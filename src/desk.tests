@@ -3,7 +3,11 @@ const drop = Ask { wording: "Drop tables?", context: [], kind: :destructive }
 
 fn desk_with(asks: [(Str, Ask)]) -> Desk {
   var desk = Desk.new()
-  for (script, ask) in asks { _ = desk.add(script, ask) }
+  for (script, ask) in asks {
+    desk.withdraw(script)
+    _ = desk.add(script, ask)
+  }
+
   desk
 }
 

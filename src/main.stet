@@ -1,8 +1,10 @@
 // answer-once PLAN [--record FILE] [--grace DURATION]
 //
 // Runs the plan's scripts, and lets one operator answer their matching questions together.
+import children
 import cli
 import io
+import net
 import sockets
 import ./delivery
 import ./pipes { Pipes }
@@ -14,6 +16,10 @@ import ./session
 // The claims about answers are on these two functions, and there's no way around them.
 claim never uses Scripts.offer except [delivery.send]
 claim never uses delivery.send except [session.Session.answer]
+
+// Nothing is written to a script's pipes except once it has been judged ready. `Children` isn't
+// given those pipes.
+claim never uses net.Net.write_some except [pipes.Link.try_to_give, children.Children.wait]
 
 // Runs many scripts, and lets you answer their matching questions together.
 data Options {

@@ -111,6 +111,11 @@ fn Link.has_output(self) -> Bool {
 
 // Puts the answer in the script's input if it's ready. Returns false if it has moved on.
 fn Link.try_to_give(edit self, edit offer: Offer, now: Family) -> Bool {
+  claim before Net.write_some(_, _) { readiness.judge(_, _, now) returned :ready }
+  claim before Link.fill(_) {
+    now.members.all(process => not process.has_non_blocking_output)
+  }
+
   match readiness.judge(@asked, replace(edit offer.last_look, now), now) {
     :moved_on => return false
     :not_yet => return not @has_output()

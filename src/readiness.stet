@@ -30,8 +30,29 @@ pub fn can_bypass_hold(family: Family) -> Bool {
   })
 }
 
+spec fn is_waiting(family: Family) -> Bool {
+  any process in family.members { process.awaited.has(:ours) }
+}
+
 // `asked` is from when the question was spotted, and `previous` is the last look before `now`.
 pub fn judge(asked: Family, previous: Family, now: Family) -> Verdict {
+  // An answer is left for a script that isn't waiting only if it never was seen to, and its
+  // output can be held or its processes can't be seen.
+  claim if result is :ready and not is_waiting(now) {
+    not is_waiting(asked)
+      and (now.has_hidden or every process in now.members {
+        not process.has_non_blocking_output and process.outputs.all(route => route is not :pipe(_))
+      })
+  }
+
+  // A script that waits and has no filter is never refused.
+  claim if is_waiting(now)
+      and now.members.all(process => process.outputs.all(route => route is not :pipe(_))) {
+    result is :ready
+  }
+
+  claim if now == asked { result is not :moved_on }
+
   waiting = reader(now) else {
     // A script that only checks its input now and then is never seen waiting, nor is a hidden one.
     is_hidden = asked.has_hidden and now.has_hidden
