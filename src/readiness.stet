@@ -72,8 +72,9 @@ pub fn judge(asked: Family, previous: Family, now: Family) -> Verdict {
   }
 
   // A filter that's asleep on its pipe has read all that was written before the previous look.
+  // One under sudo can't be seen, though the shell that started it can.
   is_drained = written == bytes_written(previous, speakers)
-    and pipes.all(pipe => now.members.any(process => process.awaited.has(pipe)))
+    and (now.has_hidden or pipes.all(pipe => now.members.any(process => process.awaited.has(pipe))))
   if pipes.is_empty() or is_drained { :ready } else { :not_yet }
 }
 

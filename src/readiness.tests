@@ -73,3 +73,18 @@ test "a script whose output is non-blocking isn't held, and has to be seen waiti
   expect judge(asleep, asleep, asleep) == :not_yet
   expect judge(asleep, asleep, family([waiting])) == :ready
 }
+
+test "a script that's waiting behind a hidden filter can be answered" {
+  shell = Process { ..tee, awaited: [], bytes_read: 0 }
+  hidden = Family {
+    members: each(family([script]), family([script, shell])).members,
+    has_hidden: true,
+  }
+
+  expect judge(hidden, hidden, hidden) == :ready
+}
+
+test "a script that prints into a file has to be seen waiting, since that may be followed" {
+  asleep = family([Process { ..script, outputs: [:elsewhere, :ours], awaited: [] }])
+  expect judge(asleep, asleep, asleep) == :not_yet
+}
