@@ -263,6 +263,12 @@ test "an undeclared prompt can be queued by hand, once, and is answered alone" {
   expect Machine.answers() == "a=yes"
 }
 
+test "a prompt that's queued by hand is still marked if it has a destructive wording" {
+  Stdin.after(10s, "queue a\n")
+  _ = run_scripts([("a", [:print("Drop logs? [y/n] "), :read(1m)])])
+  expect screen().contains("[1] a (DESTRUCTIVE)\n")
+}
+
 type Patience = waits | times_out | gives_up_silently
 
 data Stage { is_destructive: Bool, patience: Patience, pause: Moments }
@@ -272,7 +278,7 @@ type Moments = Int where 0 <= it <= 6
 
 type Pick = everyone | only_a | except_a
 
-data Typing { pause: Moments, number: Int where 1 <= it <= 6, pick: Pick }
+data Typing { pause: Moments, number: Number, pick: Pick }
 
 type Stages = [Stage; 3]
 type Typings = [Typing; 12]
@@ -342,4 +348,43 @@ test "whatever the timing, a script reads only what was meant for that question"
       .map(entry => "{entry.script} {entry.wording else ""} {entry.answer else ""}")
       .sorted()
     == readings.map(reading => "{reading.script} {reading.prompt.trim()} {reading.line}").sorted()
+}
+
+type Number = Int where 1 <= it <= 6
+type Order = answer(Number) | queue | stop | list
+
+data TimedOrder { pause: Int where 0 <= it <= 3, order: Order }
+
+type Orders = [TimedOrder; 16]
+
+test "whatever is typed while answers wait, each question is closed once" (
+  a: Stages,
+  b: Stages,
+  orders: Orders,
+) {
+  var time = 500ms
+  for timed in orders {
+    time += 333ms * timed.pause
+    Stdin.after(time, match timed.order {
+      :answer(number) => "{number}: yes\n"
+      :queue => "queue a\n"
+      :stop => "stop a\n"
+      :list => "list\n"
+    })
+  }
+
+  _ = run_scripts([("a", steps_for(a)), ("b", steps_for(b))])
+
+  // One script's questions never overlap, so each one's events come together.
+  for name in ["a", "b"] {
+    own = entries().filter(entry => entry.script == name and entry.question is not none)
+    for question in own.chunks_by(entry => entry.question) {
+      events = question.map(entry => entry.event)
+      expect events is [:asked, :withdrawn]
+        | [:asked, :sending, :answered | :taken_back | :not_sent]
+    }
+
+    expect own.count(entry => entry.event is :answered)
+      == Machine.readings().count(reading => reading.script == name)
+  }
 }
