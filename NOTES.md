@@ -29,7 +29,7 @@
 - If a script reads only the start of an answer, the rest is taken back, and the record has the part that it read. One that was given its first key alone has 10 seconds to read the rest.
 - No script's output is read while the operator's terminal is paused, or while the record is being written. A script then runs on until its pipe is full.
 - Answers are reported in the order they were typed. A script that's being answered can't be queued, and is stopped only once it has read the answer or that has been taken back.
-- If the record can't be written, no answer is sent, and its questions are listed again. The missing entries are saved with the next ones. Later runs add to the same file, and number their questions from 1 again.
+- If the record can't be written, no answer is sent, and its questions are listed again. The missing entries are saved with the next ones, after 4,096 spaces unless the file was only locked. Later runs add to the same file, and number their questions from 1 again.
 - One Ctrl-C, or a Ctrl-D at a terminal, only drops the half-typed line. Two Ctrl-Cs within 3 seconds, or SIGTERM, act as `quit`.
 - A script has no terminal, and never sees its input end. It inherits descriptor 63 for that.
 - What a script leaves running when it exits is left alone, but can no longer write to the script's output. Stopping a script, or killing this program, ends all that the script started.

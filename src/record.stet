@@ -8,6 +8,11 @@ import ./desk { Kind, Question }
 // How long to wait for another run that's adding to the same file.
 const lock_patience = 2s
 
+// If a sync fails and the file can't be cut back, a power cut can lose the rest of that block, even
+// what's synced into it later. So the next write begins with this many spaces, which JSON ignores.
+// They lead up to an entry from the failed write, so no newer one is on the line that's at risk.
+const block_bytes = 4096
+
 // `sending` is saved before an answer leaves. One of the next three then says what became of it.
 pub type Event = started | asked | withdrawn | sending | answered | taken_back | not_sent | ended
 
@@ -27,6 +32,7 @@ pub data Entry is Json {
 pub type Record {
   path: Path,
   unsaved: List<Entry> = [],
+  needs_padding: Bool = false,
   pub readonly has_new_entries: Bool = false,
 }
 
@@ -71,7 +77,7 @@ spec fn is_sending(entry: Entry, question: Question, answer: Text) -> Bool {
 pub fn Record.save_sending(edit self, questions: [Question], answer: Text) {
   claim if succeeds and not questions.is_empty() { io.append_lines returned _ }
   claim if succeeds and not questions.is_empty() {
-    any append(path, entries) returned _ {
+    any append(path, _, entries) returned _ {
       identical(path, old @path) and every question in questions {
         entries.any(entry => is_sending(entry, question, answer))
       }
@@ -86,23 +92,29 @@ pub fn Record.save(edit self) {
   // No entry is dropped until it has been written.
   claim if fails { @unsaved == old @unsaved }
   claim if succeeds and not (old @unsaved).is_empty() {
-    any append(_, entries) returned _ { entries == old @unsaved }
+    any append(_, _, entries) returned _ { entries == old @unsaved }
   }
 
   @has_new_entries = false
   if @unsaved.is_empty() { return }
-  append(@path, @unsaved)
+  append(@path, if @needs_padding { block_bytes } else { 0 }, @unsaved) catch e {
+    if e.reason is not :busy { @needs_padding = true }
+    fail e
+  }
+
+  @needs_padding = false
   @unsaved.clear()
 }
 
-fn append(path: Path, entries: [Entry]) {
+fn append(path: Path, spaces: Size, entries: [Entry]) {
   claim if succeeds {
     any io.append_lines(file, lines, _, _) returned _ {
       identical(file, path)
-        and lines == entries.map(entry => json.encode(entry) + "\n").join("").bytes
+        and lines
+          == (" ".repeat(spaces) + entries.map(entry => json.encode(entry) + "\n").join("")).bytes
     }
   }
 
-  lines = entries.map(entry => json.encode(entry) + "\n").join("")
+  lines = " ".repeat(spaces) + entries.map(entry => json.encode(entry) + "\n").join("")
   io.append_lines(path, lines, wait: lock_patience)
 }
