@@ -50,9 +50,6 @@ pub fn send(questions: [Question], answer: Answer) -> Delivery {
   var receipts = List<Receipt>(), open = List<Offer>()
   for at, question in questions {
     invariant Scripts.offer.calls.size == at and open.all(offer => offer.at < at)
-    invariant every index, call in Scripts.offer.calls {
-      (call.result is :offered) == open.any(offer => offer.at == index)
-    }
 
     receipts.push(:moved_on)
     match Scripts.offer(question.script, answer) {

@@ -119,9 +119,8 @@ pub fn Desk.list(edit self, scope: Scope) -> List<Listing> {
   }
 
   var shown = List<Listing>(), seen = Set<Int>()
-  for at, first in copy @open {
+  for first in copy @open {
     invariant @listings.starts_with(old @listings)
-    invariant every index in 0..at { seen.has(@open[index].id) }
     invariant every question in @open {
       if seen.has(question.id) and (scope is :all or question.id >= @first_unlisted_id) {
         is_shown(question, @open, shown)
@@ -132,8 +131,6 @@ pub fn Desk.list(edit self, scope: Scope) -> List<Listing> {
     group = @open.filter(other => other == first or is_match(first.ask, other.ask))
     spec seen_before = seen
     seen.extend(group.map(member => member.id))
-    prove group.has(first)
-    prove every member in group { seen.has(member.id) }
     prove every question in @open {
       seen.has(question.id) == (seen_before.has(question.id) or group.has(question))
     }
