@@ -21,6 +21,12 @@ class Answering(Case):
         self.expect_exit(0)
         self.assertEqual([self.read(name) for name in "xyz"], ["yes\n", "n" * 4095 + "\n", "yes\n"])
 
+    def test_a_long_context_is_compared_in_full(self):
+        scripts = {name: f"echo {first}; seq 99; " + RESTART for name, first in zip("xyz", "aab")}
+        self.start(scripts, [{"wording": "Restart?", "context_lines": 100}])
+        self.type(self.expect_listing(2, "Restart?") + ": yes")
+        self.expect('^Answered "yes": (x y|y x)$')
+
     def test_the_record_is_private_and_has_the_answer_before_the_script_does(self):
         self.start({"x": "echo Done; " + RESTART + "cp answers.jsonl copy"}, PROMPTS)
         self.type(self.expect_listing(1, "Restart?") + ": yes")
