@@ -64,18 +64,37 @@ A script may give up on a prompt without a word, and its next prompt would then 
 
 A filter, as in `upgrade.sh | tee log`, takes a script's output even then. And output that's non-blocking isn't held, since its writes would fail. So the script's processes are also looked at, in /proc. In both cases the answer goes in only when one of them is seen waiting for input, and has printed nothing since the question, even into the filter. A shell there gets the first character alone, and the rest if it's still waiting, in case it wanted just one key. Any other script that was seen waiting at its question has to be seen waiting again.
 
-That can't see past a program that reads ahead, as `ssh` does, or tell apart two reads with no output between them. There an answer is withheld only if the script's next output has already arrived.
+Other scripts are read and answered all the while.
+
+An answer can still land on a later question in these cases:
+- A program reads ahead, as `ssh` does, or a script reads twice with no output between. There an answer is withheld only if the script's next output has already arrived.
+- A script with a filter or non-blocking output gives up in the moment between the look and the answer, which is about a millisecond on an idle machine. A process that polls other files also counts as waiting, until the next look finds that the answer didn't wake it.
+- A filter already held the next prompt when the question was spotted, or holds it where that can't be seen: under `sudo`, or beyond a file, a named pipe or a socket.
+- A script starts a filter, or makes its output non-blocking, while a part of the answer is unread. That takes a script that was never seen waiting, or that stopped after a few keys. Behind a filter, a prompt that takes a fixed count of two or more keys leaves the rest too.
+- The process that reads can't be seen, so that only the held pipe protects it. That's so under `sudo`, before Linux 5.14, and on processors other than x86-64 and ARM64. Only x86-64 has been tried.
+
+A script that makes its output non-blocking just as it reads its answer may still find the pipe full.
 
 ## What's proved, and what's tested
+The numbers are those of the rules in NOTES.md.
+
 Proved:
-- An answer's recipients are exactly the scripts that are in its listing, weren't left out, and still have that question in the queue. It's offered to no other, and at most once for each question. A name that isn't in the listing refuses the whole answer.
-- A listing never changes, and a question that's asked later is never in it.
-- Questions that are listed together have the same wording and context.
-- A prompt that's found to have a destructive wording is listed alone, and its answer is offered to that script alone.
-- No question in the queue is given a second answer.
-- No answer is offered until a write to the record has succeeded.
+- An answer's recipients are exactly the scripts that are in its listing, weren't left out, and still have that question in the queue. It's offered to no other, and at most once for each question. A name that isn't in the listing refuses the whole answer. (1)
+- A listing never changes, and a question that's asked later is never in it. Each new number is among the listings that are handed over to be shown. Printing them is only tested. (1)
+- A script has at most one question in the queue, and loses it when its output or its end is handled. Noticing those is only tested. (2)
+- Nothing is written to a script's pipes until a look at its processes has been judged ready. A script that isn't seen waiting is judged ready only if it wasn't seen waiting at its question either, and it has no filter or non-blocking output, or has a hidden process. One that's seen waiting, and prints into no other pipe, always is. Taking the look, and telling that a filter has been given more, are only tested. (2)
+- An offer is kept track of until it has been ended. That ending it empties the pipe is only tested. (2)
+- A prompt that's found to have a destructive wording is listed alone, and its answer is offered to that script alone. (3)
+- No question in the queue is given a second answer. One whose answer wasn't read is queued as a new question. (4)
+- Questions that are listed together have the same wording and context. `list` leaves out no waiting question, and splits no group of matching ones. The same goes for new questions when they're listed. (5)
+- A question is spotted exactly when a declared wording matches the last of the lines that are kept. Its wording and context are those last lines, as many as the plan asks for. Matching, and turning output into lines, are only tested. (5)
+- No answer is offered until a write to the record has succeeded that held, for each recipient, a `sending` entry with its name, its question and that answer. Entries that a write fails to save are kept. That the write reaches the disk, and the JSON reads back, are only tested. (6)
+- A script's output pipe isn't filled on a look that found it non-blocking.
 
 Only tested, with fake scripts in simulated time and with real ones:
-- Reading the output, matching wordings, parsing commands, and that the screen and the record say the right things.
-- That a question leaves the queue when its script moves on, and holding a script's output and taking an answer back.
-- That scripts carry on beside waiting, flooding and failing ones, and how they're stopped.
+- Parsing commands, that the screen says the right things, and the record's other entries.
+- Holding a script's output and taking an answer back, also behind filters and with non-blocking output. Hidden processes are tested only with made-up looks.
+- That scripts carry on beside waiting, flooding and failing ones, and how they're stopped. In simulated time, ten answers that nobody reads delay neither other scripts' output nor an eleventh answer by more than 20 ms, apart from writing the record. (7)
+
+Checked at run time, by ending the program and its scripts:
+- A script never has two answers offered at once.
