@@ -5,7 +5,7 @@
 - **When has a script left its question?** Here, as soon as it prints anything more, exits or is told to stop. That includes output from a job that it runs in the background.
 - **Is it enough that rule 2 holds only as far as a script can be seen?** README.md lists the cases in which an answer can still land on a later question, such as `ssh`, or a filter together with `sudo`. Here those scripts are still answered, since refusing them would leave no way to finish them.
 - **What if the operator is gone,** because the terminal hung up or the input ended? Here each script runs on to its next question, and is stopped there. Closing its input would pick the default answer for it.
-- **May a script with a filter or non-blocking output be answered if it's never seen waiting,** because it only checks its input between sleeps? Here it isn't, since it looks just like one that gave up. It can only be answered if it prints straight to its blocking pipe.
+- **May a script with a filter or non-blocking output be answered if it's never seen waiting,** because it only checks its input between sleeps? Here it isn't, since it looks just like one that gave up. It can only be answered if it prints straight to its blocking pipe. Nor is one that has written anything since its question, and prints into a pipe that nobody is seen to read.
 - **May an answer be a secret?** The spec wants every answer in the record, so none is hidden. The record is created readable by its owner alone.
 
 ## Rules that must always hold

@@ -63,28 +63,36 @@ pub fn judge(asked: Family, previous: Family, now: Family) -> Verdict {
   // The prompt may come from a shell above the process that reads its answer.
   speakers = [waiting.pid] + waiting.ancestors
   pipes = pipes_from(now, speakers)
+  prove if not pipes.is_empty() { now.members.any(process => process.outputs.has(pipes[0])) }
   written = bytes_written(now, speakers)
+  has_written = written != bytes_written(asked, speakers)
 
   // Writes alone may be to a log or a socket, and reads alone may be a filter starting up.
-  if written != bytes_written(asked, speakers)
-      and bytes_filtered(now, pipes) != bytes_filtered(asked, pipes) {
-    return :moved_on
-  }
+  if has_written and bytes_filtered(now, pipes) != bytes_filtered(asked, pipes) { return :moved_on }
 
-  // A filter that's asleep on its pipe has read all that was written before the previous look.
-  // One under sudo can't be seen, though the shell that started it can.
-  is_drained = written == bytes_written(previous, speakers)
-    and (now.has_hidden or pipes.all(pipe => now.members.any(process => process.awaited.has(pipe))))
+  // A filter that's asleep on its pipe has read all that was written before the previous look. One
+  // under sudo can't be seen, and a pipe that has none may be about to get one.
+  is_drained = written == bytes_written(previous, speakers) and pipes.all(pipe => {
+    now.has_hidden
+      or now.members.any(process => process.awaited.has(pipe))
+      or not has_written and not now.members.any(process => is_filter(process, pipe))
+  })
+
   if pipes.is_empty() or is_drained { :ready } else { :not_yet }
 }
 
-// Returns the pipes that lead from these processes to a filter.
+fn is_filter(process: Process, pipe: Route) -> Bool {
+  process.input == pipe or process.awaited.has(pipe)
+}
+
+// Returns the pipes that these processes print into, apart from ours.
 fn pipes_from(family: Family, pids: [Int]) -> List<Route> {
-  outputs =
-    family.members.filter(process => pids.has(process.pid)).flat_map(process => process.outputs)
-  outputs.filter(
-    route => route is :pipe(_) and family.members.any(process => process.input == route)
-  )
+  claim every route in result {
+    route is :pipe(_) and family.members.any(process => process.outputs.has(route))
+  }
+
+  speakers = family.members.filter(process => pids.has(process.pid))
+  speakers.flat_map(process => process.outputs).filter(route => route is :pipe(_))
 }
 
 fn bytes_written(family: Family, pids: [Int]) -> Int {
@@ -92,6 +100,6 @@ fn bytes_written(family: Family, pids: [Int]) -> Int {
 }
 
 fn bytes_filtered(family: Family, pipes: [Route]) -> Int {
-  filters = family.members.filter(process => process.input is some(route) and pipes.has(route))
+  filters = family.members.filter(process => pipes.any(pipe => is_filter(process, pipe)))
   filters.sum(process => process.bytes_read)
 }

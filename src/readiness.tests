@@ -88,3 +88,13 @@ test "a script that prints into a file has to be seen waiting, since that may be
   asleep = family([Process { ..script, outputs: [:elsewhere, :ours], awaited: [] }])
   expect judge(asleep, asleep, asleep) == :not_yet
 }
+
+test "a prompt that's printed before its filter has started isn't given the answer" {
+  shell = Process { ..script, outputs: [:ours, :ours] }
+  next_step = Process { ..script, pid: 3, ancestors: [1] }
+  now = family([Process { ..shell, awaited: [] }, next_step])
+  expect judge(family([shell]), now, now) == :not_yet
+
+  // One that has written nothing is answered, even if its filter is never seen.
+  expect judge(now, now, now) == :ready
+}

@@ -52,6 +52,13 @@ class Filters(Case):
         self.give_up()
         self.check_next_prompt_gets_its_own_answer(number)
 
+    def test_a_filter_that_is_slow_to_start(self):
+        late_filter = " | (exec 3<&0 < /dev/null; sleep 0.3; cat <&3)"
+        self.start({"x": GIVES_UP + UNTIL_GO + run("sh", DROP) + late_filter}, PROMPTS)
+        number = self.expect_listing(1, "Restart?")
+        self.give_up()
+        self.check_next_prompt_gets_its_own_answer(number)
+
     def test_a_script_that_is_polling_something_else(self):
         code = ("import subprocess; print('Restart?', flush=True); "
                 f"subprocess.run({UNTIL_GO!r}, shell=True, capture_output=True); "
