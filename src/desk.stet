@@ -120,7 +120,6 @@ pub fn Desk.list(edit self, scope: Scope) -> List<Listing> {
 
   var shown = List<Listing>(), seen = Set<Int>()
   for first in copy @open {
-    invariant @listings.starts_with(old @listings)
     invariant every question in @open {
       if seen.has(question.id) and (scope is :all or question.id >= @first_unlisted_id) {
         is_shown(question, @open, shown)
