@@ -1,11 +1,10 @@
 #!/usr/bin/env python3
 """Scripts whose output can't be held, so that they have to be seen waiting for their answer."""
 import os
-import shlex
 import time
 import unittest
 
-from harness import Case
+from harness import Case, is_reading, run
 
 PROMPTS = [{"wording": "Restart?"}, {"wording": "Drop?", "destructive": True}]
 DROP = "echo; printf 'Drop? '; read -r b; echo \"$b\" > got"
@@ -13,10 +12,6 @@ UNTIL_GO = "until [ -e go ]; do sleep 0.01; done; "
 # It stops reading at SIGUSR1, as it would at the end of `read -t`.
 GIVES_UP = "echo $$ > pid; trap : USR1; printf 'Restart? '; read -r a; : > gave-up; "
 NON_BLOCKING = "import os; os.set_blocking(1, False); os.write(1, b'Restart? '); "
-
-
-def run(program, code):
-    return f"{program} -c {shlex.quote(code)}"
 
 
 class Filters(Case):
@@ -76,6 +71,17 @@ class Filters(Case):
         while self.expect("^Not (sent|read).*: x$")[1] == "read":
             self.type(self.expect_listing(1, "Restart?") + ": y")
         self.assertFalse(os.path.exists("got") or self.recorded("answered"))
+
+    def test_a_kept_prompt_under_a_wrapper_that_polls(self):
+        script = GIVES_UP.replace("Restart? ", "Restart?\\n") + DROP.removeprefix("echo; ")
+        line = run("sh", script) + ' | while read -r line; do echo "$line"; done'
+        code = f"import subprocess; subprocess.run({line!r}, shell=True, stderr=-1, timeout=99)"
+        self.start({"x": run("python3", code)}, PROMPTS)
+        number = self.expect_listing(1, "Restart?")
+        self.give_up()
+        self.until(lambda: is_reading(self.read("pid")))
+        self.type(f"{number}: y")
+        self.assertEqual(self.expect("^(Not sent|Answered).*: x$")[1], "Not sent")
 
     def test_a_single_key_prompt_leaves_nothing_for_the_next_one(self):
         reads = {"plain": "read -n 1 a", "timed": "read -t 99 -n 1 a", "dd": "a=$(dd bs=1 count=1 status=none)"}

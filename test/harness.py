@@ -3,6 +3,7 @@ import json
 import os
 import re
 import select
+import shlex
 import subprocess
 import tempfile
 import time
@@ -10,6 +11,16 @@ import unittest
 
 PROGRAM = os.path.abspath(os.environ["PROGRAM"])
 PATIENCE = 60  # Seconds. Only a test that fails waits this long.
+
+
+def run(program, code):
+    return f"{program} -c {shlex.quote(code)}"
+
+
+def is_reading(pid):
+    """Whether the process is asleep in a call on its standard input."""
+    with open(f"/proc/{int(pid)}/syscall") as file:
+        return file.read().split()[1:2] == ["0x0"]
 
 
 class Case(unittest.TestCase):
