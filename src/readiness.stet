@@ -34,6 +34,19 @@ spec fn is_waiting(family: Family) -> Bool {
   any process in family.members { process.awaited.has(:ours) }
 }
 
+// Its counts are what they were at the earlier look. One that has started since began at zero.
+spec fn has_same_writes(earlier: Family, process: Process) -> Bool {
+  process.bytes_written == 0 or any was in earlier.members {
+    was.pid == process.pid and was.bytes_written == process.bytes_written
+  }
+}
+
+spec fn has_same_reads(earlier: Family, process: Process) -> Bool {
+  process.bytes_read == 0 or any was in earlier.members {
+    was.pid == process.pid and was.bytes_read == process.bytes_read
+  }
+}
+
 // `asked` is from when the question was spotted, and `previous` is the last look before `now`.
 pub fn judge(asked: Family, previous: Family, now: Family) -> Verdict {
   // An answer is left for a script that isn't waiting only if it never was seen to, and its
@@ -43,6 +56,20 @@ pub fn judge(asked: Family, previous: Family, now: Family) -> Verdict {
       and (now.has_hidden or every process in now.members {
         not process.has_non_blocking_output and process.outputs.all(route => route is not :pipe(_))
       })
+  }
+
+  // No process that could read the answer has fed its filter since the question.
+  claim if result is :ready {
+    every process in now.members {
+      every filter in now.members {
+        if process.awaited.has(:ours)
+            and filter.input is some(route)
+            and route is :pipe(_)
+            and process.outputs.has(route) {
+          has_same_writes(asked, process) or has_same_reads(asked, filter)
+        }
+      }
+    }
   }
 
   // A script that waits and has no filter is never refused.
