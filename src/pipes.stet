@@ -46,8 +46,8 @@ type Offer {
   unsent: List<u8>,
   has_read_first_key: Bool = false,
   last_look: Family,
-  // The process that should wake up and read, if the script can't be kept from printing.
-  reader: Int? = none,
+  // The processes of which one should wake up and read, if the script can't be kept from printing.
+  readers: List<Int> = [],
 }
 
 // This program keeps both ends of both pipes. That lets it read back an answer, and hold up the
@@ -127,11 +127,12 @@ fn Link.try_to_give(edit self, edit offer: Offer, now: Family) -> Bool {
   if not is_quiet { return false }
 
   var size = offer.unsent.size
-  if readiness.can_bypass_hold(now) and readiness.reader(now) is some(reader) {
-    offer.reader = reader.pid
+  if readiness.can_bypass_hold(now) {
+    readers = readiness.readers(now)
+    offer.readers = readers.map(reader => reader.pid)
 
     // If it wants just one key, nothing would keep its next prompt from reading the rest.
-    if reader.reads_bytes and not offer.has_read_first_key {
+    if readers.any(reader => reader.reads_bytes) and not offer.has_read_first_key {
       size = (offer.unsent.decode_char(0) else panic("an answer is a line of text")).1
     }
   }
@@ -149,15 +150,17 @@ fn Link.tend(edit self, edit offer: Offer, observer: Observer) -> Bool {
   if @ending is not none { return true }
   if @has_unread_input() {
     // The answer would have woken a process that was really waiting for it.
-    reader = offer.reader else return false
-    return not readiness.is_running(observer.look(@pid), reader) and @has_unread_input()
+    if offer.readers.is_empty() { return false }
+    return not readiness.is_any_running(observer.look(@pid), offer.readers) and @has_unread_input()
   }
 
   if offer.unsent.is_empty() { return true }
   now = observer.look(@pid)
-  if offer.reader is some(reader) {
+  if not offer.readers.is_empty() {
     offer.has_read_first_key = true
-    if readiness.reader(now) is none { return not readiness.is_running(now, reader) }
+    if not readiness.readers(now).any(reader => reader.reads_bytes) {
+      return not readiness.is_any_running(now, offer.readers)
+    }
   }
 
   not @try_to_give(edit offer, now)

@@ -7,13 +7,14 @@ import ./processes { Family, Process, Route }
 
 pub type Verdict = ready | not_yet | moved_on
 
-// Returns a process that's asleep on the script's input.
-pub fn reader(family: Family) -> Process? {
-  family.members.first_where(process => process.awaited.has(:ours))
+// Returns the processes that may be asleep on the script's input. One that polls other files can't
+// be told from those that are, so a wrapper is often among them.
+pub fn readers(family: Family) -> List<Process> {
+  family.members.filter(process => process.awaited.has(:ours))
 }
 
-pub fn is_running(family: Family, pid: Int) -> Bool {
-  family.members.any(process => process.pid == pid and process.is_running)
+pub fn is_any_running(family: Family, pids: [Int]) -> Bool {
+  family.members.any(process => pids.has(process.pid) and process.is_running)
 }
 
 // Returns whether the script's output pipe can be filled without making its writes fail.
@@ -80,53 +81,57 @@ pub fn judge(asked: Family, previous: Family, now: Family) -> Verdict {
 
   claim if now == asked { result is not :moved_on }
 
-  waiting = reader(now) else {
+  waiting = readers(now)
+  if waiting.is_empty() {
     // A script that only checks its input now and then is never seen waiting, nor is a hidden one.
     is_hidden = asked.has_hidden and now.has_hidden
-    is_unseen_reader = reader(asked) is none and (is_hidden or not can_bypass_hold(now))
+    is_unseen_reader = readers(asked).is_empty() and (is_hidden or not can_bypass_hold(now))
     return if is_unseen_reader { :ready } else { :not_yet }
   }
 
   // The prompt may come from a shell above the process that reads its answer.
-  speakers = [waiting.pid] + waiting.ancestors
-  pipes = pipes_from(now, speakers)
-  prove if not pipes.is_empty() { now.members.any(process => process.outputs.has(pipes[0])) }
-  written = bytes_written(now, speakers)
-  has_written = written != bytes_written(asked, speakers)
-
-  // Writes alone may be to a log or a socket, and reads alone may be a filter starting up.
-  if has_written and bytes_filtered(now, pipes) != bytes_filtered(asked, pipes) { return :moved_on }
-
-  // A filter that's asleep on its pipe has read all that was written before the previous look. One
-  // under sudo can't be seen, and a pipe that has none may be about to get one.
-  is_drained = written == bytes_written(previous, speakers) and pipes.all(pipe => {
-    now.has_hidden
-      or now.members.any(process => process.awaited.has(pipe))
-      or not has_written and not now.members.any(process => is_filter(process, pipe))
+  speakers = now.members.filter(process => {
+    process.awaited.has(:ours) or waiting.any(reader => reader.ancestors.has(process.pid))
   })
 
-  if pipes.is_empty() or is_drained { :ready } else { :not_yet }
+  if speakers.any(speaker => has_fed_filter(asked, now, speaker)) { return :moved_on }
+  if speakers.all(speaker => is_drained(asked, previous, now, speaker)) { :ready } else { :not_yet }
+}
+
+// Writes alone may be to a log or a socket, and reads alone may be a filter starting up.
+fn has_fed_filter(asked: Family, now: Family, speaker: Process) -> Bool {
+  has_written(asked, speaker) and speaker.outputs.any(route => {
+    route is :pipe(_)
+      and now.members.any(process => is_filter(process, route) and has_read(asked, process))
+  })
+}
+
+// A filter that's asleep on its pipe has read all that was written before the previous look. One
+// under sudo can't be seen, and a pipe that has none may be about to get one.
+fn is_drained(asked: Family, previous: Family, now: Family, speaker: Process) -> Bool {
+  speaker.outputs.all(route => {
+    route is not :pipe(_)
+      or not has_written(previous, speaker)
+        and (now.has_hidden
+          or now.members.any(process => process.awaited.has(route))
+          or not has_written(asked, speaker)
+            and not now.members.any(process => is_filter(process, route)))
+  })
 }
 
 fn is_filter(process: Process, pipe: Route) -> Bool {
   process.input == pipe or process.awaited.has(pipe)
 }
 
-// Returns the pipes that these processes print into, apart from ours.
-fn pipes_from(family: Family, pids: [Int]) -> List<Route> {
-  claim every route in result {
-    route is :pipe(_) and family.members.any(process => process.outputs.has(route))
-  }
-
-  speakers = family.members.filter(process => pids.has(process.pid))
-  speakers.flat_map(process => process.outputs).filter(route => route is :pipe(_))
+fn has_written(since: Family, process: Process) -> Bool {
+  process.bytes_written != 0 and not since.members.any(was => {
+    was.pid == process.pid and was.bytes_written == process.bytes_written
+  })
 }
 
-fn bytes_written(family: Family, pids: [Int]) -> Int {
-  family.members.filter(process => pids.has(process.pid)).sum(process => process.bytes_written)
-}
-
-fn bytes_filtered(family: Family, pipes: [Route]) -> Int {
-  filters = family.members.filter(process => pipes.any(pipe => is_filter(process, pipe)))
-  filters.sum(process => process.bytes_read)
+fn has_read(since: Family, process: Process) -> Bool {
+  process.bytes_read != 0
+    and not since.members.any(
+      was => was.pid == process.pid and was.bytes_read == process.bytes_read
+    )
 }

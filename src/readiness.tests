@@ -36,6 +36,19 @@ test "a script whose filter has kept its next prompt has moved on" {
   expect judge(asking, each(asking, now), now) == :moved_on
 }
 
+test "a wrapper that polls doesn't stand in for the script below it" {
+  wrapper = Process { pid: 9, input: :ours, outputs: [:ours, :ours], awaited: [:ours] }
+  child = Process { ..script, ancestors: [9] }
+  asked = family([wrapper, child, tee])
+  printed =
+    family([wrapper, Process { ..child, bytes_written: 15 }, Process { ..tee, bytes_read: 15 }])
+  expect judge(asked, printed, printed) == :moved_on
+
+  // Nor are its own writes taken for the script's, even if it's the unseen reader of the output.
+  logged = family([Process { ..wrapper, bytes_written: 5 }, child])
+  expect judge(asked, asked, logged) == :ready
+}
+
 test "what's written may be a prompt, until the filter is seen idle after it" {
   wrote = Process { ..script, bytes_written: 15 }
   idle = family([wrote, tee])
