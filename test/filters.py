@@ -83,6 +83,12 @@ class Filters(Case):
         self.type(f"{number}: y")
         self.assertEqual(self.expect("^(Not sent|Answered).*: x$")[1], "Not sent")
 
+    def test_a_script_that_prints_into_its_filter_by_another_descriptor(self):
+        script = ("exec 3> >(cat); printf 'Restart? ' >&3; " + UNTIL_GO
+                  + DROP.replace("echo; printf 'Drop? '", "printf '\\nDrop? ' >&3"))
+        self.start({"x": run("bash", script)}, PROMPTS)
+        self.check_next_prompt_gets_its_own_answer(self.expect_listing(1, "Restart?"))
+
     def test_a_single_key_prompt_leaves_nothing_for_the_next_one(self):
         reads = {"plain": "read -n 1 a", "timed": "read -t 99 -n 1 a", "dd": "a=$(dd bs=1 count=1 status=none)"}
         self.start({
