@@ -7,6 +7,7 @@ import unittest
 from harness import Case, is_reading, run
 
 PROMPTS = [{"wording": "Restart?", "context_lines": 0}, {"wording": "Drop?", "destructive": True}]
+DROP = "printf 'Drop? ' >&${out:-1}; "
 BY_LINES = 'while read -r line; do echo "$line"; done'
 
 # It copies the script's output, and writes to a log of its own all the while.
@@ -27,11 +28,14 @@ WRAPPERS = {
     "relayed": lambda line: run("python3", RELAY % line),
 }
 
-# Each is given a shell and its script, and keeps a prompt until its line ends.
+# Each is given a shell and its script, and keeps a prompt until its line ends. The script prints
+# to the descriptor in $out.
 FILTERS = {
     "piped": lambda shell, script: f"{run(shell, script)} | {BY_LINES}",
     "chained": lambda shell, script: f"{run(shell, script)} | cat | {BY_LINES}",
     "own": lambda shell, script: run("bash", f"exec > >({BY_LINES}); exec {run(shell, script)}"),
+    "saved": lambda shell, script: f"out=3 {run(shell, script)} 3>&1 > /dev/null 2>&1 | {BY_LINES}",
+    "side": lambda shell, script: run("bash", f"out=9 {run(shell, script)} 9> >({BY_LINES})"),
 }
 
 
@@ -42,7 +46,8 @@ class Layouts(Case):
         for wrapper, wrap in WRAPPERS.items():
             for kind, behind_filter in FILTERS.items():
                 name = f"{wrapper}-{kind}"
-                script = f"me={name}; echo $$ > $me.pid; trap : USR1; echo Restart?; {read}; {rest}"
+                script = (f"me={name}; echo $$ > $me.pid; trap : USR1; "
+                          f"echo Restart? >&${{out:-1}}; {read}; {rest}")
                 scripts[name] = wrap(behind_filter(shell, script))
         self.start(scripts, PROMPTS)
         number = self.expect_listing(len(scripts), "Restart?")
@@ -61,7 +66,7 @@ class Layouts(Case):
         self.assertEqual(self.answered(), {name: "yes" for name in self.pids})
 
     def test_a_script_whose_next_prompt_is_in_the_filter_gets_nothing(self):
-        number = self.start_all("sh", "read -r a", "printf 'Drop? '; : > $me.moved; read -r b")
+        number = self.start_all("sh", "read -r a", DROP + ": > $me.moved; read -r b")
         for name, pid in self.pids.items():
             os.kill(pid, signal.SIGUSR1)
             self.until(lambda: os.path.exists(f"{name}.moved") and is_reading(pid))
@@ -70,7 +75,7 @@ class Layouts(Case):
         self.assertEqual(self.answered(), {})
 
     def test_a_script_that_wants_one_key_gets_no_more(self):
-        self.type(self.start_all("bash", "read -n 1 a", "printf 'Drop? '; read -r b") + ": yes")
+        self.type(self.start_all("bash", "read -n 1 a", DROP + "read -r b") + ": yes")
         self.expect("^(Answered|Not ).*")
         self.assertEqual(self.answered(), {name: "y" for name in self.pids})
 
