@@ -12,6 +12,8 @@ pub data Process {
   input: Route? = none,
   // Its standard output and standard error, if they're open.
   outputs: List<Route> = [],
+  // The pipes that it can write to by other descriptors, and that are a relative's input.
+  side_outputs: List<Route> = [],
   // A write to our pipe would fail if that were full, in place of waiting.
   has_non_blocking_output: Bool = false,
   // What its threads are asleep on. For a poll, which can't be seen into, that's its input.
@@ -116,8 +118,7 @@ fn is_asleep(pid: Int, thread: Int) -> Bool {
   status.cut_last(')').1?.words().first() is some(state) and state != "R" and state != "D"
 }
 
-fn files_open_for_writing() -> List<File> {
-  pid = unix.Process.pid()
+fn files_open_for_writing(pid: Int) -> List<File> {
   open = numbers_in("/proc/{pid}/fdinfo").filter_map(number => descriptor(pid, number))
   open.filter(each => (each.flags & access_flags) == write_only).map(each => each.file)
 }
@@ -133,11 +134,11 @@ pub type Observer {
 // Call this before any script's pipes are made, and `find_pipes` once they all have been.
 pub fn Observer.new() -> Observer {
   machine = if unix.Process.uname(:machine) is :ok(name) { Machine.from_name(name) } else { none }
-  Observer { machine, inherited: files_open_for_writing() }
+  Observer { machine, inherited: files_open_for_writing(unix.Process.pid()) }
 }
 
 pub fn Observer.find_pipes(edit self) {
-  pipes = files_open_for_writing().filter(file => not @inherited.has(file))
+  pipes = files_open_for_writing(unix.Process.pid()).filter(file => not @inherited.has(file))
   @our_pipes = Set.of(pipes)
   @pipe_mount = pipes.first()?.mount
 }
@@ -174,7 +175,19 @@ pub fn Observer.look(self, shell: Int) -> Family {
     }
   }
 
+  @find_side_outputs(edit members)
   Family { members, has_hidden: has_hidden or members.is_empty() }
+}
+
+// A script may send its output to a log, and keep another descriptor for its prompts.
+fn Observer.find_side_outputs(self, edit members: List<Process>) {
+  inputs = members.filter_map(process => process.input).filter(route => route is :pipe(_))
+  if inputs.is_empty() { return }
+  for edit process in members {
+    written = files_open_for_writing(process.pid).map(file => @route(file))
+    process.side_outputs =
+      written.filter(route => inputs.has(route) and not process.outputs.has(route))
+  }
 }
 
 fn Observer.examine(self, found: Process, threads: [Int]) -> Process? {

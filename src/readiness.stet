@@ -25,14 +25,19 @@ pub fn may_hold(family: Family) -> Bool {
 // Returns whether the script could print a prompt while an answer is in its input.
 pub fn can_bypass_hold(family: Family) -> Bool {
   not may_hold(family) or family.members.any(process => {
-    process.outputs.any(
-      route => route is :pipe(_) or route is :elsewhere and process.input == :ours
-    )
+    not process.side_outputs.is_empty()
+      or process.outputs.any(
+        route => route is :pipe(_) or route is :elsewhere and process.input == :ours
+      )
   })
 }
 
 spec fn is_waiting(family: Family) -> Bool {
   any process in family.members { process.awaited.has(:ours) }
+}
+
+spec fn has_no_filter(process: Process) -> Bool {
+  process.side_outputs.is_empty() and process.outputs.all(route => route is not :pipe(_))
 }
 
 // Its counts are what they were at the earlier look. One that has started since began at zero.
@@ -55,7 +60,7 @@ pub fn judge(asked: Family, previous: Family, now: Family) -> Verdict {
   claim if result is :ready and not is_waiting(now) {
     not is_waiting(asked)
       and (now.has_hidden or every process in now.members {
-        not process.has_non_blocking_output and process.outputs.all(route => route is not :pipe(_))
+        not process.has_non_blocking_output and has_no_filter(process)
       })
   }
 
@@ -66,7 +71,7 @@ pub fn judge(asked: Family, previous: Family, now: Family) -> Verdict {
         if process.awaited.has(:ours)
             and filter.input is some(route)
             and route is :pipe(_)
-            and process.outputs.has(route) {
+            and (process.outputs.has(route) or process.side_outputs.has(route)) {
           has_same_writes(asked, process) or has_same_reads(asked, filter)
         }
       }
@@ -74,8 +79,7 @@ pub fn judge(asked: Family, previous: Family, now: Family) -> Verdict {
   }
 
   // A script that waits and has no filter is never refused.
-  claim if is_waiting(now)
-      and now.members.all(process => process.outputs.all(route => route is not :pipe(_))) {
+  claim if is_waiting(now) and now.members.all(process => has_no_filter(process)) {
     result is :ready
   }
 
@@ -100,7 +104,7 @@ pub fn judge(asked: Family, previous: Family, now: Family) -> Verdict {
 
 // Writes alone may be to a log or a socket, and reads alone may be a filter starting up.
 fn has_fed_filter(asked: Family, now: Family, speaker: Process) -> Bool {
-  has_written(asked, speaker) and speaker.outputs.any(route => {
+  has_written(asked, speaker) and (speaker.outputs + speaker.side_outputs).any(route => {
     route is :pipe(_)
       and now.members.any(process => is_filter(process, route) and has_read(asked, process))
   })
@@ -109,12 +113,20 @@ fn has_fed_filter(asked: Family, now: Family, speaker: Process) -> Bool {
 // A filter that's asleep on its pipe has read all that was written before the previous look. One
 // under sudo can't be seen, and a pipe that has none may be about to get one.
 fn is_drained(asked: Family, previous: Family, now: Family, speaker: Process) -> Bool {
-  speaker.outputs.all(route => {
+  // A helper on another descriptor may never read, which matters only if it's given something.
+  has_written_since_asking = has_written(asked, speaker)
+  routes = if has_written_since_asking {
+    speaker.outputs + speaker.side_outputs
+  } else {
+    speaker.outputs
+  }
+
+  routes.all(route => {
     route is not :pipe(_)
       or not has_written(previous, speaker)
         and (now.has_hidden
           or now.members.any(process => process.awaited.has(route))
-          or not has_written(asked, speaker)
+          or not has_written_since_asking
             and not now.members.any(process => is_filter(process, route)))
   })
 }

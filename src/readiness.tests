@@ -58,6 +58,16 @@ test "what's written may be a prompt, until the filter is seen idle after it" {
   expect judge(asking, idle, idle) == :ready
 }
 
+test "a helper on another descriptor counts as a filter, though it needn't be reading" {
+  owner = Process { ..script, outputs: [:ours, :ours], side_outputs: [:pipe(7)] }
+  deaf = Process { ..tee, awaited: [] }
+  asked = family([owner, deaf])
+  expect can_bypass_hold(asked) and judge(asked, asked, asked) == :ready
+
+  wrote = family([Process { ..owner, bytes_written: 15 }, deaf])
+  expect judge(asked, wrote, wrote) == :not_yet
+}
+
 test "a pipeline beside the script isn't its filter" {
   direct = Process { ..script, outputs: [:ours, :ours] }
   dump = Process { pid: 3, input: :elsewhere, outputs: [:pipe(7)], bytes_written: 500 }
