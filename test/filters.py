@@ -1,7 +1,9 @@
 #!/usr/bin/env python3
 """Scripts whose output can't be held, so that they have to be seen waiting for their answer."""
 import os
+import pty
 import time
+import tty
 import unittest
 
 from harness import Case, is_reading, run
@@ -88,6 +90,24 @@ class Filters(Case):
                   + DROP.replace("echo; printf 'Drop? '", "printf '\\nDrop? ' >&3"))
         self.start({"x": run("bash", script)}, PROMPTS)
         self.check_next_prompt_gets_its_own_answer(self.expect_listing(1, "Restart?"))
+
+    def test_a_filter_is_seen_when_the_screen_is_a_terminal(self):
+        # The program opens its terminal anew, under a number that depends on what it inherited.
+        # With five scripts and one of these counts, that's 100, which /proc lists first.
+        for count in range(10, 14):
+            with self.subTest(inherited=count):
+                self.setUp()
+                screen, terminal = pty.openpty()
+                inherited = [os.open(os.devnull, os.O_RDONLY) for _ in range(count)]
+                script = "printf 'Restart? '; read -n 1 a; printf '\\nDrop? '; read b"
+                scripts = {f"s{n}": run("bash", script) + " | cat" for n in range(5)}
+                self.start(scripts, PROMPTS, stdout=terminal, pass_fds=inherited)
+                self.process.stdout = open(screen, "rb", buffering=0)
+                tty.setraw(terminal)
+                for descriptor in [terminal, *inherited]:
+                    os.close(descriptor)
+                self.type(self.expect_listing(5, "Restart?") + ": yes")
+                self.assertEqual(self.expect('^Answered "(.*)"')[1], "y")
 
     def test_a_single_key_prompt_leaves_nothing_for_the_next_one(self):
         reads = {"plain": "read -n 1 a", "timed": "read -t 99 -n 1 a", "dd": "a=$(dd bs=1 count=1 status=none)"}

@@ -31,12 +31,13 @@ class Case(unittest.TestCase):
         self.output = ""
         self.seen = 0
 
-    def start(self, scripts, prompts=(), options=(), stdin=subprocess.PIPE, **popen_options):
+    def start(self, scripts, prompts=(), options=(), stdin=subprocess.PIPE, stdout=subprocess.PIPE,
+              **popen_options):
         with open("plan.json", "w") as file:
             json.dump({"scripts": scripts, "prompts": list(prompts)}, file)
         self.process = subprocess.Popen(
             [PROGRAM, "plan.json", *options],
-            stdin=stdin, stdout=subprocess.PIPE, bufsize=0, **popen_options)
+            stdin=stdin, stdout=stdout, bufsize=0, **popen_options)
         self.addCleanup(self.process.__exit__, None, None, None)
         self.addCleanup(self.process.kill)
 
