@@ -93,8 +93,9 @@ class Filters(Case):
 
     def test_a_filter_is_seen_when_the_screen_is_a_terminal(self):
         # The program opens its terminal anew, under a number that depends on what it inherited.
-        # With five scripts and one of these counts, that's 100, which /proc lists first.
-        for count in range(10, 14):
+        # With five scripts, these counts take it from two digits to three, and so from the end of
+        # /proc's sorted list to the start.
+        for count in range(16):
             with self.subTest(inherited=count):
                 self.setUp()
                 screen, terminal = pty.openpty()
