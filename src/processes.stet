@@ -118,13 +118,17 @@ fn is_asleep(pid: Int, thread: Int) -> Bool {
   status.cut_last(')').1?.words().first() is some(state) and state != "R" and state != "D"
 }
 
+fn descriptors(pid: Int) -> List<Descriptor> {
+  numbers_in("/proc/{pid}/fdinfo").filter_map(number => descriptor(pid, number))
+}
+
 fn files_open_for_writing(pid: Int) -> List<File> {
-  open = numbers_in("/proc/{pid}/fdinfo").filter_map(number => descriptor(pid, number))
-  open.filter(each => (each.flags & access_flags) == write_only).map(each => each.file)
+  descriptors(pid).filter(open => (open.flags & access_flags) == write_only).map(open => open.file)
 }
 
 pub type Observer {
   machine: Machine?,
+  // In any mode, since the runtime later opens the terminal again just for writing.
   inherited: List<File>,
   our_pipes: Set<File> = Set(),
   // Every pipe has the same mount.
@@ -134,7 +138,7 @@ pub type Observer {
 // Call this before any script's pipes are made, and `find_pipes` once they all have been.
 pub fn Observer.new() -> Observer {
   machine = if unix.Process.uname(:machine) is :ok(name) { Machine.from_name(name) } else { none }
-  Observer { machine, inherited: files_open_for_writing(unix.Process.pid()) }
+  Observer { machine, inherited: descriptors(unix.Process.pid()).map(open => open.file) }
 }
 
 pub fn Observer.find_pipes(edit self) {
