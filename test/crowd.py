@@ -56,6 +56,16 @@ class Crowd(Case):
         self.expect_exit(0)
         self.assertEqual([self.read(f"s{n}") for n in range(40)], ["no\n"] * 40)
 
+    def test_a_script_that_reads_its_own_output_does_not_end_the_others(self):
+        odd = "printf 'Restart? '; until [ -e go ]; do sleep 0.01; done; read -r a < /dev/stderr"
+        self.start({"odd": odd, "good": RESTART}, PROMPTS)
+        number = self.expect_listing(2, "Restart?")
+        open("go", "w").close()
+        time.sleep(0.2)
+        self.type(f"{number}: yes")
+        self.expect("^good finished$")
+        self.expect('^Answered "yes": good$')
+
     def test_running_out_of_descriptors_fails_only_the_scripts_that_do_not_fit(self):
         limit = lambda: resource.setrlimit(resource.RLIMIT_NOFILE, (128, 128))
         self.start({f"s{n}": RESTART for n in range(40)}, PROMPTS, preexec_fn=limit)
