@@ -71,9 +71,12 @@ fn Link.has_news(self) -> Bool {
   @offer is none and (not @unreported.is_empty() or @ending is not none)
 }
 
-// Fills the output pipe, and returns how much that took.
+// Fills the output pipe, and returns how much that took. A script can open its own output for
+// reading, so the pipe may never fill, and the filler may not all come back.
 fn Link.fill(edit self) -> Size {
-  while Net.write_some(@output.writer, filler) is :sent(count) and count > 0 {
+  while @filler_bytes <= max_pipe_bytes
+      and Net.write_some(@output.writer, filler) is :sent(count)
+      and count > 0 {
     @filler_bytes += count
   }
 
@@ -81,11 +84,13 @@ fn Link.fill(edit self) -> Size {
 }
 
 fn Link.remove_filler(edit self) {
-  while @filler_bytes > 0 {
-    bytes = @output.drain(@filler_bytes)
-    if bytes.is_empty() { panic("only this program reads a script's output") }
+  var unread_filler = replace(edit @filler_bytes, 0), drained_bytes = 0
+  while unread_filler > 0 and drained_bytes < max_pipe_bytes {
+    bytes = @output.drain(unread_filler)
+    if bytes.is_empty() { return }
+    drained_bytes += bytes.size
     for byte in bytes {
-      if byte == 0 { @filler_bytes -= 1 } else { @unreported.push(byte) }
+      if byte == 0 { unread_filler -= 1 } else { @unreported.push(byte) }
     }
   }
 }
@@ -96,7 +101,10 @@ fn Link.remove_filler(edit self) {
 fn Link.hold_if_quiet(edit self) -> Bool {
   capacity = @fill()
   @remove_filler()
-  if capacity > 0 and @unreported.is_empty() and @fill() == capacity { return true }
+  if 0 < capacity <= max_pipe_bytes and @unreported.is_empty() and @fill() == capacity {
+    return true
+  }
+
   @remove_filler()
   false
 }
@@ -137,8 +145,10 @@ fn Link.try_to_give(edit self, edit offer: Offer, now: Family) -> Bool {
     }
   }
 
+  // A pipe takes a short line whole, unless the script has filled its own input.
   if Net.write_some(@input.writer, offer.unsent[..size]) != :sent(size) {
-    panic("an empty pipe that has a reader takes a short line whole")
+    if needs_hold { @remove_filler() }
+    return false
   }
 
   offer.unsent.remove_range(0, size)
