@@ -71,6 +71,12 @@ test "a script that gives up and ends its line isn't asking again" {
   expect screen().count("> Restart?") == 1 and screen().count("left its question") == 1
 }
 
+test "a prompt that's followed by a bell is still asked" {
+  Stdin.after(10s, "1: yes\n")
+  _ = run_scripts([("a", [:print("Restart? "), :sleep(200ms), :print("\u{7}"), :read(1h)])])
+  expect Machine.answers() == "a=yes"
+}
+
 test "a steady stream of questions doesn't put off the listing" {
   _ = run_scripts(List.filled_by(30, n => {
     steps: List<Step> = [:sleep(300ms * n), :print("Restart? "), :sleep(20s)]
