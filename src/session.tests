@@ -77,6 +77,30 @@ test "a prompt that's followed by a bell is still asked" {
   expect Machine.answers() == "a=yes"
 }
 
+table Unseen  | text: Str {
+  bell        | "\u{7}"
+  space       | " "
+  nul         | "\u{0}"
+  reset       | "\u{1b}[0m"
+  show_cursor | "\u{1b}[?25h"
+  title       | "\u{1b}]0;waiting\u{7}"
+}
+
+type Afterthoughts = [(Moments, Unseen); 3]
+
+test "a script whose screen still shows its prompt is in the list, and can be answered" (
+  ends_line: Bool,
+  afterthoughts: Afterthoughts,
+) {
+  var steps: List<Step> = [:print(if ends_line { "Restart?\n" } else { "Restart?" })]
+  for (pause, unseen) in afterthoughts { steps += [:sleep(333ms * pause), :print(unseen.text)] }
+
+  // It's listed at most four times, and only its last number counts.
+  Stdin.after(20s, "1: yes\n2: yes\n3: yes\n4: yes\n")
+  _ = run_scripts([("a", steps + [:read(1h)])])
+  expect Machine.answers() == "a=yes"
+}
+
 test "a steady stream of questions doesn't put off the listing" {
   _ = run_scripts(List.filled_by(30, n => {
     steps: List<Step> = [:sleep(300ms * n), :print("Restart? "), :sleep(20s)]
