@@ -213,9 +213,14 @@ fn Session.spot_questions(edit self, now: MonotonicTime) {
   for name in settled {
     edit script = @scripts[name]
     script.settles_at = none
-    if not script.transcript.has_news() { continue }
+
+    // Output that shows nothing, such as a bell, withdraws a question but leaves its prompt.
+    has_news = script.transcript.has_news()
+    is_asking_again = script.transcript.is_at_question and script.state is :running
+    if not has_news and not is_asking_again { continue }
     if prompts.spot(@prompts, script.transcript.lines()) is some(ask) {
-      _ = Scripts.note_question(name)
+      // An old prompt keeps its old note, or a newer one that's still in a filter would be missed.
+      if has_news { _ = Scripts.note_question(name) }
       @enqueue(name, ask)
     }
   }
@@ -224,7 +229,7 @@ fn Session.spot_questions(edit self, now: MonotonicTime) {
 fn Session.enqueue(edit self, name: Str, ask: Ask) {
   @withdraw(name)  // A new question replaces any that the script had.
   @record.note_question(:asked, @desk.add(name, ask))
-  @scripts[name].transcript.mark_seen()
+  @scripts[name].transcript.mark_asked()
   now = Clock.monotonic()
   @gathering = Gathering { first_asked: @gathering?.first_asked else now, last_asked: now }
 }

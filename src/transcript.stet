@@ -44,6 +44,8 @@ pub type Transcript {
   mode: Mode = :text,
   // A carriage return has come, so more text would replace the current line.
   is_at_margin: Bool = false,
+  // Nothing since `mark_asked` has added text, left the line or erased anything.
+  pub readonly is_at_question: Bool = false,
 }
 
 pub fn Transcript.new(kept_lines: Size) -> Transcript { Transcript { kept_lines } }
@@ -56,6 +58,7 @@ pub fn Transcript.add(edit self, output: [u8]) {
     } else if @mode is :text {
       @add_text(byte)
     } else {
+      if @mode is :control_sequence and byte is 'J' | 'K' { @is_at_question = false }
       @mode = @mode.after(byte)
     }
   }
@@ -80,7 +83,7 @@ fn Transcript.add_text(edit self, byte: u8) {
   if byte == escape_byte {
     @mode = :escape
   } else if byte == '\r' {
-    @is_at_margin = true
+    (@is_at_margin, @is_at_question) = (true, false)
   } else if byte != 0 and byte != bell_byte {
     if replace(edit @is_at_margin, false) { @current = Line {} }
     if @current.bytes.size == max_line_bytes {
@@ -89,13 +92,13 @@ fn Transcript.add_text(edit self, byte: u8) {
     }
 
     @current.bytes.push(byte)
-    if not byte.is_space() { @current.is_new = true }
+    if not byte.is_space() { (@current.is_new, @is_at_question) = (true, false) }
   }
 }
 
 // This ends an escape sequence too, so that a broken one can't hide all the later prompts.
 fn Transcript.end_line(edit self) {
-  (@mode, @is_at_margin) = (:text, false)
+  (@mode, @is_at_margin, @is_at_question) = (:text, false, false)
   line = replace(edit @current, Line {})
   if not line.is_blank() { @finished.push_back(line) }
   if @finished.size > @kept_lines { _ = @finished.pop_front() }
@@ -106,7 +109,12 @@ pub fn Transcript.has_news(self) -> Bool {
   if @current.is_blank() { @finished.last()?.is_new else false } else { @current.is_new }
 }
 
-pub fn Transcript.mark_seen(edit self) {
+pub fn Transcript.mark_asked(edit self) {
+  @mark_seen()
+  @is_at_question = true
+}
+
+fn Transcript.mark_seen(edit self) {
   @current.is_new = false
   if not @finished.is_empty() { @finished[@finished.size - 1].is_new = false }
 }

@@ -42,6 +42,16 @@ test "an answer is echoed, and neither it nor blank output is news" {
   expect transcript.texts() == ["Which? blue"] and not transcript.has_news()
 }
 
+test "a script is at its question until it prints text, leaves the line or erases it" {
+  var transcript = Transcript.new(3)
+  transcript.add("Restart?")
+  transcript.mark_asked()
+  transcript.add(" \u{7}\u{1b}[0m")
+  expect transcript.is_at_question and not transcript.has_news()
+  transcript.add(each(".", "\n", "\r", "\u{1b}[2K", "\u{1b}[2J"))
+  expect not transcript.is_at_question
+}
+
 test "a spinner that erases itself doesn't make news of the line above" {
   var transcript = Transcript.new(3)
   transcript.add("Restart? ")

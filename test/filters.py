@@ -74,6 +74,17 @@ class Filters(Case):
             self.type(self.expect_listing(1, "Restart?") + ": y")
         self.assertFalse(os.path.exists("got") or self.recorded("answered"))
 
+    def test_a_bell_does_not_hide_that_the_next_prompt_is_in_the_filter(self):
+        script = (GIVES_UP.replace("Restart? ", "Restart?\\n")
+                  + "printf 'Drop? '; printf '\\a' >&2; read -r b")
+        self.start({"x": run("sh", script) + ' | while read -r line; do echo "$line"; done'}, PROMPTS)
+        self.expect_listing(1, "Restart?")
+        self.give_up()
+        number = self.expect_listing(1, "Restart?")
+        self.until(lambda: is_reading(self.read("pid")))
+        self.type(f"{number}: y")
+        self.assertEqual(self.expect("^(Not sent|Answered).*: x$")[1], "Not sent")
+
     def test_a_kept_prompt_under_a_wrapper_that_polls(self):
         script = GIVES_UP.replace("Restart? ", "Restart?\\n") + DROP.removeprefix("echo; ")
         line = run("sh", script) + ' | while read -r line; do echo "$line"; done'
