@@ -26,3 +26,9 @@ test "a mistake in a prompt is refused" {
   )
   expect plan_with(prompts: prompt) fails json.Error { .. }
 }
+
+test "a wording that no line could match is refused" {
+  wording = each(`\u001b[31mDrop?\u001b[0m`, `Drop?\u200f`)
+  prompt = "\{\"wording\": \"{wording}\", \"destructive\": true}"
+  expect plan_with(prompts: prompt) fails json.Error { .. }
+}
