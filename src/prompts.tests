@@ -55,6 +55,44 @@ test "a destructive wording counts even if it doesn't end the line" {
   expect spot_in("Drop users? [y/n] ") is none
 }
 
+const awkward_pieces: List<Text> = [
+  "a",
+  "é",
+  " ",
+  "\t",
+  "\r",
+  "\n",
+  "*",
+  "\\",
+  "\u{0}",
+  "\u{7}",
+  "\u{8}",
+  "\u{b}",
+  "\u{c}",
+  "\u{1b}[1m",
+  "\u{7f}",
+  "\u{85}",
+  "\u{a0}",
+  "\u{200c}",
+  "\u{200f}",
+  "\u{2028}",
+]
+
+test "any wording that's accepted is spotted when a script prints it" {
+  for first in awkward_pieces {
+    for second in awkward_pieces {
+      for third in awkward_pieces {
+        wording = Wording.of(first + second + third) else continue
+        var printed = Transcript.new(9)
+        printed.add(wording)
+        expect spot([Prompt { wording, destructive: true }], printed.lines())?.kind == :destructive
+      }
+    }
+  }
+
+  expect Wording.of(each("é\ta", "a\u{a0}?", "a\u{200c}b", " a ")) is not none
+}
+
 // The claims take `matches` and `marks_destructive` on trust, so this checks them against the
 // README.
 fn fits(wording: [u8], line: [u8]) -> Bool {
