@@ -7,9 +7,15 @@ import ./transcript { Line }
 // A prompt that the operator has declared. In its wording, * stands for any text.
 pub data Prompt is Json { wording: Wording, destructive: Bool = false, context_lines: Size = 2 }
 
-type Wording = Text where is_wording(it), "must be one line that isn't blank"
+type Wording = Text
+  where is_wording(it),
+    "must be one line that isn't blank, with no color codes or control characters"
 
-fn is_wording(text: Str) -> Bool { not text.is_blank() and not text.contains("\n") }
+// A script's lines never have such characters, so a destructive wording with one would mark
+// nothing.
+fn is_wording(text: Str) -> Bool {
+  not text.is_blank() and text.char_list().all(char => transcript.is_shown_as_is(char))
+}
 
 // The wording has to end the line, but may follow a timestamp or an unfinished "Checking...".
 pub fn Prompt.matches(self, line: Str) -> Bool { glob.matches_wildcard("*{@pattern()}", line) }

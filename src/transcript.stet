@@ -14,14 +14,15 @@ pub type Line {
   is_new: Bool = false,
 }
 
+pub fn is_shown_as_is(char: Char) -> Bool { char == '\t' or not char.is_unsafe_to_print() }
+
 // Returns text that's safe to print. Other bytes are spelled out, and not replaced by one mark, so
 // that lines which differ only in those bytes still differ.
 pub fn Line.text(self) -> Text {
   bytes = @bytes.trim()
   var text = if @is_cut { "[...]" } else { "" }, at = 0
   while at < bytes.size {
-    if bytes.decode_char(at) is some((char, size))
-        and (char == '\t' or not char.is_unsafe_to_print()) {
+    if bytes.decode_char(at) is some((char, size)) and is_shown_as_is(char) {
       text.push_char(char)
       at += size
     } else {
