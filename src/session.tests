@@ -135,6 +135,13 @@ test "each destructive question takes its own answer" {
   expect Machine.answers() == "b=yes"
 }
 
+test "a destructive prompt that takes two lines isn't grouped" {
+  two_lines: List<Step> = [:print("Drop logs?\nRestart? "), :read(1h)]
+  Stdin.after(10s, "1: yes\n")
+  _ = run_scripts([("a", two_lines), ("b", two_lines)])
+  expect Machine.readings().size == 1
+}
+
 test "an answer that's typed before its listing is shown, or never ended, isn't sent" {
   Stdin.after(200ms, "list\n1: early\n")
   Stdin.after(10s, "1: ye")
