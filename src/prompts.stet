@@ -64,6 +64,13 @@ pub fn spot(declared: [Prompt], lines: [Line]) -> Ask? {
     every prompt in declared { not prompt.marks_destructive(ask.wording) }
   }
 
+  // The answer could be to any prompt that the script has printed since its last one.
+  claim if result is some(ask) and ask.kind is :ordinary {
+    every line in lines {
+      line.is_answered or every prompt in declared { not prompt.marks_destructive(line.text()) }
+    }
+  }
+
   claim (result is not none)
     == (lines.last() is some(line) and declared.any(prompt => prompt.matches(line.text())))
 

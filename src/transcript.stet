@@ -12,6 +12,8 @@ pub type Line {
   pub readonly is_cut: Bool = false,
   // Something visible has been added to it since the last `mark_seen`.
   is_new: Bool = false,
+  // The script has been given an answer since it printed this.
+  pub readonly is_answered: Bool = false,
 }
 
 pub fn is_shown_as_is(char: Char) -> Bool { char == '\t' or not char.is_unsafe_to_print() }
@@ -125,6 +127,7 @@ pub fn Transcript.echo(edit self, answer: Str) {
   if @is_at_margin { @end_line() }
   @mode = :text
   @add("{answer}\n")
+  for at in 0..@finished.size { @finished[at].is_answered = true }
   @mark_seen()
 }
 
