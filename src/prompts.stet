@@ -58,6 +58,13 @@ fn classify(declared: [Prompt], line: Str) -> Match? {
   }
 }
 
+// A prompt may take several lines, of which the last is only "[y/n]".
+fn has_unanswered_destructive(declared: [Prompt], lines: [Line]) -> Bool {
+  lines.any(line => {
+    not line.is_answered and declared.any(prompt => prompt.marks_destructive(line.text()))
+  })
+}
+
 // Returns what a script is asking, if the last of its lines is a declared prompt.
 pub fn spot(declared: [Prompt], lines: [Line]) -> Ask? {
   claim if result is some(ask) and ask.kind is :ordinary {
@@ -98,6 +105,7 @@ pub fn spot(declared: [Prompt], lines: [Line]) -> Ask? {
   // It may be grouped unless it's destructive, or a part of what would be compared is missing.
   claim if result is some(ask) {
     is_destructive = declared.any(prompt => prompt.marks_destructive(ask.wording))
+      or has_unanswered_destructive(declared, lines)
     is_cut = any at in lines.size - 1 - ask.context.size..lines.size { lines[at].is_cut }
     ask.kind
       == if is_destructive {
@@ -112,7 +120,7 @@ pub fn spot(declared: [Prompt], lines: [Line]) -> Ask? {
   wording = (try lines.last()).text()
   found = try classify(declared, wording)
   context = lines[..lines.size - 1].last_items(found.context_lines)
-  kind: Kind = if found.is_destructive {
+  kind: Kind = if found.is_destructive or has_unanswered_destructive(declared, lines) {
     :destructive
   } else if lines.last_items(context.size + 1).any(line => line.is_cut) {
     :too_long
@@ -130,5 +138,6 @@ pub fn assume(declared: [Prompt], lines: [Line]) -> Ask {
   var context = lines.map(line => line.text())
   wording = context.pop() else "(it has printed nothing)"
   is_destructive = declared.any(prompt => prompt.marks_destructive(wording))
+    or has_unanswered_destructive(declared, lines)
   Ask { wording, context, kind: if is_destructive { :destructive } else { :undeclared } }
 }

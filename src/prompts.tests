@@ -55,6 +55,10 @@ test "a destructive wording counts even if it doesn't end the line" {
   expect spot_in("Drop users? [y/n] ") is none
 }
 
+test "a destructive wording counts even if it's above the context" {
+  expect spot_in("Drop users?\na\nb\nc\nRestart? ")?.kind == :destructive
+}
+
 const awkward_pieces: List<Text> = [
   "a",
   "é",

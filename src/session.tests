@@ -142,6 +142,13 @@ test "a destructive prompt that takes two lines isn't grouped" {
   expect Machine.readings().size == 1
 }
 
+test "scripts are grouped again once their destructive prompts have been answered" {
+  steps: List<Step> = [:print(each("Drop logs? ", "Drop logs?\n")), :read(1h)] + restart
+  Stdin.after(10s, "1: yes\n2: yes\n")
+  _ = run_scripts([("a", steps), ("b", steps)])
+  expect screen().contains("[3] a b (2 scripts)\n")
+}
+
 test "an answer that's typed before its listing is shown, or never ended, isn't sent" {
   Stdin.after(200ms, "list\n1: early\n")
   Stdin.after(10s, "1: ye")
