@@ -21,6 +21,11 @@ class Answering(Case):
         self.expect_exit(0)
         self.assertEqual([self.read(name) for name in "xyz"], ["yes\n", "n" * 4095 + "\n", "yes\n"])
 
+    def test_an_answer_that_the_terminal_cut_short_is_not_sent(self):
+        keyboard = self.start_on_terminal({"x": RESTART}, PROMPTS)
+        keyboard.write(f"{self.expect_listing(1, 'Restart?')}: {'k' * 5000}\n".encode())
+        self.assertEqual(self.expect("^(Answered|That line)")[1], "That line")
+
     def test_a_long_context_is_compared_in_full(self):
         scripts = {name: f"echo {first}; seq 99; " + RESTART for name, first in zip("xyz", "aab")}
         self.start(scripts, [{"wording": "Restart?", "context_lines": 100}])

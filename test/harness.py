@@ -1,11 +1,14 @@
 """Plays the operator, against the built program and real shell scripts."""
+import fcntl
 import json
 import os
+import pty
 import re
 import select
 import shlex
 import subprocess
 import tempfile
+import termios
 import time
 import unittest
 
@@ -40,6 +43,15 @@ class Case(unittest.TestCase):
             stdin=stdin, stdout=stdout, bufsize=0, **popen_options)
         self.addCleanup(self.process.__exit__, None, None, None)
         self.addCleanup(self.process.kill)
+
+    def start_on_terminal(self, scripts, prompts):
+        master, slave = pty.openpty()
+        self.start(scripts, prompts, stdin=slave, start_new_session=True,
+                   preexec_fn=lambda: fcntl.ioctl(0, termios.TIOCSCTTY, 0))
+        os.close(slave)
+        keyboard = open(master, "wb", buffering=0)
+        self.addCleanup(keyboard.close)
+        return keyboard
 
     def type(self, line):
         self.process.stdin.write(line.encode() + b"\n")

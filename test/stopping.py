@@ -1,9 +1,6 @@
 #!/usr/bin/env python3
 """What real scripts see when they're stopped, or when the operator or this program goes away."""
-import fcntl
 import os
-import pty
-import termios
 import unittest
 
 from harness import Case
@@ -22,15 +19,6 @@ def is_running(pid):
 
 
 class Stopping(Case):
-    def start_on_terminal(self, scripts):
-        master, slave = pty.openpty()
-        self.start(scripts, PROMPTS, stdin=slave, start_new_session=True,
-                   preexec_fn=lambda: fcntl.ioctl(0, termios.TIOCSCTTY, 0))
-        os.close(slave)
-        keyboard = open(master, "wb", buffering=0)
-        self.addCleanup(keyboard.close)
-        return keyboard
-
     def test_a_script_can_clean_up(self):
         self.start({"a": "trap 'sleep 0.3; : > cleaned; exit' TERM; " + CARELESS}, PROMPTS)
         self.expect_listing(1, "Drop?")
@@ -62,7 +50,7 @@ class Stopping(Case):
         self.until(lambda: not is_running(self.read("pid")))
 
     def test_a_stray_ctrl_c_or_ctrl_d_stops_nothing(self):
-        keyboard = self.start_on_terminal({"a": CARELESS})
+        keyboard = self.start_on_terminal({"a": CARELESS}, PROMPTS)
         number = self.expect_listing(1, "Drop?")
         keyboard.write(b"1: oops\x03")
         self.expect("press Ctrl-C again")
@@ -74,7 +62,7 @@ class Stopping(Case):
 
     def test_after_a_hangup_scripts_run_until_they_ask(self):
         busy = "until [ -e go ]; do sleep 0.01; done"
-        keyboard = self.start_on_terminal({"asking": CARELESS, "busy": busy})
+        keyboard = self.start_on_terminal({"asking": CARELESS, "busy": busy}, PROMPTS)
         self.expect_listing(1, "Drop?")
         keyboard.close()
         self.expect("^asking was stopped$")
