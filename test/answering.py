@@ -21,10 +21,16 @@ class Answering(Case):
         self.expect_exit(0)
         self.assertEqual([self.read(name) for name in "xyz"], ["yes\n", "n" * 4095 + "\n", "yes\n"])
 
-    def test_an_answer_that_the_terminal_cut_short_is_not_sent(self):
-        keyboard = self.start_on_terminal({"x": RESTART}, PROMPTS)
-        keyboard.write(f"{self.expect_listing(1, 'Restart?')}: {'k' * 5000}\n".encode())
-        self.assertEqual(self.expect("^(Answered|That line)")[1], "That line")
+    def test_an_answer_from_a_terminal_is_sent_whole_or_not_at_all(self):
+        sizes = [100, 4093, 4094, 4095, 4096, 4097, 5000]
+        keyboard = self.start_on_terminal({f"s{size}": RESTART for size in sizes}, PROMPTS)
+        number = self.expect_listing(len(sizes), "Restart?")
+        for size in sizes:
+            head = f"{number} only s{size}: "
+            answer = "k" * (size - len(head))
+            keyboard.write(f"{head}{answer}\n".encode())
+            sent = self.expect('^(?:Answered "(k*)"|That line)')[1]
+            self.assertEqual(sent, answer if size < 4095 else None, size)
 
     def test_a_long_context_is_compared_in_full(self):
         scripts = {name: f"echo {first}; seq 99; " + RESTART for name, first in zip("xyz", "aab")}
