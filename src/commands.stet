@@ -4,6 +4,9 @@ import ./desk { Choice }
 // With its line ending, an answer has to fit in one atomic write to a pipe.
 const max_answer_bytes = 4095
 
+// A terminal drops whatever is typed beyond this, so a line of this size may have been longer.
+const terminal_line_bytes = 4095
+
 // An answer is one line. A script could take a control character for the start of a second one.
 pub type Answer = Text
   where it.size <= max_answer_bytes and it.bytes.all(b => b >= ' ' and b != 127)
@@ -21,6 +24,7 @@ pub type Command =
 pub table Mistake | message: Str {
   unknown         | "That isn't a command. An answer looks like \"1: yes\", and \"help\" has the rest."
   not_utf8        | "That line isn't UTF-8."
+  cut_short       | "That line is too long for the terminal, which may have cut it."
   bad_answer      | "An answer can have no control characters, and at most 4,095 bytes."
 }
 
@@ -39,7 +43,8 @@ pub const help = """
 
 const separators = ascii_set(" \t,")
 
-pub fn parse(bytes: [u8]) -> Command {
+pub fn parse(bytes: [u8], is_from_terminal: Bool = false) -> Command {
+  if is_from_terminal and bytes.size >= terminal_line_bytes { fail Mistake.cut_short }
   line = bytes.utf8() else fail Mistake.not_utf8
   (head, tail) = line.cut(':')
   words: List<Text> = head.split_in(separators).filter(word => word != "").map(word => Text(word))

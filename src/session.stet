@@ -266,7 +266,7 @@ fn Session.show_tail(edit self, name: Str, count: Size) {
 // A line counts only once it has ended, since half of an answer may be another answer.
 fn Session.handle_input(edit self, take bytes: List<u8>) {
   while (@typed.next_from_buffer(edit bytes, false) catch _ { panic("lines have no limit") }) {
-    command = commands.parse(@typed.line()) catch mistake {
+    command = commands.parse(@typed.line(), Terminal.is_terminal(:input)) catch mistake {
       @say(mistake.message)
       continue
     }
