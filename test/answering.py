@@ -51,6 +51,16 @@ class Answering(Case):
             "wording": "Restart?", "context": ["Done"], "kind": "ordinary",
         })
 
+    def test_a_record_that_is_moved_away_is_made_private_again(self):
+        self.start({"x": RESTART}, PROMPTS, umask=0o022)
+        number = self.expect_listing(1, "Restart?")
+        self.until(lambda: self.recorded("asked"))
+        os.rename("answers.jsonl", "earlier.jsonl")
+        self.type(f"{number}: hunter2")
+        self.expect_exit(0)
+        self.assertIn("hunter2", self.read("answers.jsonl"))
+        self.assertEqual(os.stat("answers.jsonl").st_mode & 0o777, 0o600)
+
     def test_a_script_that_silently_gave_up_does_not_read_it_at_the_next_prompt(self):
         give_up = "printf 'Restart? '; until [ -e go ]; do sleep 0.01; done; echo; "
         self.start({"x": give_up + DROP + 'echo "$b" > x'}, PROMPTS)
