@@ -107,6 +107,11 @@ pub fn Record.save(edit self) {
 }
 
 fn append(path: Path, spaces: Size, entries: [Entry]) {
+  // Answers may be secrets, so a file that's missing is first made for its owner alone.
+  claim before io.append_lines(file, _, _, _) {
+    any file_details.append(made, _, mode) returned _ { identical(made, file) and mode == 0o600 }
+  }
+
   claim if succeeds {
     any io.append_lines(file, lines, _, _) returned _ {
       identical(file, path)
