@@ -36,11 +36,12 @@ pub type Record {
   pub readonly has_new_entries: Bool = false,
 }
 
-// Answers may be secrets, so a new file is private.
 pub fn Record.open(path: Path) -> Record {
-  file_details.append(path, [], 0o600)
+  create_if_missing(path)
   Record { path }
 }
+
+fn create_if_missing(path: Path) { file_details.append(path, [], 0o600) }
 
 pub fn Record.note_script(edit self, event: Event, script: Str, detail: Str) {
   @add(Entry { time: Clock.now(), event, script, detail })
@@ -121,5 +122,6 @@ fn append(path: Path, spaces: Size, entries: [Entry]) {
   }
 
   lines = " ".repeat(spaces) + entries.map(entry => json.encode(entry) + "\n").join("")
+  create_if_missing(path)
   io.append_lines(path, lines, wait: lock_patience)
 }
