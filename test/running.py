@@ -1,6 +1,8 @@
 #!/usr/bin/env python3
 """How real scripts start and end."""
+import json
 import os
+import subprocess
 import unittest
 
 from harness import Case
@@ -18,6 +20,12 @@ class Running(Case):
         self.assertIn("bad failed with exit code 3\n    | out\n    | err\n", self.output)
         self.assertIn("shot was killed by signal 9\n", self.output)
         self.assertIn("1 of 3 scripts finished. These didn't: bad shot\n", self.output)
+
+    def test_the_record_cannot_be_the_plan(self):
+        self.start({"a": ": > ran"}, options=["--record", "./plan.json"], stderr=subprocess.DEVNULL)
+        code = self.process.wait(60)
+        self.assertEqual(json.loads(self.read("plan.json"))["scripts"], {"a": ": > ran"})
+        self.assertEqual((code, os.path.exists("ran")), (2, False))
 
     def test_a_service_that_a_script_starts_outlives_it(self):
         service = "timeout 60 sh -c 'until [ -e go ]; do sleep 0.05; done; touch alive'"
