@@ -41,6 +41,14 @@ fn main() -> u8 {
   work = plan.parse(source) catch e { return io.report(2, "answer-once: {options.plan}: {e}") }
 
   record_path: Path = options.record?.path() else "answers.jsonl"
+  is_plan = io.is_same_file(options.plan.path(), record_path) catch e {
+    return io.report(2, "answer-once: {e}")
+  }
+
+  if is_plan {
+    return io.report(2, "answer-once: the record can't be the same file as the plan")
+  }
+
   outcome = sockets.receive_signals([:int, :term, :hup], signals => {
     with Scripts = Pipes.new(options.grace) { session.run(work, Record.open(record_path), signals) }
   }) catch e {
