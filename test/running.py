@@ -5,7 +5,7 @@ import os
 import subprocess
 import unittest
 
-from harness import Case
+from harness import Case, run
 
 
 class Running(Case):
@@ -26,6 +26,12 @@ class Running(Case):
         code = self.process.wait(60)
         self.assertEqual(json.loads(self.read("plan.json"))["scripts"], {"a": ": > ran"})
         self.assertEqual((code, os.path.exists("ran")), (2, False))
+
+    def test_a_log_that_a_script_keeps_has_its_last_words(self):
+        self.start({"a": run("bash", "exec > >(sleep 0.3; tee log); echo No space; exit 3")})
+        self.expect_exit(1)
+        self.assertIn("a failed with exit code 3\n    | No space\n", self.output)
+        self.assertEqual(self.read("log"), "No space\n")
 
     def test_a_service_that_a_script_starts_outlives_it(self):
         service = "timeout 60 sh -c 'until [ -e go ]; do sleep 0.05; done; touch alive'"
