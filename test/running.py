@@ -1,5 +1,6 @@
 #!/usr/bin/env python3
 """How real scripts start and end."""
+import itertools
 import json
 import os
 import subprocess
@@ -28,10 +29,17 @@ class Running(Case):
         self.assertEqual((code, os.path.exists("ran")), (2, False))
 
     def test_a_log_that_a_script_keeps_has_its_last_words(self):
-        self.start({"a": run("bash", "exec > >(sleep 0.3; tee log); echo No space; exit 3")})
+        forms = ["exec > >(%s); seq %d", "exec 2> >(%s); seq %d >&2", "exec 3> >(%s); seq %d >&3"]
+        cases = list(itertools.product(forms, [0, 0.1, 0.5], [1, 9000]))
+        self.start({
+            f"s{n}": run("bash", form % (f"sleep {lag}; tee log{n}", count) + "; exit 3")
+            for n, (form, lag, count) in enumerate(cases)
+        })
         self.expect_exit(1)
-        self.assertIn("a failed with exit code 3\n    | No space\n", self.output)
-        self.assertEqual(self.read("log"), "No space\n")
+        for n, (_, _, count) in enumerate(cases):
+            with self.subTest(cases[n]):
+                self.assertRegex(self.output, rf"\bs{n} failed .*\n(    \| .*\n)*    \| {count}\n")
+                self.assertEqual(self.read(f"log{n}").split(), [str(i + 1) for i in range(count)])
 
     def test_a_service_that_a_script_starts_outlives_it(self):
         service = "timeout 60 sh -c 'until [ -e go ]; do sleep 0.05; done; touch alive'"
