@@ -14,6 +14,10 @@ const turn_bytes = 65_536
 // The most that a script can enlarge its pipe to, unless root has raised the system's limit.
 const max_pipe_bytes = 1 << 20
 
+// How long a script's output stays open after it exits, if something else still holds it. A filter
+// needs that to finish, and a service would hold it for good.
+const linger_time = 3s
+
 // The number under which a script holds its own input open. It's above those that scripts use.
 const spare_descriptor = 63
 
@@ -50,6 +54,8 @@ type Offer {
   readers: List<Int> = [],
 }
 
+type Exit { ending: Ending, closes_at: MonotonicTime }
+
 // This program keeps both ends of both pipes. That lets it read back an answer, and hold up the
 // script's output by leaving no room for it.
 type Link {
@@ -64,12 +70,10 @@ type Link {
   asked: Family = Family { members: [] },
   offer: Offer? = none,
   // How the script ended, if `poll` has yet to say so.
-  ending: Ending? = none,
+  exit: Exit? = none,
 }
 
-fn Link.has_news(self) -> Bool {
-  @offer is none and (not @unreported.is_empty() or @ending is not none)
-}
+fn Link.has_news(self) -> Bool { @offer is none and not @unreported.is_empty() }
 
 // Fills the output pipe, and returns how much that took. A script can open its own output for
 // reading, so the pipe may never fill, and the filler may not all come back.
@@ -157,7 +161,7 @@ fn Link.try_to_give(edit self, edit offer: Offer, now: Family) -> Bool {
 
 // Returns whether the offer is over.
 fn Link.tend(edit self, edit offer: Offer, observer: Observer) -> Bool {
-  if @ending is not none { return true }
+  if @exit is not none { return true }
   if @has_unread_input() {
     // The answer would have woken a process that was really waiting for it.
     if offer.readers.is_empty() { return false }
@@ -178,6 +182,16 @@ fn Link.tend(edit self, edit offer: Offer, observer: Observer) -> Bool {
 
 fn Link.take_output(edit self, max_bytes: Size) -> List<u8> {
   replace(edit @unreported, []) + @output.drain(max_bytes)
+}
+
+fn Link.note_exit(edit self, ending: Ending) {
+  @exit = Exit { ending, closes_at: Clock.monotonic() + linger_time }
+  Net.close(@output.writer)
+}
+
+// Only a read finds the end of a pipe, so this keeps whatever it finds instead.
+fn Link.is_at_end_of_output(edit self) -> Bool {
+  Net.read_some(@output.reader, edit @unreported, turn_bytes) is not :ok(_)
 }
 
 pub type Pipes {
@@ -242,7 +256,13 @@ pub Pipes is Scripts {
       if link.offer is none { some(link.output.reader.id()) } else { none }
     })
 
-    _ = tasks.race(() => @processes.wait(), () => Net.wait_for_any(outputs, []))
+    closes_at = @links.filter_map((_, link) => link.exit?.closes_at).min()
+    patience = if closes_at is some(time) { max(time - Clock.monotonic(), 0s) } else { forever }
+    _ = tasks.race(
+      () => @processes.wait(),
+      () => Net.wait_for_any(outputs, []),
+      () => tasks.sleep(patience),
+    )
     :ready
   }
 
@@ -250,17 +270,22 @@ pub Pipes is Scripts {
     var events = replace(edit @failed_starts, [])
     while @processes.next() is some(event) {
       :exited(name, result) = event else panic("the children's streams are all handled here")
-      @links[name].ending = ending_of(result.status)
+      @links[name].note_exit(ending_of(result.status))
     }
 
+    var closed = Set<Text>()
     for name, edit link in @links {
       if link.offer is not none { continue }
-      output = link.take_output(if link.ending is none { turn_bytes } else { max_pipe_bytes })
+      output = link.take_output(if link.exit is none { turn_bytes } else { max_pipe_bytes })
       if not output.is_empty() { events.push(:output(name, output)) }
-      if link.ending is some(ending) { events.push(:ended(name, ending)) }
+      exit = link.exit else continue
+      if exit.closes_at <= Clock.monotonic() or link.is_at_end_of_output() {
+        events.push(:ended(name, exit.ending))
+        closed.add(name)
+      }
     }
 
-    @links.retain((_, link) => link.offer is not none or link.ending is none)
+    @links.retain((name, _) => not closed.has(name))
     events
   }
 

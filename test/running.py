@@ -4,6 +4,7 @@ import itertools
 import json
 import os
 import subprocess
+import time
 import unittest
 
 from harness import Case, run
@@ -40,6 +41,18 @@ class Running(Case):
             with self.subTest(cases[n]):
                 self.assertRegex(self.output, rf"\bs{n} failed .*\n(    \| .*\n)*    \| {count}\n")
                 self.assertEqual(self.read(f"log{n}").split(), [str(i + 1) for i in range(count)])
+
+    def test_a_script_that_has_exited_is_neither_answered_nor_stopped(self):
+        script = "printf 'Go? '; until [ -e go ]; do sleep 0.01; done; echo $$ > pid; sleep 4 &"
+        self.start({"a": script}, [{"wording": "Go?"}])
+        number = self.expect_listing(1, "Go?")
+        open("go", "w").close()
+        self.until(lambda: os.path.exists("pid") and self.read("pid"))
+        self.until(lambda: not os.path.exists(f"/proc/{int(self.read('pid'))}"))
+        time.sleep(0.5)  # Its output is still open, for what it left running.
+        self.type(f"{number}: yes\nstop a")
+        self.expect("^Not sent, .*: a$")
+        self.expect_exit(0)
 
     def test_a_service_that_a_script_starts_outlives_it(self):
         service = "timeout 60 sh -c 'until [ -e go ]; do sleep 0.05; done; touch alive'"
