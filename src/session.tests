@@ -224,10 +224,14 @@ test "the record shows who was asked what, and what they got" {
       + "withdrawn Restart?, ended"
 }
 
-// Runs one script that asks a question, while the record can't be written for a time.
-fn run_with_locked_record(from: Duration, length: Duration) -> Outcome {
+// Runs the scripts while the record can't be written for a time.
+fn run_with_locked_record(
+  from: Duration,
+  length: Duration,
+  programs: [(Text, List<Step>)] = [("a", restart)],
+) -> Outcome {
   tasks.cancel_when(
-    () => run_scripts([("a", restart)]),
+    () => run_scripts(programs),
     () => {
       _ = tasks.sleep(from)
       lock = io.lock("record") catch e { panic("{e}") }
@@ -236,6 +240,19 @@ fn run_with_locked_record(from: Duration, length: Duration) -> Outcome {
       _ = tasks.sleep(forever)
     },
   )
+}
+
+test "an answer that's typed while a slow record holds up its listing isn't sent" {
+  Stdin.after(3s, "1: unseen\n")
+  programs: List<(Text, List<Step>)> = [("a", drop), ("b", [:sleep(1s)])]
+  (_, seen) =
+    tasks.all(() => run_with_locked_record(80ms, 3500ms, programs), () => screen_after(3s))
+  expect seen.contains("[1]") or Machine.answers() == ""
+}
+
+fn screen_after(time: Duration) -> Text {
+  _ = tasks.sleep(time)
+  Stdout.out.utf8_lossy()
 }
 
 test "an answer that can't be recorded isn't sent, and can be given again later" {
