@@ -250,6 +250,24 @@ test "an answer that's typed while a slow record holds up its listing isn't sent
   expect seen.contains("[1]") or Machine.answers() == ""
 }
 
+test "however slow the record is, only a number that's on the screen can be answered" (
+  locked_for: Number,
+  asks_at: Moments,
+  ends_at: Moments,
+  typed_at: Number,
+) {
+  Stdin.after(900ms * typed_at, "1: yes\n")
+  sleeper: List<Step> = [:sleep(333ms * asks_at)]
+  programs: List<(Text, List<Step>)> = [("a", sleeper + drop), ("b", [:sleep(333ms * ends_at)])]
+  (_, seen) = tasks.all(
+    () => run_with_locked_record(80ms, 1s * locked_for, programs),
+    // The simulation may hand over the typing a little late.
+    () => screen_after(900ms * typed_at + 50ms),
+  )
+
+  expect seen.contains("[1]") or not history("a").contains("sending")
+}
+
 fn screen_after(time: Duration) -> Text {
   _ = tasks.sleep(time)
   Stdout.out.utf8_lossy()
