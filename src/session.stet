@@ -63,7 +63,7 @@ type Session {
   typed: LineReader,
   has_operator: Bool = true,
   interrupted_at: MonotonicTime? = none,
-  // What's to be printed at the end of this round.
+  // What's to be printed before the next wait.
   unprinted: Text = "",
 }
 
@@ -113,6 +113,13 @@ fn Session.run_round(edit self, signals: SignalQueue) {
     () => signals.next(wait: patience),
   )
 
+  // A listing is only made when no input is waiting, and is printed before anything slow is done,
+  // so that nothing typed ahead can answer it unseen.
+  if input is :timed_out | :canceled {
+    @show_queue_if_due(Clock.monotonic())
+    @print()
+  }
+
   @collect_receipts()
 
   // The time is taken first, so that a script only counts as quiet if it was polled after that.
@@ -124,8 +131,7 @@ fn Session.run_round(edit self, signals: SignalQueue) {
     :ok(bytes) => @handle_input(bytes)
     :closed if Terminal.is_terminal(:input) => @drop_typing("To stop every script, type \"quit\".")
     :closed | :failed(_) | :malformed => @lose_operator()
-    // A listing is only made when no input is waiting, so nothing typed ahead can answer it unseen.
-    :timed_out | :canceled => @show_queue_if_due(now)
+    :timed_out | :canceled => {}
   }
 
   if not @has_operator {
