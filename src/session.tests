@@ -257,8 +257,8 @@ test "however slow the record is, only a number that's on the screen can be answ
   typed_at: Number,
 ) {
   Stdin.after(900ms * typed_at, "1: yes\n")
-  sleeper: List<Step> = [:sleep(333ms * asks_at)]
-  programs: List<(Text, List<Step>)> = [("a", sleeper + drop), ("b", [:sleep(333ms * ends_at)])]
+  asker: List<Step> = [:sleep(333ms * asks_at), :print("Drop logs? "), :read(10s)]
+  programs: List<(Text, List<Step>)> = [("a", asker), ("b", [:sleep(333ms * ends_at)])]
   (_, seen) = tasks.all(
     () => run_with_locked_record(80ms, 1s * locked_for, programs),
     // The simulation may hand over the typing a little late.
