@@ -78,6 +78,14 @@ pub fn Delivery.collect(edit self) -> List<(Question, Receipt)> {
 
   claim result.size + @open.size == old @open.size
 
+  // Every offer is looked at, and one that's over is ended.
+  claim Scripts.tend_offer.calls.size == old @open.size
+  claim every at, call in Scripts.tend_offer.calls {
+    call.args.name == @questions[(old @open)[at].at].script
+  }
+
+  claim @open.size <= Scripts.tend_offer.calls.count(call => call.result is :given | :open | :begun)
+
   var ended = List<(Question, Receipt)>()
   for offer in replace(edit @open, []) {
     (question, now) = (@questions[offer.at], Clock.monotonic())
