@@ -63,8 +63,8 @@ class Crowd(Case):
         open("go", "w").close()
         time.sleep(0.2)
         self.type(f"{number}: yes")
-        self.expect("^good finished$")
         self.expect('^Answered "yes": good$')
+        self.until(lambda: "good" in [entry["script"] for entry in self.recorded("ended")])
 
     def test_running_out_of_descriptors_fails_only_the_scripts_that_do_not_fit(self):
         limit = lambda: resource.setrlimit(resource.RLIMIT_NOFILE, (128, 128))
