@@ -2,9 +2,12 @@
 
 ## Open questions about the spec
 - **How alike is "the same recent context"?** Here it's exact: the last two lines that aren't blank, unless the plan gives another number. So scripts that print their customer's name just above a prompt don't group until that prompt's `context_lines` is lowered. Guessing which differences don't matter seemed worse than asking twice.
-- **When has a script left its question?** Here, as soon as it prints anything more, exits or is told to stop. That includes output from a job that it runs in the background.
+- **When has a script left its question?** Here, as soon as it prints anything more, exits or is told to stop. That includes output from a job that it runs in the background. If the output shows nothing, as with a bell or a space, the prompt is asked again as a new question. A line ending counts as giving up, so a script that pauses, ends its prompt's line and only then reads has to be found with `scripts` and queued by hand. Asking again there could answer a prompt that was never printed.
+- **Where does a destructive prompt end?** Here a question is destructive if a destructive wording is in its line, or in any of the 20 before it (or the largest `context_lines`) that no answer has followed. That covers "Drop the tables?" above a bare "[y/n]". The cost is that a log line with that wording, or a destructive prompt that timed out, makes the next question individual too.
 - **Is it enough that rule 2 holds only as far as a script can be seen?** README.md lists the cases in which an answer can still land on a later question, such as `ssh`, or a filter together with `sudo`. Here those scripts are still answered, since refusing them would leave no way to finish them.
-- **What if the operator is gone,** because the terminal hung up or the input ended? Here each script runs on to its next question, and is stopped there. Closing its input would pick the default answer for it.
+- **What if the operator is gone,** because the terminal hung up or the input ended? Here each script runs on to its next question, and is stopped there. Closing its input would pick the default answer for it. One that waits at an undeclared prompt is never stopped, so the program stays until it gets SIGTERM.
+- **May a paused terminal or a slow record hold up the scripts?** Here they do. No output is read and no signal is handled while the terminal is paused, or while the record is being written, which takes 2 seconds each time if it's locked. A script runs on until its pipe is full. The alternative is to print and save in the background, and refuse answers until both have caught up.
+- **Should stopping a script spare its filter?** Here SIGTERM goes to all of its processes at once. So in `upgrade.sh | tee log`, a cleanup that prints dies of SIGPIPE, unless the filter ignores SIGTERM.
 - **May a script with a filter or non-blocking output be answered if it's never seen waiting,** because it only checks its input between sleeps? Here it isn't, since it looks just like one that gave up. It can only be answered if it prints straight to its blocking pipe. Nor is one that has written anything since its question, and prints into a pipe that nobody is seen to read.
 - **May an answer be a secret?** The spec wants every answer in the record, so none is hidden. The record is created readable by its owner alone.
 
@@ -23,15 +26,14 @@
 - An answer is echoed into its script's context, so scripts that got different answers aren't grouped at a question that follows closely.
 - A prompt is destructive if a destructive wording is anywhere in its line, whatever else matches. If several wordings match, the largest `context_lines` is used.
 - A line loses its start once it passes 64 KB. A question with such a line is answered individually, and so is one that was queued by hand.
-- A script's name is one word, with no colon or comma. A plan with an unknown field or a repeated name is refused.
-- An answer is what follows the colon and one space. It has at most 4,095 bytes and no control characters, and counts only once its line has ended.
-- An answer to a number that hasn't been shown yet is refused.
+- A script's name is one word, with no colon or comma. A plan with an unknown field or a repeated name is refused, and so is a wording with a color code, a direction mark or a control character other than a tab. A `*` can stand in for those.
+- An answer is what follows the colon and one space. It has at most 4,095 bytes and no control characters, and counts only once its line has ended. At a terminal the whole line has to be under 4,095 bytes, since a longer one is cut without a sign.
+- An answer to a number that hasn't been shown yet is refused. A listing counts as shown once its printing has begun, even if the terminal is paused.
 - A script that has printed into a filter since its question has moved on, even if the filter shows nothing. It can then be queued by hand.
 - If a script reads only the start of an answer, the rest is taken back, and the record has the part that it read. One that was given its first key alone has 10 seconds to read the rest.
-- No script's output is read while the operator's terminal is paused, or while the record is being written. A script then runs on until its pipe is full.
 - Answers are reported in the order they were typed. A script that's being answered can't be queued, and is stopped only once it has read the answer or that has been taken back.
-- If the record can't be written, no answer is sent, and its questions are listed again. The missing entries are saved with the next ones, after 4,096 spaces unless the file was only locked. Later runs add to the same file, and number their questions from 1 again.
-- One Ctrl-C, or a Ctrl-D at a terminal, only drops the half-typed line. Two Ctrl-Cs within 3 seconds, or SIGTERM, act as `quit`.
+- If the record can't be written, no answer is sent, and its questions are listed again. The missing entries are saved with the next ones, after 4,096 spaces unless the file was only locked. The record can't be the plan's own file. Later runs add to the same file, and number their questions from 1 again.
+- One Ctrl-C only drops the half-typed line. At a terminal, so does a Ctrl-D, though after some text it takes two. Two Ctrl-Cs within 3 seconds, or SIGTERM, act as `quit`.
 - A script has no terminal, and never sees its input end. It inherits descriptor 63 for that.
-- What a script leaves running when it exits is left alone, but can no longer write to the script's output. Stopping a script, or killing this program, ends all that the script started.
+- What a script leaves running when it exits is left alone. If that still has the script's output open, it can write there for 3 more seconds, and the script's end is reported only then. A later write gets SIGPIPE. Stopping a script, or killing this program, ends all that the script started.
 - A script that can't be started, as when there are too few file descriptors (each takes nine), fails alone.

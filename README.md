@@ -62,15 +62,15 @@ A question is `asked`, and then `withdrawn` if its script moves on. Otherwise `s
 ## How an answer stays with its question
 A script may give up on a prompt without a word, and its next prompt would then read an answer that was left in the pipe. So while an answer is there, the script's output pipe is kept full, and it can't print. What it hasn't read within a second is taken back before it can print again. If it read nothing and stays quiet, it's listed again, as a new question.
 
-A filter, as in `upgrade.sh | tee log`, takes a script's output even then. And output that's non-blocking isn't held, since its writes would fail. So the script's processes are also looked at, in /proc. In both cases the answer goes in only when one of them is seen waiting for input, and has printed nothing since the question, even into the filter. A shell there gets the first character alone, and the rest if it's still waiting, in case it wanted just one key. Any other script that was seen waiting at its question has to be seen waiting again.
+A filter, as in `upgrade.sh | tee log` or on any other descriptor, takes a script's output even then. And output that's non-blocking isn't held, since its writes would fail. So the script's processes are also looked at, in /proc. In both cases the answer goes in only when one of them is seen waiting for input, and none that's waiting has printed anything since the question, even into the filter. A shell there gets the first character alone, and the rest if it's still waiting, in case it wanted just one key. Any other script that was seen waiting at its question has to be seen waiting again.
 
 Other scripts are read and answered all the while.
 
 An answer can still land on a later question in these cases:
-- A program reads ahead, as `ssh` does, or a script reads twice with no output between. There an answer is withheld only if the script's next output has already arrived.
+- A program reads ahead, as `ssh` does, or a script reads twice with no visible output between, as with Bash's `read -p`. There an answer is withheld only if the script's next output has already arrived.
 - A script with a filter or non-blocking output gives up in the moment between the look and the answer, which is about a millisecond on an idle machine. A process that polls other files also counts as waiting, until the next look finds that the answer didn't wake it.
 - A filter already held the next prompt when the question was spotted, or holds it where that can't be seen: under `sudo`, or beyond a file, a named pipe or a socket.
-- A script starts a filter, or makes its output non-blocking, while a part of the answer is unread. That takes a script that was never seen waiting, or that stopped after a few keys. Behind a filter, a prompt that takes a fixed count of two or more keys leaves the rest too.
+- A script starts a filter, or makes its output non-blocking, while a part of the answer is unread. That takes a script that was never seen waiting, or that stopped after a few keys. Behind a filter, a prompt that takes a fixed count of two or more keys leaves the rest too, as does a program other than a shell that polls and then reads one key.
 - The process that reads can't be seen, so that only the held pipe protects it. That's so under `sudo`, before Linux 5.14, and on processors other than x86-64 and ARM64. Only x86-64 has been tried.
 
 A script that makes its output non-blocking just as it reads its answer may still find the pipe full.
@@ -82,19 +82,20 @@ Proved:
 - An answer's recipients are exactly the scripts that are in its listing, weren't left out, and still have that question in the queue. It's offered to no other, and at most once for each question. A name that isn't in the listing refuses the whole answer. (1)
 - A listing never changes, and a question that's asked later is never in it. Each new number is among the listings that are handed over to be shown. Printing them is only tested. (1)
 - A script has at most one question in the queue, and loses it when its output or its end is handled. Noticing those is only tested. (2)
-- Nothing is written to a script's pipes until a look at its processes has been judged ready. A script that isn't seen waiting is judged ready only if it wasn't seen waiting at its question either, and it has no filter or non-blocking output, or has a hidden process. One that's seen waiting, and prints into no other pipe, always is. Taking the look, and telling that a filter has been given more, are only tested. (2)
-- An offer is kept track of until it has been ended. That ending it empties the pipe is only tested. (2)
-- A prompt that's found to have a destructive wording is listed alone, and its answer is offered to that script alone. (3)
+- Nothing is written to a script's pipes until a look at its processes has been judged ready. A script that isn't seen waiting is judged ready only if it wasn't seen waiting at its question either, and it has no filter or non-blocking output, or has a hidden process. One that's seen waiting, and prints into no other pipe, always is. None is judged ready if any waiting process has written since the question, and a process that has one of its pipes as input has read. Taking the look, the same check of the shells above that process, and waiting for a filter to catch up are only tested. (2)
+- Each time that an answer's offers are collected, every one is looked at, and none is dropped without being ended. Collecting them in time, and that ending one empties the pipe, are only tested. (2)
+- A question is marked destructive if such a wording is found in its line, or in a kept line that no answer has followed. It's then listed alone, and its answer is offered to that script alone. Matching, and noting which lines have been answered, are only tested. (3)
 - No question in the queue is given a second answer. One whose answer wasn't read is queued as a new question. (4)
 - Questions that are listed together have the same wording and context. `list` leaves out no waiting question, and splits no group of matching ones. The same goes for new questions when they're listed. (5)
-- A question is spotted exactly when a declared wording matches the last of the lines that are kept. Its wording and context are those last lines, as many as the plan asks for. Matching, and turning output into lines, are only tested. (5)
+- A question is spotted exactly when a declared wording matches the last of the lines that are kept. Its wording and context are those last lines, as many as the plan asks for. Matching, turning output into lines, and choosing when to look at them are only tested. (5)
 - No answer is offered until a write to the record has succeeded that held, for each recipient, a `sending` entry with its name, its question and that answer. Entries that a write fails to save are kept. That the write reaches the disk, and the JSON reads back, are only tested. (6)
+- Each write to the record follows a call that makes a missing file readable by its owner alone.
 - A script's output pipe isn't filled on a look that found it non-blocking.
 
 Only tested, with fake scripts in simulated time and with real ones:
 - Parsing commands, that the screen says the right things, and the record's other entries.
-- Holding a script's output and taking an answer back, also behind filters and with non-blocking output. Hidden processes are tested only with made-up looks.
-- That scripts carry on beside waiting, flooding and failing ones, and how they're stopped. In simulated time, ten answers that nobody reads delay neither other scripts' output nor an eleventh answer by more than 20 ms, apart from writing the record. (7)
+- Holding a script's output and taking an answer back, also behind filters, under wrappers that poll and with non-blocking output. Hidden processes are tested only with made-up looks.
+- That scripts carry on beside waiting, flooding and failing ones, and ones that misuse their pipes, and how they're stopped. In simulated time, ten answers that nobody reads delay neither other scripts' output nor an eleventh answer by more than 20 ms, apart from writing the record. (7)
 
 Checked at run time, by ending the program and its scripts:
 - A script never has two answers offered at once.
