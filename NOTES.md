@@ -3,7 +3,7 @@
 ## Open questions about the spec
 - **How alike is "the same recent context"?** Here it's exact: the last two lines that aren't blank, unless the plan gives another number. So scripts that print their customer's name just above a prompt don't group until that prompt's `context_lines` is lowered. Guessing which differences don't matter seemed worse than asking twice.
 - **When has a script left its question?** Here, as soon as it prints anything more, exits or is told to stop. That includes output from a job that it runs in the background. If the output shows nothing, as with a bell or a space, the prompt is asked again as a new question. A line ending counts as giving up, so a script that pauses, ends its prompt's line and only then reads has to be found with `scripts` and queued by hand. Asking again there could answer a prompt that was never printed.
-- **Where does a destructive prompt end?** Here a question is destructive if a destructive wording is in its line, or in any of the 20 before it (or the largest `context_lines`) that no answer has followed. That covers "Drop the tables?" above a bare "[y/n]". The cost is that a log line with that wording, or a destructive prompt that timed out, makes the next question individual too.
+- **Where does a destructive prompt end?** Here a question is destructive if a destructive wording is in its line, or in any of the last 20 whole lines (more if a `context_lines` is larger) that no answer has followed. That covers "Drop the tables?" above a bare "[y/n]". The cost is that a log line with that wording, or a destructive prompt that timed out, makes the next question individual too.
 - **Is it enough that rule 2 holds only as far as a script can be seen?** README.md lists the cases in which an answer can still land on a later question, such as `ssh`, or a filter together with `sudo`. Here those scripts are still answered, since refusing them would leave no way to finish them.
 - **What if the operator is gone,** because the terminal hung up or the input ended? Here each script runs on to its next question, and is stopped there. Closing its input would pick the default answer for it. One that waits at an undeclared prompt is never stopped, so the program stays until it gets SIGTERM.
 - **May a paused terminal or a slow record hold up the scripts?** Here they do. No output is read and no signal is handled while the terminal is paused, or while the record is being written, which takes 2 seconds each time if it's locked. A script runs on until its pipe is full. The alternative is to print and save in the background, and refuse answers until both have caught up.
