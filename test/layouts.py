@@ -40,7 +40,7 @@ FILTERS = {
 
 
 class Layouts(Case):
-    def start_all(self, shell, read, rest=""):
+    def start_all(self, shell, read, rest):
         """Every script asks "Restart?" with that command, and then goes on to the rest."""
         scripts = {}
         for wrapper, wrap in WRAPPERS.items():
@@ -61,7 +61,7 @@ class Layouts(Case):
         return {entry["script"]: entry["answer"] for entry in self.recorded("answered")}
 
     def test_a_script_that_is_waiting_gets_its_answer(self):
-        self.type(self.start_all("sh", "read -r a") + ": yes")
+        self.type(self.start_all("sh", "read -r a", "sleep 99") + ": yes")
         self.expect("^(Answered|Not ).*")
         self.assertEqual(self.answered(), {name: "yes" for name in self.pids})
 
