@@ -21,13 +21,14 @@ with Machine = FakeMachine.new(),
 const restart: List<Step> = [:print("Restart? "), :read(1h)]
 const drop: List<Step> = [:print("Drop logs? "), :read(1h)]
 
-fn run_scripts(programs: [(Text, List<Step>)]) -> Outcome {
-  for (name, steps) in programs { Machine.define(name, steps) }
-  plan = Plan {
-    scripts: Map.of(programs, ((name, _)) => (name, Text())),
-    prompts: [Prompt { wording: "Restart?" }, Prompt { wording: "Drop *?", destructive: true }],
-  }
+const usual_prompts: List<Prompt> = [
+  Prompt { wording: "Restart?" },
+  Prompt { wording: "Drop *?", destructive: true },
+]
 
+fn run_scripts(programs: [(Text, List<Step>)], declared: [Prompt] = usual_prompts) -> Outcome {
+  for (name, steps) in programs { Machine.define(name, steps) }
+  plan = Plan { scripts: Map.of(programs, ((name, _)) => (name, Text())), prompts: declared }
   sockets.receive_signals([:int, :term, :hup], signals => run(plan, Record.open("record"), signals))
 }
 
@@ -147,6 +148,76 @@ test "scripts are grouped again once their destructive prompts have been answere
   Stdin.after(10s, "1: yes\n2: yes\n")
   _ = run_scripts([("a", steps), ("b", steps)])
   expect screen().contains("[3] a b (2 scripts)\n")
+}
+
+const removal = "The following packages will be REMOVED:"
+const go_on: List<Step> = [:print("Continue? [Y/n] "), :read(1h)]
+
+fn libs(count: Size) -> Text { List.filled_by(count, n => "lib{n + 1}\n").join("") }
+
+// The scripts a and b both take these steps.
+fn run_removals(steps: List<Step>) {
+  _ = run_scripts(
+    [("a", steps), ("b", steps)],
+    [
+      Prompt { wording: "Continue? [Y/n]" },
+      Prompt { wording: "will be REMOVED", destructive: true },
+    ],
+  )
+}
+
+// Whether a and b are each listed alone as destructive, with just these lines.
+fn are_listed_alone(lines: [Text]) -> Bool {
+  body = lines.map(line => "    {line}\n").join("")
+  screen().contains("[1] a (DESTRUCTIVE)\n{body}\n[2] b (DESTRUCTIVE)\n{body}")
+}
+
+test "a distant warning is shown, and its question is answered for one script" {
+  count = each(18, 19, 30)
+  Stdin.after(10s, "1: y\n")
+  run_removals([Step.print("{removal}\n{libs(count)}3 MB will be freed.\n")] + go_on)
+  expect Machine.answers() == "a=y"
+  expect are_listed_alone([
+    "! {removal}",
+    "| lib{count}",
+    "| 3 MB will be freed.",
+    "> Continue? [Y/n]",
+  ])
+}
+
+test "a warning that's in the context isn't shown twice" {
+  run_removals([Step.print("{removal}\nlib1\n")] + go_on)
+  expect are_listed_alone(["| {removal}", "| lib1", "> Continue? [Y/n]"])
+}
+
+test "scripts are grouped again once a distant warning has been answered" {
+  Stdin.after(10s, "1: y\n2: y\n")
+  warned = [Step.print("{removal}\n{libs(30)}3 MB will be freed.\n")] + go_on
+  run_removals(warned + [:print("Removed\nNext step\n")] + go_on)
+  expect screen().contains("[3] a b (2 scripts)\n    | Removed\n    | Next step\n    > Continue?")
+}
+
+test "the latest of several warnings is shown" {
+  given_up: List<Step> = [:print("{removal}\nContinue? [Y/n] "), :read(1s)]
+  run_removals(given_up + [:print("\nCache will be REMOVED too\n{libs(30)}")] + go_on)
+  for heading in ["[3] a", "[4] b"] {
+    expect screen()
+      .contains("{heading} (DESTRUCTIVE)\n    ! Cache will be REMOVED too\n    | lib29")
+  }
+}
+
+test "an answer that was taken back doesn't end a warning" {
+  Stdin.after(2s, "1: y\n")
+  deaf_at_first: List<Step> = [:print("{removal}\n{libs(30)}Continue? [Y/n] "), :sleep(5s)]
+  run_removals(deaf_at_first + [:print("\n{libs(30)}")] + go_on)
+  expect screen().contains("Not read, so taken back: a\n")
+  expect screen().count(" a (DESTRUCTIVE)\n    ! {removal}\n") == 3
+}
+
+test "a question that's queued by hand shows a warning that's above its lines" {
+  Stdin.after(10s, "queue a\n")
+  run_removals([:print("{removal}\n{libs(each(4, 30))}Sure? "), :read(1m)])
+  expect screen().contains("[1] a (DESTRUCTIVE)\n    ! {removal}\n    | lib")
 }
 
 test "an answer that's typed before its listing is shown, or never ended, isn't sent" {
