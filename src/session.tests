@@ -538,3 +538,60 @@ test "whatever is typed while answers wait, each question is closed once" (
       == Machine.readings().count(reading => reading.script == name)
   }
 }
+
+// The ways in which a script may print the wording "Drop *?".
+type Warning = plain | colored | overwritten | before_long | within_long | around_long
+
+fn Warning.printed(self) -> Text {
+  long = "x".repeat(70_000)
+  match self {
+    :plain => "Drop logs?\n"
+    :colored => "Drop\u{1b}[31m logs?\u{1b}[0m\r\n"
+    :overwritten => "Drop logs?\rWorking...\n"
+    :before_long => "Drop logs? {long}\n"
+    :within_long => "{long} Drop logs? {long}\n"
+    :around_long => "Drop {long}?\n"
+  }
+}
+
+type Fate = answered | ignored | taken_back
+
+// A question, and what's printed before it.
+data Chapter { warning: Warning?, distance: Int where 0 <= it <= 60, fate: Fate }
+
+type Chapters = [Chapter; 4]
+
+test "a question is destructive just if a warning has come since the last answer" (
+  chapters: Chapters,
+) {
+  var steps = List<Step>(), expected = List<Bool>(), is_warned = false
+  for index, chapter in chapters {
+    if chapter.warning is some(warning) {
+      steps.push(:print("\n" + warning.printed()))
+      is_warned = true
+    }
+
+    steps.push(:print("\n{libs(chapter.distance)}Restart? "))
+    expected.push(is_warned)
+
+    // Each takes three seconds. Every number is tried, and only the latest is still open.
+    answers = List.filled_by(8, n => "{n + 1}: Drop it?\n").join("")
+    match chapter.fate {
+      :answered => {
+        Stdin.after(3s * index + 3s, answers)
+        steps.push(:read(1h))
+        is_warned = false
+      }
+      :ignored => steps.push(:sleep(3s))
+      :taken_back => {
+        Stdin.after(3s * index + 1500ms, answers)
+        steps.push(:sleep(3s))
+        expected.push(is_warned)
+      }
+    }
+  }
+
+  _ = run_scripts([("a", steps)])
+  asked = entries().filter(entry => entry.event is :asked)
+  expect asked.map(entry => entry.kind == :destructive) == expected
+}
