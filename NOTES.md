@@ -3,7 +3,6 @@
 ## Open questions about the spec
 - **How alike is "the same recent context"?** Here it's exact: the last two lines that aren't blank, unless the plan gives another number. So scripts that print their customer's name just above a prompt don't group until that prompt's `context_lines` is lowered. Guessing which differences don't matter seemed worse than asking twice.
 - **When has a script left its question?** Here, as soon as it prints anything more, exits or is told to stop. That includes output from a job that it runs in the background. If the output shows nothing, as with a bell or a space, the prompt is asked again as a new question. A line ending counts as giving up, so a script that pauses, ends its prompt's line and only then reads has to be found with `scripts` and queued by hand. Asking again there could answer a prompt that was never printed.
-- **Where does a destructive prompt end?** Here a question is destructive if a destructive wording is in its line, or in any of the last 20 whole lines (more if a `context_lines` is larger) that no answer has followed. That covers "Drop the tables?" above a bare "[y/n]". The cost is that a log line with that wording, or a destructive prompt that timed out, makes the next question individual too.
 - **Is it enough that rule 2 holds only as far as a script can be seen?** README.md lists the cases in which an answer can still land on a later question, such as `ssh`, or a filter together with `sudo`. Here those scripts are still answered, since refusing them would leave no way to finish them.
 - **What if the operator is gone,** because the terminal hung up or the input ended? Here each script runs on to its next question, and is stopped there. Closing its input would pick the default answer for it. One that waits at an undeclared prompt is never stopped, so the program stays until it gets SIGTERM.
 - **May a paused terminal or a slow record hold up the scripts?** Here they do. No output is read and no signal is handled while the terminal is paused, or while the record is being written, which takes 2 seconds each time if it's locked. A script runs on until its pipe is full. The alternative is to print and save in the background, and refuse answers until both have caught up.
@@ -14,7 +13,7 @@
 ## Rules that must always hold
 1. My answer goes only to scripts that I was shown under that number, and never to one that I left out.
 2. A script that has moved on doesn't get my answer, and an answer never lands on a later question.
-3. A destructive prompt is never answered for more than one script at a time.
+3. A destructive prompt is never answered for more than one script at a time. Nor is a question that follows a destructive warning, with no answer in between.
 4. No question gets two answers.
 5. Scripts are shown together only if they ask the same thing after the same lines.
 6. No script gets an answer that isn't in the record.
@@ -24,7 +23,9 @@
 - A line counts as a prompt once its script has been quiet for 100 ms. New questions are listed when none has come for half a second, or after 3 seconds at most.
 - Standard output and standard error are read as one. Blank lines, colors and text that a carriage return overwrote are left out, and other control characters are shown as `\xNN`.
 - An answer is echoed into its script's context, so scripts that got different answers aren't grouped at a question that follows closely.
-- A prompt is destructive if a destructive wording is anywhere in its line, whatever else matches. If several wordings match, the largest `context_lines` is used.
+- If several wordings match a prompt, the largest `context_lines` is used.
+- A warning counts even if a carriage return overwrote it, or it's in the part of a long line that was lost. The `!` line is then the text as it stood. In a line of over 64 KB, the parts of a wording with a `*` may count even if they're out of order.
+- An answer that a script read only the start of ends a warning. A destructive wording in the answer itself isn't one.
 - A line loses its start once it passes 64 KB. A question with such a line is answered individually, and so is one that was queued by hand.
 - A script's name is one word, with no colon or comma. A plan with an unknown field or a repeated name is refused, and so is a wording with a color code, a direction mark or a control character other than a tab. A `*` can stand in for those.
 - An answer is what follows the colon and one space. It has at most 4,095 bytes and no control characters, and counts only once its line has ended. At a terminal the whole line has to be under 4,095 bytes, since a longer one is cut without a sign.

@@ -50,6 +50,16 @@ It exits with 0 if every script did, 1 if one didn't, 2 if it couldn't begin, an
 ```
 Each script is a name and a line for `/bin/sh`. A script is asking when the last line that it printed ends in a declared wording, where `*` stands for any text. Questions are grouped if that whole line is the same, and so are the `context_lines` before it (2 by default).
 
+A question is destructive, and is listed alone, if a destructive wording is anywhere in its line, or in any line that its script has printed since it last got an answer. That includes a question that's queued by hand, and an answer that was taken back doesn't count. If none of the listing's own lines has such a warning that's still unanswered, the latest one is shown after a `!`:
+
+```
+[1] acme (DESTRUCTIVE)
+    ! The following packages will be REMOVED:
+    | lib30
+    | 3 MB will be freed.
+    > Continue? [Y/n]
+```
+
 A script has to print its prompts even though it's on a pipe. Bash's `read -p` doesn't, so use `printf` and then `read`.
 
 ## The record
@@ -84,7 +94,7 @@ Proved:
 - A script has at most one question in the queue, and loses it when its output or its end is handled. Noticing those is only tested. (2)
 - Nothing is written to a script's pipes until a look at its processes has been judged ready. A script that isn't seen waiting is judged ready only if it wasn't seen waiting at its question either, and it has no filter or non-blocking output, or has a hidden process. One that's seen waiting, and prints into no other pipe, always is. None is judged ready if any waiting process has written since the question, and a process that has one of its pipes as input has read. Taking the look, the same check of the shells above that process, and waiting for a filter to catch up are only tested. (2)
 - Each time that an answer's offers are collected, every one is looked at, and none is dropped without being ended. Collecting them in time, and that ending one empties the pipe, are only tested. (2)
-- A question is marked destructive if such a wording is found in its line, or in a kept line that no answer has followed. It's then listed alone, and its answer is offered to that script alone. Matching, and noting which lines have been answered, are only tested. (3)
+- A question is marked destructive if such a wording is found in its line, or a warning is outstanding. It's then listed alone, and its answer is offered to that script alone. A line that's found to be a warning is kept when it's ended, overwritten or cut. No later output ends it, and nor does an answer that wasn't read. Matching, passing a script's warning on to its question, and the `!` line are only tested. (3)
 - No question in the queue is given a second answer. One whose answer wasn't read is queued as a new question. (4)
 - Questions that are listed together have the same wording and context. `list` leaves out no waiting question, and splits no group of matching ones. The same goes for new questions when they're listed. (5)
 - A question is spotted exactly when a declared wording matches the last of the lines that are kept. Its wording and context are those last lines, as many as the plan asks for. Matching, turning output into lines, and choosing when to look at them are only tested. (5)

@@ -8,7 +8,8 @@
 // cut, so it can't be compared or classified in full.
 pub type Kind = ordinary | destructive | undeclared | too_long
 
-pub data Ask { wording: Text, context: List<Text>, kind: Kind }
+// `warning` is the line that made it destructive, if that isn't plain from the others.
+pub data Ask { wording: Text, context: List<Text>, kind: Kind, warning: Text? = none }
 
 // One script's one stop at a prompt. If it asks the same thing again, that's a new question.
 pub data Question { id: Int, script: Text, ask: Ask }
@@ -143,7 +144,9 @@ pub fn Desk.list(edit self, scope: Scope) -> List<Listing> {
   shown
 }
 
-fn is_match(a: Ask, b: Ask) -> Bool { a.kind is :ordinary and a == b }
+fn is_match(a: Ask, b: Ask) -> Bool {
+  a.kind is :ordinary and b.kind is :ordinary and a.wording == b.wording and a.context == b.context
+}
 
 // A group whose members haven't changed keeps its number.
 fn listing_for(edit listings: List<Listing>, group: [Question]) -> Listing {

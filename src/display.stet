@@ -30,7 +30,7 @@ pub fn summary(total: Int, failed: [Text]) -> Text {
 
 pub fn names(questions: [Question]) -> Text { questions.map(question => question.script).join(" ") }
 
-table warning(kind: Kind) -> Str? {
+table label(kind: Kind) -> Str? {
   :ordinary    => none
   :destructive => "DESTRUCTIVE"
   :undeclared  => "not a declared prompt"
@@ -40,9 +40,10 @@ table warning(kind: Kind) -> Str? {
 // Every script is named, however many there are, since an answer goes only to those shown.
 pub fn listing(shown: Listing) -> Text {
   ask = (shown.questions.first() else panic("a listing isn't empty")).ask
-  note: Text = warning(ask.kind) else shown.questions.size.with_noun("script", "scripts")
+  note: Text = label(ask.kind) else shown.questions.size.with_noun("script", "scripts")
   heading = "[{shown.number}] {names(shown.questions)} ({note})"
-  "\n{heading}\n{quoted(ask.context)}    > {ask.wording}\n"
+  warning: Text = if ask.warning is some(line) { "    ! {line}\n" } else { "" }
+  "\n{heading}\n{warning}{quoted(ask.context)}    > {ask.wording}\n"
 }
 
 pub fn refusal(number: Int, reason: Refusal) -> Text {

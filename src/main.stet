@@ -12,10 +12,14 @@ import ./plan
 import ./record { Record }
 import ./scripts { Scripts }
 import ./session
+import ./transcript
 
 // The claims about answers are on these two functions, and there's no way around them.
 claim never uses Scripts.offer except [delivery.send]
 claim never uses delivery.send except [session.Session.answer]
+
+// Nothing but an answer's receipt ends a warning.
+claim never uses transcript.Transcript.echo except [session.Session.settle]
 
 // Nothing is written to a script's pipes except once it has been judged ready. `Children` isn't
 // given those pipes.

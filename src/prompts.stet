@@ -3,6 +3,7 @@ import glob
 import json { Json }
 import ./desk { Ask, Kind }
 import ./transcript { Line }
+import ./wordings
 
 // A prompt that the operator has declared. In its wording, * stands for any text.
 pub data Prompt is Json { wording: Wording, destructive: Bool = false, context_lines: Size = 2 }
@@ -23,7 +24,11 @@ pub fn Prompt.matches(self, line: Str) -> Bool { glob.matches_wildcard("*{@patte
 // A destructive wording counts anywhere in a line, so "Drop *?" covers "Drop logs? [y/n]" even if
 // it's a broad "[y/n]" that spots that line.
 pub fn Prompt.marks_destructive(self, line: Str) -> Bool {
-  @destructive and glob.matches_wildcard("*{@pattern()}*", line)
+  @destructive and wordings.is_in(@wording.trim(), line)
+}
+
+pub fn destructive_wordings(declared: [Prompt]) -> List<Text> {
+  declared.filter(prompt => prompt.destructive).map(prompt => Text(prompt.wording.trim()))
 }
 
 // Only * is special, since so many prompts have a question mark.
@@ -58,25 +63,25 @@ fn classify(declared: [Prompt], line: Str) -> Match? {
   }
 }
 
-// A prompt may take several lines, of which the last is only "[y/n]".
-fn has_unanswered_destructive(declared: [Prompt], lines: [Line]) -> Bool {
-  lines.any(line => {
+// Returns the warning, unless the lines that are shown already say why their question is
+// destructive.
+fn warning_above(declared: [Prompt], shown: [Line], warning: Text?) -> Text? {
+  is_explained = shown.any(line => {
     not line.is_answered and declared.any(prompt => prompt.marks_destructive(line.text()))
   })
+
+  if is_explained { none } else { warning }
 }
 
-// Returns what a script is asking, if the last of its lines is a declared prompt.
-pub fn spot(declared: [Prompt], lines: [Line]) -> Ask? {
+// Returns what a script is asking, if the last of its lines is a declared prompt. `warning` is its
+// latest one that no answer has followed.
+pub fn spot(declared: [Prompt], lines: [Line], warning: Text?) -> Ask? {
   claim if result is some(ask) and ask.kind is :ordinary {
     every prompt in declared { not prompt.marks_destructive(ask.wording) }
   }
 
   // The answer could be to any prompt that the script has printed since its last one.
-  claim if result is some(ask) and ask.kind is :ordinary {
-    every line in lines {
-      line.is_answered or every prompt in declared { not prompt.marks_destructive(line.text()) }
-    }
-  }
+  claim if result is some(ask) and warning is not none { ask.kind is :destructive }
 
   claim (result is not none)
     == (lines.last() is some(line) and declared.any(prompt => prompt.matches(line.text())))
@@ -104,8 +109,8 @@ pub fn spot(declared: [Prompt], lines: [Line]) -> Ask? {
 
   // It may be grouped unless it's destructive, or a part of what would be compared is missing.
   claim if result is some(ask) {
-    is_destructive = declared.any(prompt => prompt.marks_destructive(ask.wording))
-      or has_unanswered_destructive(declared, lines)
+    is_destructive =
+      declared.any(prompt => prompt.marks_destructive(ask.wording)) or warning is not none
     is_cut = any at in lines.size - 1 - ask.context.size..lines.size { lines[at].is_cut }
     ask.kind
       == if is_destructive {
@@ -120,24 +125,31 @@ pub fn spot(declared: [Prompt], lines: [Line]) -> Ask? {
   wording = (try lines.last()).text()
   found = try classify(declared, wording)
   context = lines[..lines.size - 1].last_items(found.context_lines)
-  kind: Kind = if found.is_destructive or has_unanswered_destructive(declared, lines) {
+  shown = lines.last_items(context.size + 1)
+  kind: Kind = if found.is_destructive or warning is not none {
     :destructive
-  } else if lines.last_items(context.size + 1).any(line => line.is_cut) {
+  } else if shown.any(line => line.is_cut) {
     :too_long
   } else {
     :ordinary
   }
 
-  Ask { wording, context: context.map(line => line.text()), kind }
+  Ask {
+    wording,
+    context: context.map(line => line.text()),
+    kind,
+    warning: warning_above(declared, shown, warning),
+  }
 }
 
 // Takes a script's last line for a question, because the operator says that it's one.
-pub fn assume(declared: [Prompt], lines: [Line]) -> Ask {
+pub fn assume(declared: [Prompt], lines: [Line], warning: Text?) -> Ask {
   claim result.kind is not :ordinary
+  claim if warning is not none { result.kind is :destructive }
 
   var context = lines.map(line => line.text())
   wording = context.pop() else "(it has printed nothing)"
-  is_destructive = declared.any(prompt => prompt.marks_destructive(wording))
-    or has_unanswered_destructive(declared, lines)
-  Ask { wording, context, kind: if is_destructive { :destructive } else { :undeclared } }
+  is_destructive = declared.any(prompt => prompt.marks_destructive(wording)) or warning is not none
+  kind: Kind = if is_destructive { :destructive } else { :undeclared }
+  Ask { wording, context, kind, warning: warning_above(declared, lines, warning) }
 }

@@ -30,10 +30,10 @@ test "a broad declaration doesn't hide a destructive one, in either order" {
 }
 
 fn spot_in(output: Str) -> Ask? {
-  var printed = Transcript.new(9)
-  printed.add(output)
   declared = [Prompt { wording: "Restart?" }, Prompt { wording: "Drop *?", destructive: true }]
-  spot(declared, printed.lines())
+  var printed = Transcript.new(9, destructive_wordings(declared))
+  printed.add(output)
+  spot(declared, printed.lines(), printed.warning())
 }
 
 test "a prompt is spotted with or without a line ending, with the lines before it" {
@@ -46,7 +46,8 @@ test "only the last line can be a prompt" { expect spot_in(each("", "Restart?\nN
 
 test "a question with a line that was cut isn't grouped" {
   long = "x".repeat(70_000)
-  expect spot_in(each("Drop {long} Restart?", "{long}\nRestart?"))?.kind == :too_long
+  expect spot_in(each("Keep {long} Restart?", "{long}\nRestart?"))?.kind == :too_long
+  expect spot_in("Drop {long} Restart?")?.kind == :destructive
   expect spot_in("{long}\na\nb\nRestart?")?.kind == :ordinary
 }
 
@@ -57,6 +58,22 @@ test "a destructive wording counts even if it doesn't end the line" {
 
 test "a destructive wording counts even if it's above the context" {
   expect spot_in("Drop users?\na\nb\nc\nRestart? ")?.kind == :destructive
+}
+
+test "a warning is shown unless one of the question's own lines has one" {
+  expect spot_in("Drop a?\nDrop b?\n1\n2\nRestart?")?.warning == "Drop b?"
+  expect spot_in("Drop a?\nDrop b?\n1\nRestart?")?.warning is none
+  expect spot_in("Drop a?\n1\n2\nDrop b?")?.warning is none
+}
+
+test "a warning in the context that was answered doesn't explain a later one" {
+  declared = [Prompt { wording: "Restart?" }, Prompt { wording: "Drop *?", destructive: true }]
+  var printed = Transcript.new(9, destructive_wordings(declared))
+  printed.add("Drop a? ")
+  printed.echo("y")
+  printed.add("Drop b?\rRestart?")
+  expect spot(declared, printed.lines(), printed.warning())
+    == Ask { wording: "Restart?", context: ["Drop a? y"], kind: :destructive, warning: "Drop b?" }
 }
 
 const awkward_pieces: List<Text> = [
@@ -87,9 +104,11 @@ test "any wording that's accepted is spotted when a script prints it" {
     for second in awkward_pieces {
       for third in awkward_pieces {
         wording = Wording.of(first + second + third) else continue
-        var printed = Transcript.new(9)
+        declared = [Prompt { wording, destructive: true }]
+        var printed = Transcript.new(9, destructive_wordings(declared))
         printed.add(wording)
-        expect spot([Prompt { wording, destructive: true }], printed.lines())?.kind == :destructive
+        expect spot(declared, printed.lines(), none)?.kind == :destructive
+        expect printed.warning() is not none
       }
     }
   }

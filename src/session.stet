@@ -93,9 +93,10 @@ fn Session.start(edit self, plan: Plan) {
   @record.save()
 
   kept_lines = max(@prompts.map(prompt => prompt.context_lines).max() else 0, tail_lines)
+  destructive = prompts.destructive_wordings(@prompts)
   for name, shell_line in plan.scripts {
     @scripts[name] = Script {
-      transcript: Transcript.new(kept_lines),
+      transcript: Transcript.new(kept_lines, destructive),
       quiet_since: Clock.monotonic(),
     }
 
@@ -224,7 +225,7 @@ fn Session.spot_questions(edit self, now: MonotonicTime) {
     has_news = script.transcript.has_news()
     is_asking_again = script.transcript.is_at_question and script.state is :running
     if not has_news and not is_asking_again { continue }
-    if prompts.spot(@prompts, script.transcript.lines()) is some(ask) {
+    if prompts.spot(@prompts, script.transcript.lines(), script.transcript.warning()) is some(ask) {
       // An old prompt keeps its old note, or a newer one that's still in a filter would be missed.
       if has_news { _ = Scripts.note_question(name) }
       @enqueue(name, ask)
@@ -352,6 +353,9 @@ fn Session.report_answers(edit self) {
 }
 
 fn Session.settle(edit self, question: Question, receipt: Receipt) {
+  // Only an answer that the script has read ends a warning.
+  claim if receipt is not :read(_) { Transcript.echo never called }
+
   match receipt {
     :read(received) => {
       @record.note_question(:answered, question, received)
@@ -386,9 +390,9 @@ fn Session.queue_by_hand(edit self, name: Str) {
     return @say("{name} {@status(name)}")
   }
 
-  lines = @scripts[name].transcript.lines()
+  (lines, warning) = (@scripts[name].transcript.lines(), @scripts[name].transcript.warning())
   _ = Scripts.note_question(name)
-  @enqueue(name, prompts.assume(@prompts, lines.last_items(excerpt_lines)))
+  @enqueue(name, prompts.assume(@prompts, lines.last_items(excerpt_lines), warning))
 }
 
 // Says so if it isn't.

@@ -1,5 +1,7 @@
 // Keeps the last few lines of a script's output, much as a terminal would show them. Blank lines,
-// colors and other escape sequences are left out.
+// colors and other escape sequences are left out. It also keeps the latest warning, which is a line
+// with a destructive wording, until the script gets an answer.
+import ./wordings
 
 // A line this long loses its first half, so that a script can't use up the memory.
 const max_line_bytes = 65_536
@@ -14,6 +16,8 @@ pub type Line {
   is_new: Bool = false,
   // The script has been given an answer since it printed this.
   pub readonly is_answered: Bool = false,
+  // What's left to find of the destructive wordings that begin in the part that was cut.
+  begun: List<Text> = [],
 }
 
 pub fn is_shown_as_is(char: Char) -> Bool { char == '\t' or not char.is_unsafe_to_print() }
@@ -38,10 +42,38 @@ pub fn Line.text(self) -> Text {
 
 fn Line.is_blank(self) -> Bool { @bytes.trim().is_empty() }
 
+fn Line.is_warning(self, destructive: [Text]) -> Bool {
+  bytes = @bytes.trim()
+  if destructive.is_empty() or bytes.is_empty() { return false }
+
+  // Every line of a flood comes here, and most are their own text.
+  if not @is_cut and bytes.all(byte => byte is ' '..='~') {
+    return destructive.any(wording => wordings.is_in(wording, bytes))
+  }
+
+  text = @text()
+  destructive.any(wording => wordings.is_in(wording, text))
+    or @begun.any(rest => wordings.is_in(rest, text))
+}
+
+// The second half is searched again later, which can only err toward finding a wording.
+fn Line.drop_first_half(edit self, destructive: [Text]) {
+  text = @text()
+  for wording in replace(edit @begun, []) + destructive {
+    if wordings.unmatched(wording, text) is some(rest) { @begun.push_unique(rest) }
+  }
+
+  @bytes.remove_range(0, @bytes.size / 2)
+  @is_cut = true
+}
+
 type Mode = text | escape | control_sequence | control_string
 
 pub type Transcript {
   kept_lines: Size,
+  destructive: List<Text>,
+  // The latest warning since the last answer, other than what's still in the current line.
+  past_warning: Line? = none,
   finished: Deque<Line> = Deque(),
   current: Line = Line {},
   mode: Mode = :text,
@@ -51,10 +83,15 @@ pub type Transcript {
   pub readonly is_at_question: Bool = false,
 }
 
-pub fn Transcript.new(kept_lines: Size) -> Transcript { Transcript { kept_lines } }
+pub fn Transcript.new(kept_lines: Size, destructive: [Text] = []) -> Transcript {
+  Transcript { kept_lines, destructive }
+}
 
 // The output may be split anywhere, even inside a character or an escape sequence.
 pub fn Transcript.add(edit self, output: [u8]) {
+  // No amount of output ends a warning.
+  claim if old @past_warning is not none { @past_warning is not none }
+
   for byte in output {
     if byte == '\n' {
       @end_line()
@@ -83,15 +120,24 @@ fn Mode.after(self, byte: u8) -> Mode {
 }
 
 fn Transcript.add_text(edit self, byte: u8) {
+  // A warning is kept before it's overwritten or cut.
+  claim if (old @current).is_warning(@destructive) {
+    @past_warning == old @current or @current.bytes.starts_with(old @current.bytes)
+  }
+
   if byte == escape_byte {
     @mode = :escape
   } else if byte == '\r' {
     (@is_at_margin, @is_at_question) = (true, false)
   } else if byte != 0 and byte != bell_byte {
-    if replace(edit @is_at_margin, false) { @current = Line {} }
+    if replace(edit @is_at_margin, false) {
+      @note_warning()
+      @current = Line {}
+    }
+
     if @current.bytes.size == max_line_bytes {
-      @current.bytes.remove_range(0, max_line_bytes / 2)
-      @current.is_cut = true
+      @note_warning()
+      @current.drop_first_half(@destructive)
     }
 
     @current.bytes.push(byte)
@@ -101,10 +147,26 @@ fn Transcript.add_text(edit self, byte: u8) {
 
 // This ends an escape sequence too, so that a broken one can't hide all the later prompts.
 fn Transcript.end_line(edit self) {
+  claim @past_warning
+    == if (old @current).is_warning(@destructive) { some(old @current) } else { old @past_warning }
+
   (@mode, @is_at_margin, @is_at_question) = (:text, false, false)
+  @note_warning()
   line = replace(edit @current, Line {})
   if not line.is_blank() { @finished.push_back(line) }
   if @finished.size > @kept_lines { _ = @finished.pop_front() }
+}
+
+// This has to come before any text leaves the current line.
+fn Transcript.note_warning(edit self) {
+  if @current.is_warning(@destructive) { @past_warning = @current }
+}
+
+// Returns the latest warning that the script has printed since it last got an answer.
+pub fn Transcript.warning(self) -> Text? {
+  claim (result is not none) == (@past_warning is not none or @current.is_warning(@destructive))
+
+  if @current.is_warning(@destructive) { @current.text() } else { @past_warning?.text() }
 }
 
 // Returns whether the last line is one that hasn't been dealt with.
@@ -128,6 +190,7 @@ pub fn Transcript.echo(edit self, answer: Str) {
   @mode = :text
   @add("{answer}\n")
   for at in 0..@finished.size { @finished[at].is_answered = true }
+  @past_warning = none
   @mark_seen()
 }
 

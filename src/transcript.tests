@@ -33,6 +33,20 @@ test "a very long line keeps its end, and is marked" {
   expect line.is_cut and line.text().ends_with("xReady?") and line.bytes.size <= 65_536
 }
 
+test "a warning is found on either side of each cut in a long line, and across it" {
+  var transcript = Transcript.new(3, ["be REMOVED"])
+  start = each(32_768, 65_536, 98_304) - each(0..=10)
+  transcript.add("x".repeat(start) + "be REMOVED" + "x".repeat(100_000) + each("", "\n1\n2\n3\n4"))
+  expect transcript.warning() is some(line) and line.contains("be REMOVED")
+}
+
+test "the parts of a wording may be any distance apart, but have to be in one line" {
+  var transcript = Transcript.new(3, ["Drop * of * tables"])
+  (long, between) = ("x".repeat(200_000), each("", "\n", "\r"))
+  transcript.add("Drop {long} of {long}{between} tables {long}\n")
+  expect (transcript.warning() is not none) == (between == "")
+}
+
 test "an answer is echoed, and neither it nor blank output is news" {
   var transcript = Transcript.new(3)
   transcript.add("Which? ")
