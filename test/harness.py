@@ -26,6 +26,14 @@ def is_reading(pid):
         return file.read().split()[1:2] == ["0x0"]
 
 
+def is_running(pid):
+    try:
+        with open(f"/proc/{int(pid)}/stat") as file:
+            return file.read().split()[2] != "Z"
+    except (FileNotFoundError, ProcessLookupError):
+        return False
+
+
 class Case(unittest.TestCase):
     def setUp(self):
         folder = tempfile.TemporaryDirectory()
@@ -64,6 +72,10 @@ class Case(unittest.TestCase):
     def read(self, path):
         with open(path) as file:
             return file.read()
+
+    def write(self, path, text):
+        with open(path, "w") as file:
+            file.write(text)
 
     def recorded(self, event):
         entries = map(json.loads, self.read("answers.jsonl").splitlines())

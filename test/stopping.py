@@ -1,21 +1,18 @@
 #!/usr/bin/env python3
 """What real scripts see when they're stopped, or when the operator or this program goes away."""
 import os
+import time
 import unittest
 
-from harness import Case
+from harness import Case, is_running
 
 PROMPTS = [{"wording": "Drop?", "destructive": True}]
 # It takes the end of its input for a yes, as many scripts do.
 CARELESS = "printf 'Drop? '; read -r a; : > dropped"
-
-
-def is_running(pid):
-    try:
-        with open(f"/proc/{int(pid)}/stat") as file:
-            return file.read().split()[2] != "Z"
-    except (FileNotFoundError, ProcessLookupError):
-        return False
+UPGRADE = """
+trap 'echo rolling back; sleep 0.5; echo lifting maintenance; rm flag; exit' TERM
+: > flag; echo 'Drop?'; read -r a
+"""
 
 
 class Stopping(Case):
@@ -34,6 +31,50 @@ class Stopping(Case):
         self.expect("^a was stopped$")
         self.expect_exit(1)
         self.assertFalse(is_running(self.read("pid")) or os.path.exists("dropped"))
+
+    def check_upgrade_was_rolled_back(self):
+        self.expect(r"^a was stopped\n(    \| .*\n)*    \| rolling back\n    \| lifting maintenance\n")
+        self.expect_exit(1)
+        self.assertFalse(os.path.exists("flag"))
+        self.assertEqual(self.read("log"), "Drop?\nrolling back\nlifting maintenance\n")
+
+    def test_a_cleanup_can_print_through_tee(self):
+        self.write("u.sh", UPGRADE)
+        self.start({"a": "bash u.sh 2>&1 | tee log"}, PROMPTS)
+        self.expect_listing(1, "Drop?")
+        began = time.monotonic()
+        self.type("stop a")
+        self.check_upgrade_was_rolled_back()
+        self.assertLess(time.monotonic() - began, 10)  # The grace is 30 seconds.
+
+    def test_a_script_with_its_own_tee_cleans_up_with_nobody_watching(self):
+        self.write("u.sh", "exec > >(tee -a log) 2>&1" + UPGRADE)
+        self.start({"a": "bash u.sh"}, PROMPTS)
+        self.process.stdin.close()
+        self.check_upgrade_was_rolled_back()
+
+    def test_a_stubborn_script_is_killed_with_its_tee(self):
+        self.write("u.sh", "trap '' TERM; echo $$ > pid; echo 'Drop?'; read -r a")
+        script = "bash u.sh | sh -c 'echo $$ > tee.pid; exec tee log'"
+        self.start({"a": script}, PROMPTS, ["--grace", "1s"])
+        self.expect_listing(1, "Drop?")
+        began = time.monotonic()
+        self.type("quit")
+        self.expect("^a was stopped$")
+        self.assertTrue(1 <= time.monotonic() - began < 10)
+        self.assertFalse(is_running(self.read("pid")) or is_running(self.read("tee.pid")))
+        self.expect_exit(1)
+
+    def test_a_step_behind_tee_does_not_run_on_with_half_of_its_input(self):
+        self.start({"a": "sleep 100 | tee copy | sh -c ': > begun; cat; sleep 1; touch loaded'"})
+        self.until(lambda: os.path.exists("begun") and os.path.exists("copy"))
+        began = time.monotonic()
+        self.type("stop a")
+        self.expect("^a was stopped$")
+        self.assertLess(time.monotonic() - began, 10)
+        self.expect_exit(1)
+        time.sleep(1.5)
+        self.assertFalse(os.path.exists("loaded"))
 
     def test_killing_this_program_gives_no_script_a_default_answer(self):
         self.start({f"s{n}": f"echo $$ > pid{n}; " + CARELESS for n in range(20)}, PROMPTS)
