@@ -35,6 +35,7 @@
 - Answers are reported in the order they were typed. A script that's being answered can't be queued, and is stopped only once it has read the answer or that has been taken back.
 - If the record can't be written, no answer is sent, and its questions are listed again. The missing entries are saved with the next ones, after 4,096 spaces unless the file was only locked. The record can't be the plan's own file. Later runs add to the same file, and number their questions from 1 again.
 - One Ctrl-C only drops the half-typed line. At a terminal, so does a Ctrl-D, though after some text it takes two. Two Ctrl-Cs within 3 seconds, or SIGTERM, act as `quit`.
+- A script's shell runs below two shells of this program's, in their process group. So `kill 0` signals the group, but `kill -- -$$` finds none. If that shell itself dies of SIGINT or SIGPIPE, it counts as exiting with 130 or 141.
 - A script has no terminal, and never sees its input end. It inherits descriptor 63 for that.
 - What a script leaves running when it exits is left alone. If that still has the script's output open, it can write there for 3 more seconds, and the script's end is reported only then. A later write gets SIGPIPE. Stopping a script, or killing this program, ends all that the script started.
 - A script that can't be started, as when there are too few file descriptors (each takes nine), fails alone.

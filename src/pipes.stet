@@ -4,6 +4,7 @@ import exec
 import net { Conn }
 import tasks
 import ./commands { Answer }
+import ./keeper
 import ./processes { Family, Observer }
 import ./readiness
 import ./scripts { Ending, Event, Scripts }
@@ -59,6 +60,7 @@ type Exit { ending: Ending, closes_at: MonotonicTime }
 // This program keeps both ends of both pipes. That lets it read back an answer, and hold up the
 // script's output by leaving no room for it.
 type Link {
+  // The pid of the script's outer keeper.
   pid: Int = 0,
   input: Pipe,
   output: Pipe,
@@ -234,9 +236,10 @@ pub Pipes is Scripts {
       // A script can't reach the operator's terminal, and a service that it restarts outlives it.
       group: :tree_until_exit,
       input_permit: exec.any_input(),
+      settings: [exec.any_env(keeper.line_variable, shell_line)],
     }
 
-    started = exec.start(exec.any_shell("/bin/sh", shell_line), options)
+    started = exec.start(exec.any_shell("/bin/sh", keeper.outer_code), options)
     is_new = @processes.add(name, started, stop: exec.StopOptions { grace: @grace })
     if not is_new { panic("a plan's names are all different") }
     if @processes.child(name) is some(child) { link.pid = Exec.pid(child) }

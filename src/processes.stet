@@ -112,6 +112,19 @@ fn numbers_in(folder: Path) -> List<Int> {
   names.filter_map(name => name.to_int())
 }
 
+fn children_of(pid: Int, threads: [Int]) -> List<Int> {
+  threads.flat_map(thread => {
+    children = read_entry("/proc/{pid}/task/{thread}/children") else ""
+    children.words().filter_map(word => word.to_int())
+  })
+}
+
+// Returns the script's shell, if it's there, given its outer keeper. A keeper has one thread.
+fn shell_below(keeper: Int) -> Int? {
+  inner = try children_of(keeper, [keeper]).first()
+  children_of(inner, [inner]).first()
+}
+
 // A thread that has just been woken still shows the call that it slept in.
 fn is_asleep(pid: Int, thread: Int) -> Bool {
   status = read_entry("/proc/{pid}/task/{thread}/stat") else return false
@@ -158,18 +171,16 @@ fn Observer.route(self, file: File) -> Route {
 }
 
 // On a system that shows too little, the whole family is hidden.
-pub fn Observer.look(self, shell: Int) -> Family {
+pub fn Observer.look(self, keeper: Int) -> Family {
+  shell = shell_below(keeper) else return Family { members: [], has_hidden: true }
   var members = List<Process>()
   var has_hidden = false
   var unvisited: List<Process> = [Process { pid: shell }]
   while unvisited.pop() is some(found) {
     pid = found.pid
     threads = numbers_in("/proc/{pid}/task")
-    for thread in threads {
-      children = read_entry("/proc/{pid}/task/{thread}/children") else continue
-      for child in children.words().filter_map(word => word.to_int()) {
-        unvisited.push(Process { pid: child, ancestors: [pid] + found.ancestors })
-      }
+    for child in children_of(pid, threads) {
+      unvisited.push(Process { pid: child, ancestors: [pid] + found.ancestors })
     }
 
     if @examine(found, threads) is some(process) {

@@ -23,6 +23,22 @@ class Running(Case):
         self.assertIn("shot was killed by signal 9\n", self.output)
         self.assertIn("1 of 3 scripts finished. These didn't: bad shot\n", self.output)
 
+    def test_an_exit_code_is_not_taken_for_a_signal(self):
+        codes, signals = [1, 127, 128, 129, 130, 137, 143, 255], [1, 3, 6, 9, 10, 11, 15]
+        self.start({f"e{code}": f"exit {code}" for code in codes}
+                   | {f"k{number}": f"ulimit -c 0; kill -{number} $$" for number in signals})
+        self.expect_exit(1)
+        self.assertEqual({entry["script"]: entry["detail"] for entry in self.recorded("ended")},
+                         {f"e{code}": f"failed with exit code {code}" for code in codes}
+                         | {f"k{number}": f"was killed by signal {number}" for number in signals})
+        self.assertNotIn("    | ", self.output)
+
+    def test_a_script_has_a_plain_shell_and_may_signal_its_group(self):
+        self.start({"a": 'echo "$0 $# ${ANSWER_ONCE_LINE-unset}" > seen; ls /proc/$$/fd & wait; '
+                         "trap '' TERM; kill 0 && sleep 0.1 && exit 3"})
+        self.expect(r"^a failed with exit code 3\n    \| 0\n    \| 1\n    \| 2\n    \| 63\n")
+        self.assertEqual(self.read("seen"), "/bin/sh 0 unset\n")
+
     def test_the_record_cannot_be_the_plan(self):
         self.start({"a": ": > ran"}, options=["--record", "./plan.json"], stderr=subprocess.DEVNULL)
         code = self.process.wait(60)

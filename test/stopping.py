@@ -90,6 +90,16 @@ class Stopping(Case):
         self.process.kill()
         self.until(lambda: not is_running(self.read("pid")))
 
+    def test_killing_this_program_lets_no_step_finish_on_half_of_its_input(self):
+        script = "echo $$ > pid%d; sleep 100 | sh -c 'echo Drop?; read -r a; : > loaded'"
+        self.start({f"s{n}": script % n for n in range(20)}, PROMPTS)
+        for _ in range(20):
+            self.expect_listing(1, "Drop?")
+        self.process.kill()
+        self.until(lambda: not any(is_running(self.read(f"pid{n}")) for n in range(20)))
+        time.sleep(0.2)
+        self.assertFalse(os.path.exists("loaded"))
+
     def test_a_stray_ctrl_c_or_ctrl_d_stops_nothing(self):
         keyboard = self.start_on_terminal({"a": CARELESS}, PROMPTS)
         number = self.expect_listing(1, "Drop?")
