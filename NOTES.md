@@ -6,7 +6,6 @@
 - **Is it enough that rule 2 holds only as far as a script can be seen?** README.md lists the cases in which an answer can still land on a later question, such as `ssh`, or a filter together with `sudo`. Here those scripts are still answered, since refusing them would leave no way to finish them.
 - **What if the operator is gone,** because the terminal hung up or the input ended? Here each script runs on to its next question, and is stopped there. Closing its input would pick the default answer for it. One that waits at an undeclared prompt is never stopped, so the program stays until it gets SIGTERM.
 - **May a paused terminal or a slow record hold up the scripts?** Here they do. No output is read and no signal is handled while the terminal is paused, or while the record is being written, which takes 2 seconds each time if it's locked. A script runs on until its pipe is full. The alternative is to print and save in the background, and refuse answers until both have caught up.
-- **Should stopping a script spare its filter?** Here SIGTERM goes to all of its processes at once. So in `upgrade.sh | tee log`, a cleanup that prints dies of SIGPIPE, unless the filter ignores SIGTERM.
 - **May a script with a filter or non-blocking output be answered if it's never seen waiting,** because it only checks its input between sleeps? Here it isn't, since it looks just like one that gave up. It can only be answered if it prints straight to its blocking pipe. Nor is one that has written anything since its question, and prints into a pipe that nobody is seen to read.
 - **May an answer be a secret?** The spec wants every answer in the record, so none is hidden. The record is created readable by its owner alone.
 
@@ -18,6 +17,9 @@
 5. Scripts are shown together only if they ask the same thing after the same lines.
 6. No script gets an answer that isn't in the record.
 7. A script that's waiting, chatty or broken doesn't hold up the others.
+8. A script that I stop gets its grace to clean up, whether or not it logs through `tee`.
+9. Nothing that a stopped script started is left once the grace is over.
+10. The program signals no processes but its own scripts'.
 
 ## Other rules that a user would notice
 - A line counts as a prompt once its script has been quiet for 100 ms. New questions are listed when none has come for half a second, or after 3 seconds at most.
@@ -35,6 +37,8 @@
 - Answers are reported in the order they were typed. A script that's being answered can't be queued, and is stopped only once it has read the answer or that has been taken back.
 - If the record can't be written, no answer is sent, and its questions are listed again. The missing entries are saved with the next ones, after 4,096 spaces unless the file was only locked. The record can't be the plan's own file. Later runs add to the same file, and number their questions from 1 again.
 - One Ctrl-C only drops the half-typed line. At a terminal, so does a Ctrl-D, though after some text it takes two. Two Ctrl-Cs within 3 seconds, or SIGTERM, act as `quit`.
+- A script that's stopped has its processes paused for a moment, so that they all get SIGTERM before any runs on. They then get SIGCONT. A process that its cleanup starts gets no SIGTERM. Scripts are told one after another, and one that's slow to pause can hold up the rest for 2 seconds.
+- A process is a `tee` if `ps` gives it that name.
 - A script's shell runs below two shells of this program's, in their process group. So `kill 0` signals the group, but `kill -- -$$` finds none. If that shell itself dies of SIGINT or SIGPIPE, it counts as exiting with 130 or 141.
 - A script has no terminal, and never sees its input end. It inherits descriptor 63 for that.
 - What a script leaves running when it exits is left alone. If that still has the script's output open, it can write there for 3 more seconds, and the script's end is reported only then. A later write gets SIGPIPE. Stopping a script, or killing this program, ends all that the script started.

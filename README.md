@@ -34,7 +34,7 @@ A number always means the scripts that were printed beside it. If another script
 | `list`, or just Enter | show every question that's waiting |
 | `scripts`, `tail NAME` | see what each script is doing, or one's last lines |
 | `queue NAME` | make a question of a prompt that wasn't declared |
-| `stop NAME`, `quit` | stop one script, or all. They get SIGTERM, and SIGKILL after 30 seconds or `--grace` |
+| `stop NAME`, `quit` | stop one script, or all. See "Stopping a script" |
 
 It exits with 0 if every script did, 1 if one didn't, 2 if it couldn't begin, and 3 if the record is incomplete.
 
@@ -62,6 +62,11 @@ A question is destructive, and is listed alone, if a destructive wording is anyw
 
 A script has to print its prompts even though it's on a pipe. Bash's `read -p` doesn't, so use `printf` and then `read`.
 
+## Stopping a script
+However a script comes to be stopped, each of its processes gets SIGTERM, except one that's named `tee`. That ends when its input does, so a cleanup can still print through `| tee log` or `exec > >(tee log)`. Whatever is left after 30 seconds, or `--grace`, is killed. The script is reported as stopped once all of it has ended, with its last lines.
+
+A cleanup that prints through any other filter can still be cut short, since that filter gets SIGTERM. A logger can't be told from a step such as `zcat dump | psql`, which mustn't run on with half of its input. A `tee` also gets SIGTERM if the script itself passes that on, as `kill 0`, `timeout` and `sudo tee` may, or if /proc doesn't list the script's processes.
+
 ## The record
 Each event adds a line of JSON to answers.jsonl, or to the file after `--record`:
 
@@ -81,7 +86,7 @@ An answer can still land on a later question in these cases:
 - A script with a filter or non-blocking output gives up in the moment between the look and the answer, which is about a millisecond on an idle machine. A process that polls other files also counts as waiting, until the next look finds that the answer didn't wake it.
 - A filter already held the next prompt when the question was spotted, or holds it where that can't be seen: under `sudo`, or beyond a file, a named pipe or a socket.
 - A script starts a filter, or makes its output non-blocking, while a part of the answer is unread. That takes a script that was never seen waiting, or that stopped after a few keys. Behind a filter, a prompt that takes a fixed count of two or more keys leaves the rest too, as does a program other than a shell that polls and then reads one key.
-- The process that reads can't be seen, so that only the held pipe protects it. That's so under `sudo`, before Linux 5.14, and on processors other than x86-64 and ARM64. Only x86-64 has been tried.
+- The process that reads can't be seen, so that only the held pipe protects it. That's so under `sudo`, in a cleanup that has outlived its script's shell, before Linux 5.14, and on processors other than x86-64 and ARM64. Only x86-64 has been tried.
 
 A script that makes its output non-blocking just as it reads its answer may still find the pipe full.
 
@@ -99,13 +104,15 @@ Proved:
 - Questions that are listed together have the same wording and context. `list` leaves out no waiting question, and splits no group of matching ones. The same goes for new questions when they're listed. (5)
 - A question is spotted exactly when a declared wording matches the last of the lines that are kept. Its wording and context are those last lines, as many as the plan asks for. Matching, turning output into lines, and choosing when to look at them are only tested. (5)
 - No answer is offered until a write to the record has succeeded that held, for each recipient, a `sending` entry with its name, its question and that answer. Entries that a write fails to save are kept. That the write reaches the disk, and the JSON reads back, are only tested. (6)
+- Of the processes that are found in a script that's stopped, each but a `tee` is sent SIGTERM, and only then is any sent SIGCONT, which they all are. No process that was seen to be a `tee` is sent SIGTERM by its pid. Finding and pausing them, seeing that a cleanup is over, and killing what's left are only tested. (8, 9, 10)
 - Each write to the record follows a call that makes a missing file readable by its owner alone.
 - A script's output pipe isn't filled on a look that found it non-blocking.
 
 Only tested, with fake scripts in simulated time and with real ones:
 - Parsing commands, that the screen says the right things, and the record's other entries.
 - Holding a script's output and taking an answer back, also behind filters, under wrappers that poll and with non-blocking output. Hidden processes are tested only with made-up looks.
-- That scripts carry on beside waiting, flooding and failing ones, and ones that misuse their pipes, and how they're stopped. In simulated time, ten answers that nobody reads delay neither other scripts' output nor an eleventh answer by more than 20 ms, apart from writing the record. (7)
+- That scripts carry on beside waiting, flooding and failing ones, and ones that misuse their pipes. In simulated time, ten answers that nobody reads delay neither other scripts' output nor an eleventh answer by more than 20 ms, apart from writing the record. (7)
+- That a cleanup finishes behind `tee`, under six ways of starting the script, four of logging and four kinds of trap, and that orphans are killed and other scripts left alone. Only Dash has been tried as `/bin/sh`. (8, 9, 10)
 
 Checked at run time, by ending the program and its scripts:
 - A script never has two answers offered at once.

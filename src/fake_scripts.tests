@@ -156,5 +156,10 @@ pub FakeScripts is Scripts {
 
   fn end_offer(self, name: Str) -> Size { Machine.end_offer(name) }
 
-  fn stop(self, name: Str) { Machine.stop(name) }
+  fn stop(self, name: Str) -> Scripts.stop {
+    Machine.stop(name)
+    :asked
+  }
+
+  fn tend_stops(self) -> Scripts.tend_stops { :tended }
 }

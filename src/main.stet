@@ -6,12 +6,14 @@ import cli
 import io
 import net
 import sockets
+import unix
 import ./delivery
 import ./pipes { Pipes }
 import ./plan
 import ./record { Record }
 import ./scripts { Scripts }
 import ./session
+import ./stopping
 import ./transcript
 
 // The claims about answers are on these two functions, and there's no way around them.
@@ -24,6 +26,9 @@ claim never uses transcript.Transcript.echo except [session.Session.settle]
 // Nothing is written to a script's pipes except once it has been judged ready. `Children` isn't
 // given those pipes.
 claim never uses net.Net.write_some except [pipes.Link.try_to_give, children.Children.wait]
+
+// No process is signaled by its pid except here, where a `tee` is spared.
+claim never uses unix.ProcessControl except [stopping.send]
 
 // Runs many scripts, and lets you answer their matching questions together.
 data Options {

@@ -8,6 +8,7 @@ import ./keeper
 import ./processes { Family, Observer }
 import ./readiness
 import ./scripts { Ending, Event, Scripts }
+import ./stopping { Stopping }
 
 // How much is read from one script in one turn, so that a chatty one can't starve the others.
 const turn_bytes = 65_536
@@ -18,6 +19,9 @@ const max_pipe_bytes = 1 << 20
 // How long a script's output stays open after it exits, if something else still holds it. A filter
 // needs that to finish, and a service would hold it for good.
 const linger_time = 3s
+
+// How often to look at whether the scripts that were told to stop have cleaned up.
+const cleanup_interval = 20ms
 
 // The number under which a script holds its own input open. It's above those that scripts use.
 const spare_descriptor = 63
@@ -55,6 +59,8 @@ type Offer {
   readers: List<Int> = [],
 }
 
+type Cleanup { stopping: Stopping, grace_ends_at: MonotonicTime }
+
 type Exit { ending: Ending, closes_at: MonotonicTime }
 
 // This program keeps both ends of both pipes. That lets it read back an answer, and hold up the
@@ -71,6 +77,7 @@ type Link {
   // How its processes stood when it last asked something.
   asked: Family = Family { members: [] },
   offer: Offer? = none,
+  cleanup: Cleanup? = none,
   // How the script ended, if `poll` has yet to say so.
   exit: Exit? = none,
 }
@@ -203,6 +210,8 @@ pub type Pipes {
   observer: Observer,
   links: Map<Text, Link> = Map(),
   failed_starts: List<Event> = [],
+  // When to look at the cleanups again, if there are any.
+  cleanups_due_at: MonotonicTime? = none,
   // These only hold descriptors while the scripts start. Otherwise too large a plan would leave
   // none for waiting on its scripts or for saving the record, and so nobody could be answered.
   reserve: List<Pipe> = [],
@@ -259,8 +268,9 @@ pub Pipes is Scripts {
       if link.offer is none { some(link.output.reader.id()) } else { none }
     })
 
-    closes_at = @links.filter_map((_, link) => link.exit?.closes_at).min()
-    patience = if closes_at is some(time) { max(time - Clock.monotonic(), 0s) } else { forever }
+    var due = @links.filter_map((_, link) => link.exit?.closes_at)
+    if @cleanups_due_at is some(time) { due.push(time) }
+    patience = if due.min() is some(time) { max(time - Clock.monotonic(), 0s) } else { forever }
     _ = tasks.race(
       () => @processes.wait(),
       () => Net.wait_for_any(outputs, []),
@@ -273,7 +283,8 @@ pub Pipes is Scripts {
     var events = replace(edit @failed_starts, [])
     while @processes.next() is some(event) {
       :exited(name, result) = event else panic("the children's streams are all handled here")
-      @links[name].note_exit(ending_of(result.status))
+      edit link = @links[name]
+      link.note_exit(if link.cleanup is none { ending_of(result.status) } else { :stopped })
     }
 
     var closed = Set<Text>()
@@ -340,7 +351,35 @@ pub Pipes is Scripts {
     unread.size + offer.unsent.size
   }
 
-  fn stop(edit self, name: Str) { @processes.stop(name) }
+  fn stop(edit self, name: Str) -> Scripts.stop {
+    if @processes.child(name) is none { return :asked }
+    edit link = @links[name]
+    if stopping.begin(@observer, link.pid) is some(begun) {
+      link.cleanup = Cleanup { stopping: begun, grace_ends_at: Clock.monotonic() + @grace }
+      @cleanups_due_at = Clock.monotonic()
+    } else {
+      @processes.stop(name)  // The runtime can stop what we can't see, though it spares no `tee`.
+    }
+
+    :asked
+  }
+
+  fn tend_stops(edit self) -> Scripts.tend_stops {
+    if @cleanups_due_at is not some(time) or Clock.monotonic() < time { return :tended }
+    var is_any_left = false
+    for name, link in @links {
+      cleanup = link.cleanup else continue
+      keeper = @processes.child(name) else continue
+      if cleanup.grace_ends_at <= Clock.monotonic() or cleanup.stopping.is_over() {
+        _ = Exec.signal(keeper, :kill, true)  // The runtime then kills all that's left.
+      } else {
+        is_any_left = true
+      }
+    }
+
+    @cleanups_due_at = if is_any_left { Clock.monotonic() + cleanup_interval } else { none }
+    :tended
+  }
 }
 
 fn ending_of(status: exec.ExitStatus) -> Ending {

@@ -71,6 +71,12 @@ fn parse_wait(machine: Machine, line: Str) -> Wait? {
   }
 }
 
+table is_fork_call(machine: Machine, number: Int) -> Bool {
+  :x86_64  | 56..=58 or 435 => true
+  :aarch64 | 220 or 435     => true
+  _        | _              => false
+}
+
 // A shell's timed read polls first, which doesn't show how much it will then read.
 fn is_shell(pid: Int) -> Bool {
   command = read_entry("/proc/{pid}/cmdline") else return false
@@ -114,10 +120,12 @@ fn numbers_in(folder: Path) -> List<Int> {
 
 fn children_of(pid: Int, threads: [Int]) -> List<Int> {
   threads.flat_map(thread => {
-    children = read_entry("/proc/{pid}/task/{thread}/children") else ""
-    children.words().filter_map(word => word.to_int())
+    pids = read_entry("/proc/{pid}/task/{thread}/children") else ""
+    pids.words().filter_map(word => word.to_int())
   })
 }
+
+pub fn children(pid: Int) -> List<Int> { children_of(pid, numbers_in("/proc/{pid}/task")) }
 
 // Returns the script's shell, if it's there, given its outer keeper. A keeper has one thread.
 fn shell_below(keeper: Int) -> Int? {
@@ -125,10 +133,50 @@ fn shell_below(keeper: Int) -> Int? {
   children_of(inner, [inner]).first()
 }
 
+// `ended` means that it has exited, and its parent has yet to wait for it.
+pub type State = running | asleep | frozen | ended
+
+pub data Status {
+  pid: Int,
+  // As `ps` shows it. For a program with a #! line, that's its own name and not its interpreter's.
+  name: Text,
+  parent: Int,
+  start_time: Int,
+  state: State,
+  // It's still running its parent's program.
+  is_fork: Bool,
+}
+
+const fork_flag = 0x40
+
+pub fn status(pid: Int) -> Status? { parse_status(try read_entry("/proc/{pid}/stat")) }
+
+// A name may have spaces and brackets in it.
+fn parse_status(line: Str) -> Status? {
+  (start, rest) = line.cut_last(')')
+  (pid, name) = start.cut('(')
+  fields = (try rest).words().list()
+  state: State = match try fields.first() {
+    "R" => :running
+    "T" | "t" => :frozen
+    "Z" if fields.get(17) == "1" => :ended  // Other threads can outlive the first.
+    else => :asleep
+  }
+
+  Status {
+    pid: try pid.trim().to_int(),
+    name: try name,
+    parent: try fields.get(1)?.to_int(),
+    start_time: try fields.get(19)?.to_int(),
+    state,
+    is_fork: ((try fields.get(6)?.to_int()) & fork_flag) != 0,
+  }
+}
+
 // A thread that has just been woken still shows the call that it slept in.
 fn is_asleep(pid: Int, thread: Int) -> Bool {
-  status = read_entry("/proc/{pid}/task/{thread}/stat") else return false
-  status.cut_last(')').1?.words().first() is some(state) and state != "R" and state != "D"
+  line = read_entry("/proc/{pid}/task/{thread}/stat") else return false
+  line.cut_last(')').1?.words().first() is some(state) and state != "R" and state != "D"
 }
 
 fn descriptors(pid: Int) -> List<Descriptor> {
@@ -158,6 +206,14 @@ pub fn Observer.find_pipes(edit self) {
   pipes = files_open_for_writing(unix.Process.pid()).filter(file => not @inherited.has(file))
   @our_pipes = Set.of(pipes)
   @pipe_mount = pipes.first()?.mount
+}
+
+// Returns false if the process is asleep on something other than a fork, or can't be seen.
+pub fn Observer.may_be_forking(self, pid: Int) -> Bool {
+  machine = @machine else return false
+  line = read_entry("/proc/{pid}/syscall") else return false
+  number = line.words().first()?.to_int() else return true  // It's running.
+  is_fork_call(machine, number)
 }
 
 fn Observer.route(self, file: File) -> Route {

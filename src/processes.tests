@@ -18,6 +18,13 @@ test "a thread that's in no call is running" {
   expect parse_wait(:x86_64, each("running\n", "-1 0x7ffe 0x7f8c\n")) is none
 }
 
+test "a process's name is read whole, whatever is in it" {
+  name = each("tee", "tee) Z 1 (", "")
+  line = "71 ({name}) R 70 9 9 0 -1 4194368 85 0 0 0 0 0 0 0 20 0 1 0 5123 2580480 222\n"
+  expect parse_status(line)
+    == Status { pid: 71, name, parent: 70, start_time: 5123, state: :running, is_fork: true }
+}
+
 test "a field is found by its whole name" {
   expect field("mnt_id:\t20\nino:\t9067\ntfd: 4 ino:411\n", "ino") == "9067"
   expect field("mnt_id:\t20\n", "id") is none

@@ -35,7 +35,10 @@ pub port Scripts {
   // Takes back the bytes that the script hasn't read, and returns how many they were.
   end_offer(name: Str) -> Size
 
-  // Asks the script and all that it started to stop, and kills them if they take too long. Its
-  // offer has to have ended, or its cleanup could read the answer.
-  stop(name: Str)
+  // Asks the script and all that it started to stop, apart from any `tee`. Its offer has to have
+  // ended, or its cleanup could read the answer.
+  stop(name: Str) within forever -> asked
+
+  // Ends the scripts that were asked to stop, once they have cleaned up or their grace is over.
+  tend_stops() within forever -> tended
 }

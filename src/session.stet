@@ -122,6 +122,7 @@ fn Session.run_round(edit self, signals: SignalQueue) {
   }
 
   @collect_receipts()
+  _ = Scripts.tend_stops()
 
   // The time is taken first, so that a script only counts as quiet if it was polled after that.
   now = Clock.monotonic()
@@ -447,7 +448,7 @@ fn Session.stop(edit self, name: Str) {
   match @scripts[name].state {
     :running => {
       @scripts[name].state = :stopping
-      Scripts.stop(name)
+      _ = Scripts.stop(name)
       @say("Stopping {name}")
     }
     :stopping | :ended(_) => @say("{name} {@status(name)}")

@@ -114,6 +114,24 @@ class Cleanups(Case):
         self.expect_exit(1)
         self.assertLess(time.monotonic() - began, 30)
 
+    def test_a_script_that_has_barely_begun_is_not_missed(self):
+        for _ in range(20):
+            self.setUp()
+            self.start({"a": "sleep 100 | tee"}, options=["--grace", "1m"])
+            began = time.monotonic()
+            self.type("quit")
+            self.expect_exit(1)
+            self.assertLess(time.monotonic() - began, 30)
+
+    def test_a_paused_script_is_woken_to_clean_up(self):
+        script = "trap 'echo lifted; exit' TERM; echo $$ > pid; kill -STOP $$"
+        self.start({"a": run("sh", script) + " | tee log"})
+        self.until(lambda: os.path.exists("pid") and self.read("pid"))
+        self.until(lambda: ") T " in self.read(f"/proc/{int(self.read('pid'))}/stat"))
+        self.type("stop a")
+        self.expect_exit(1)
+        self.assertEqual(self.read("log"), "lifted\n")
+
     def test_no_step_sees_its_input_end_before_it_is_told_to_stop(self):
         step = "sh -c ': > $0; read -r a; : > loaded'"
         self.start({f"s{n}": f"sleep 100 | tee | {step} s{n}; : > loaded" for n in range(50)})
