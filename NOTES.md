@@ -1,13 +1,7 @@
 # Notes
 
 ## Open questions about the spec
-- **How alike is "the same recent context"?** Here it's exact: the last two lines that aren't blank, unless the plan gives another number. So scripts that print their customer's name just above a prompt don't group until that prompt's `context_lines` is lowered. Guessing which differences don't matter seemed worse than asking twice.
-- **When has a script left its question?** Here, as soon as it prints anything more, exits or is told to stop. That includes output from a job that it runs in the background. If the output shows nothing, as with a bell or a space, the prompt is asked again as a new question. A line ending counts as giving up, so a script that pauses, ends its prompt's line and only then reads has to be found with `scripts` and queued by hand. Asking again there could answer a prompt that was never printed.
-- **Is it enough that rule 2 holds only as far as a script can be seen?** README.md lists the cases in which an answer can still land on a later question, such as `ssh`, or a filter together with `sudo`. Here those scripts are still answered, since refusing them would leave no way to finish them.
-- **What if the operator is gone,** because the terminal hung up or the input ended? Here each script runs on to its next question, and is stopped there. Closing its input would pick the default answer for it. One that waits at an undeclared prompt is never stopped, so the program stays until it gets SIGTERM.
-- **May a paused terminal or a slow record hold up the scripts?** Here they do. No output is read and no signal is handled while the terminal is paused, or while the record is being written, which takes 2 seconds each time if it's locked. A script runs on until its pipe is full. The alternative is to print and save in the background, and refuse answers until both have caught up.
-- **May a script with a filter or non-blocking output be answered if it's never seen waiting,** because it only checks its input between sleeps? Here it isn't, since it looks just like one that gave up. It can only be answered if it prints straight to its blocking pipe. Nor is one that has written anything since its question, and prints into a pipe that nobody is seen to read.
-- **May an answer be a secret?** The spec wants every answer in the record, so none is hidden. The record is created readable by its owner alone.
+- **May the program pause the runtime's process that tracks a script?** Here it doesn't, since it may signal only its scripts' processes. So to keep a stopped script tracked, every script's shell runs below two more shells, in their process group. `kill 0` works as usual, but `kill -- -$$` finds no group. If that shell itself dies of SIGINT or SIGPIPE, it counts as exiting with 130 or 141, and what it started is left alone. Pausing the tracker should do the same job without those shells.
 
 ## Rules that must always hold
 1. My answer goes only to scripts that I was shown under that number, and never to one that I left out.
@@ -22,6 +16,13 @@
 10. The program signals no processes but its own scripts'.
 
 ## Other rules that a user would notice
+- Context is compared exactly. So scripts that print their customer's name just above a prompt don't group until that prompt's `context_lines` is lowered.
+- A script has left its question as soon as it prints anything more, exits or is told to stop. That includes output from a job that it runs in the background. If the output shows nothing, as with a bell or a space, the prompt is asked again as a new question. A script that pauses, ends its prompt's line and only then reads has to be queued by hand.
+- A script that can't be fully seen is still answered, so rule 2 holds only as far as it can be seen. README.md has to list every case in which an answer can land on a later question.
+- A script with a filter or non-blocking output isn't answered if it's never seen waiting, as when it only checks its input between sleeps. Nor is one that has written anything since its question, and prints into a pipe that nobody is seen to read.
+- If the operator is gone, because the terminal hung up or the input ended, each script runs on to its next declared question, and is stopped there. One at an undeclared prompt waits, so the program stays until it gets SIGTERM.
+- A paused terminal or a locked record may hold up the scripts, despite rule 7. No output is read and no signal is handled while the terminal is paused, or while the record is being written, which takes 2 seconds each time if it's locked. A script runs on until its pipe is full.
+- Answers are recorded in the clear. The record is created readable by its owner alone.
 - A line counts as a prompt once its script has been quiet for 100 ms. New questions are listed when none has come for half a second, or after 3 seconds at most.
 - Standard output and standard error are read as one. Blank lines, colors and text that a carriage return overwrote are left out, and other control characters are shown as `\xNN`.
 - An answer is echoed into its script's context, so scripts that got different answers aren't grouped at a question that follows closely.
@@ -39,7 +40,6 @@
 - One Ctrl-C only drops the half-typed line. At a terminal, so does a Ctrl-D, though after some text it takes two. Two Ctrl-Cs within 3 seconds, or SIGTERM, act as `quit`.
 - A script that's stopped has its processes paused for a moment, so that they all get SIGTERM before any runs on. They then get SIGCONT. A process that its cleanup starts gets no SIGTERM. Scripts are told one after another, and one that's slow to pause can hold up the rest for 2 seconds.
 - A process is a `tee` if `ps` gives it that name.
-- A script's shell runs below two shells of this program's, in their process group. So `kill 0` signals the group, but `kill -- -$$` finds none. If that shell itself dies of SIGINT or SIGPIPE, it counts as exiting with 130 or 141.
 - A script has no terminal, and never sees its input end. It inherits descriptor 63 for that.
 - What a script leaves running when it exits is left alone. If that still has the script's output open, it can write there for 3 more seconds, and the script's end is reported only then. A later write gets SIGPIPE. Stopping a script, or killing this program, ends all that the script started.
 - A script that can't be started, as when there are too few file descriptors (each takes nine), fails alone.
