@@ -104,7 +104,7 @@ Proved:
 - Questions that are listed together have the same wording and context. `list` leaves out no waiting question, and splits no group of matching ones. The same goes for new questions when they're listed. (5)
 - A question is spotted exactly when a declared wording matches the last of the lines that are kept. Its wording and context are those last lines, as many as the plan asks for. Matching, turning output into lines, and choosing when to look at them are only tested. (5)
 - No answer is offered until a write to the record has succeeded that held, for each recipient, a `sending` entry with its name, its question and that answer. Entries that a write fails to save are kept. That the write reaches the disk, and the JSON reads back, are only tested. (6)
-- Of the processes that are found in a script that's stopped, each but a `tee` is sent SIGTERM, and only then is any sent SIGCONT, which they all are. No process that was seen to be a `tee` is sent SIGTERM by its pid. Finding and pausing them, seeing that a cleanup is over, and killing what's left are only tested. (8, 9, 10)
+- Of the processes that are found in a script that's stopped, each but a `tee` is sent SIGTERM, and only then is any sent SIGCONT, which they all are. No process that was seen to be a `tee` is sent SIGTERM by its pid. Finding them, telling them from this program's own shells, pausing them, seeing that a cleanup is over, and killing what's left are only tested. (8, 9, 10)
 - Each write to the record follows a call that makes a missing file readable by its owner alone.
 - A script's output pipe isn't filled on a look that found it non-blocking.
 

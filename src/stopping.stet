@@ -108,6 +108,10 @@ fn terminate(frozen: [Status]) {
 // Returns false if the process has ended, or belongs to another user.
 fn send(process: Status, signal: SignalKind) -> Bool {
   proved require signal is not :term or process.name != "tee"
+  claim ProcessControl.signal_exact.calls.size == 1
+  claim before ProcessControl.signal_exact(pid, start_time, what) {
+    pid == process.pid and start_time == process.start_time and what == signal
+  }
 
   ProcessControl.signal_exact(process.pid, process.start_time, signal) is :done
 }
