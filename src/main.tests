@@ -24,6 +24,18 @@ test "a missing or wrong plan starts nothing" with scenarios {
   })
 }
 
+test "a bad pattern starts nothing" with scenarios {
+  pattern = each("ready", `{time}`, `{name} {`)
+  with_plan(
+    `{"scripts": {"a": "true"}, "prompts": [], "vary": ["X"]}`.replace("X", pattern),
+    () => {
+      result = run_command("plan.json")
+      expect result.exit_code == 2 and result.stdout == ""
+      expect result.stderr.contains(`"vary[0]": must have a {name}, {number} or {word}`)
+    },
+  )
+}
+
 test "a record that can't be written starts nothing" with scenarios {
   with_plan(`{"scripts": {"a": "true"}, "prompts": []}`, () => {
     result = run_command("plan.json --record nowhere/record")

@@ -1,11 +1,13 @@
-// The operator's plan: which scripts to run, and which prompts to look for.
+// The operator's plan: which scripts to run, which prompts to look for, and what may differ.
 import json { Json }
+import ./patterns { Pattern }
 import ./prompts { Prompt }
 
 pub data Plan is Json {
   // Each script's name, and the shell line that runs it.
   scripts: Map<Text, Text>,
   prompts: List<Prompt>,
+  vary: List<Pattern> = [],
 }
 
 pub type InvalidName { name: Text }

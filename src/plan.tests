@@ -32,3 +32,9 @@ test "a wording that no line could match is refused" {
   prompt = "\{\"wording\": \"{wording}\", \"destructive\": true}"
   expect plan_with(prompts: prompt) fails json.Error { .. }
 }
+
+test "a plan may have patterns, which keep their order" {
+  plan = parse(`{"scripts": {}, "prompts": [], "vary": ["{word} ", "in {number}s"]}`)
+  expect plan.vary.map(pattern => pattern.text()) == [`{word}`, `in {number}s`]
+  expect plan_with().vary.is_empty()
+}
