@@ -1,4 +1,5 @@
 // The operator's patterns, which say where the lines of grouped questions may differ.
+import unicode
 import ./transcript
 
 pub type Slot = name | number | word
@@ -32,4 +33,77 @@ pub fn parse(typed: Str) -> Pattern? {
   }
 
   if parts.any(part => part is :slot(_)) { Pattern { source, parts } } else { none }
+}
+
+// A slot in a line, and the bytes that fill it.
+pub data Span { slot: Slot, from: Size, to: Size }
+
+// Returns the slots in a line that the script printed, from left to right.
+pub fn find_slots(patterns: [Pattern], script: Str, line: Str) -> List<Span> {
+  if patterns.is_empty() { return [] }
+  var spans = List<Span>(), at = 0
+  while line.bytes.decode_char(at) is some((_, size)) {
+    if best_fit(patterns, script, line, at) is some(fit) {
+      spans.extend(fit.spans)
+      at = fit.end
+    } else {
+      at += size
+    }
+  }
+
+  spans
+}
+
+data Fit { spans: List<Span>, end: Size }
+
+// The pattern that covers most wins, or the first of those that cover as much.
+fn best_fit(patterns: [Pattern], script: Str, line: Str, start: Size) -> Fit? {
+  var best: Fit? = none
+  for pattern in patterns {
+    fit = pattern.fit(script, line, start) else continue
+    if fit.end > (best?.end else start) { best = fit }
+  }
+
+  best
+}
+
+fn Pattern.fit(self, script: Str, line: Str, start: Size) -> Fit? {
+  var spans = List<Span>(), at = start
+  for part in @parts {
+    match part {
+      :plain(text) => {
+        if not line.bytes[at..].starts_with(text) { return none }
+        at += text.size
+      }
+      :slot(slot) => {
+        end = try slot.end(script, line, at)
+        spans.push(Span { slot, from: at, to: end })
+        at = end
+      }
+    }
+  }
+
+  Fit { spans, end: at }
+}
+
+// Returns where the slot ends, if it can begin at `start`.
+fn Slot.end(self, script: Str, line: Str, start: Size) -> Size? {
+  var before = line[..start]
+  if before.next_back() is some(char) and @runs_through(char) { return none }
+
+  var end = start
+  if self is :name {
+    if not line.bytes[start..].starts_with(script) { return none }
+    end += script.size
+    if line.bytes.decode_char(end) is some((char, _)) and @runs_through(char) { return none }
+  } else {
+    while line.bytes.decode_char(end) is some((char, size)) and @runs_through(char) { end += size }
+  }
+
+  if end > start { end } else { none }
+}
+
+// A slot can't have such a character directly beside it.
+fn Slot.runs_through(self, char: Char) -> Bool {
+  char is '0'..='9' or self is not :number and unicode.is_letter(char)
 }
