@@ -3,41 +3,70 @@
 // An answer names a listing, and a listing never changes. If a script joins a group later, the
 // group is listed again under a new number, so nothing that happens while the operator is typing
 // can widen an answer.
+import ./outlines { Outline }
+import ./patterns { Pattern }
 
 // Only ordinary questions are ever grouped. The wording or context of one that's too long has been
 // cut, so it can't be compared or classified in full.
 pub type Kind = ordinary | destructive | undeclared | too_long
 
 // `warning` is the line that made it destructive, if that isn't plain from the others.
-pub data Ask { wording: Text, context: List<Text>, kind: Kind, warning: Text? = none }
+// `prompts` has the wordings of the declared prompts that match it.
+pub data Ask {
+  wording: Text,
+  context: List<Text>,
+  kind: Kind,
+  warning: Text? = none,
+  prompts: List<Text> = [],
+}
 
 // One script's one stop at a prompt. If it asks the same thing again, that's a new question.
 pub data Question { id: Int, script: Text, ask: Ask }
 
-pub spec fn may_share(a: Question, b: Question) -> Bool {
-  a.ask.wording == b.ask.wording
-    and a.ask.context == b.ask.context
-    and a.ask.kind is :ordinary
-    and b.ask.kind is :ordinary
+// All that has to be the same for questions to be grouped.
+data Form { prompts: List<Text>, wording: Outline, context: List<Outline> }
+
+fn Question.form(self, patterns: [Pattern]) -> Form {
+  Form {
+    prompts: @ask.prompts,
+    wording: outlines.read(patterns, @script, @ask.wording).outline,
+    context: @ask.context.map(line => outlines.read(patterns, @script, line).outline),
+  }
 }
 
-pub spec fn is_group(questions: [Question]) -> Bool {
+pub spec fn may_share(a: Question, b: Question, patterns: [Pattern]) -> Bool {
+  a.ask.kind is :ordinary and b.ask.kind is :ordinary and a.form(patterns) == b.form(patterns)
+}
+
+pub spec fn is_group(questions: [Question], patterns: [Pattern]) -> Bool {
   every a in questions {
-    every b in questions { a == b or may_share(a, b) }
+    every b in questions { a == b or may_share(a, b, patterns) }
   }
 }
 
 // One of the listings has this question, along with every waiting one that matches it.
-pub spec fn is_shown(question: Question, open: [Question], listings: [Listing]) -> Bool {
+pub spec fn is_shown(
+  question: Question,
+  open: [Question],
+  listings: [Listing],
+  patterns: [Pattern],
+) -> Bool {
   any listing in listings {
     listing.questions.has(question) and every other in open {
-      if may_share(question, other) { listing.questions.has(other) }
+      if may_share(question, other, patterns) { listing.questions.has(other) }
     }
   }
 }
 
-pub type Listing { pub readonly number: Int, pub readonly questions: List<Question> }
-  claim is_group(@questions)
+pub type Listing {
+  pub readonly number: Int,
+  pub readonly questions: List<Question>,
+  // What they all ask, with a mark in each slot where they differ.
+  pub readonly ask: Ask,
+}
+  claim every a in @questions {
+    every b in @questions { a == b or a.ask.kind is :ordinary }
+  }
 
 pub type Desk {
   // The questions that are waiting for an answer, oldest first.
@@ -101,15 +130,16 @@ pub type Scope = all | changed
 
 // Returns a listing for each group, or just for those that have a new member. The group that has
 // waited longest comes first. The caller has to show them all.
-pub fn Desk.list(edit self, scope: Scope) -> List<Listing> {
+pub fn Desk.list(edit self, scope: Scope, patterns: [Pattern] = []) -> List<Listing> {
   claim every listing in result { @listings.has(listing) }
+  claim every listing in result { is_group(listing.questions, patterns) }
   claim @open == old @open
 
   // No waiting question is left out, and no group is split.
   claim every question in @open {
     @is_listed(question)
       and if scope is :all or not (old self).is_listed(question) {
-        is_shown(question, @open, result)
+        is_shown(question, @open, result, patterns)
       }
   }
 
@@ -119,24 +149,10 @@ pub fn Desk.list(edit self, scope: Scope) -> List<Listing> {
     not listing.questions.is_empty() and listing.questions.all(question => @open.has(question))
   }
 
-  var shown = List<Listing>(), seen = Set<Int>()
-  for first in copy @open {
-    invariant every question in @open {
-      if seen.has(question.id) and (scope is :all or question.id >= @first_unlisted_id) {
-        is_shown(question, @open, shown)
-      }
-    }
-
-    if seen.has(first.id) { continue }
-    group = @open.filter(other => other == first or is_match(first.ask, other.ask))
-    spec seen_before = seen
-    seen.extend(group.map(member => member.id))
-    prove every question in @open {
-      seen.has(question.id) == (seen_before.has(question.id) or group.has(question))
-    }
-
+  var shown = List<Listing>()
+  for _, group in @open.group_by(question => question.group_key(patterns)) {
     if scope is :all or group.any(member => member.id >= @first_unlisted_id) {
-      shown.push(listing_for(edit @listings, group))
+      shown.push(listing_for(edit @listings, group, patterns))
     }
   }
 
@@ -144,21 +160,39 @@ pub fn Desk.list(edit self, scope: Scope) -> List<Listing> {
   shown
 }
 
-fn is_match(a: Ask, b: Ask) -> Bool {
-  a.kind is :ordinary and b.kind is :ordinary and a.wording == b.wording and a.context == b.context
+type GroupKey = alone(id: Int) | alike(Form)
+
+fn Question.group_key(self, patterns: [Pattern]) -> GroupKey {
+  if @ask.kind is :ordinary { :alike(@form(patterns)) } else { :alone(@id) }
 }
 
-// A group whose members haven't changed keeps its number.
-fn listing_for(edit listings: List<Listing>, group: [Question]) -> Listing {
-  proved require is_group(group)
+// A group whose members and lines haven't changed keeps its number.
+fn listing_for(edit listings: List<Listing>, group: [Question], patterns: [Pattern]) -> Listing {
+  proved require is_group(group, patterns)
   claim result.questions == group and listings.has(result)
   claim listings == old listings
     or listings == old listings + [result] and result.number == listings.size
 
-  if listings.last_where(listing => listing.questions == group) is some(same) { return same }
-  listing = Listing { number: listings.size + 1, questions: group }
+  ask = shared_ask(group, patterns)
+  if listings.last_where(made => made.questions == group and made.ask == ask) is some(same) {
+    return same
+  }
+
+  listing = Listing { number: listings.size + 1, questions: group, ask }
   listings.push(listing)
   listing
+}
+
+fn shared_ask(group: [Question], patterns: [Pattern]) -> Ask {
+  first = group[0].ask
+  if group.size == 1 { return first }
+  Ask {
+    ..first,
+    wording: outlines.merge(group.map(q => outlines.read(patterns, q.script, q.ask.wording))),
+    context: List.filled_by(first.context.size, at => {
+      outlines.merge(group.map(q => outlines.read(patterns, q.script, q.ask.context[at])))
+    }),
+  }
 }
 
 // Which of a listing's scripts an answer is for.
@@ -225,7 +259,7 @@ pub fn Desk.answer(edit self, number: Int, choice: Choice) -> Reach {
 
   chosen = listed.filter(question => choice.includes(question.script))
   recipients = @open.filter(question => chosen.has(question))
-  prove is_group(recipients) and recipients.all_distinct(question => question.id)
+  prove recipients.all_distinct(question => question.id)
   prove if recipients.size > 1 { recipients[0] != recipients[1] }
   gone = chosen.filter(question => not recipients.has(question))
   @open.retain(question => not chosen.has(question))

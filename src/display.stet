@@ -39,7 +39,7 @@ table label(kind: Kind) -> Str? {
 
 // Every script is named, however many there are, since an answer goes only to those shown.
 pub fn listing(shown: Listing) -> Text {
-  ask = (shown.questions.first() else panic("a listing isn't empty")).ask
+  ask = shown.ask
   note: Text = label(ask.kind) else shown.questions.size.with_noun("script", "scripts")
   heading = "[{shown.number}] {names(shown.questions)} ({note})"
   warning: Text = if ask.warning is some(line) { "    ! {line}\n" } else { "" }

@@ -139,6 +139,7 @@ pub fn spot(declared: [Prompt], lines: [Line], warning: Text?) -> Ask? {
     context: context.map(line => line.text()),
     kind,
     warning: warning_above(declared, shown, warning),
+    prompts: declared.filter(prompt => prompt.matches(wording)).map(prompt => Text(prompt.wording)),
   }
 }
 

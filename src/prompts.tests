@@ -38,8 +38,9 @@ fn spot_in(output: Str) -> Ask? {
 
 test "a prompt is spotted with or without a line ending, with the lines before it" {
   expect spot_in("a\nb\nc\nRestart?" + each("", " ", "\n", "\r\n\n"))
-    == Ask { wording: "Restart?", context: ["b", "c"], kind: :ordinary }
-  expect spot_in("Drop users? ") == Ask { wording: "Drop users?", context: [], kind: :destructive }
+    == Ask { wording: "Restart?", context: ["b", "c"], kind: :ordinary, prompts: ["Restart?"] }
+  expect spot_in("Drop users? ")
+    == Ask { wording: "Drop users?", context: [], kind: :destructive, prompts: ["Drop *?"] }
 }
 
 test "only the last line can be a prompt" { expect spot_in(each("", "Restart?\nNo need")) is none }
@@ -72,8 +73,13 @@ test "a warning in the context that was answered doesn't explain a later one" {
   printed.add("Drop a? ")
   printed.echo("y")
   printed.add("Drop b?\rRestart?")
-  expect spot(declared, printed.lines(), printed.warning())
-    == Ask { wording: "Restart?", context: ["Drop a? y"], kind: :destructive, warning: "Drop b?" }
+  expect spot(declared, printed.lines(), printed.warning()) == Ask {
+    wording: "Restart?",
+    context: ["Drop a? y"],
+    kind: :destructive,
+    warning: "Drop b?",
+    prompts: ["Restart?"],
+  }
 }
 
 const awkward_pieces: List<Text> = [

@@ -10,6 +10,7 @@ import ./commands { Answer, Command }
 import ./delivery { Delivery, Receipt }
 import ./desk { Ask, Choice, Desk, Question, Reach }
 import ./display
+import ./patterns { Pattern }
 import ./plan { Plan }
 import ./prompts { Prompt }
 import ./record { Record }
@@ -54,6 +55,7 @@ type Answering { number: Int, reach: Reach, delivery: Delivery }
 
 type Session {
   prompts: List<Prompt>,
+  patterns: List<Pattern>,
   scripts: Map<Text, Script> = Map(),
   desk: Desk,
   record: Record,
@@ -73,6 +75,7 @@ pub type Outcome = all_finished | some_failed | record_incomplete
 pub fn run(plan: Plan, take record: Record, signals: SignalQueue) -> Outcome {
   var session = Session {
     prompts: plan.prompts,
+    patterns: Set.of(plan.vary).keys(),
     desk: Desk.new(),
     record,
     typed: LineReader.new(system.no_limit),
@@ -257,7 +260,7 @@ fn Session.show_queue_if_due(edit self, now: MonotonicTime) {
   is_gathered = @gathering is some(gathering) and gathering.ends_at() <= now
   if not is_gathered and not @wants_whole_queue { return }
 
-  listings = @desk.list(if @wants_whole_queue { :all } else { :changed })
+  listings = @desk.list(if @wants_whole_queue { :all } else { :changed }, @patterns)
   for listing in listings { @unprinted += display.listing(listing) }
   if @wants_whole_queue and listings.is_empty() {
     @say("No questions are waiting. Type \"scripts\" to see what each one is doing.")

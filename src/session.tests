@@ -26,9 +26,14 @@ const usual_prompts: List<Prompt> = [
   Prompt { wording: "Drop *?", destructive: true },
 ]
 
-fn run_scripts(programs: [(Text, List<Step>)], declared: [Prompt] = usual_prompts) -> Outcome {
+fn run_scripts(
+  programs: [(Text, List<Step>)],
+  declared: [Prompt] = usual_prompts,
+  sources: [Text] = [],
+) -> Outcome {
   for (name, steps) in programs { Machine.define(name, steps) }
-  plan = Plan { scripts: Map.of(programs, ((name, _)) => (name, Text())), prompts: declared }
+  vary = sources.map(source => patterns.parse(source) else panic("{source} isn't a pattern"))
+  plan = Plan { scripts: Map.of(programs, ((name, _)) => (name, Text())), prompts: declared, vary }
   sockets.receive_signals([:int, :term, :hup], signals => run(plan, Record.open("record"), signals))
 }
 
@@ -594,4 +599,121 @@ test "a question is destructive just if a warning has come since the last answer
   _ = run_scripts([("a", steps)])
   asked = entries().filter(entry => entry.event is :asked)
   expect asked.map(entry => entry.kind == :destructive) == expected
+}
+
+const upgrade_prompts: List<Prompt> = [
+  Prompt { wording: "Restart? [y/n]" },
+  Prompt { wording: "Reboot? [y/n]" },
+  Prompt { wording: "Enable cache on *? [y/n]" },
+  Prompt { wording: "Drop * tables? [y/n]", destructive: true },
+]
+
+fn run_varying(sources: [Text], programs: [(Text, List<Step>)]) {
+  _ = run_scripts(programs, upgrade_prompts, sources)
+}
+
+fn asks(text: Text) -> List<Step> { [:print(text + " [y/n] "), :read(1m)] }
+
+fn run_backups() {
+  customers: List<(Text, Int, Int)> = [
+    ("acme", 9, 0),
+    ("birch", 12, 0),
+    ("cobalt", 3, 0),
+    ("dune", 5, 2),
+  ]
+  programs = customers.map(((name, seconds, warnings)) => {
+    (name, asks("{name}: backup done in {seconds}s\nHealth check: {warnings} warnings\nRestart?"))
+  })
+
+  run_varying([`{name}`, `done in {number}s`], programs)
+}
+
+test "questions that differ only in their slots are listed and answered together" {
+  Stdin.after(10s, "1 except birch: y\n")
+  run_backups()
+  expect screen().starts_with("""
+
+    [1] acme birch cobalt (3 scripts)
+        | \{name}: backup done in \{3..12}s
+        | Health check: 0 warnings
+        > Restart? [y/n]
+
+    [2] dune (1 script)
+        | dune: backup done in 5s
+        | Health check: 2 warnings
+        > Restart? [y/n]
+
+    """)
+
+  expect Machine.answers() == "acme=y cobalt=y"
+  asked = entries().first_where(entry => entry.event is :asked and entry.script == "acme")
+  expect asked?.context == ["acme: backup done in 9s", "Health check: 0 warnings"]
+}
+
+test "a name's slot holds only the script's own name, and the record has each one's wording" {
+  Stdin.after(10s, "2: y\n")
+  run_varying(
+    [`{name}`],
+    [
+      ("acme", asks("Enable cache on acme?")),
+      ("birch", asks("Enable cache on db-birch?")),
+      ("cobalt", asks("Enable cache on db-cobalt?")),
+      ("dune", asks("Enable cache on db-birch?")),
+      ("elm", asks(`Enable cache on db-{name}?`)),
+    ],
+  )
+  expect screen()
+    .contains("[2] birch cobalt (2 scripts)\n    > Enable cache on db-\{name}? [y/n]\n")
+  expect [1, 3, 4].map(number => listed(number).0) == [["acme"], ["dune"], ["elm"]]
+  sent = entries().filter(entry => entry.event is :sending | :answered)
+  expect sent.size == 4
+  expect sent.all(entry => entry.wording == "Enable cache on db-{entry.script}? [y/n]")
+}
+
+test "destructive questions are listed alone despite a pattern, but can be shared context" {
+  Stdin.after(10s, "1: y\n2: y\n")
+  run_varying(
+    [`{number}`],
+    [
+      ("a", asks("Drop 3 tables?") + asks("Restart?")),
+      ("b", asks("Drop 4 tables?") + asks("Restart?")),
+    ],
+  )
+  expect screen().contains("[1] a (DESTRUCTIVE)\n    > Drop 3 tables? [y/n]\n")
+  expect screen().contains("[2] b (DESTRUCTIVE)\n    > Drop 4 tables? [y/n]\n")
+  expect screen()
+    .contains("[3] a b (2 scripts)\n    | Drop \{3..4} tables? [y/n] y\n    > Restart?")
+}
+
+test "questions that are too long or queued by hand are listed alone despite a pattern" {
+  Stdin.after(10s, "queue a\nqueue b\n")
+  ending: Text = each("Sure?", "{"x".repeat(70_000)}\nRestart?")
+  run_varying([`{number}`], [("a", asks("step 1\n{ending}")), ("b", asks("step 2\n{ending}"))])
+  expect listed(1).0 == ["a"] and listed(2).0 == ["b"]
+  expect screen().contains("| step 1\n") and screen().contains("| step 2\n")
+}
+
+fn run_builds(sources: [Text]) {
+  run_varying(sources, [
+    ("a", asks("build 17\nRestart?")),
+    ("b", asks("build 4f\nRestart?")),
+    ("c", asks("build 17\nReboot?")),
+  ])
+}
+
+test "a number isn't grouped with a word" {
+  run_builds([`{number}`, `{word}`])
+  expect [1, 2, 3].map(number => listed(number).0) == [["a"], ["b"], ["c"]]
+}
+
+test "words are grouped, but not different prompts" {
+  run_builds([`{word}`, `{number}`])
+  expect screen().contains("[1] a b (2 scripts)\n    | build \{word}\n    > Restart? [y/n]\n")
+  expect screen().contains("[2] c (1 script)\n    | build 17\n    > Reboot? [y/n]\n")
+}
+
+test "a broad prompt that matches both doesn't group two different ones" {
+  declared = upgrade_prompts + [Prompt { wording: "[y/n]" }]
+  _ = run_scripts([("a", asks("Restart?")), ("b", asks("Wipe?"))], declared, [`{word}`])
+  expect listed(1).0 == ["a"] and listed(2).0 == ["b"]
 }
