@@ -14,6 +14,7 @@ pub type Answer = Text
 pub type Command =
   | answer(number: Int, choice: Choice, text: Answer)
   | list
+  | show(number: Int)
   | scripts
   | tail(Text)
   | queue(Text)
@@ -34,6 +35,7 @@ pub const help = """
   3 except NAME...: TEXT   answer all but these, which keep waiting
   3:                       answer with an empty line
   list, or just Enter      show every question that's waiting
+  show 3                   show the lines of each script in [3], as it printed them
   scripts                  show what each script is doing
   tail NAME                show the last lines that a script printed
   queue NAME               make a question of a prompt that wasn't declared
@@ -52,6 +54,7 @@ pub fn parse(bytes: [u8], is_from_terminal: Bool = false) -> Command {
 
   match words {
     [] | ["list"] => :list
+    ["show", number] => :show(number.to_int() else fail Mistake.unknown)
     ["scripts"] => :scripts
     ["tail", name] => :tail(name)
     ["queue", name] => :queue(name)

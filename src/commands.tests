@@ -28,6 +28,8 @@ test "the other commands" {
   expect parse("stop acme") == :stop("acme") and parse("quit") == :quit
   expect parse(each("stop", "stop a b", "quit a")) fails :unknown
   expect parse("tail a") == :tail("a") and parse("queue a") == :queue("a")
+  expect parse("show 3") == :show(3)
+  expect parse(each("show", "show a", "show 3 4")) fails :unknown
   expect parse("scripts") == :scripts
   expect parse("help") == :help
 }

@@ -1,7 +1,7 @@
 // The words that the operator reads.
 import printf
 import ./delivery { Receipt }
-import ./desk { Kind, Listing, Question, Reach, Refusal }
+import ./desk { Ask, Kind, Listing, Question, Reach, Refusal }
 import ./scripts { Ending }
 import ./transcript { Line }
 
@@ -39,11 +39,18 @@ table label(kind: Kind) -> Str? {
 
 // Every script is named, however many there are, since an answer goes only to those shown.
 pub fn listing(shown: Listing) -> Text {
-  ask = shown.ask
-  note: Text = label(ask.kind) else shown.questions.size.with_noun("script", "scripts")
+  note: Text = label(shown.ask.kind) else shown.questions.size.with_noun("script", "scripts")
   heading = "[{shown.number}] {names(shown.questions)} ({note})"
+  "\n{heading}\n{body(shown.ask)}"
+}
+
+pub fn own_lines(shown: Listing) -> Text {
+  shown.questions.map(question => "{question.script}\n{body(question.ask)}").join("")
+}
+
+fn body(ask: Ask) -> Text {
   warning: Text = if ask.warning is some(line) { "    ! {line}\n" } else { "" }
-  "\n{heading}\n{warning}{quoted(ask.context)}    > {ask.wording}\n"
+  "{warning}{quoted(ask.context)}    > {ask.wording}\n"
 }
 
 pub fn refusal(number: Int, reason: Refusal) -> Text {

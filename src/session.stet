@@ -269,6 +269,11 @@ fn Session.show_queue_if_due(edit self, now: MonotonicTime) {
   (@gathering, @wants_whole_queue) = (none, false)
 }
 
+fn Session.show_listing(edit self, number: Int) {
+  if not (1 <= number <= @desk.listings.size) { return @say("There is no [{number}].") }
+  @unprinted += display.own_lines(@desk.listings[number - 1])
+}
+
 fn Session.show_tail(edit self, name: Str, count: Size) {
   lines = @scripts[name].transcript.lines()
   @unprinted += display.quoted(lines.last_items(count).map(line => line.text()))
@@ -290,6 +295,7 @@ fn Session.obey(edit self, command: Command) {
   match command {
     :answer(number, choice, text) => @answer(number, choice, text)
     :list => @wants_whole_queue = true
+    :show(number) => @show_listing(number)
     :scripts => for name in @scripts.keys() { @say("{name} {@status(name)}") }
     :tail(name) => if @is_script(name) { @show_tail(name, tail_lines) }
     :queue(name) => if @is_script(name) { @queue_by_hand(name) }

@@ -650,6 +650,35 @@ test "questions that differ only in their slots are listed and answered together
   expect asked?.context == ["acme: backup done in 9s", "Health check: 0 warnings"]
 }
 
+test "show prints each script's own lines, even if it has moved on" {
+  Stdin.after(10s, each("list\n", "1 except birch: y\n"))
+  Stdin.after(20s, "show 0\nshow 9\nshow 1\n")
+  run_backups()
+  expect screen().contains("""
+    There is no [0].
+    There is no [9].
+    acme
+        | acme: backup done in 9s
+        | Health check: 0 warnings
+        > Restart? [y/n]
+    birch
+        | birch: backup done in 12s
+        | Health check: 0 warnings
+        > Restart? [y/n]
+    cobalt
+        | cobalt: backup done in 3s
+        | Health check: 0 warnings
+        > Restart? [y/n]
+
+    """)
+}
+
+test "show includes a listing's warning" {
+  Stdin.after(10s, "show 2\n")
+  run_removals([Step.print("{removal}\n{libs(30)}")] + go_on)
+  expect screen().contains("\nb\n    ! {removal}\n    | lib29\n    | lib30\n    > Continue?")
+}
+
 test "a name's slot holds only the script's own name, and the record has each one's wording" {
   Stdin.after(10s, "2: y\n")
   run_varying(
