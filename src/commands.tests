@@ -33,3 +33,12 @@ test "the other commands" {
   expect parse("scripts") == :scripts
   expect parse("help") == :help
 }
+
+test "a pattern is the rest of the line, with its colons and commas" {
+  expect parse(` vary  1: {name},  ok `) is :vary(added) and added.text() == `1: {name},  ok`
+  expect parse("unvary\t\{word}:") is :unvary(removed) and removed.text() == `{word}:`
+  expect parse(each("vary", " vary  ")) == :patterns
+  expect parse(each("vary ready", "vary ,", `unvary {time}`)) fails :bad_pattern
+  expect parse(each("unvary", "unvary ", `vary{name}`, `vary: {name}`)) fails :unknown
+  expect parse(`1: vary {name}`) == :answer(1, :everyone, `vary {name}`)
+}

@@ -296,6 +296,9 @@ fn Session.obey(edit self, command: Command) {
     :answer(number, choice, text) => @answer(number, choice, text)
     :list => @wants_whole_queue = true
     :show(number) => @show_listing(number)
+    :vary(pattern) => @vary(pattern)
+    :unvary(pattern) => @unvary(pattern)
+    :patterns => @show_patterns()
     :scripts => for name in @scripts.keys() { @say("{name} {@status(name)}") }
     :tail(name) => if @is_script(name) { @show_tail(name, tail_lines) }
     :queue(name) => if @is_script(name) { @queue_by_hand(name) }
@@ -303,6 +306,22 @@ fn Session.obey(edit self, command: Command) {
     :quit => @stop_all()
     :help => @say(commands.help)
   }
+}
+
+fn Session.vary(edit self, pattern: Pattern) {
+  @patterns.push_unique(pattern)
+  @wants_whole_queue = true
+}
+
+fn Session.unvary(edit self, pattern: Pattern) {
+  at = @patterns.find(pattern) else return @say("There is no such pattern. \"vary\" shows them.")
+  _ = @patterns.remove(at)
+  @wants_whole_queue = true
+}
+
+fn Session.show_patterns(edit self) {
+  sources = @patterns.map(pattern => pattern.text())
+  @say(if sources.is_empty() { "No patterns." } else { sources.join("\n") })
 }
 
 fn Session.answer(edit self, number: Int, choice: Choice, text: Answer) {

@@ -746,3 +746,125 @@ test "a broad prompt that matches both doesn't group two different ones" {
   _ = run_scripts([("a", asks("Restart?")), ("b", asks("Wipe?"))], declared, [`{word}`])
   expect listed(1).0 == ["a"] and listed(2).0 == ["b"]
 }
+
+test "what's waiting is regrouped, and earlier numbers can still be answered" {
+  time = `[{number}:{number}:{number}]`
+  for at, line in ["vary", "vary {time}", "1: y", "unvary {time}", "4: n"] {
+    Stdin.after(5s * (at + 1), "{line}\n")
+  }
+
+  run_varying(
+    [],
+    [
+      ("a", asks("[03:00:58] ready\nRestart?")),
+      ("b", asks("[03:00:59] ready\nRestart?")),
+      ("c", asks("[03:01:02] ready\nRestart?")),
+    ],
+  )
+  expect screen().contains("""
+    No patterns.
+
+    [4] a b c (3 scripts)
+        | [03:\{00..01}:\{02..59}] ready
+        > Restart? [y/n]
+    Answered "y": a
+    a finished
+
+    [2] b (1 script)
+        | [03:00:59] ready
+        > Restart? [y/n]
+
+    [3] c (1 script)
+        | [03:01:02] ready
+        > Restart? [y/n]
+    Answered "n": b c
+    Not sent, no longer on that question: a
+
+    """)
+
+  expect Machine.answers().words().list().sorted() == ["a=y", "b=n", "c=n"]
+  for (name, text) in [("a", "y"), ("b", "n"), ("c", "n")] {
+    expect history(name) == "started, asked Restart? [y/n], sending {text}, answered {text}, ended"
+  }
+}
+
+test "the same scripts get a new number only if they're shown with other lines" {
+  Stdin.after(5s, "vary \{word}\n")
+  Stdin.after(10s, "unvary \{number}\n")
+  run_varying([`{number}`], [("a", asks("3\nRestart?")), ("b", asks("4\nRestart?"))])
+  expect screen().count("[1] a b (2 scripts)\n    | \{3..4}\n") == 2
+  expect screen().count("[1]") == 2 and screen().contains("[2] a b (2 scripts)\n    | \{word}\n")
+}
+
+test "a pattern holds for later questions" {
+  Stdin.after(5s, "vary \{name}\n")
+  wait = [Step.sleep(10s)]
+  run_varying([], [("a", wait + asks("a: Restart?")), ("b", wait + asks("b: Restart?"))])
+  expect screen().starts_with("No questions are waiting.")
+  expect listed(1) == (["a", "b"], `{name}: Restart? [y/n]`)
+}
+
+test "an answer that's typed ahead of a regrouping isn't sent" {
+  Stdin.after(5s, "vary \{name}\n3: y\n")
+  run_varying([], [("a", asks("a: Restart?")), ("b", asks("b: Restart?"))])
+  expect Machine.answers() == "" and listed(3).0 == ["a", "b"]
+}
+
+test "a bad or unknown pattern is refused, and changes nothing" {
+  line = each("vary ready", `vary {time}`, `vary {name} {`, `unvary {word}`)
+  Stdin.after(5s, "vary\n{line}\nvary\n")
+  run_varying([`{name}`, `{number}s`], [("a", [:sleep(10s)])])
+  expect screen().lines()
+      is [`{name}`, `{number}s`, refusal, `{name}`, `{number}s`, "a finished", _]
+    and refusal.starts_with(if line.starts_with("vary") { "A pattern must" } else { "There is no" })
+}
+
+test "a pattern is added at the end, and only once" {
+  Stdin.after(5s, "vary \{word}\nvary  \{name} \nvary\nunvary \{name}\nvary\n")
+  run_varying([`{name}`, `{number}`, ` {name}`], [("a", [:sleep(10s)])])
+  expect screen().lines()[..5] == [`{name}`, `{number}`, `{word}`, `{number}`, `{word}`]
+}
+
+table Sample | printed: Str {
+  name_a     | "a"
+  name_b     | "b"
+  seven      | "7"
+  twelve     | "12"
+}
+
+table Change | typed: Str {
+  name       | `vary {name}`
+  number     | `vary {number}`
+  word       | `vary {word}`
+  no_number  | `unvary {number}`
+  no_word    | `unvary {word}`
+}
+
+test "however the patterns change, a number keeps its lines, and those mark just what differs" (
+  samples: [[Sample; 2]; 4],
+  changes: [Change; 5],
+) {
+  names: List<Text> = ["a", "b", "c", "d"]
+  words = Map.of_pairs(List.filled_by(4, at => (names[at], samples[at].map(s => Text(s.printed)))))
+  for at, change in changes { Stdin.after(1s * (at + 1), "{change.typed}\n") }
+  Stdin.after(7s, "quit\n")
+  run_varying([], names.map(name => (name, asks("{words[name].join(" ")}\nRestart?"))))
+
+  output = screen()
+  lines = output.lines()
+  var first_shown = Map<Text, Text>()
+  for at, heading in lines {
+    if not heading.starts_with("[") { continue }
+    parts = heading.cut('(').0.words().list()
+    whole = heading + lines[at + 1]
+    expect first_shown.get_or_insert(parts[0], whole) == whole
+    for index, shown in lines[at + 1].trim_prefix("    | ").words().list() {
+      printed = Set.of(parts[1..].map(name => words[name][index])).keys()
+      expect if printed.size == 1 {
+        shown == printed[0]
+      } else {
+        shown is `{name}` | `{word}` | `{7..12}`
+      }
+    }
+  }
+}
