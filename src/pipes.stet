@@ -8,7 +8,7 @@ import ./keeper
 import ./processes { Family, Observer }
 import ./readiness
 import ./scripts { Ending, Event, Scripts }
-import ./stopping { Stopping }
+import ./stopping { Freezing, Stopping }
 
 // How much is read from one script in one turn, so that a chatty one can't starve the others.
 const turn_bytes = 65_536
@@ -20,8 +20,8 @@ const max_pipe_bytes = 1 << 20
 // needs that to finish, and a service would hold it for good.
 const linger_time = 3s
 
-// How often to look at whether the scripts that were told to stop have cleaned up.
-const cleanup_interval = 20ms
+// How often to look at whether the scripts that were told to stop have frozen or cleaned up.
+const stop_interval = 20ms
 
 // The number under which a script holds its own input open. It's above those that scripts use.
 const spare_descriptor = 63
@@ -59,7 +59,8 @@ type Offer {
   readers: List<Int> = [],
 }
 
-type Cleanup { stopping: Stopping, grace_ends_at: MonotonicTime }
+// How far the stopping of a script has got.
+type Stop = not_begun | freezing(Freezing) | cleaning_up(Stopping, grace_ends_at: MonotonicTime)
 
 type Exit { ending: Ending, closes_at: MonotonicTime }
 
@@ -77,7 +78,9 @@ type Link {
   // How its processes stood when it last asked something.
   asked: Family = Family { members: [] },
   offer: Offer? = none,
-  cleanup: Cleanup? = none,
+  stop: Stop = :not_begun,
+  // When there's next something to do toward stopping it.
+  stop_due_at: MonotonicTime? = none,
   // How the script ended, if `poll` has yet to say so.
   exit: Exit? = none,
 }
@@ -189,6 +192,10 @@ fn Link.tend(edit self, edit offer: Offer, observer: Observer) -> Bool {
   not @try_to_give(edit offer, now)
 }
 
+fn Link.is_about_to_be_stopped(self) -> Bool {
+  @stop_due_at is not none and @stop is not :cleaning_up(_, _)
+}
+
 fn Link.take_output(edit self, max_bytes: Size) -> List<u8> {
   replace(edit @unreported, []) + @output.drain(max_bytes)
 }
@@ -210,8 +217,6 @@ pub type Pipes {
   observer: Observer,
   links: Map<Text, Link> = Map(),
   failed_starts: List<Event> = [],
-  // When to look at the cleanups again, if there are any.
-  cleanups_due_at: MonotonicTime? = none,
   // These only hold descriptors while the scripts start. Otherwise too large a plan would leave
   // none for waiting on its scripts or for saving the record, and so nobody could be answered.
   reserve: List<Pipe> = [],
@@ -269,7 +274,7 @@ pub Pipes is Scripts {
     })
 
     var due = @links.filter_map((_, link) => link.exit?.closes_at)
-    if @cleanups_due_at is some(time) { due.push(time) }
+    due += @links.filter_map((_, link) => link.stop_due_at)
     patience = if due.min() is some(time) { max(time - Clock.monotonic(), 0s) } else { forever }
     _ = tasks.race(
       () => @processes.wait(),
@@ -284,7 +289,7 @@ pub Pipes is Scripts {
     while @processes.next() is some(event) {
       :exited(name, result) = event else panic("the children's streams are all handled here")
       edit link = @links[name]
-      link.note_exit(if link.cleanup is none { ending_of(result.status) } else { :stopped })
+      link.note_exit(if link.stop is :not_begun { ending_of(result.status) } else { :stopped })
     }
 
     var closed = Set<Text>()
@@ -293,6 +298,7 @@ pub Pipes is Scripts {
       output = link.take_output(if link.exit is none { turn_bytes } else { max_pipe_bytes })
       if not output.is_empty() { events.push(:output(name, output)) }
       exit = link.exit else continue
+      if link.stop is :freezing(_) { continue }  // What has been frozen has yet to be let go.
       if exit.closes_at <= Clock.monotonic() or link.is_at_end_of_output() {
         events.push(:ended(name, exit.ending))
         closed.add(name)
@@ -316,7 +322,8 @@ pub Pipes is Scripts {
       panic("a script that's being answered has no question in the queue")
     }
 
-    if Exec.has_ended(process) { return :moved_on }
+    // An answer that was put in just ahead of SIGTERM could be read by the script's cleanup.
+    if Exec.has_ended(process) or link.is_about_to_be_stopped() { return :moved_on }
 
     var offer = Offer { unsent: concat([answer, "\n"]), last_look: link.asked }
     if not link.try_to_give(edit offer, @observer.look(link.pid)) { return :moved_on }
@@ -352,34 +359,58 @@ pub Pipes is Scripts {
   }
 
   fn stop(edit self, name: Str) -> Scripts.stop {
-    if @processes.child(name) is none { return :asked }
-    edit link = @links[name]
-    if stopping.begin(@observer, link.pid) is some(begun) {
-      link.cleanup = Cleanup { stopping: begun, grace_ends_at: Clock.monotonic() + @grace }
-      @cleanups_due_at = Clock.monotonic()
-    } else {
-      @processes.stop(name)  // The runtime can stop what we can't see, though it spares no `tee`.
-    }
-
+    if @processes.child(name) is not none { @links[name].stop_due_at = Clock.monotonic() }
     :asked
   }
 
   fn tend_stops(edit self) -> Scripts.tend_stops {
-    if @cleanups_due_at is not some(time) or Clock.monotonic() < time { return :tended }
-    var is_any_left = false
-    for name, link in @links {
-      cleanup = link.cleanup else continue
-      keeper = @processes.child(name) else continue
-      if cleanup.grace_ends_at <= Clock.monotonic() or cleanup.stopping.is_over() {
-        _ = Exec.signal(keeper, :kill, true)  // The runtime then kills all that's left.
-      } else {
-        is_any_left = true
-      }
+    now = Clock.monotonic()
+    due = @links.filter_map((name, link) => {
+      if link.stop_due_at is some(time) and time <= now { some((time, name)) } else { none }
+    })
+
+    // After `quit` there's no other script to serve, and a slow record or terminal shouldn't leave
+    // some of them running.
+    has_others = @links.any((_, link) => link.stop_due_at is none and link.exit is none)
+    for (_, name) in due.sorted() {
+      next = @tend_stop(name)
+      @links[name].stop_due_at = next
+      if has_others and now + stopping.turn_time <= Clock.monotonic() { break }
     }
 
-    @cleanups_due_at = if is_any_left { Clock.monotonic() + cleanup_interval } else { none }
     :tended
   }
+}
+
+// Returns when to call it again, if there's more to do.
+fn Pipes.tend_stop(edit self, name: Str) -> MonotonicTime? {
+  edit link = @links[name]
+  if link.stop is :not_begun {
+    if Exec.has_ended(try @processes.child(name)) { return none }
+    begun = stopping.begin(link.pid) else {
+      @processes.stop(name)  // The runtime can stop what we can't see, though it spares no `tee`.
+      return none
+    }
+
+    link.stop = :freezing(begun)
+  }
+
+  if edit link.stop is :freezing(freezing) {
+    match freezing.take_turn(@observer) {
+      :unfinished => return Clock.monotonic()
+      :stuck => return Clock.monotonic() + stop_interval
+      :frozen => link.stop = :cleaning_up(freezing.finish(), Clock.monotonic() + @grace)
+    }
+  }
+
+  keeper = try @processes.child(name)
+  if link.stop is :cleaning_up(cleanup, grace_ends_at)
+      and (grace_ends_at <= Clock.monotonic() or cleanup.is_over()) {
+    _ = Exec.signal(keeper, :kill, true)  // The runtime then kills all that's left.
+    return none
+  }
+
+  Clock.monotonic() + stop_interval
 }
 
 fn ending_of(status: exec.ExitStatus) -> Ending {

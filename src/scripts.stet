@@ -36,9 +36,10 @@ pub port Scripts {
   end_offer(name: Str) -> Size
 
   // Asks the script and all that it started to stop, apart from any `tee`. Its offer has to have
-  // ended, or its cleanup could read the answer.
+  // ended, or its cleanup could read the answer. It takes no other until `tend_stops` has told it.
   stop(name: Str) within forever -> asked
 
-  // Ends the scripts that were asked to stop, once they have cleaned up or their grace is over.
+  // Tells the scripts that were asked to stop, and ends them once they have cleaned up or their
+  // grace is over. It does only a little at a time, and `wait` returns when more is due.
   tend_stops() within forever -> tended
 }

@@ -125,7 +125,6 @@ fn Session.run_round(edit self, signals: SignalQueue) {
   }
 
   @collect_receipts()
-  _ = Scripts.tend_stops()
 
   // The time is taken first, so that a script only counts as quiet if it was polled after that.
   now = Clock.monotonic()
@@ -142,6 +141,8 @@ fn Session.run_round(edit self, signals: SignalQueue) {
   if not @has_operator {
     for question in copy @desk.open { @stop(question.script) }
   }
+
+  _ = Scripts.tend_stops()
 }
 
 fn read_input(has_operator: Bool) -> Stdin.read {

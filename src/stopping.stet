@@ -9,78 +9,126 @@ import ./processes { Observer, Status }
 // How long to wait for a script's processes to freeze. On an idle machine they do at once.
 const freeze_time = 2s
 
-pub type Stopping {
+// How long to spend on stopping at a time, before the other scripts are read and answered again.
+pub const turn_time = 10ms
+
+// A parent is frozen before its children are looked for, since a shell or `su` would act on seeing
+// one stop.
+type Step = find_children(Status) | freeze(pid: Int, parent: Status) | wait_for(Status)
+
+// A script that's being frozen. That's done in turns, so that other scripts are served in between.
+pub type Freezing {
   // The runtime's process, which is the parent of the outer keeper and of the script's orphans.
-  tracker: Int,
+  tracker: Status,
   keeper: Int,
-  shell: Int?,
+  // The tracker's descendants, each after its parent.
+  found: Map<Int, Status> = Map(),
+  steps: Deque<Step> = Deque(),
+  // A process that ends before it's frozen leaves its children to the tracker.
+  may_have_orphans: Bool = true,
+  deadline: MonotonicTime,
+  last_turn_ended_at: MonotonicTime,
 }
 
-// Sends the script SIGTERM, and leaves its keepers frozen until they're killed. Does nothing, and
-// returns none, if its processes can't be seen.
-pub fn begin(observer: Observer, keeper: Int) -> Stopping? {
-  tracker = (try processes.status(keeper)).parent
-  if not processes.children(tracker).has(keeper) { return none }
+// Returns none if the script's processes can't be seen.
+pub fn begin(keeper: Int) -> Freezing? {
+  tracker = try processes.status((try processes.status(keeper)).parent)
+  if not processes.children(tracker.pid).has(keeper) { return none }
+  now = Clock.monotonic()
+  Freezing { tracker, keeper, deadline: now + freeze_time, last_turn_ended_at: now }
+}
 
-  frozen = freeze_below(observer, tracker)
-  inner = frozen.first_where(process => process.parent == keeper)?.pid
+// `stuck` means that it's still waiting for the same process as at the end of its last turn.
+pub type Progress = frozen | unfinished | stuck
+
+pub fn Freezing.take_turn(edit self, observer: Observer) -> Progress {
+  began_at = Clock.monotonic()
+  absence = began_at - replace(edit @last_turn_ended_at, began_at)
+  if not @try_step(observer) { return :stuck }
+
+  // It was ready and we were busy, so that time doesn't count against it.
+  @deadline += absence
+  loop {
+    if @steps.is_empty() {
+      if not replace(edit @may_have_orphans, false) { return :frozen }
+      @steps.push_back(:find_children(@tracker))
+    }
+
+    @last_turn_ended_at = Clock.monotonic()
+    if began_at + turn_time <= @last_turn_ended_at { return :unfinished }
+    if not @try_step(observer) { _ = tasks.sleep(50us) }
+  }
+}
+
+// Takes the next step, if there is one. Returns false if it has to be tried again.
+fn Freezing.try_step(edit self, observer: Observer) -> Bool {
+  match @steps.pop_front() else return true {
+    :find_children(parent) => for pid in processes.children(parent.pid) {
+      @steps.push_back(:freeze(pid, parent))
+    }
+    :freeze(pid, parent) => if not @found.has(pid) and child_status(pid, parent) is some(process) {
+      @found[pid] = process
+      if Clock.monotonic() < @deadline { @may_have_orphans = true }
+      @steps.push_back(
+        if send(process, :stop) { :wait_for(process) } else { :find_children(process) }
+      )
+    }
+    :wait_for(process) => if current_status(process) is some(now) {
+      if may_start_another(observer, now) and Clock.monotonic() < @deadline {
+        @steps.push_front(:wait_for(process))
+        return false
+      }
+
+      @found[now.pid] = now  // Its name may have changed.
+      @steps.push_back(:find_children(now))
+    }
+  }
+
+  true
+}
+
+// A turn may come long after the last, so either pid may have been reused since it was listed.
+fn child_status(pid: Int, parent: Status) -> Status? {
+  child = try processes.status(pid)
+  if child.parent == parent.pid and current_status(parent) is not none { child } else { none }
+}
+
+// Returns none if the process is gone, even if another has its pid.
+fn current_status(process: Status) -> Status? {
+  now = try processes.status(process.pid)
+  if now.start_time == process.start_time { now } else { none }
+}
+
+// One that's stuck on a disk isn't waited for, since it will freeze before it does anything more.
+fn may_start_another(observer: Observer, process: Status) -> Bool {
+  process.state is :running or process.state is :asleep and observer.may_be_forking(process.pid)
+}
+
+// Sends the script SIGTERM, and leaves its keepers frozen until they're killed.
+pub fn Freezing.finish(self) -> Stopping {
+  frozen = @found.values()
+  inner = frozen.first_where(process => process.parent == @keeper)?.pid
 
   // Until it has become the script's shell, the inner keeper's child would ignore SIGTERM.
   own = frozen.filter(process => {
-    process.pid != keeper
+    process.pid != @keeper
       and process.pid != inner
       and not (process.parent == inner and process.is_fork)
   })
 
   terminate(own)
-  Stopping { tracker, keeper, shell: own.first_where(process => process.parent == inner)?.pid }
+  shell = own.first_where(process => process.parent == inner)?.pid
+  Stopping { tracker: @tracker.pid, keeper: @keeper, shell }
 }
+
+// A script that has been sent SIGTERM.
+pub type Stopping { tracker: Int, keeper: Int, shell: Int? }
 
 // Returns whether only the keepers are left. The shell comes first, since its children pass to the
 // tracker as it ends.
 pub fn Stopping.is_over(self) -> Bool {
   if @shell is some(pid) and processes.status(pid)?.state != :ended { return false }
   processes.children(@tracker) == [@keeper]
-}
-
-// Returns the tracker's descendants, each after its parent. A parent is frozen before its children
-// are, since a shell or `su` would act on seeing one stop.
-fn freeze_below(observer: Observer, tracker: Int) -> List<Status> {
-  deadline = Clock.monotonic() + freeze_time
-  var found = Map<Int, Status>(), parents = List<Int>()
-  loop {
-    // A process that ends meanwhile leaves its children to the tracker.
-    if found.is_empty() or Clock.monotonic() < deadline { parents.push(tracker) }
-    var level = List<Status>()
-    for parent in parents {
-      unseen = processes.children(parent).filter(pid => not found.has(pid))
-
-      // A pid that has been reused since it was listed has another parent.
-      level += unseen
-        .filter_map(pid => processes.status(pid))
-        .filter(process => process.parent == parent or process.parent == tracker)
-    }
-
-    if level.is_empty() { return found.values() }
-    for process in level { found[process.pid] = process }
-    for process in level.filter(process => send(process, :stop)) {
-      found[process.pid] = once_frozen(observer, process, deadline)
-    }
-
-    parents = level.map(process => process.pid)
-  }
-}
-
-// Waits until the process can start no other, and returns it with the name that it then has. One
-// that's stuck on a disk isn't waited for, since it will freeze before it does anything more.
-fn once_frozen(observer: Observer, process: Status, deadline: MonotonicTime) -> Status {
-  while processes.status(process.pid) is some(now) and now.start_time == process.start_time {
-    is_busy = now.state is :running or now.state is :asleep and observer.may_be_forking(now.pid)
-    if not is_busy or deadline <= Clock.monotonic() { return now }
-    _ = tasks.sleep(50us)
-  }
-
-  process
 }
 
 fn terminate(frozen: [Status]) {

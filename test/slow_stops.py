@@ -1,5 +1,5 @@
 #!/usr/bin/env python3
-"""Rule 7, while a script is slow to pause for its SIGTERM."""
+"""Rules 2 and 7, while a script is slow to pause for its SIGTERM."""
 import os
 import sys
 import time
@@ -18,8 +18,8 @@ memory = mmap.mmap(-1, 2 << 30, mmap.MAP_SHARED | mmap.MAP_POPULATE)
 time.sleep(100)
 """)
 
-# Its child never gets as far as running a program, so it stays in vfork, where it can't be paused.
-# That's like mapping gigabytes of memory, but lasts as long on any machine.
+# Until its named pipe is opened, this stays in vfork, where it takes no signal but SIGKILL. That's
+# like mapping gigabytes of memory, but lasts as long on any machine.
 STUCK = run(sys.executable, """
 import os
 fifo = f'{os.getpid()}.fifo'
@@ -34,7 +34,8 @@ class SlowStops(Case):
         return [pid for pid in pids if self.read(f"/proc/{pid}/task/{pid}/children")]
 
     def check_b_carries_on(self, names):
-        scripts = {name: f"trap ': > {name}.cleaned; exit' TERM; {STUCK}" for name in names}
+        scripts = {name: f"trap ': > {name}.cleaned > $!.fifo; exit' TERM; {STUCK} & wait"
+                   for name in names}
         self.start({**scripts, "b": RESTART + "head -c 1000000 /dev/zero; : > done"}, PROMPTS)
         self.expect_listing(1, "Restart?")
         self.until(lambda: len(self.stuck_pids()) == len(names))
@@ -59,6 +60,17 @@ class SlowStops(Case):
 
     def test_ten_slow_scripts_are_waited_for_together(self):
         self.check_b_carries_on([f"a{n}" for n in range(10)])
+
+    def test_a_script_gets_no_answer_that_its_cleanup_could_read(self):
+        self.start({"a": f"trap 'read -r a; : > got' TERM; {STUCK} & wait"},
+                   options=["--grace", "1s"])
+        self.until(self.stuck_pids)
+        self.type("stop a\nqueue a\nlist")
+        self.expect(r"^\[1\] a ")
+        self.type("1: y")
+        self.expect("^Not sent, no longer on that question: a$")
+        self.expect_exit(1)
+        self.assertFalse(os.path.exists("got"))
 
     def test_an_answer_does_not_wait_for_memory_to_be_mapped(self):
         # It notes how much of that memory is filled in when it gets its answer.
