@@ -150,9 +150,24 @@ pub fn Desk.list(edit self, scope: Scope, patterns: [Pattern] = []) -> List<List
   }
 
   var shown = List<Listing>()
-  for _, group in @open.group_by(question => question.group_key(patterns)) {
+  groups = groups_of(@open, patterns)
+  for index, group in groups {
+    invariant every listing in shown { @listings.has(listing) and groups.has(listing.questions) }
+    invariant @listings.starts_with(old @listings)
+    invariant every done in groups[..index] {
+      if scope is :all or done.any(member => member.id >= @first_unlisted_id) {
+        shown.any(listing => listing.questions == done)
+      }
+    }
+
     if scope is :all or group.any(member => member.id >= @first_unlisted_id) {
       shown.push(listing_for(edit @listings, group, patterns))
+    }
+  }
+
+  prove every question in @open {
+    if scope is :all or question.id >= @first_unlisted_id {
+      is_shown(question, @open, shown, patterns)
     }
   }
 
@@ -160,10 +175,52 @@ pub fn Desk.list(edit self, scope: Scope, patterns: [Pattern] = []) -> List<List
   shown
 }
 
+fn groups_of(questions: [Question], patterns: [Pattern]) -> List<List<Question>> {
+  proved require questions.all_distinct(question => question.id)
+  claim every group in result {
+    not group.is_empty()
+      and is_group(group, patterns)
+      and group.all(member => questions.has(member))
+  }
+
+  claim every question in questions {
+    any group in result {
+      group.has(question) and every other in questions {
+        if may_share(question, other, patterns) { group.has(other) }
+      }
+    }
+  }
+
+  var groups = Map<GroupKey, List<Question>>()
+  for at, question in questions {
+    invariant every key, group in groups {
+      not group.is_empty()
+        and every member in group { questions.has(member) and has_key(member, key, patterns) }
+    }
+
+    invariant every done in questions[..at] {
+      any key, group in groups { has_key(done, key, patterns) and group.has(done) }
+    }
+
+    key: GroupKey = if question.ask.kind is :ordinary {
+      :alike(question.form(patterns))
+    } else {
+      :alone(question.id)
+    }
+
+    groups.get_or_insert(key, []).push(question)
+  }
+
+  groups.values()
+}
+
 type GroupKey = alone(id: Int) | alike(Form)
 
-fn Question.group_key(self, patterns: [Pattern]) -> GroupKey {
-  if @ask.kind is :ordinary { :alike(@form(patterns)) } else { :alone(@id) }
+spec fn has_key(question: Question, key: GroupKey, patterns: [Pattern]) -> Bool {
+  match key {
+    :alone(id) => question.ask.kind is not :ordinary and question.id == id
+    :alike(form) => question.ask.kind is :ordinary and question.form(patterns) == form
+  }
 }
 
 // A group whose members and lines haven't changed keeps its number.
