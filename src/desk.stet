@@ -27,6 +27,10 @@ pub data Question { id: Int, script: Text, ask: Ask }
 data Form { prompts: List<Text>, wording: Outline, context: List<Outline> }
 
 fn Question.form(self, patterns: [Pattern]) -> Form {
+  claim result.prompts == @ask.prompts and result.context.size == @ask.context.size
+  claim result.wording.is_of(@ask.wording, @script, patterns)
+  claim every at, line in @ask.context { result.context[at].is_of(line, @script, patterns) }
+
   Form {
     prompts: @ask.prompts,
     wording: outlines.read(patterns, @script, @ask.wording).outline,
@@ -36,6 +40,19 @@ fn Question.form(self, patterns: [Pattern]) -> Form {
 
 pub spec fn may_share(a: Question, b: Question, patterns: [Pattern]) -> Bool {
   a.ask.kind is :ordinary and b.ask.kind is :ordinary and a.form(patterns) == b.form(patterns)
+}
+
+// The lines are each question's own, but for marks. A question that's alone is shown as printed.
+pub spec fn stands_for(shown: Ask, questions: [Question]) -> Bool {
+  every question in questions {
+    if questions.size == 1 {
+      shown == question.ask
+    } else {
+      outlines.stands_for(shown.wording, question.ask.wording)
+        and shown.context.size == question.ask.context.size
+        and every at, line in question.ask.context { outlines.stands_for(shown.context[at], line) }
+    }
+  }
 }
 
 pub spec fn is_group(questions: [Question], patterns: [Pattern]) -> Bool {
@@ -133,6 +150,7 @@ pub type Scope = all | changed
 pub fn Desk.list(edit self, scope: Scope, patterns: [Pattern] = []) -> List<Listing> {
   claim every listing in result { @listings.has(listing) }
   claim every listing in result { is_group(listing.questions, patterns) }
+  claim every listing in result { stands_for(listing.ask, listing.questions) }
   claim @open == old @open
 
   // No waiting question is left out, and no group is split.
@@ -154,6 +172,7 @@ pub fn Desk.list(edit self, scope: Scope, patterns: [Pattern] = []) -> List<List
   for index, group in groups {
     invariant every listing in shown { @listings.has(listing) and groups.has(listing.questions) }
     invariant @listings.starts_with(old @listings)
+    invariant every listing in shown { stands_for(listing.ask, listing.questions) }
     invariant every done in groups[..index] {
       if scope is :all or done.any(member => member.id >= @first_unlisted_id) {
         shown.any(listing => listing.questions == done)
@@ -227,6 +246,7 @@ spec fn has_key(question: Question, key: GroupKey, patterns: [Pattern]) -> Bool 
 fn listing_for(edit listings: List<Listing>, group: [Question], patterns: [Pattern]) -> Listing {
   proved require is_group(group, patterns)
   claim result.questions == group and listings.has(result)
+  claim stands_for(result.ask, group)
   claim listings == old listings
     or listings == old listings + [result] and result.number == listings.size
 
@@ -241,6 +261,9 @@ fn listing_for(edit listings: List<Listing>, group: [Question], patterns: [Patte
 }
 
 fn shared_ask(group: [Question], patterns: [Pattern]) -> Ask {
+  require group.all(question => question.ask.context.size == group[0].ask.context.size)
+  claim stands_for(result, group)
+
   first = group[0].ask
   if group.size == 1 { return first }
   Ask {

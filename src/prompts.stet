@@ -95,6 +95,13 @@ pub fn spot(declared: [Prompt], lines: [Line], warning: Text?) -> Ask? {
       }
   }
 
+  // It names just the prompts that match it.
+  claim if result is some(ask) {
+    every prompt in declared {
+      ask.prompts.has(prompt.wording) == prompt.matches(ask.wording)
+    }
+  }
+
   // It has as much context as the most careful matching prompt asks for, if there is that much.
   claim if result is some(ask) {
     (every prompt in declared {

@@ -48,6 +48,13 @@ pub fn Record.note_script(edit self, event: Event, script: Str, detail: Str) {
 }
 
 pub fn Record.note_question(edit self, event: Event, question: Question, answer: Text? = none) {
+  // An entry has the script's own lines, whatever a listing showed.
+  claim @unsaved.starts_with(old @unsaved) and @unsaved.size == old @unsaved.size + 1
+  claim @unsaved.last() is some(entry)
+    and entry.script == question.script
+    and entry.wording == question.ask.wording
+    and if event is :asked { entry.context == question.ask.context }
+
   is_first_mention = event is :asked
   @add(Entry {
     time: Clock.now(),
