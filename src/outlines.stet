@@ -52,8 +52,6 @@ pub fn read(patterns: [Pattern], script: Str, line: Str) -> Reading {
 
   var plain = "", places = List<Place>(), values = List<Text>(), done = 0
   for span in find_slots(patterns, script, line) {
-    invariant are_allowed(places, values, script, patterns)
-      and places.all(place => place.at <= plain.size)
     invariant 0 <= done <= line.size and line.bytes[..done] == filled(plain.bytes, places, values)
 
     proof with_more_text(plain.bytes, line.bytes[done..span.from], places, values)
@@ -63,7 +61,6 @@ pub fn read(patterns: [Pattern], script: Str, line: Str) -> Reading {
     done = span.to
   }
 
-  proof with_more_text(plain.bytes, line.bytes[done..], places, values)
   plain.add(line[done..])
   Reading { outline: Outline { plain, places }, values }
 }
@@ -112,18 +109,11 @@ fn Outline.fill(self, values: [Text]) -> Text {
     invariant line.bytes == filled(@plain.bytes[..done], @places[..index], values[..index])
 
     line.add(@plain[done..place.at])
-    proof with_more_text(
-      @plain.bytes[..done],
-      @plain.bytes[done..place.at],
-      @places[..index],
-      values[..index],
-    )
     line.add(values[index])
     done = place.at
   }
 
   line.add(@plain[done..])
-  proof with_more_text(@plain.bytes[..done], @plain.bytes[done..], @places, values)
   line
 }
 

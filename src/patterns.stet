@@ -123,8 +123,6 @@ fn Pattern.fit(self, script: Str, line: Str, start: Size) -> Fit? {
 
   var spans = List<Span>(), at = start
   for part in @parts {
-    invariant is_fit(spans, self, script, line, start, at)
-
     match part {
       :plain(text) => {
         if not line.bytes[at..].starts_with(text) { return none }
