@@ -43,9 +43,9 @@ class Case(unittest.TestCase):
         self.seen = 0
 
     def start(self, scripts, prompts=(), options=(), stdin=subprocess.PIPE, stdout=subprocess.PIPE,
-              **popen_options):
+              vary=(), **popen_options):
         with open("plan.json", "w") as file:
-            json.dump({"scripts": scripts, "prompts": list(prompts)}, file)
+            json.dump({"scripts": scripts, "prompts": list(prompts), "vary": list(vary)}, file)
         self.process = subprocess.Popen(
             [PROGRAM, "plan.json", *options],
             stdin=stdin, stdout=stdout, bufsize=0, **popen_options)
