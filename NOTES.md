@@ -25,7 +25,7 @@ None.
 - A script that can't be fully seen is still answered, so rule 2 holds only as far as it can be seen. README.md has to list every case in which an answer can land on a later question.
 - A script with a filter or non-blocking output isn't answered if it's never seen waiting, as when it only checks its input between sleeps. Nor is one that has written anything since its question, and prints into a pipe that nobody is seen to read.
 - If the operator is gone, because the terminal hung up or the input ended, each script runs on to its next declared question, and is stopped there. One at an undeclared prompt waits, so the program stays until it gets SIGTERM.
-- A paused terminal or a locked record may hold up the scripts, despite rule 7. No output is read and no signal is handled while the terminal is paused, or while the record is being written, which takes 2 seconds each time if it's locked. A script runs on until its pipe is full.
+- A paused terminal or a locked record may hold up the scripts, despite rule 7. No output is read and no signal is handled while the terminal is paused, or while the record is being written, which takes 2 seconds each time if it's locked. A script runs on until its pipe is full, and one that's being stopped may wait that much longer for its SIGTERM.
 - Answers are recorded in the clear. The record is created readable by its owner alone.
 - A line counts as a prompt once its script has been quiet for 100 ms. New questions are listed when none has come for half a second, or after 3 seconds at most.
 - Standard output and standard error are read as one. Blank lines, colors and text that a carriage return overwrote are left out, and other control characters are shown as `\xNN`.

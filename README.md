@@ -7,12 +7,12 @@
 
 ```
 [1] acme birch dune (3 scripts)
-    | Installed version 2.4
+    | {name}: backup done in {12..15}s
     | Health check: ok
     > Restart the service? [y/n]
 
 [2] cobalt (1 script)
-    | Installed version 2.4
+    | cobalt: backup done in 18s
     | Health check: 2 warnings
     > Restart the service? [y/n]
 1 except birch: y
@@ -25,13 +25,15 @@ Still waiting: birch
     > Drop the 3 old tables? [y/n]
 ```
 
-A number always means the scripts that were printed beside it. If another script joins the group, the group is listed again under a new number.
+A number always means the scripts and lines that were printed with it. If another script joins the group, the group is listed again under a new number.
 
 | Type | To |
 |-|-|
 | `1: TEXT` | answer the scripts that were listed under [1]. `1:` sends an empty line |
 | `1 only NAME...: TEXT`, `1 except NAME...: TEXT` | answer some of them, and leave the rest waiting |
 | `list`, or just Enter | show every question that's waiting |
+| `show 1` | see the lines of each script in [1], as it printed them |
+| `vary PATTERN`, `unvary PATTERN`, `vary` | add a pattern, remove one, or see them all. See "What may differ" |
 | `scripts`, `tail NAME` | see what each script is doing, or one's last lines |
 | `queue NAME` | make a question of a prompt that wasn't declared |
 | `stop NAME`, `quit` | stop one script, or all. See "Stopping a script" |
@@ -45,10 +47,11 @@ It exits with 0 if every script did, 1 if one didn't, 2 if it couldn't begin, an
   "prompts": [
     {"wording": "Restart the service? [y/n]", "context_lines": 1},
     {"wording": "Drop * tables? [y/n]", "destructive": true}
-  ]
+  ],
+  "vary": ["{name}", "done in {number}s"]
 }
 ```
-Each script is a name and a line for `/bin/sh`. A script is asking when the last line that it printed ends in a declared wording, where `*` stands for any text. Questions are grouped if that whole line is the same, and so are the `context_lines` before it (2 by default).
+Each script is a name and a line for `/bin/sh`. A script is asking when the last line that it printed ends in a declared wording, where `*` stands for any text. Questions are grouped if the same wordings match them, and that whole line and the `context_lines` before it (2 by default) are the same, apart from what `vary` allows.
 
 A question is destructive, and is listed alone, if a destructive wording is anywhere in its line, or in any line that its script has printed since it last got an answer. That includes a question that's queued by hand, and an answer that was taken back doesn't count. If none of the listing's own lines has such a warning that's still unanswered, the latest one is shown after a `!`:
 
@@ -62,8 +65,25 @@ A question is destructive, and is listed alone, if a destructive wording is anyw
 
 A script has to print its prompts even though it's on a pipe. Bash's `read -p` doesn't, so use `printf` and then `read`.
 
+## What may differ
+Each pattern in the optional `vary` is plain text with one or more slots, and no other braces. Spaces at its ends are dropped.
+
+| Slot | Fits | Shown, if the scripts differ there, as |
+|-|-|-|
+| `{name}` | the script's own name, with no letter or digit directly beside it | `{name}` |
+| `{number}` | a whole run of the digits 0 to 9 | the lowest and the highest, like `{3..12}` |
+| `{word}` | a whole run of letters and digits | `{word}` |
+
+A question's lines, echoed answers included, are each read from left to right. Where patterns fit, the one that covers most is taken, or the first in the list on a tie, and reading goes on after it. Lines count as the same if they have the same kinds of slot in the same places, and the same text everywhere else. Patterns play no part in spotting prompts or warnings, and a question that's destructive, too long or queued by hand is always listed alone, as printed.
+
+`vary PATTERN` and `unvary PATTERN` regroup what's waiting, and hold for the rest of the run. Earlier numbers can still be answered, and the plan's file isn't changed.
+
+A script that's named by an ordinary word may be listed apart from others that print that word. If every script prints `backup done`, that has a `{name}` slot only for the one named `backup`.
+
 ## Stopping a script
 However a script comes to be stopped, each of its processes gets SIGTERM, except one that's named `tee`. That ends when its input does, so a cleanup can still print through `| tee log` or `exec > >(tee log)`. Whatever is left after 30 seconds, or `--grace`, is killed. The script is reported as stopped once all of it has ended, with its last lines.
+
+A script in a long system call may get its SIGTERM about 2 seconds late. The other scripts are read and answered meanwhile.
 
 A cleanup that prints through any other filter can still be cut short, since that filter gets SIGTERM. A logger can't be told from a step such as `zcat dump | psql`, which mustn't run on with half of its input. A `tee` also gets SIGTERM if the script itself passes that on, as `kill 0`, `timeout` and `sudo tee` may, or if /proc doesn't list the script's processes.
 
@@ -72,7 +92,7 @@ Each event adds a line of JSON to answers.jsonl, or to the file after `--record`
 
     {"time":"2027-01-07T03:00:02.790888Z","event":"answered","script":"acme","question":1,"wording":"Restart the service? [y/n]","answer":"y"}
 
-A question is `asked`, and then `withdrawn` if its script moves on. Otherwise `sending` is on the disk before the answer leaves, and is followed by `answered`, `taken_back` or `not_sent`. A script has `started` and `ended`.
+A question is `asked`, and then `withdrawn` if its script moves on. Otherwise `sending` is on the disk before the answer leaves, and is followed by `answered`, `taken_back` or `not_sent`. A script has `started` and `ended`. Wordings and contexts are each script's own, whatever its listing showed.
 
 ## How an answer stays with its question
 A script may give up on a prompt without a word, and its next prompt would then read an answer that was left in the pipe. So while an answer is there, the script's output pipe is kept full, and it can't print. What it hasn't read within a second is taken back before it can print again. If it read nothing and stays quiet, it's listed again, as a new question.
@@ -101,9 +121,12 @@ Proved:
 - Each time that an answer's offers are collected, every one is looked at, and none is dropped without being ended. Collecting them in time, and that ending one empties the pipe, are only tested. (2)
 - A question is marked destructive if such a wording is found in its line, or a warning is outstanding. It's then listed alone, and its answer is offered to that script alone. A line that's found to be a warning is kept when it's ended, overwritten or cut. No later output ends it, and nor does an answer that wasn't read. Matching, passing a script's warning on to its question, and the `!` line are only tested. (3)
 - No question in the queue is given a second answer. One whose answer wasn't read is queued as a new question. (4)
-- Questions that are listed together have the same wording and context. `list` leaves out no waiting question, and splits no group of matching ones. The same goes for new questions when they're listed. (5)
+- Questions that are listed together match the same declared prompts, and have the same wording and context outside their slots. Each slot is of a kind that one of the patterns has, so with no patterns nothing differs. A `{name}` holds just that script's name, and a `{number}` only digits. Where a pattern fits, which one is taken, and what a `{word}` holds are only tested. (5)
+- `list` leaves out no waiting question, and splits no group of matching ones. The same goes for new questions when they're listed. (5)
+- A listing's wording and context are what each of its scripts printed, except that a slot may be replaced by a mark in braces. That's done just where they differ, and a question that's listed alone is left as printed. What a mark says, such as its lowest and highest number, is only tested. (11)
 - A question is spotted exactly when a declared wording matches the last of the lines that are kept. Its wording and context are those last lines, as many as the plan asks for. Matching, turning output into lines, and choosing when to look at them are only tested. (5)
 - No answer is offered until a write to the record has succeeded that held, for each recipient, a `sending` entry with its name, its question and that answer. Entries that a write fails to save are kept. That the write reaches the disk, and the JSON reads back, are only tested. (6)
+- Each entry that's made for a question has that question's own wording, and an `asked` entry has its own context. (12)
 - Of the processes that are found in a script that's stopped, each but a `tee` is sent SIGTERM, and only then is any sent SIGCONT, which they all are. No process that was seen to be a `tee` is sent SIGTERM by its pid. Finding them, telling them from this program's own shells, pausing them, seeing that a cleanup is over, and killing what's left are only tested. (8, 9, 10)
 - Each write to the record follows a call that makes a missing file readable by its owner alone.
 - A script's output pipe isn't filled on a look that found it non-blocking.
@@ -112,7 +135,9 @@ Only tested, with fake scripts in simulated time and with real ones:
 - Parsing commands, that the screen says the right things, and the record's other entries.
 - Holding a script's output and taking an answer back, also behind filters, under wrappers that poll and with non-blocking output. Hidden processes are tested only with made-up looks.
 - That scripts carry on beside waiting, flooding and failing ones, and ones that misuse their pipes. In simulated time, ten answers that nobody reads delay neither other scripts' output nor an eleventh answer by more than 20 ms, apart from writing the record. (7)
+- That a script is read and answered while others are slow to pause, and that those get no answer before their SIGTERM. (2, 7)
 - That a cleanup finishes behind `tee`, under six ways of starting the script, four of logging and four kinds of trap, and that orphans are killed and other scripts left alone. Only Dash has been tried as `/bin/sh`. (8, 9, 10)
 
 Checked at run time, by ending the program and its scripts:
 - A script never has two answers offered at once.
+- The lines that are merged for a listing differ only in their slots. The proof of rule 11 relies on that check.

@@ -8,5 +8,6 @@
   "prompts": [
     {"wording": "Restart the service? [y/n]"},
     {"wording": "Drop * tables? [y/n]", "destructive": true}
-  ]
+  ],
+  "vary": ["{name}", "done in {number}s"]
 }

@@ -9,6 +9,7 @@ ask() {
 
 echo "Connecting to $1"
 echo "Installed version 2.4"
+echo "$1: backup done in $((${#1} * 3))s"
 case $1 in
   cobalt) echo "Health check: 2 warnings" ;;
   *) echo "Health check: ok" ;;
