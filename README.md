@@ -123,7 +123,7 @@ Proved:
 - No question in the queue is given a second answer. One whose answer wasn't read is queued as a new question. (4)
 - Questions that are listed together match the same declared prompts, and have the same wording and context outside their slots. Each slot is of a kind that one of the patterns has, so with no patterns nothing differs. A `{name}` holds just that script's name, and a `{number}` only digits. Where a pattern fits, which one is taken, and what a `{word}` holds are only tested. (5)
 - `list` leaves out no waiting question, and splits no group of matching ones. The same goes for new questions when they're listed. (5)
-- A listing's wording and context are what each of its scripts printed, except that a slot may be replaced by a mark in braces. That's done just where they differ, and a question that's listed alone is left as printed. What a mark says, such as its lowest and highest number, is only tested. (11)
+- A listing's wording and context are what each of its scripts printed, except where a mark in braces stands for some of it. A question that's listed alone is left as printed. What a mark says, and that there's none where the scripts agree, are only tested. (11)
 - A question is spotted exactly when a declared wording matches the last of the lines that are kept. Its wording and context are those last lines, as many as the plan asks for. Matching, turning output into lines, and choosing when to look at them are only tested. (5)
 - No answer is offered until a write to the record has succeeded that held, for each recipient, a `sending` entry with its name, its question and that answer. Entries that a write fails to save are kept. That the write reaches the disk, and the JSON reads back, are only tested. (6)
 - Each entry that's made for a question has that question's own wording, and an `asked` entry has its own context. (12)
