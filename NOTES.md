@@ -1,10 +1,11 @@
 # Notes
 
 ## Open questions about the spec
-None.
+- **May a destructive question share an answer with other listings?** The ticket for `1 2: y` makes no exception for one, but SPEC.md and rule 3 say that it's answered individually. Here they win: a line that would reach a destructive question and any other is refused, and nothing is sent.
+- **May a question that's too long, or was queued by hand?** Here it may, since it's still listed alone and I have to name its number. But a prompt that I never declared may be destructive without being marked.
 
 ## Rules that must always hold
-1. My answer goes only to scripts that I was shown under that number, and never to one that I left out.
+1. My answer goes only to scripts that I was shown under one of its numbers, and never to one that I left out.
 2. A script that has moved on doesn't get my answer, and an answer never lands on a later question.
 3. A destructive prompt is never answered for more than one script at a time. Nor is a question that follows a destructive warning, with no answer in between.
 4. No question gets two answers.
@@ -16,6 +17,7 @@ None.
 10. The program signals no processes but its own scripts'.
 11. Wherever a listing's scripts differ, the listing marks it. What it shows as plain text, every one of them printed.
 12. The record has what each script really printed.
+13. If I mistype a number or a name, so that it isn't one that I was shown, no script gets that answer.
 
 ## Other rules that a user would notice
 - For a pattern's slots, a letter is one of any alphabet, and a digit is 0 to 9. A combining mark is neither. Patterns read a line as it's shown, so `\xNN` is four characters to them.
@@ -33,10 +35,12 @@ None.
 - If several wordings match a prompt, the largest `context_lines` is used.
 - A warning counts even if a carriage return overwrote it, or it's in the part of a long line that was lost. The `!` line is then the text as it stood. In a line of over 64 KB, the parts of a wording with a `*` may count even if they're out of order.
 - An answer that a script read only the start of ends a warning. A destructive wording in the answer itself isn't one.
-- A line loses its start once it passes 64 KB. A question with such a line is answered individually, and so is one that was queued by hand.
+- A line loses its start once it passes 64 KB. A question with such a line is listed alone, and so is one that was queued by hand. Either can share an answer with other numbers, unless it's destructive.
 - A script's name is one word, with no colon or comma. A plan with an unknown field or a repeated name is refused, and so is a wording with a color code, a direction mark or a control character other than a tab. A `*` can stand in for those.
 - An answer is what follows the colon and one space. It has at most 4,095 bytes and no control characters, and counts only once its line has ended. At a terminal the whole line has to be under 4,095 bytes, since a longer one is cut without a sign.
-- An answer to a number that hasn't been shown yet is refused. A listing counts as shown once its printing has begun, even if the terminal is paused.
+- An answer with any number that hasn't been shown yet is refused. A listing counts as shown once its printing has begun, even if the terminal is paused.
+- A number that's typed twice counts once, and so does a question that's under several of the numbers. A script that's under them with an old question and a new one is reported for both: as answered, and as no longer on that question.
+- A destructive question refuses an answer only if it would get it along with another. One that's left out, or is no longer waiting, doesn't count. A wrong number is reported before a wrong name, and both before that.
 - A script that has printed into a filter since its question has moved on, even if the filter shows nothing. It can then be queued by hand.
 - If a script reads only the start of an answer, the rest is taken back, and the record has the part that it read. One that was given its first key alone has 10 seconds to read the rest.
 - Answers are reported in the order they were typed. A script that's being answered can't be queued, and is stopped only once it has read the answer or that has been taken back.
