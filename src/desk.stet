@@ -1,6 +1,6 @@
 // The queue of questions, and the numbered listings of it that the operator has been shown.
 //
-// An answer names a listing, and a listing never changes. If a script joins a group later, the
+// An answer names listings, and a listing never changes. If a script joins a group later, the
 // group is listed again under a new number, so nothing that happens while the operator is typing
 // can widen an answer.
 import ./outlines { Outline }
@@ -274,7 +274,7 @@ fn shared_ask(group: [Question], patterns: [Pattern]) -> Ask {
   }
 }
 
-// Which of a listing's scripts an answer is for.
+// Which of the listed scripts an answer is for.
 pub type Choice = everyone | only(List<Text>) | except(List<Text>)
 
 fn Choice.includes(self, script: Text) -> Bool {
@@ -292,27 +292,49 @@ fn Choice.names(self) -> List<Text> {
   }
 }
 
-pub type Refusal = no_such_listing | not_listed(Text)
+pub type Refusal = no_such_listing(Int) | not_listed(Text) | destructive(script: Text)
 
-// `gone` has the chosen questions that were already answered or withdrawn.
+// `gone` has the chosen questions that were already answered or withdrawn. Both are oldest first.
 pub data Reach { recipients: List<Question>, gone: List<Question> }
 
-// Closes the chosen questions that are still open, and returns them to be sent the answer.
-pub fn Desk.answer(edit self, number: Int, choice: Choice) -> Reach {
-  // A misspelled exception would get the very answer that it was meant to be spared.
-  claim succeeds
-    == (1 <= number <= @listings.size
-      and choice.names().all(name => @listings[number - 1].questions.any(q => q.script == name)))
-  claim if fails { identical(self, old self) }
-  claim if succeeds {
-    every question: Question {
-      result.recipients.has(question)
-        == (@listings[number - 1].questions.has(question)
-          and choice.includes(question.script)
-          and (old @open).has(question))
-    }
+pub fn Desk.has_listing(self, number: Int) -> Bool { 1 <= number <= @listings.size }
+
+// Whether the operator was shown this question under one of the numbers.
+spec fn is_under(question: Question, numbers: [Int], listings: [Listing]) -> Bool {
+  any listing in listings {
+    numbers.has(listing.number) and listing.questions.has(question)
+  }
+}
+
+// Listings can overlap, since a group that changes is listed again.
+pub fn Desk.questions_under(self, numbers: [Int]) -> Set<Question> {
+  claim every question: Question {
+    result.has(question) == is_under(question, numbers, @listings)
   }
 
+  var questions = Set<Question>()
+  for number in numbers { questions.extend(@listings[number - 1].questions) }
+  questions
+}
+
+// Closes the chosen questions that are still open, and returns them to be sent the answer.
+pub fn Desk.answer(edit self, numbers: [Int], choice: Choice) -> Reach {
+  // A misspelled exception would get the very answer that it was meant to be spared.
+  spec is_well_typed = numbers.all(number => 1 <= number <= old @listings.size)
+    and every name in choice.names() {
+      any listing in old @listings {
+        numbers.has(listing.number) and listing.questions.any(question => question.script == name)
+      }
+    }
+
+  spec meant = (old @open).filter(question => {
+    is_under(question, numbers, old @listings) and choice.includes(question.script)
+  })
+
+  claim succeeds
+    == (is_well_typed and (meant.size <= 1 or meant.all(q => q.ask.kind is not :destructive)))
+  claim if fails { identical(self, old self) }
+  claim if succeeds { result.recipients == meant }
   claim if succeeds {
     every question in old @open { @open.has(question) != result.recipients.has(question) }
   }
@@ -330,17 +352,24 @@ pub fn Desk.answer(edit self, number: Int, choice: Choice) -> Reach {
     }
   }
 
-  if not (1 <= number <= @listings.size) { fail Refusal.no_such_listing }
-  listed = @listings[number - 1].questions
+  for number in numbers {
+    if not @has_listing(number) { fail Refusal.no_such_listing(number) }
+  }
+
+  listed = @questions_under(numbers).keys()
   for name in choice.names() {
     if not listed.any(question => question.script == name) { fail Refusal.not_listed(name) }
   }
 
   chosen = listed.filter(question => choice.includes(question.script))
   recipients = @open.filter(question => chosen.has(question))
+  if recipients.size > 1
+      and recipients.first_where(q => q.ask.kind is :destructive) is some(risky) {
+    fail Refusal.destructive(risky.script)
+  }
+
   prove recipients.all_distinct(question => question.id)
-  prove if recipients.size > 1 { recipients[0] != recipients[1] }
-  gone = chosen.filter(question => not recipients.has(question))
+  gone = chosen.filter(question => not recipients.has(question)).sorted_by(question => question.id)
   @open.retain(question => not chosen.has(question))
   @answered = proof_only(@answered + recipients.map(question => question.id))
   Reach { recipients, gone }

@@ -53,15 +53,19 @@ fn body(ask: Ask) -> Text {
   "{warning}{quoted(ask.context)}    > {ask.wording}\n"
 }
 
-pub fn refusal(number: Int, reason: Refusal) -> Text {
+pub fn refusal(numbers: [Int], reason: Refusal) -> Text {
   match reason {
-    :no_such_listing => "Nothing was sent: there is no [{number}]."
-    :not_listed(name) =>
-      "Nothing was sent: {printf.replace_control_chars(name)} isn't in [{number}]."
+    :no_such_listing(number) => "Nothing was sent: there is no [{number}]."
+    :not_listed(name) => {
+      listings = numbers.map(number => "[{number}]").join(" or ")
+      "Nothing was sent: {printf.replace_control_chars(name)} isn't in {listings}."
+    }
+    :destructive(script) =>
+      "Nothing was sent: {script}'s question is destructive, and has to be answered alone."
   }
 }
 
-// Says what became of each of a listing's scripts, with a line for each outcome.
+// Says what became of each of the listed scripts, with a line for each outcome.
 pub fn answer_report(reach: Reach, receipts: [Receipt], waiting: [Question]) -> Text {
   var outcomes = Map<Text, List<Question>>()
   for at, question in reach.recipients {

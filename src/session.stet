@@ -51,7 +51,7 @@ fn Gathering.ends_at(self) -> MonotonicTime {
 }
 
 // An answer whose outcome the operator has yet to be told.
-type Answering { number: Int, reach: Reach, delivery: Delivery }
+type Answering { numbers: List<Int>, reach: Reach, delivery: Delivery }
 
 type Session {
   prompts: List<Prompt>,
@@ -271,7 +271,7 @@ fn Session.show_queue_if_due(edit self, now: MonotonicTime) {
 }
 
 fn Session.show_listing(edit self, number: Int) {
-  if not (1 <= number <= @desk.listings.size) { return @say("There is no [{number}].") }
+  if not @desk.has_listing(number) { return @say("There is no [{number}].") }
   @unprinted += display.own_lines(@desk.listings[number - 1])
 }
 
@@ -294,7 +294,7 @@ fn Session.handle_input(edit self, take bytes: List<u8>) {
 
 fn Session.obey(edit self, command: Command) {
   match command {
-    :answer(number, choice, text) => @answer(number, choice, text)
+    :answer(number, choice, text) => @answer([number], choice, text)
     :list => @wants_whole_queue = true
     :show(number) => @show_listing(number)
     :vary(pattern) => @vary(pattern)
@@ -325,19 +325,19 @@ fn Session.show_patterns(edit self) {
   @say(if sources.is_empty() { "No patterns." } else { sources.join("\n") })
 }
 
-fn Session.answer(edit self, number: Int, choice: Choice, text: Answer) {
+fn Session.answer(edit self, numbers: [Int], choice: Choice, text: Answer) {
   // The answer goes once, to just those that the desk chose, and only after it has been recorded.
   claim delivery.send.calls.size <= 1
   claim before delivery.send(questions, sent) {
     sent == text
-      and last Desk.answer(_, number, choice) returned chosen
+      and last Desk.answer(_, numbers, choice) returned chosen
       and chosen.recipients == questions
   }
 
   claim before delivery.send(questions, sent) { Record.save_sending(_, questions, sent) returned _ }
 
-  reach = @desk.answer(number, choice) catch refusal {
-    return @say(display.refusal(number, refusal))
+  reach = @desk.answer(numbers, choice) catch refusal {
+    return @say(display.refusal(numbers, refusal))
   }
 
   @record.save_sending(reach.recipients, text) catch e {
@@ -354,7 +354,7 @@ fn Session.answer(edit self, number: Int, choice: Choice, text: Answer) {
     if not sent.is_offered_to(question.script) { @settle(question, :moved_on) }
   }
 
-  @answering.push(Answering { number, reach, delivery: sent })
+  @answering.push(Answering { numbers, reach, delivery: sent })
   @report_answers()
 }
 
@@ -377,7 +377,8 @@ fn Session.collect_receipts(edit self) {
 fn Session.report_answers(edit self) {
   while @answering.first() is some(first) and first.delivery.is_done() {
     done = @answering.remove(0)
-    waiting = @desk.listings[done.number - 1].questions.filter(question => @desk.open.has(question))
+    listed = @desk.questions_under(done.numbers)
+    waiting = @desk.open.filter(question => listed.has(question))
     @unprinted += display.answer_report(done.reach, done.delivery.receipts, waiting)
   }
 }
