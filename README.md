@@ -31,12 +31,15 @@ A number always means the scripts and lines that were printed with it. If anothe
 |-|-|
 | `1: TEXT` | answer the scripts that were listed under [1]. `1:` sends an empty line |
 | `1 only NAME...: TEXT`, `1 except NAME...: TEXT` | answer some of them, and leave the rest waiting |
+| `1 2 5: TEXT`, `1 2 except NAME...: TEXT` | give one answer to several listings, whatever their wordings. `only` and `except` apply to them all |
 | `list`, or just Enter | show every question that's waiting |
 | `show 1` | see the lines of each script in [1], as it printed them |
 | `vary PATTERN`, `unvary PATTERN`, `vary` | add a pattern, remove one, or see them all. See "What may differ" |
 | `scripts`, `tail NAME` | see what each script is doing, or one's last lines |
 | `queue NAME` | make a question of a prompt that wasn't declared |
 | `stop NAME`, `quit` | stop one script, or all. See "Stopping a script" |
+
+Numbers are separated by spaces or commas, in any order, and there are no ranges. Nothing is sent to anyone if a number hasn't been shown, if a name is in none of the listings, or if the answer would reach a destructive question along with any other.
 
 It exits with 0 if every script did, 1 if one didn't, 2 if it couldn't begin, and 3 if the record is incomplete.
 

@@ -13,7 +13,7 @@ pub type Answer = Text
   where it.size <= max_answer_bytes and it.bytes.all(b => b >= ' ' and b != 127)
 
 pub type Command =
-  | answer(number: Int, choice: Choice, text: Answer)
+  | answer(numbers: List<Int>, choice: Choice, text: Answer)
   | list
   | show(number: Int)
   | vary(Pattern)
@@ -41,6 +41,8 @@ pub const help = """
   3 only NAME...: TEXT     answer just these, of those
   3 except NAME...: TEXT   answer all but these, which keep waiting
   3:                       answer with an empty line
+  1 2 5: TEXT              answer several listings at once, but a destructive question alone.
+                           "only" or "except" can follow the numbers
   list, or just Enter      show every question that's waiting
   show 3                   show the lines of each script in [3], as it printed them
   vary PATTERN             let grouped lines differ in its slots: \{name}, \{number} or \{word},
@@ -87,14 +89,17 @@ pub fn parse(bytes: [u8], is_from_terminal: Bool = false) -> Command {
 }
 
 fn parse_answer(words: [Text], typed: Str) -> Command {
-  number = words.first()?.to_int() else fail Mistake.unknown
-  choice: Choice = match words[1..] {
+  // After "only" or "except", even a number is a script's name.
+  end = words.find_where(word => word is "only" | "except") else words.size
+  numbers = words[..end].map(word => word.to_int() else fail Mistake.unknown)
+  if numbers.is_empty() { fail Mistake.unknown }
+  choice: Choice = match words[end..] {
     [] => :everyone
-    ["only", _, ..] => :only(words[2..])
-    ["except", _, ..] => :except(words[2..])
+    ["only", _, ..] => :only(words[end + 1..])
+    ["except", _, ..] => :except(words[end + 1..])
     else => fail Mistake.unknown
   }
 
   text = Answer.of(typed.trim_prefix(" ")) else fail Mistake.bad_answer
-  :answer(number, choice, text)
+  :answer(Set.of(numbers).keys(), choice, text)
 }

@@ -1,17 +1,32 @@
 test "an answer is everything after the colon and one space" {
-  expect parse("3: yes") == :answer(3, :everyone, "yes")
-  expect parse(" 3 :yes") == :answer(3, :everyone, "yes")
-  expect parse("3:  db:5432, only é ") == :answer(3, :everyone, " db:5432, only é ")
-  expect parse("3:") == :answer(3, :everyone, "")
+  expect parse("3: yes") == :answer([3], :everyone, "yes")
+  expect parse(" 3 :yes") == :answer([3], :everyone, "yes")
+  expect parse("3:  db:5432, only é ") == :answer([3], :everyone, " db:5432, only é ")
+  expect parse("3:") == :answer([3], :everyone, "")
 }
 
 test "exceptions are separated by spaces or commas" {
-  expect parse("3 only a: n") == :answer(3, :only(["a"]), "n")
-  expect parse("3 except a, b c: y") == :answer(3, :except(["a", "b", "c"]), "y")
+  expect parse("3 only a: n") == :answer([3], :only(["a"]), "n")
+  expect parse("3 except a, b c: y") == :answer([3], :except(["a", "b", "c"]), "y")
+}
+
+test "several numbers are kept in the order typed, and each counts once" {
+  expect parse("3 4: y") == :answer([3, 4], :everyone, "y")
+  expect parse(each("5 1 2:", "5,1,2:", "5, 1\t2 :", "5 1 5 2 1:"))
+    == :answer([5, 1, 2], :everyone, "")
+  expect parse("1 2 except a, b: 3") == :answer([1, 2], :except(["a", "b"]), "3")
+  expect parse("1 2 only 2 except: y") == :answer([1, 2], :only(["2", "except"]), "y")
+}
+
+test "one bad word among the numbers refuses the line" {
+  head =
+    each("1-3", "1..3", "1 x 2", "1 2x", "1 2 exept a", "1 2 only", "only 1", "except a 1", ",")
+  expect parse("{head}: y") fails :unknown
+  expect parse("1 99999999999999999999: y") fails :unknown
 }
 
 test "a line that's only nearly an answer is refused" {
-  line = each("yes", "3", "3 yes", ": y", "x: y", "3 4: y", "3 a: y", "3 only: y", "3 except: y")
+  line = each("yes", "3", "3 yes", ": y", "x: y", "3 a: y", "3 only: y", "3 except: y")
   expect parse(line) fails :unknown
   expect parse("99999999999999999999: y") fails :unknown
   expect parse(['1', ':', 0xff]) fails :not_utf8
@@ -40,5 +55,5 @@ test "a pattern is the rest of the line, with its colons and commas" {
   expect parse(each("vary", " vary  ")) == :patterns
   expect parse(each("vary ready", "vary ,", `unvary {time}`)) fails :bad_pattern
   expect parse(each("unvary", "unvary ", `vary{name}`, `vary: {name}`)) fails :unknown
-  expect parse(`1: vary {name}`) == :answer(1, :everyone, `vary {name}`)
+  expect parse(`1: vary {name}`) == :answer([1], :everyone, `vary {name}`)
 }

@@ -28,7 +28,10 @@ pub fn summary(total: Int, failed: [Text]) -> Text {
   if failed.is_empty() { "{count}\n" } else { "{count} These didn't: {failed.join(" ")}\n" }
 }
 
-pub fn names(questions: [Question]) -> Text { questions.map(question => question.script).join(" ") }
+// A script is named once, even if several of the questions are its own.
+pub fn names(questions: [Question]) -> Text {
+  Set.of(questions.map(question => question.script)).keys().join(" ")
+}
 
 table label(kind: Kind) -> Str? {
   :ordinary    => none

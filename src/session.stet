@@ -294,7 +294,7 @@ fn Session.handle_input(edit self, take bytes: List<u8>) {
 
 fn Session.obey(edit self, command: Command) {
   match command {
-    :answer(number, choice, text) => @answer([number], choice, text)
+    :answer(numbers, choice, text) => @answer(numbers, choice, text)
     :list => @wants_whole_queue = true
     :show(number) => @show_listing(number)
     :vary(pattern) => @vary(pattern)
