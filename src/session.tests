@@ -433,7 +433,11 @@ type Moments = Int where 0 <= it <= 6
 
 type Pick = everyone | only_a | except_a
 
-data Typing { pause: Moments, number: Number, pick: Pick }
+data Typing { pause: Moments, number: Number, other_number: Number?, pick: Pick }
+
+fn Typing.numbers(self) -> List<Int> {
+  if @other_number is some(other) { [@number, other] } else { [@number] }
+}
 
 type Stages = [Stage; 3]
 type Typings = [Typing; 12]
@@ -479,7 +483,8 @@ test "whatever the timing, a script reads only what was meant for that question"
       :except_a => " except a"
     }
 
-    Stdin.after(time, "{typing.number}{pick}: {index}\n")
+    numbers = typing.numbers().map(number => "{number}").join(" ")
+    Stdin.after(time, "{numbers}{pick}: {index}\n")
   }
 
   _ = run_scripts([("a", steps_for(a)), ("b", steps_for(b)), ("c", steps_for(c))])
@@ -490,10 +495,12 @@ test "whatever the timing, a script reads only what was meant for that question"
   readings = Machine.readings()
   for reading in readings {
     typing = typings[reading.line.to_int() else panic("nobody typed {reading.line}")]
-    (names, wording) = listed(typing.number)
-    expect names.has(reading.script) and wording == reading.prompt.trim()
+    shown = typing.numbers().map(number => listed(number))
+    expect shown.any(
+      ((names, wording)) => names.has(reading.script) and wording == reading.prompt.trim()
+    )
     expect typing.pick != (if reading.script == "a" { Pick.except_a } else { Pick.only_a })
-    if wording.contains("Drop") {
+    if reading.prompt.contains("Drop") {
       expect readings.count(other => other.line == reading.line) == 1
     }
   }

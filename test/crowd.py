@@ -25,6 +25,24 @@ class Crowd(Case):
         answered = {entry["script"] for entry in self.recorded("answered")}
         self.assertEqual(answered, {f"c{n}" for n in range(40) if n != 7})
 
+    def test_a_hundred_listings_share_an_answer_but_not_with_a_destructive_one(self):
+        scripts = {f"c{n}": f"echo note {n}; " + RESTART + f'echo "$a" > c{n}' for n in range(100)}
+        scripts["risky"] = "printf 'Drop? '; read -r a; echo \"$a\" > risky"
+        self.start(scripts, PROMPTS)
+        listed = dict(self.expect(r"^\[(\d+)\] (\S+) \(").groups()[::-1] for _ in scripts)
+        numbers = ", ".join(reversed(listed.values()))
+        self.type(f"{numbers}: wrong")
+        self.expect("^Nothing was sent: risky's question is destructive")
+        self.type(f"{numbers} except c7 risky: yes")
+        asked = [entry["script"] for entry in self.recorded("asked")]
+        spared = [name for name in asked if name in ("c7", "risky")]
+        answered = [name for name in asked if name not in spared]
+        self.expect(f'^Answered "yes": {" ".join(answered)}\nStill waiting: {" ".join(spared)}$')
+        self.type(f"{numbers} only c7: no\n{listed['risky']}: no")
+        self.expect_exit(0)
+        for name in scripts:
+            self.assertEqual(self.read(name), "no\n" if name in spared else "yes\n")
+
     def test_answers_that_nobody_reads_hold_up_no_other_script(self):
         scripts = {f"deaf{n}": "printf 'Drop? '; sleep 100" for n in range(30)}
         scripts["chatty"] = RESTART + "head -c 1000000 /dev/zero"
