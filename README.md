@@ -117,12 +117,12 @@ A script that makes its output non-blocking just as it reads its answer may stil
 The numbers are those of the rules in NOTES.md.
 
 Proved:
-- An answer's recipients are exactly the scripts that are in its listing, weren't left out, and still have that question in the queue. It's offered to no other, and at most once for each question. A name that isn't in the listing refuses the whole answer. (1)
+- An answer's recipients are exactly the scripts that are in one of its listings, weren't left out, and still have that question in the queue. It's offered to no other, and at most once for each question, even if the listings overlap. A number that has no listing, or a name that's in none of them, refuses the whole answer. Reading the numbers and names from the line is only tested. (1, 13)
 - A listing never changes, and a question that's asked later is never in it. Each new number is among the listings that are handed over to be shown. Printing them is only tested. (1)
 - A script has at most one question in the queue, and loses it when its output or its end is handled. Noticing those is only tested. (2)
 - Nothing is written to a script's pipes until a look at its processes has been judged ready. A script that isn't seen waiting is judged ready only if it wasn't seen waiting at its question either, and it has no filter or non-blocking output, or has a hidden process. One that's seen waiting, and prints into no other pipe, always is. None is judged ready if any waiting process has written since the question, and a process that has one of its pipes as input has read. Taking the look, the same check of the shells above that process, and waiting for a filter to catch up are only tested. (2)
 - Each time that an answer's offers are collected, every one is looked at, and none is dropped without being ended. Collecting them in time, and that ending one empties the pipe, are only tested. (2)
-- A question is marked destructive if such a wording is found in its line, or a warning is outstanding. It's then listed alone, and its answer is offered to that script alone. A line that's found to be a warning is kept when it's ended, overwritten or cut. No later output ends it, and nor does an answer that wasn't read. Matching, passing a script's warning on to its question, and the `!` line are only tested. (3)
+- A question is marked destructive if such a wording is found in its line, or a warning is outstanding. It's then listed alone, and an answer that would reach it along with any other question is refused. A line that's found to be a warning is kept when it's ended, overwritten or cut. No later output ends it, and nor does an answer that wasn't read. Matching, passing a script's warning on to its question, and the `!` line are only tested. (3)
 - No question in the queue is given a second answer. One whose answer wasn't read is queued as a new question. (4)
 - Questions that are listed together match the same declared prompts, and have the same wording and context outside their slots. Each slot is of a kind that one of the patterns has, so with no patterns nothing differs. A `{name}` holds just that script's name, and a `{number}` only digits. Where a pattern fits, which one is taken, and what a `{word}` holds are only tested. (5)
 - `list` leaves out no waiting question, and splits no group of matching ones. The same goes for new questions when they're listed. (5)

@@ -352,6 +352,12 @@ pub fn Desk.answer(edit self, numbers: [Int], choice: Choice) -> Reach {
     }
   }
 
+  claim if succeeds and choice is :only(names) | :except(names) {
+    every name in names {
+      any number in numbers { @listings[number - 1].questions.any(q => q.script == name) }
+    }
+  }
+
   for number in numbers {
     if not @has_listing(number) { fail Refusal.no_such_listing(number) }
   }
@@ -362,7 +368,13 @@ pub fn Desk.answer(edit self, numbers: [Int], choice: Choice) -> Reach {
   }
 
   chosen = listed.filter(question => choice.includes(question.script))
+  prove every question: Question {
+    chosen.has(question)
+      == (is_under(question, numbers, @listings) and choice.includes(question.script))
+  }
+
   recipients = @open.filter(question => chosen.has(question))
+  prove recipients == meant
   if recipients.size > 1
       and recipients.first_where(q => q.ask.kind is :destructive) is some(risky) {
     fail Refusal.destructive(risky.script)
