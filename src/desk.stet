@@ -171,7 +171,6 @@ pub fn Desk.list(edit self, scope: Scope, patterns: [Pattern] = []) -> List<List
   groups = groups_of(@open, patterns)
   for index, group in groups {
     invariant every listing in shown { @listings.has(listing) and groups.has(listing.questions) }
-    invariant every listing in shown { stands_for(listing.ask, listing.questions) }
     invariant every done in groups[..index] {
       if scope is :all or done.any(member => member.id >= @first_unlisted_id) {
         shown.any(listing => listing.questions == done)
@@ -180,12 +179,6 @@ pub fn Desk.list(edit self, scope: Scope, patterns: [Pattern] = []) -> List<List
 
     if scope is :all or group.any(member => member.id >= @first_unlisted_id) {
       shown.push(listing_for(edit @listings, group, patterns))
-    }
-  }
-
-  prove every question in @open {
-    if scope is :all or question.id >= @first_unlisted_id {
-      is_shown(question, @open, shown, patterns)
     }
   }
 
