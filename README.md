@@ -116,23 +116,29 @@ A script that makes its output non-blocking just as it reads its answer may stil
 ## What's proved, and what's tested
 The numbers are those of the rules in NOTES.md.
 
+The proofs start from a script's lines, once colors, indentation and overwritten text have been taken out. Turning output into those lines, and matching a wording against them, are only tested. A slip there can hide a prompt, a warning or a difference between scripts, and REVIEWS.md has two such bugs. Reading what you type, printing to the screen, and reading /proc are only tested too.
+
 Proved:
-- An answer's recipients are exactly the scripts that are in one of its listings, weren't left out, and still have that question in the queue. It's offered to no other, and at most once for each question, even if the listings overlap. A number that has no listing, or a name that's in none of them, refuses the whole answer. Reading the numbers and names from the line is only tested. (1, 13)
-- A listing never changes, and a question that's asked later is never in it. Each new number is among the listings that are handed over to be shown. Printing them is only tested. (1)
-- A script has at most one question in the queue, and loses it when its output or its end is handled. Noticing those is only tested. (2)
-- Nothing is written to a script's pipes until a look at its processes has been judged ready. A script that isn't seen waiting is judged ready only if it wasn't seen waiting at its question either, and it has no filter or non-blocking output, or has a hidden process. One that's seen waiting, and prints into no other pipe, always is. None is judged ready if any waiting process has written since the question, and a process that has one of its pipes as input has read. Taking the look, the same check of the shells above that process, and waiting for a filter to catch up are only tested. (2)
-- Each time that an answer's offers are collected, every one is looked at, and none is dropped without being ended. Collecting them in time, and that ending one empties the pipe, are only tested. (2)
-- A question is marked destructive if such a wording is found in its line, or a warning is outstanding. It's then listed alone, and an answer that would reach it along with any other question is refused. A line that's found to be a warning is kept when it's ended, overwritten or cut. No later output ends it, and nor does an answer that wasn't read. Matching, passing a script's warning on to its question, and the `!` line are only tested. (3)
-- No question in the queue is given a second answer. One whose answer wasn't read is queued as a new question. (4)
-- Questions that are listed together match the same declared prompts, and have the same wording and context outside their slots. Each slot is of a kind that one of the patterns has, so with no patterns nothing differs. A `{name}` holds just that script's name, and a `{number}` only digits. Where a pattern fits, which one is taken, and what a `{word}` holds are only tested. (5)
+- An answer is for exactly the scripts that are in one of its listings, weren't left out, and still have that question in the queue. It's offered to no other, and at most once for each question, even if the listings overlap. A number that has no listing, or a name that's in none of them, refuses the whole answer. That the answer then reaches those scripts is only tested. (1, 13)
+- A listing never changes, and a question that's asked later is never in it. Every listing that gets a number is passed on to be printed. (1)
+- A script has at most one question in the queue, and loses it once it's seen to print or end. Seeing that in time is only tested. (2)
+- Nothing is written to a script's pipes until the script is judged ready, by the rules below. Here a filter means one on an ordinary pipe. (2)
+  - One that's seen waiting for input, and prints into no filter, is always ready.
+  - One that isn't seen waiting is ready only if it wasn't seen waiting at its question either. It must also have no filter or non-blocking output, unless one of its processes is hidden.
+  - It's never ready if, since the question, a waiting process has written something and its filter has read something. The same check of the shells above that process, and waiting for a filter to catch up, are only tested.
+- An answer that has been offered to a script is never forgotten: each check on it either ends the offer or keeps it for the next. Checking in time, and taking back what wasn't read, are only tested. (2)
+- A question at a declared prompt is marked destructive if such a wording is found in its line. So is any question that comes with a warning. It's then listed alone, and an answer that would reach it along with any other question is refused. (3)
+- A warning that has been found is kept, even if its line is overwritten or cut. Only an answer that the script read ends it. Telling whether it was read, passing the warning on to the script's question, and the `!` line are only tested. (3)
+- No question in the queue is given a second answer. That an answered prompt isn't queued again as a new question, and that one whose answer wasn't read is, are only tested. (4)
+- Questions that are listed together match the same declared prompts, and have the same wording and context outside their slots. Each slot is of a kind that one of the patterns has, so with no patterns their lines are the same. A `{name}` holds just that script's name, and a `{number}` only digits. Where a pattern fits, which one is taken, and what a `{word}` holds are only tested. (5)
 - `list` leaves out no waiting question, and splits no group of matching ones. The same goes for new questions when they're listed. (5)
-- A listing's wording and context are what each of its scripts printed, except where a mark in braces stands for some of it. A question that's listed alone is left as printed. What a mark says, and that there's none where the scripts agree, are only tested. (11)
-- A question is spotted exactly when a declared wording matches the last of the lines that are kept. Its wording and context are those last lines, as many as the plan asks for. Matching, turning output into lines, and choosing when to look at them are only tested. (5)
-- No answer is offered until a write to the record has succeeded that held, for each recipient, a `sending` entry with its name, its question and that answer. Entries that a write fails to save are kept. That the write reaches the disk, and the JSON reads back, are only tested. (6)
+- When a script's lines are looked at, it's found to be asking just if a declared wording matches the last one. The context is the lines before that, as many as the plan asks for. Keeping enough lines, and choosing when to look, are only tested. (5)
+- A listing has each of its scripts' own lines, except where a mark in braces stands for a part of one. A question that's listed alone has no marks. What a mark says, and that there's none where the scripts agree, are only tested. (11)
+- No answer is offered until the record has been written, with a `sending` entry for each recipient that has its name, its question and that answer. Entries that a write fails to save are kept. That the write reaches the disk, and the JSON reads back, are only tested. (6)
 - Each entry that's made for a question has that question's own wording, and an `asked` entry has its own context. (12)
-- Of the processes that are found in a script that's stopped, each but a `tee` is sent SIGTERM, and only then is any sent SIGCONT, which they all are. No process that was seen to be a `tee` is sent SIGTERM by its pid. Finding them, telling them from this program's own shells, pausing them, seeing that a cleanup is over, and killing what's left are only tested. (8, 9, 10)
-- Each write to the record follows a call that makes a missing file readable by its owner alone.
-- A script's output pipe isn't filled on a look that found it non-blocking.
+- When a script is stopped, each process that's found in it is sent SIGTERM, except a `tee`, and only then are they all told to run on. No process that was seen to be a `tee` is sent SIGTERM by its pid. Another user's process, as under `sudo`, may not get those signals. Finding the processes, telling them from this program's own shells, pausing them, seeing that a cleanup is over, and killing what's left are only tested. (8, 9, 10)
+- Before each write to the record, a missing file is created readable by its owner alone.
+- A script's output pipe isn't filled if its output has just been seen to be non-blocking.
 
 Only tested, with fake scripts in simulated time and with real ones:
 - Parsing commands, that the screen says the right things, and the record's other entries.
