@@ -80,3 +80,84 @@ README.md or NOTES.md allows each of these, but they could hurt. All were seen.
 - An empty plan, shell lines that are empty, huge or have a NUL, prompts that end in Unicode spaces, and scripts that signal their own group or parent.
 
 Not tried: `sudo`, a real `ssh` session, a paused terminal, and ARM64.
+
+## 2027-01-07, second review, at 9f4bed0
+Two more bugs, both seen in the built program. The code hasn't changed since the review above, so its two are still open.
+
+### Bug 3: a group answer confirms a destructive prompt that was never shown, after a step such as `curl`
+Each script gives up on its first prompt, waits on the network in silence, and then runs a step that logs through `tee`. Here Python stands in for the network call. It went the same way with `curl -s -m 2` and a server that didn't reply.
+
+```sh
+cat > upgrade.sh <<'END'
+printf 'Restart? [y/n] '; read -t 1 a
+python3 -c 'import select; select.poll().poll(2000)'
+(printf 'Drop 3 tables? [y/n] '; read a; echo "$1 dropped: $a" >> dropped) | tee "$1.log"
+END
+cat > plan.json <<'END'
+{
+  "scripts": {"acme": "bash upgrade.sh acme", "birch": "bash upgrade.sh birch"},
+  "prompts": [{"wording": "Restart? [y/n]"}, {"wording": "Drop * tables? [y/n]", "destructive": true}]
+}
+END
+(sleep 2.6; echo '1: y'; sleep 3) | tmp/main plan.json; cat dropped
+```
+
+The answer has to be typed in the last second of the wait.
+
+**Right:** `Not read, so taken back: acme birch`, and then two listings marked `DESTRUCTIVE`, by SPEC.md and rules 2 and 3. That's what happens if the wait is `sleep 2`, if the step has no `tee`, or if the whole script is behind one.
+
+NOTES.md says that README.md lists every case in which an answer can land on a later question, and this isn't among them. A filter that starts late is said to need "a script that was never seen waiting, or that stopped after a few keys", and this one was seen waiting and read no key. The case of a process that polls is for a script that already has a filter, and lasts only until the next look.
+
+**It did** this, and the record has `Restart? [y/n]` as answered, and nothing about the tables:
+
+```
+[1] acme birch (2 scripts)
+    > Restart? [y/n]
+Answered "y": acme birch
+...
+acme dropped: y
+birch dropped: y
+```
+
+The same happens with no `tee` if the last step is a Node program that asks by `readline`.
+
+### Bug 4: with 20 or more `context_lines`, a prompt that ends its line is compared on one line too few
+Run this plan, and type `1: y`.
+
+```json
+{
+  "scripts": {
+    "acme": "echo 'Backup: ok'; seq 19; echo 'Restart? [y/n]'; read a",
+    "birch": "echo 'Backup: FAILED'; seq 19; echo 'Restart? [y/n]'; read a"
+  },
+  "prompts": [{"wording": "Restart? [y/n]", "context_lines": 20}]
+}
+```
+
+**Right:** two listings, each beginning with its `Backup` line. That's the 20th line before the prompt, so README.md and rule 5 say that it's compared. It is if the prompt has no line ending, or with `"context_lines": 19` and `seq 18`.
+
+**It did** list `[1] acme birch (2 scripts)` with only the lines `1` to `19`, and both read the `y`. Nothing says that a line is missing. It's the same with 40 and `seq 39`.
+
+### More for the owner to decide
+The documents allow each of these, or don't say, but they could hurt. All were seen.
+
+13. **Stopping a script can act as its default answer.** Under Dash, take `trap 'rm -f lock' EXIT INT TERM`, with no `exit` in the trap, and a script that's waiting at `Drop 3 tables? [Y/n]`. `quit` interrupted its `read`, and it dropped the tables. The report was only `was stopped`.
+14. **A one-key prompt passes its Enter on.** After `read -n1` with no `echo`, a step behind `| tee` read an empty line at a destructive prompt that was never shown, in both scripts of a group. README.md names this gap. Unlike bug 3, it needs no bad timing.
+15. **A filter can hold back the context and the warning.** With `upgrade.sh | sed ...` and the prompt on standard error, `sed` still had `Nothing to remove` for one script and `db will be REMOVED` for the other. They were one ordinary group with no context, and one `y` confirmed both.
+16. **`| tee log` can hide a prompt that's on standard error.** The line before it arrives second, as in `Continue? [y/n] Health: ok`, so the script waits and nothing is listed. Many commands, such as `rm -i`, ask there.
+17. **An exception after the colon is sent to everyone.** `1: y except birch` reached birch too, and a script that tests for `y*` took it as yes.
+18. **An answer can go to an earlier question.** Two jobs of one script waited at `Keep backups? [y/n]` and then `Restart? [y/n]`. The second was listed, the first read the `n`, and the script then waited with nothing in the queue.
+19. **The record leaves out the `!` line.** It says that a question was destructive, but not what the warning was, unless that's among the context lines.
+20. **Two keys at the terminal end more than they seem to.** Ctrl-\ kills every script in the middle of its step, with no cleanup and no `ended` entry. Under `answer-once plan.json | tee log`, one Ctrl-C ends the `tee`, and so each script is stopped at its question, with nothing on the screen.
+21. **`stop` can say `Stopping` and stop nothing.** If the script's shell exited in the last 3 seconds and a job of its own still has its output, the job runs on, and the script is reported as finished.
+22. **A prompt that's redrawn every second can hardly be answered.** It gets a new number each time. One that shows its default under the cursor, as `Go? [y/n] n` and a backspace, isn't spotted as `Go? [y/n]`.
+
+### Also tried, with nothing wrong
+- On a terminal under an interactive Bash: a hangup while asking, while cleaning up and after `disown`; Ctrl-Z and `fg`; Ctrl-S and Ctrl-Q; line editing; `nohup`; and SIGTERM to the whole job.
+- Real prompts, each with and without `tee`: `rm -i`, `unzip`, `ssh-keygen`, `git add -p`, `openssl req`, Bash's `select`, Python's `getpass`, and ones under `make`, `script`, `timeout` and `flock`.
+- 200 scripts regrouped under 78 random sets of patterns. Every grouping matched a model written from README.md.
+- A record that reaches a file size limit and then has room again. Nothing was sent meanwhile, and no entry was lost or repeated.
+- 40 scripts with 100 processes each, behind `tee`, answered in 0.4 seconds. An answer beside two floods, with 100,000 `context_lines`.
+- Scripts start with no signal blocked or ignored. A cleanup that runs `kill -9 0` leaves nothing behind.
+
+Not tried: `sudo`, a real `ssh` session, a user other than root, and ARM64.
