@@ -994,3 +994,29 @@ test "a script is named once in a line, however many of its questions are under 
   expect Machine.answers() == "a=one a=two a=three"
   expect screen().contains("Answered \"three\": a\nNot sent, no longer on that question: a\n")
 }
+
+// The scripts a and b print these, and then wait for an answer.
+fn run_pair(a: Text, b: Text, declared: [Prompt] = upgrade_prompts) {
+  _ = run_scripts([("a", [:print(a), :read(1m)]), ("b", [:print(b), :read(1m)])], declared)
+}
+
+test "a destructive prompt that's colored as under tmux is answered for one script" {
+  Stdin.after(10s, "1: y\n")
+  output = "\u{1b}[31mDrop\u{1b}[m\u{f} 3 tables? [y/n] "
+  run_pair(output, output, upgrade_prompts + [Prompt { wording: "[y/n]" }])
+  expect are_listed_alone(["> Drop 3 tables? [y/n]"]) and Machine.answers() == "a=y"
+}
+
+const bold_restart = "\u{1b}[1mRestart? [y/n]\u{1b}[m\u{f} "
+
+test "a prompt that's colored as under tmux is spotted" {
+  run_pair(bold_restart, bold_restart)
+  expect screen().contains("[1] a b (2 scripts)\n    > Restart? [y/n]\n")
+}
+
+test "a warning that's colored as under tmux counts" {
+  output = "These will be \u{1b}[31mREMOVED\u{1b}[m\u{f}:\n{bold_restart}"
+  warning = Prompt { wording: "will be REMOVED:", destructive: true }
+  run_pair(output, output, upgrade_prompts + [warning])
+  expect are_listed_alone(["| These will be REMOVED:", "> Restart? [y/n]"])
+}

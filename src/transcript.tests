@@ -23,6 +23,7 @@ test "a progress bar leaves only its last state" {
 
 test "bytes that aren't safe to print are spelled out" {
   expect shown([0xe9, 'a', 0x08]) == [`\xe9a\x08`]
+  expect shown([0x01, 0x10]) == [`\x01\x10`]
   expect shown("é\t\u{202e}") == ["é\t" + `\xe2\x80\xae`]
 }
 
