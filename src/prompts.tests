@@ -82,6 +82,36 @@ test "a warning in the context that was answered doesn't explain a later one" {
   }
 }
 
+// What terminals' descriptions and `grep` use to begin and end a color.
+table Color      | code: Str {
+  red            | "\u{1b}[31m"
+  indexed        | "\u{1b}[38;5;196m"
+  direct         | "\u{1b}[38:2::255:0:0m"
+  grep           | "\u{1b}[01;31m\u{1b}[K"
+  xterm_reset    | "\u{1b}(B\u{1b}[m"
+  tmux_reset     | "\u{1b}[m\u{f}"
+  tmux_alternate | "\u{1b}[0;1m\u{e}"
+  padded_reset   | "\u{1b}[m\u{f}\u{0}\u{0}"
+}
+
+table Output | text: Str {
+  ordinary   | "été: ok\nRestart? "
+  ended      | "Restart?\r\n"
+  risky      | "Drop users? "
+  warned     | "Drop a?\n1\n2\nRestart?"
+  redrawn    | "Drop a?\rRestart?"
+  no_prompt  | "Restart? No"
+}
+
+test "colors anywhere in the output change nothing about what's asked" (
+  output: Output,
+  colors: [Color?; 24],
+) {
+  var colored = ""
+  for at, char in output.text.char_list() { colored.add("{char}{colors[at]?.code else ""}") }
+  expect spot_in(colored) == spot_in(output.text)
+}
+
 const awkward_pieces: List<Text> = [
   "a",
   "é",
