@@ -9,6 +9,14 @@ const max_line_bytes = 65_536
 const escape_byte = 0x1b
 const bell_byte = 0x07
 
+// These switch between character sets, and are a part of the color codes under tmux and screen.
+const shift_out_byte = 0x0e
+const shift_in_byte = 0x0f
+
+fn is_left_out(byte: u8) -> Bool {
+  byte == 0 or byte == bell_byte or byte == shift_out_byte or byte == shift_in_byte
+}
+
 pub type Line {
   bytes: List<u8> = [],
   pub readonly is_cut: Bool = false,
@@ -129,7 +137,7 @@ fn Transcript.add_text(edit self, byte: u8) {
     @mode = :escape
   } else if byte == '\r' {
     (@is_at_margin, @is_at_question) = (true, false)
-  } else if byte != 0 and byte != bell_byte {
+  } else if not is_left_out(byte) {
     if replace(edit @is_at_margin, false) {
       @note_warning()
       @current = Line {}
