@@ -8,15 +8,63 @@ from harness import Case, run
 
 PROMPTS = [{"wording": "Restart? [y/n]"}, {"wording": "Drop * tables? [y/n]", "destructive": True}]
 RESTART = "printf 'Restart? [y/n] '; "
+PYTHON_RESTART = "os.write(1, b'Restart? [y/n] '); "
 DROP = "printf 'Drop 3 tables? [y/n] '; read b; echo \"$b\" > $me.b"
 TEED_DROP = f"({DROP}) | tee /dev/null"
 
 
+def python(code):
+    return run("python3", "import os, select, threading, time; me = os.environ['me']\n" + code)
+
+
+NEXT_STEPS = {
+    "plain": DROP,
+    "teed": TEED_DROP,
+    "owntee": "exec > >(tee /dev/null); " + DROP,
+    "nonblocking": python("os.set_blocking(1, False); os.write(1, b'Drop 3 tables? [y/n] '); "
+                          "print(input(), file=open(me + '.b', 'w'))"),
+}
+
+# Python that waits until one of `fds` can be read, for at most `t` seconds.
+POLLS = {
+    "select": "select.select(fds, [], [], t)",
+    "poll": "p = select.poll(); [p.register(fd, select.POLLIN) for fd in fds]; p.poll(t * 1000)",
+    "epoll": "p = select.epoll(); [p.register(fd, select.EPOLLIN) for fd in fds]; p.poll(t)",
+    "nested": "p = select.epoll(); [p.register(fd, select.EPOLLIN) for fd in fds]; "
+              "select.select([p], [], [], t)",
+}
+
+# Each times out at its question, and then waits on descriptor 7, which stands for the network.
+ON_NETWORK = "open(me + '.gave-up', 'w').close(); fds, t = [7], 99\n"
+TIMED_READ = RESTART + "read -t 3 a; "
+GIVING_UP = {
+    **{kind: TIMED_READ + python(ON_NETWORK + poll) for kind, poll in POLLS.items()},
+    **{f"{kind}twice": python(f"{PYTHON_RESTART}fds, t = [0], 3; {poll}; {ON_NETWORK}{poll}")
+       for kind, poll in POLLS.items()},
+    "restless": TIMED_READ + python(ON_NETWORK + "while not select.select(fds, [], [], 5e-4)[0]: 0"),
+    "shell": TIMED_READ + ": > $me.gave-up; read -t 99 -u 7",
+}
+
+# Each really waits at its question, and saves what it reads there.
+SAVE = '; echo "$a" > $me.a'
+PYTHON_SAVE = "; open(me + '.a', 'wb').write(os.read(0, 99))"
+WAITING = {
+    **{kind: python(f"{PYTHON_RESTART}fds, t = [7, 0], 99; {poll}{PYTHON_SAVE}")
+       for kind, poll in POLLS.items()},
+    "slow": python(PYTHON_RESTART + "select.select([0], [], []); time.sleep(0.1)" + PYTHON_SAVE),
+    # It checks its input between sleeps, while another of its processes polls the network.
+    "beside": python("fds, t = [7], 99; " + POLLS["poll"]) + f" <&0 & {RESTART}"
+              f"until read -t 0; do sleep 0.05; done; read a{SAVE}; echo >&7; wait",
+}
+
+
 class NextSteps(Case):
     def start_all(self, scripts):
-        """Each asks "Restart?" and then runs its lines under Bash. Returns their listing's number."""
+        """Runs each script's lines under Bash, and returns the number of their first listing."""
         self.names = list(scripts)
-        self.start({name: f"me={name} " + run("bash", RESTART + lines)
+        for name in scripts:
+            os.mkfifo(f"{name}.network")
+        self.start({name: f"me={name} 7<> {name}.network " + run("bash", lines)
                     for name, lines in scripts.items()}, PROMPTS)
         return self.expect_listing(len(scripts), "Restart? [y/n]")
 
@@ -39,7 +87,7 @@ class NextSteps(Case):
             self.assertEqual(self.read(f"{name}.b"), "n\n", name)
 
     def test_scripts_that_timed_out_and_then_waited_on_the_network(self):
-        script = ("read -t 1 a; : > gave-up; "
+        script = (RESTART + "read -t 1 a; : > gave-up; "
                   "python3 -c 'import select; select.poll().poll(2000)'; " + TEED_DROP)
         number = self.start_all({"acme": script, "birch": script})
         self.until(lambda: os.path.exists("gave-up"))
@@ -48,6 +96,28 @@ class NextSteps(Case):
         self.check_each_drop_gets_its_own_answer()
         self.assertNotIn('Answered "y"', self.output)
         self.assertEqual(self.answered("Restart? [y/n]"), {})
+
+    def test_no_other_wait_is_taken_for_waiting_at_the_question(self):
+        for step in NEXT_STEPS:
+            with self.subTest(step):
+                self.setUp()
+                number = self.start_all({name: f"{lines}; {NEXT_STEPS[step]}"
+                                         for name, lines in GIVING_UP.items()})
+                self.until(lambda: all(os.path.exists(f"{name}.gave-up") for name in self.names))
+                self.type(f"{number}: y")
+                time.sleep(0.3)  # This is within the second that the answer is given to be read.
+                for name in self.names:
+                    self.write(f"{name}.network", "\n")
+                self.check_each_drop_gets_its_own_answer()
+                self.assertEqual(self.answered("Restart? [y/n]"), {})
+
+    def test_a_script_that_is_waiting_gets_all_of_its_answer(self):
+        number = self.start_all({name: f"{lines}; {TEED_DROP}" for name, lines in WAITING.items()})
+        self.type(f"{number}: not now")
+        self.check_each_drop_gets_its_own_answer()
+        self.assertEqual({name: self.read(f"{name}.a") for name in WAITING},
+                         dict.fromkeys(WAITING, "not now\n"))
+        self.assertEqual(self.answered("Restart? [y/n]"), dict.fromkeys(WAITING, "not now"))
 
 
 unittest.main()
