@@ -23,6 +23,10 @@ const linger_time = 3s
 // How often to look at whether the scripts that were told to stop have frozen or cleaned up.
 const stop_interval = 20ms
 
+// How many times a script is looked at straight after it's given something, which takes about a
+// millisecond. Its next turn comes only after every other script's, and after the record is saved.
+const quick_looks = 4
+
 // The number under which a script holds its own input open. It's above those that scripts use.
 const spare_descriptor = 63
 
@@ -51,12 +55,15 @@ fn Pipe.drain(self, max_bytes: Size) -> List<u8> {
 }
 
 type Offer {
-  // What hasn't been put in the script's input.
+  // What has been neither read nor left in the script's input.
   unsent: List<u8>,
   has_read_first_key: Bool = false,
   last_look: Family,
-  // The processes of which one should wake up and read, if the script can't be kept from printing.
-  readers: List<Int> = [],
+  // How the script stood when it was last given something.
+  given: Family? = none,
+  // What it was given is taken back as soon as it isn't awake to read it.
+  must_wake: Bool = false,
+  is_over: Bool = false,
 }
 
 // How far the stopping of a script has got.
@@ -150,15 +157,14 @@ fn Link.try_to_give(edit self, edit offer: Offer, now: Family) -> Bool {
   is_quiet = if needs_hold { @hold_if_quiet() } else { not @has_output() }
   if not is_quiet { return false }
 
-  var size = offer.unsent.size
-  if readiness.can_bypass_hold(now) {
-    readers = readiness.readers(now)
-    offer.readers = readers.map(reader => reader.pid)
+  (offer.given, offer.must_wake) = (now, readiness.must_wake(@asked, now))
 
-    // If it wants just one key, nothing would keep its next prompt from reading the rest.
-    if readers.any(reader => reader.reads_bytes) and not offer.has_read_first_key {
-      size = (offer.unsent.decode_char(0) else panic("an answer is a line of text")).1
-    }
+  // If it wants just one key, nothing would keep its next prompt from reading the rest.
+  var size = offer.unsent.size
+  if readiness.can_bypass_hold(now)
+      and readiness.readers(now).any(reader => reader.reads_bytes)
+      and not offer.has_read_first_key {
+    size = (offer.unsent.decode_char(0) else panic("an answer is a line of text")).1
   }
 
   // A pipe takes a short line whole, unless the script has filled its own input.
@@ -174,22 +180,37 @@ fn Link.try_to_give(edit self, edit offer: Offer, now: Family) -> Bool {
 // Returns whether the offer is over.
 fn Link.tend(edit self, edit offer: Offer, observer: Observer) -> Bool {
   if @exit is not none { return true }
+  given = offer.given else return not @try_to_give(edit offer, observer.look(@pid))
   if @has_unread_input() {
-    // The answer would have woken a process that was really waiting for it.
-    if offer.readers.is_empty() { return false }
-    return not readiness.is_any_running(observer.look(@pid), offer.readers) and @has_unread_input()
+    return offer.must_wake
+      and not readiness.has_woken(given, observer.look(@pid))
+      and @has_unread_input()
   }
 
   if offer.unsent.is_empty() { return true }
+  offer.has_read_first_key = true
   now = observer.look(@pid)
-  if not offer.readers.is_empty() {
-    offer.has_read_first_key = true
-    if not readiness.readers(now).any(reader => reader.reads_bytes) {
-      return not readiness.is_any_running(now, offer.readers)
-    }
+  if not readiness.readers(now).any(reader => reader.reads_bytes) {
+    return not readiness.has_woken(given, now)
   }
 
   not @try_to_give(edit offer, now)
+}
+
+// Tends the offer up to that many times, and lets the script go as soon as it's over.
+fn Link.follow(edit self, edit offer: Offer, observer: Observer, times: Size) {
+  for _ in 0..times {
+    if not offer.is_over and @tend(edit offer, observer) {
+      @take_back(edit offer)
+      offer.is_over = true
+    }
+  }
+}
+
+// The order matters: the answer has to be gone before the script can print its next prompt.
+fn Link.take_back(edit self, edit offer: Offer) {
+  offer.unsent = @input.drain(max_pipe_bytes) + offer.unsent
+  @remove_filler()
 }
 
 fn Link.is_about_to_be_stopped(self) -> Bool {
@@ -327,6 +348,7 @@ pub Pipes is Scripts {
 
     var offer = Offer { unsent: concat([answer, "\n"]), last_look: link.asked }
     if not link.try_to_give(edit offer, @observer.look(link.pid)) { return :moved_on }
+    if offer.given is not none { link.follow(edit offer, @observer, quick_looks) }
     link.offer = offer
     :offered
   }
@@ -335,9 +357,12 @@ pub Pipes is Scripts {
     edit link = @links[name]
     var offer = link.offer.take() else panic("{name} has no offer")
     unsent_bytes = offer.unsent.size
-    progress: Scripts.tend_offer = if link.tend(edit offer, @observer) {
+    link.follow(edit offer, @observer, 1)
+    is_given = offer.unsent.size < unsent_bytes
+    if is_given { link.follow(edit offer, @observer, quick_looks) }
+    progress: Scripts.tend_offer = if offer.is_over {
       :over
-    } else if offer.unsent.size < unsent_bytes {
+    } else if is_given {
       :given
     } else if offer.has_read_first_key {
       :begun
@@ -349,13 +374,11 @@ pub Pipes is Scripts {
     progress
   }
 
-  // The order matters: the answer has to be gone before the script can print its next prompt.
   fn end_offer(edit self, name: Str) -> Size {
     edit link = @links[name]
-    offer = link.offer.take() else panic("{name} has no offer")
-    unread = link.input.drain(max_pipe_bytes)
-    link.remove_filler()
-    unread.size + offer.unsent.size
+    var offer = link.offer.take() else panic("{name} has no offer")
+    link.take_back(edit offer)
+    offer.unsent.size
   }
 
   fn stop(edit self, name: Str) -> Scripts.stop {

@@ -18,6 +18,8 @@ pub data Process {
   has_non_blocking_output: Bool = false,
   // What its threads are asleep on. For a poll, which can't be seen into, that's its input.
   awaited: List<Route> = [],
+  // Those threads' system calls, with their arguments, which tell one wait from another.
+  waits: List<Text> = [],
   is_running: Bool = false,
   // It reads a byte at a time, as a shell does, and so may stop after one key.
   reads_bytes: Bool = false,
@@ -264,7 +266,7 @@ fn Observer.find_side_outputs(self, edit members: List<Process>) {
 fn Observer.examine(self, found: Process, threads: [Int]) -> Process? {
   if @our_pipes.is_empty() { return none }
   pid = found.pid
-  var awaited = List<Int>(), is_running = false, reads_bytes = false
+  var awaited = List<Int>(), waits = List<Text>(), is_running = false, reads_bytes = false
   for thread in threads {
     line = read_entry("/proc/{pid}/task/{thread}/syscall") else {
       if thread == pid { return none }
@@ -275,6 +277,7 @@ fn Observer.examine(self, found: Process, threads: [Int]) -> Process? {
       some(wait) if wait.descriptors.is_empty() => {}
       some(wait) if is_asleep(pid, thread) => {
         for number in wait.descriptors { awaited.push_unique(number) }
+        waits.push(line)
         reads_bytes = if wait.max_bytes is some(count) { count == 1 } else { is_shell(pid) }
       }
       else => is_running = true
@@ -292,6 +295,7 @@ fn Observer.examine(self, found: Process, threads: [Int]) -> Process? {
       @our_pipes.has(open.file) and (open.flags & non_blocking) != 0
     }),
     awaited: @routes(pid, awaited),
+    waits,
     is_running,
     reads_bytes,
     bytes_read: try field(counts, "rchar")?.to_int(),

@@ -2,7 +2,8 @@
 //
 // Holding a script's output pipe doesn't stop it from printing into a filter, such as `| tee log`,
 // and makes it fail if its output is non-blocking. So such a script has to be seen waiting for
-// input, with nothing printed since its question.
+// input, with nothing printed since its question. Any script's next step may be such a one, so this
+// also decides how long an answer may stay.
 import ./processes { Family, Process, Route }
 
 pub type Verdict = ready | not_yet | moved_on
@@ -13,8 +14,22 @@ pub fn readers(family: Family) -> List<Process> {
   family.members.filter(process => process.awaited.has(:ours))
 }
 
-pub fn is_any_running(family: Family, pids: [Int]) -> Bool {
-  family.members.any(process => pids.has(process.pid) and process.is_running)
+// Returns whether a process that was waiting at the look `given` has left that wait, and is
+// running.
+pub fn has_woken(given: Family, now: Family) -> Bool {
+  readers(given).any(was => now.members.any(process => {
+    process.pid == was.pid and process.is_running and process.waits.size < was.waits.size
+  }))
+}
+
+// Returns whether an answer that goes in now has to be taken back unless it wakes the script. One
+// that's in another wait than at its question may have given up, and be polling the network.
+pub fn must_wake(asked: Family, now: Family) -> Bool {
+  not readers(now).is_empty() and (can_bypass_hold(now) or waits(now) != waits(asked))
+}
+
+fn waits(family: Family) -> List<(Int, List<Text>)> {
+  readers(family).map(reader => (reader.pid, reader.waits))
 }
 
 // Returns whether the script's output pipe can be filled without making its writes fail.

@@ -121,3 +121,19 @@ test "a prompt that's printed before its filter has started isn't given the answ
   // One that has written nothing is answered, even if its filter is never seen.
   expect judge(now, now, now) == :ready
 }
+
+const polling = Process { ..script, outputs: [:ours, :ours], waits: ["7 0x10 0x1 0x3e8"] }
+
+test "an answer has to wake a script that isn't in the waits that it was in at its question" {
+  asked = family([polling])
+  expect not must_wake(asked, asked) and must_wake(asking, asking)
+
+  other = each(Process { ..polling, pid: 3 }, Process { ..polling, waits: ["7 0x10 0x1 0x7d0"] })
+  expect must_wake(each(asked, family([]), family([polling, other])), family([other]))
+}
+
+test "a process hasn't been woken just because another of its threads is busy" {
+  busy = Process { ..polling, is_running: true }
+  expect not has_woken(family([polling]), family([each(polling, busy)]))
+  expect has_woken(family([busy]), family([Process { ..busy, awaited: [], waits: [] }]))
+}

@@ -42,6 +42,9 @@ GIVING_UP = {
     **{f"{kind}twice": python(f"{PYTHON_RESTART}fds, t = [0], 3; {poll}; {ON_NETWORK}{poll}")
        for kind, poll in POLLS.items()},
     "restless": TIMED_READ + python(ON_NETWORK + "while not select.select(fds, [], [], 5e-4)[0]: 0"),
+    "busy": TIMED_READ + python("def spin():\n  while True: pass\n"
+                                "threading.Thread(target=spin, daemon=True).start()\n"
+                                + ON_NETWORK + POLLS["poll"]),
     "shell": TIMED_READ + ": > $me.gave-up; read -t 99 -u 7",
 }
 
