@@ -122,5 +122,15 @@ class NextSteps(Case):
                          dict.fromkeys(WAITING, "not now\n"))
         self.assertEqual(self.answered("Restart? [y/n]"), dict.fromkeys(WAITING, "not now"))
 
+    def test_the_enter_after_one_key_is_taken_back_but_a_line_is_read_whole(self):
+        for read, answer in [("read -n1 a", "y"), ("read a", "not now")]:
+            with self.subTest(read):
+                self.setUp()
+                script = f"{RESTART}{read}{SAVE}; {TEED_DROP}"
+                self.type(self.start_all({"acme": script, "birch": script}) + f": {answer}")
+                self.expect(f'^Answered "{answer}": (acme birch|birch acme)$')
+                self.check_each_drop_gets_its_own_answer()
+                self.assertEqual([self.read("acme.a"), self.read("birch.a")], [answer + "\n"] * 2)
+
 
 unittest.main()
