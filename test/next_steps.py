@@ -1,5 +1,6 @@
 #!/usr/bin/env python3
 """Rule 2, when a script's next step can print its prompt although the output pipe is held."""
+import itertools
 import os
 import time
 import unittest
@@ -55,9 +56,32 @@ WAITING = {
     **{kind: python(f"{PYTHON_RESTART}fds, t = [7, 0], 99; {poll}{PYTHON_SAVE}")
        for kind, poll in POLLS.items()},
     "slow": python(PYTHON_RESTART + "select.select([0], [], []); time.sleep(0.1)" + PYTHON_SAVE),
+    "line": RESTART + "read a" + SAVE,
+    "timed": RESTART + "read -t 99 a" + SAVE,
+    "keyandline": RESTART + "read -n1 key; sleep 0.1; read a; a=$key$a" + SAVE,
+    "keys": RESTART + 'while IFS= read -n1 key; [ "$key" ]; do a+=$(echo "$key"); done' + SAVE,
+    "polledkeys": python(PYTHON_RESTART + "a = b''\n"
+                         "while not a.endswith(b'\\n'):\n"
+                         "  select.select([0], [], []); a += os.read(0, 1); time.sleep(0.01)\n"
+                         "open(me + '.a', 'wb').write(a)"),
     # It checks its input between sleeps, while another of its processes polls the network.
     "beside": python("fds, t = [7], 99; " + POLLS["poll"]) + f" <&0 & {RESTART}"
               f"until read -t 0; do sleep 0.05; done; read a{SAVE}; echo >&7; wait",
+}
+
+# Each reads one key. The last two can't be seen to want just one, so the rest is taken back during
+# their pause.
+ONE_KEY = {
+    "plain": RESTART + "read -n1 a",
+    "exact": RESTART + "read -rsN1 a",
+    "timed": RESTART + "read -t 99 -n1 a",
+    "pausing": RESTART + "read -n1 a; sleep 0.3",
+    "networked": RESTART + "read -n1 a; " + python("select.poll().poll(300)"),
+    "dd": RESTART + "a=$(dd bs=1 count=1 status=none)",
+    "head": RESTART + "head -c1 > /dev/null",
+    "python": python(PYTHON_RESTART + "os.read(0, 1)"),
+    **{kind: python(f"{PYTHON_RESTART}fds, t = [0], 99; {POLLS[kind]}; os.read(0, 1)")
+             + "; sleep 0.5" for kind in ["select", "poll"]},
 }
 
 
@@ -131,6 +155,16 @@ class NextSteps(Case):
                 self.expect(f'^Answered "{answer}": (acme birch|birch acme)$')
                 self.check_each_drop_gets_its_own_answer()
                 self.assertEqual([self.read("acme.a"), self.read("birch.a")], [answer + "\n"] * 2)
+
+    def test_no_way_of_reading_one_key_leaves_anything_for_any_next_step(self):
+        for step, answer in itertools.product(NEXT_STEPS, ["y", "yes"]):
+            with self.subTest(step=step, answer=answer):
+                self.setUp()
+                number = self.start_all({name: f"{lines}; {NEXT_STEPS[step]}"
+                                         for name, lines in ONE_KEY.items()})
+                self.type(f"{number}: {answer}")
+                self.check_each_drop_gets_its_own_answer()
+                self.assertEqual(self.answered("Restart? [y/n]"), dict.fromkeys(ONE_KEY, "y"))
 
 
 unittest.main()
