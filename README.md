@@ -100,7 +100,9 @@ A question is `asked`, and then `withdrawn` if its script moves on. Otherwise `s
 ## How an answer stays with its question
 A script may give up on a prompt without a word, and its next prompt would then read an answer that was left in the pipe. So while an answer is there, the script's output pipe is kept full, and it can't print. What it hasn't read within a second is taken back before it can print again. If it read nothing and stays quiet, it's listed again, as a new question.
 
-A filter, as in `upgrade.sh | tee log` or on any other descriptor, takes a script's output even then. And output that's non-blocking isn't held, since its writes would fail. So the script's processes are also looked at, in /proc. In both cases the answer goes in only when one of them is seen waiting for input, and none that's waiting has printed anything since the question, even into the filter. A shell there gets the first character alone, and the rest if it's still waiting, in case it wanted just one key. Any other script that was seen waiting at its question has to be seen waiting again.
+A filter, as in `upgrade.sh | tee log` or on any other descriptor, takes a script's output even then. And output that's non-blocking isn't held, since its writes would fail. So the script's processes are also looked at, in /proc. In both cases the answer goes in only when one of them is seen waiting for input, and none that's waiting has printed anything since the question, even into the filter. Any other script that was seen waiting at its question has to be seen waiting again.
+
+A shell, or anything else that's seen reading a byte at a time, may want just one key. So it gets the first character alone, and the rest only if it then waits for more. A timed read that runs out between the two, which are about a millisecond apart, gets just that character, and a loop around it reads the rest as its line.
 
 A process that polls the network looks just like one that polls its input, so one rule covers both. Unless a script is still in the very wait that it was in when its question was spotted, the answer has to wake it, or it's taken back at once. With a filter or non-blocking output, it always has to. So there a script that only checks its input between sleeps, while it polls something else, can't be answered.
 
@@ -111,7 +113,8 @@ An answer can still land on a later question in these cases:
 - A script gives up, or its next wait ends, in the moment between the looks before and after the answer goes in, and its next prompt is behind a filter or non-blocking. That moment is about a millisecond on an idle machine.
 - One process gives up and then polls something else by an identical system call, down to its timeout, which passes for the same wait. It then has to start a filter, or make its output non-blocking, within a second of the answer.
 - A filter already held the next prompt when the question was spotted, or holds it where that can't be seen: under `sudo`, or beyond a file, a named pipe or a socket.
-- A script starts a filter, or makes its output non-blocking, while a part of the answer is unread. That takes a script that was never seen waiting, or that stopped after a few keys. Behind a filter, a prompt that takes a fixed count of two or more keys leaves the rest too, as does a program other than a shell that polls and then reads one key.
+- A script that was never seen waiting, as when it only checks its input between sleeps, starts a filter or makes its output non-blocking while a part of the answer is unread.
+- A prompt reads less than it can be seen to want, and the next is behind a filter or non-blocking. That takes a fixed count of two or more keys, or a program other than a shell that polls, reads one byte with no buffer, and reaches the next prompt before the next look.
 - The process that reads can't be seen, so that only the held pipe protects it. That's so under `sudo`, in a cleanup that has outlived its script's shell, before Linux 5.14, and on processors other than x86-64 and ARM64. Only x86-64 has been tried.
 
 A script that makes its output non-blocking just as it reads its answer may still find the pipe full.

@@ -157,13 +157,16 @@ fn Link.try_to_give(edit self, edit offer: Offer, now: Family) -> Bool {
   is_quiet = if needs_hold { @hold_if_quiet() } else { not @has_output() }
   if not is_quiet { return false }
 
-  (offer.given, offer.must_wake) = (now, readiness.must_wake(@asked, now))
+  offer.given = now
+  offer.must_wake = if offer.has_read_first_key {
+    readiness.can_bypass_hold(now)
+  } else {
+    readiness.must_wake(@asked, now)
+  }
 
-  // If it wants just one key, nothing would keep its next prompt from reading the rest.
+  // If it wants just one key, its next step could read the rest at a prompt that's behind a filter.
   var size = offer.unsent.size
-  if readiness.can_bypass_hold(now)
-      and readiness.readers(now).any(reader => reader.reads_bytes)
-      and not offer.has_read_first_key {
+  if readiness.reads_keys(now) and not offer.has_read_first_key {
     size = (offer.unsent.decode_char(0) else panic("an answer is a line of text")).1
   }
 
@@ -182,19 +185,30 @@ fn Link.tend(edit self, edit offer: Offer, observer: Observer) -> Bool {
   if @exit is not none { return true }
   given = offer.given else return not @try_to_give(edit offer, observer.look(@pid))
   if @has_unread_input() {
-    return offer.must_wake
-      and not readiness.has_woken(given, observer.look(@pid))
-      and @has_unread_input()
+    if offer.must_wake {
+      return not readiness.has_woken(given, observer.look(@pid)) and @has_unread_input()
+    }
+
+    // A poll doesn't show how much will be read, so what's left after a first read comes out again.
+    if offer.has_read_first_key or readiness.readers(given).is_empty() { return false }
+    if not readiness.has_begun(given, observer.look(@pid)) { return false }
+    @take_back(edit offer)
   }
 
   if offer.unsent.is_empty() { return true }
   offer.has_read_first_key = true
   now = observer.look(@pid)
-  if not readiness.readers(now).any(reader => reader.reads_bytes) {
-    return not readiness.has_woken(given, now)
+  match readiness.judge_rest(given, now) {
+    :ready => not @try_to_give(edit offer, now)
+    :moved_on => true
+    :not_yet if readiness.has_woken(given, now) => false
+    :not_yet => {
+      // Its input is empty, so it may print, and that will show that it wanted no more.
+      offer.must_wake = false
+      @remove_filler()
+      @has_output()
+    }
   }
-
-  not @try_to_give(edit offer, now)
 }
 
 // Tends the offer up to that many times, and lets the script go as soon as it's over.
@@ -364,7 +378,7 @@ pub Pipes is Scripts {
       :over
     } else if is_given {
       :given
-    } else if offer.has_read_first_key {
+    } else if offer.has_read_first_key and offer.must_wake {
       :begun
     } else {
       :open

@@ -117,6 +117,53 @@ pub fn judge(asked: Family, previous: Family, now: Family) -> Verdict {
   if speakers.all(speaker => is_drained(asked, previous, now, speaker)) { :ready } else { :not_yet }
 }
 
+// Returns whether a process that's waiting may want just one key.
+pub fn reads_keys(family: Family) -> Bool { readers(family).any(reader => reader.reads_bytes) }
+
+// Returns whether a process that was waiting at the look `given` has since read something or ended.
+pub fn has_begun(given: Family, now: Family) -> Bool {
+  readers(given).any(was => {
+    not now.members.any(process => process.pid == was.pid and not has_read(given, process))
+  })
+}
+
+// Decides whether a script wants more of the answer whose start it got at the look `given`. It has
+// to pass `judge` as well.
+pub fn judge_rest(given: Family, now: Family) -> Verdict {
+  // The rest never goes in just because another process has printed something and is waiting.
+  claim if result is :ready {
+    any reader in now.members {
+      reader.awaited.has(:ours)
+        and (reader.bytes_written == 0 or any was in given.members {
+          was.pid == reader.pid and was.awaited.has(:ours) and was.outputs == reader.outputs
+        })
+    }
+  }
+
+  // Those that read keys can be told from a wrapper that only polls.
+  takers = readers(given).filter(was => was.reads_bytes or not reads_keys(given))
+
+  // One that's exiting has no input.
+  is_gone = not now.members.any(process => {
+    takers.any(was => was.pid == process.pid and was.input == process.input)
+  })
+
+  wants_more = readers(now).any(reader => if is_gone {
+    reader.reads_bytes and reader.bytes_written == 0  // A loop may run `dd` for each key.
+  } else {
+    takers.any(was => is_waiting_again(was, reader))
+  })
+
+  if wants_more { return :ready }
+  if is_gone or has_woken(given, now) or not can_bypass_hold(given) { :not_yet } else { :moved_on }
+}
+
+fn is_waiting_again(was: Process, reader: Process) -> Bool {
+  reader.pid == was.pid
+    and reader.outputs == was.outputs
+    and reader.has_non_blocking_output == was.has_non_blocking_output
+}
+
 // Writes alone may be to a log or a socket, and reads alone may be a filter starting up.
 fn has_fed_filter(asked: Family, now: Family, speaker: Process) -> Bool {
   has_written(asked, speaker) and (speaker.outputs + speaker.side_outputs).any(route => {

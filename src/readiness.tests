@@ -137,3 +137,30 @@ test "a process hasn't been woken just because another of its threads is busy" {
   expect not has_woken(family([polling]), family([each(polling, busy)]))
   expect has_woken(family([busy]), family([Process { ..busy, awaited: [], waits: [] }]))
 }
+
+const key_reader = Process { ..polling, reads_bytes: true }
+
+test "the rest of an answer is for the process that read its first key" {
+  wrapper = Process { ..polling, pid: 9 }
+  given = family([wrapper, key_reader])
+  expect judge_rest(given, given) == :ready
+
+  next_step = Process { ..key_reader, pid: 3, ancestors: [1] }
+  now = each(
+    family([wrapper, Process { ..key_reader, awaited: [], waits: [] }, next_step]),
+    family([wrapper, Process { ..key_reader, outputs: [:pipe(7), :ours] }]),
+    family([wrapper, Process { ..key_reader, has_non_blocking_output: true }]),
+    family([wrapper, next_step]),
+  )
+  expect judge_rest(given, now) == :not_yet
+}
+
+test "a loop may start a process for each key" {
+  next_key = Process { ..key_reader, pid: 3, bytes_written: 0 }
+  expect judge_rest(family([key_reader]), family([next_key])) == :ready
+}
+
+test "behind a filter, a script that stops reading after one key has moved on" {
+  asleep = family([Process { ..script, awaited: [] }, tee])
+  expect judge_rest(asking, asleep) == :moved_on
+}

@@ -21,15 +21,15 @@ pub port Scripts {
   note_question(name: Str) within forever -> noted
 
   // Puts the answer and a line ending in the script's input, and keeps the script from printing
-  // until `end_offer`. So it can't show another prompt while the answer is there to be read.
+  // while any of it is there. So it can't show another prompt that would read the answer.
   // Does neither if the script has printed or ended since the last `poll`, or
   // has printed into a filter since its question. If it isn't ready to read, the answer is left
   // for `tend_offer` to put in. Output that's non-blocking is watched, since it can't be held.
   offer(name: Str, answer: Answer) within forever -> offered | moved_on
 
   // `given` means that this call put in the answer or a part of it, which happens at most twice.
-  // `begun` means that the script was given the first key alone, and has read that. An offer is
-  // `over` once the script has read it all, or isn't going to.
+  // `begun` means that the script has read the first key, and that the offer will be over as soon
+  // as it stops reading. An offer is `over` once the script has read it all, or isn't going to.
   tend_offer(name: Str) within forever -> open | given | begun | over
 
   // Takes back the bytes that the script hasn't read, and returns how many they were.
