@@ -1020,3 +1020,47 @@ test "a warning that's colored as under tmux counts" {
   run_pair(output, output, upgrade_prompts + [warning])
   expect are_listed_alone(["| These will be REMOVED:", "> Restart? [y/n]"])
 }
+
+fn contexts_asked() -> List<List<Text>> { entries().filter_map(entry => entry.context) }
+
+test "text that a carriage return didn't overwrite is compared, shown and recorded" {
+  Stdin.after(10s, "show 2\ntail b\n")
+  run_pair(
+    "[    ] backup: 912 files\r[done]\nRestart? [y/n] ",
+    "[    ] backup: 0 files\r[done]\nRestart? [y/n] ",
+  )
+  expect screen().starts_with("""
+
+    [1] a (1 script)
+        | [done] backup: 912 files
+        > Restart? [y/n]
+
+    [2] b (1 script)
+        | [done] backup: 0 files
+        > Restart? [y/n]
+    b
+        | [done] backup: 0 files
+        > Restart? [y/n]
+        | [done] backup: 0 files
+        | Restart? [y/n]
+
+    """)
+
+  expect contexts_asked() == [["[done] backup: 912 files"], ["[done] backup: 0 files"]]
+}
+
+test "lines that differ only in what was erased are grouped" {
+  run_pair(
+    "copying acme\r\u{1b}[Kdone\nRestart? [y/n] ",
+    "copying birch\u{1b}[2K\rdone\nRestart? [y/n] ",
+  )
+  expect screen().contains("[1] a b (2 scripts)\n    | done\n    > Restart? [y/n]\n")
+}
+
+test "a prompt that's printed over a longer line is spotted and answered" {
+  Stdin.after(10s, "1: y\n")
+  output = "Waiting for the database\rRestart? [y/n] " + each("", "\r", "\n", "\r\n")
+  run_pair(output, output)
+  expect screen().contains("[1] a b (2 scripts)\n    > Restart? [y/n]  database\n")
+  expect Machine.answers() == "a=y b=y" and not screen().contains("[2]")
+}

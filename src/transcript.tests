@@ -21,6 +21,12 @@ test "a progress bar leaves only its last state" {
   expect shown("10%\r55%\r100%\r\nReady?") == ["100%", "Ready?"]
 }
 
+test "text is overwritten a column at a time" {
+  expect shown("Backing up\r\u{1b}[13G[fail]\n") == ["Backing up  [fail]"]
+  expect shown("été: 12\rETE\n") == ["ETE: 12"]
+  expect shown("10%\r100%\r\n") == ["100%"]
+}
+
 test "bytes that aren't safe to print are spelled out" {
   expect shown([0xe9, 'a', 0x08]) == [`\xe9a\x08`]
   expect shown([0x01, 0x10]) == [`\x01\x10`]
