@@ -89,3 +89,80 @@ test "any output is safe to print, and reads the same however it's split" (piece
     for char in text.chars { expect char == '\t' or not char.is_unsafe_to_print() }
   }
 }
+
+table Word | text: Str {
+  letter   | "a"
+  accented | "été"
+  wide     | "日本𝄞"
+  spaces   | "  "
+  tab      | "\t"
+  warning  | "DROP"
+  its_half | "OP"
+}
+
+type Column = Int where 0 <= it <= 12
+
+type Stroke =
+  | print(Word)
+  | carriage_return
+  | move(Column)
+  | erase_right
+  | erase_left
+  | erase_line
+  | erase_chars(Column)
+  | color
+
+fn Stroke.code(self) -> Text {
+  match self {
+    :print(word) => word.text
+    :carriage_return => "\r"
+    :move(column) => "\u{1b}[{column}G"
+    :erase_right => "\u{1b}[K"
+    :erase_left => "\u{1b}[1K"
+    :erase_line => "\u{1b}[2K"
+    :erase_chars(count) => "\u{1b}[{count}X"
+    :color => "\u{1b}[1;2m\u{f}"
+  }
+}
+
+// One row of a terminal, with a cell for each column.
+type Row { cells: List<Char> = List.filled(200, ' '), cursor: Int = 0 }
+
+fn Row.apply(edit self, stroke: Stroke) {
+  match stroke {
+    :print(word) => for char in word.text.chars {
+      @cells[@cursor] = char
+      @cursor += 1
+    }
+    :carriage_return => @cursor = 0
+    :move(column) => @cursor = max(column, 1) - 1
+    :erase_right => for at in @cursor..@cells.size { @cells[at] = ' ' }
+    :erase_left => for at in 0..=@cursor { @cells[at] = ' ' }
+    :erase_line => for edit cell in @cells { cell = ' ' }
+    :erase_chars(count) => for at in 0..max(count, 1) { @cells[@cursor + at] = ' ' }
+    :color => {}
+  }
+}
+
+fn text_of(cells: [Char]) -> Text { cells.map(char => "{char}").join("").trim() }
+
+// Each step has a word to print, since most strokes don't.
+test "a line reads as it would on a terminal, and any warning that it ever showed counts" (
+  steps: [(Stroke, Word?); 16],
+) {
+  var transcript = Transcript.new(3, ["DROP"]), row = Row {}, warnings = List<Text>()
+  for (first, word) in steps {
+    for stroke in [first, if word is some(printed) { Stroke.print(printed) } else { :color }] {
+      for byte in stroke.code().bytes { transcript.add([byte]) }
+      row.apply(stroke)
+      line = text_of(row.cells)
+      if line.contains("DROP") { warnings.push(line) }
+      expect transcript.texts().join("\n") == line
+      expect if transcript.warning() is some(kept) {
+        warnings.has(kept)
+      } else {
+        warnings.is_empty()
+      }
+    }
+  }
+}
