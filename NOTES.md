@@ -31,10 +31,11 @@
 - A paused terminal or a locked record may hold up the scripts, despite rule 7. No output is read and no signal is handled while the terminal is paused, or while the record is being written, which takes 2 seconds each time if it's locked. A script runs on until its pipe is full, and one that's being stopped may wait that much longer for its SIGTERM.
 - Answers are recorded in the clear. The record is created readable by its owner alone.
 - A line counts as a prompt once its script has been quiet for 100 ms. New questions are listed when none has come for half a second, or after 3 seconds at most.
-- Standard output and standard error are read as one. Blank lines, colors, the bytes 0x0E and 0x0F that go with them, and text that a carriage return overwrote are left out, and other control characters are shown as `\xNN`.
-- An answer is echoed into its script's context, so scripts that got different answers aren't grouped at a question that follows closely, unless a slot covers the difference.
+- Standard output and standard error are read as one. Blank lines, indentation, colors and text that was overwritten or erased are left out, and other control characters are shown as `\xNN`.
+- An answer is echoed into its script's context, so scripts that got different answers aren't grouped at a question that follows closely, unless a slot covers the difference. It gets a line of its own if it would overwrite any text.
+- In a line that was printed over, a prompt may end where the last text did, or at the line's end. What's left there of a question that was already asked isn't a new one.
 - If several wordings match a prompt, the largest `context_lines` is used.
-- A warning counts even if a carriage return overwrote it, or it's in the part of a long line that was lost. The `!` line is then the text as it stood. In a line of over 64 KB, the parts of a wording with a `*` may count even if they're out of order.
+- A warning counts even if it was overwritten or erased, or it's in the part of a long line that was lost. The `!` line is then the text as it stood. In a line of over 64 KB, the parts of a wording with a `*` may count even if they're out of order.
 - An answer that a script read only the start of ends a warning. A destructive wording in the answer itself isn't one.
 - A line loses its start once it passes 64 KB. A question with such a line is listed alone, and so is one that was queued by hand. Either can share an answer with other numbers, unless it's destructive.
 - A script's name is one word, with no colon or comma. A plan with an unknown field or a repeated name is refused, and so is a wording with a color code, a direction mark or a control character other than a tab. A `*` can stand in for those.

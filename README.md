@@ -68,6 +68,14 @@ A question is destructive, and is listed alone, if a destructive wording is anyw
 
 A script has to print its prompts even though it's on a pipe. Bash's `read -p` doesn't, so use `printf` and then `read`.
 
+## Lines that are redrawn
+A line is compared, shown and recorded as a terminal would leave it. So `[    ] backup: 0 files`, a carriage return and `[done]` make `[done] backup: 0 files`. A prompt that's printed over a longer line is spotted, and is shown with what's left of that line. A warning counts even if it's then overwritten or erased.
+
+- Every character takes one column, even a tab, a backspace, a combining mark or a wide one. A line never wraps.
+- `ESC [ n G` moves to a column, up to 65,536, with spaces for a gap. `ESC [ K`, `1K`, `2K` and `n X` erase. `J` erases as `K` does, in its own line only.
+- Every other code is left out and does nothing, even one that moves left, right or up, restores the cursor, or inserts or deletes. So do the bytes 0x0E and 0x0F, which go with colors under tmux and screen.
+- A line loses its start once it passes 64 KB. Its columns then count from what's left, and its question is listed alone, unless the whole line is erased.
+
 ## What may differ
 Each pattern in the optional `vary` is plain text with one or more slots, and no other braces. Spaces at its ends are dropped.
 

@@ -21,6 +21,8 @@ fn is_wording(text: Str) -> Bool {
 // The wording has to end the line, but may follow a timestamp or an unfinished "Checking...".
 pub fn Prompt.matches(self, line: Str) -> Bool { glob.matches_wildcard("*{@pattern()}", line) }
 
+fn Prompt.matches_any(self, candidates: [Text]) -> Bool { candidates.any(text => @matches(text)) }
+
 // A destructive wording counts anywhere in a line, so "Drop *?" covers "Drop logs? [y/n]" even if
 // it's a broad "[y/n]" that spots that line.
 pub fn Prompt.marks_destructive(self, line: Str) -> Bool {
@@ -38,24 +40,24 @@ fn Prompt.pattern(self) -> Text { @wording.trim().replace("\\", "\\\\").replace(
 data Match { is_destructive: Bool, context_lines: Size }
 
 // If several prompts match, the most careful reading wins, whatever their order.
-fn classify(declared: [Prompt], line: Str) -> Match? {
-  claim (result is not none) == declared.any(prompt => prompt.matches(line))
+fn classify(declared: [Prompt], line: Str, candidates: [Text]) -> Match? {
+  claim (result is not none) == declared.any(prompt => prompt.matches_any(candidates))
   claim if result is some(found) {
     found.is_destructive == declared.any(prompt => prompt.marks_destructive(line))
   }
 
   claim if result is some(found) {
-    declared.all(prompt => if prompt.matches(line) {
+    declared.all(prompt => if prompt.matches_any(candidates) {
       prompt.context_lines <= found.context_lines
     } else {
       true
     })
       and declared.any(
-        prompt => prompt.matches(line) and prompt.context_lines == found.context_lines
+        prompt => prompt.matches_any(candidates) and prompt.context_lines == found.context_lines
       )
   }
 
-  matching = declared.filter(prompt => prompt.matches(line))
+  matching = declared.filter(prompt => prompt.matches_any(candidates))
   widest = try matching.max_by(prompt => prompt.context_lines)
   Match {
     is_destructive: declared.any(prompt => prompt.marks_destructive(line)),
@@ -84,7 +86,8 @@ pub fn spot(declared: [Prompt], lines: [Line], warning: Text?) -> Ask? {
   claim if result is some(ask) and warning is not none { ask.kind is :destructive }
 
   claim (result is not none)
-    == (lines.last() is some(line) and declared.any(prompt => prompt.matches(line.text())))
+    == (lines.last() is some(line)
+      and declared.any(prompt => prompt.matches_any(line.prompt_candidates())))
 
   // The question is the script's last lines, in order.
   claim if result is some(ask) {
@@ -98,19 +101,21 @@ pub fn spot(declared: [Prompt], lines: [Line], warning: Text?) -> Ask? {
   // It names just the prompts that match it.
   claim if result is some(ask) {
     every prompt in declared {
-      ask.prompts.has(prompt.wording) == prompt.matches(ask.wording)
+      ask.prompts.has(prompt.wording)
+        == prompt.matches_any(lines[lines.size - 1].prompt_candidates())
     }
   }
 
   // It has as much context as the most careful matching prompt asks for, if there is that much.
   claim if result is some(ask) {
     (every prompt in declared {
-      if prompt.matches(ask.wording) {
+      if prompt.matches_any(lines[lines.size - 1].prompt_candidates()) {
         ask.context.size >= min(prompt.context_lines, lines.size - 1)
       }
     })
       and declared.any(
-        prompt => prompt.matches(ask.wording) and ask.context.size <= prompt.context_lines
+        prompt => prompt.matches_any(lines[lines.size - 1].prompt_candidates())
+          and ask.context.size <= prompt.context_lines
       )
   }
 
@@ -129,8 +134,9 @@ pub fn spot(declared: [Prompt], lines: [Line], warning: Text?) -> Ask? {
       }
   }
 
-  wording = (try lines.last()).text()
-  found = try classify(declared, wording)
+  last_line = try lines.last()
+  (wording, candidates) = (last_line.text(), last_line.prompt_candidates())
+  found = try classify(declared, wording, candidates)
   context = lines[..lines.size - 1].last_items(found.context_lines)
   shown = lines.last_items(context.size + 1)
   kind: Kind = if found.is_destructive or warning is not none {
@@ -146,7 +152,9 @@ pub fn spot(declared: [Prompt], lines: [Line], warning: Text?) -> Ask? {
     context: context.map(line => line.text()),
     kind,
     warning: warning_above(declared, shown, warning),
-    prompts: declared.filter(prompt => prompt.matches(wording)).map(prompt => Text(prompt.wording)),
+    prompts: declared
+      .filter(prompt => prompt.matches_any(candidates))
+      .map(prompt => Text(prompt.wording)),
   }
 }
 

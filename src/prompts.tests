@@ -16,17 +16,19 @@ test "only a star is special" {
   expect matches(`Use C:\*?`, `Use C:\data?`)
 }
 
+fn classify_line(declared: [Prompt], line: Text) -> Match? { classify(declared, line, [line]) }
+
 test "a line that matches nothing isn't a prompt" {
-  expect classify([Prompt { wording: "Continue?" }], "Copying files") is none
-  expect classify([], "Continue?") is none
+  expect classify_line([Prompt { wording: "Continue?" }], "Copying files") is none
+  expect classify_line([], "Continue?") is none
 }
 
 test "a broad declaration doesn't hide a destructive one, in either order" {
   broad = Prompt { wording: "?", context_lines: 3 }
   drop = Prompt { wording: "Drop *?", destructive: true, context_lines: 0 }
   declared = each([broad, drop], [drop, broad])
-  expect classify(declared, "Drop users?") == Match { is_destructive: true, context_lines: 3 }
-  expect classify(declared, "Continue?") == Match { is_destructive: false, context_lines: 3 }
+  expect classify_line(declared, "Drop users?") == Match { is_destructive: true, context_lines: 3 }
+  expect classify_line(declared, "Continue?") == Match { is_destructive: false, context_lines: 3 }
 }
 
 fn spot_in(output: Str) -> Ask? {
@@ -82,6 +84,30 @@ test "a warning in the context that was answered doesn't explain a later one" {
   }
 }
 
+test "a prompt is spotted over any line, and under a status that's put before it" {
+  under: Text = each("", "é".repeat(40), "x".repeat(65_536), "x".repeat(70_000))
+  back = each("\r", "\r\u{1b}[K", "\u{1b}[2K\r", "\u{1b}[1G\u{1b}[0J", "\u{1b}[5G")
+  expect spot_in(under + back + "Restart? ")?.prompts == ["Restart?"]
+  expect spot_in(under + back + "Drop it? ")?.kind == :destructive
+  expect spot_in("[    ] Restart? \r[wait]")?.wording == "[wait] Restart?"
+}
+
+test "a line that was cut is too long to compare until it's erased" {
+  long = "x".repeat(70_000)
+  expect spot_in("{long}\rdone\nRestart?")?.kind == :too_long
+  expect spot_in("{long}\r\u{1b}[Kdone\nRestart?")?.kind == :ordinary
+}
+
+test "what's left of a question that was printed over isn't a new one" {
+  var printed = Transcript.new(9)
+  printed.add("Step 1 of 2: Restart? ")
+  printed.mark_asked()
+  printed.add("\rSkipping\rSkipped.")
+  expect spot([Prompt { wording: "Restart?" }], printed.lines(), none) is none
+  printed.add("\rRestart? ")
+  expect spot([Prompt { wording: "Restart?" }], printed.lines(), none) is not none
+}
+
 // What terminals' descriptions and `grep` use to begin and end a color.
 table Color      | code: Str {
   red            | "\u{1b}[31m"
@@ -108,7 +134,13 @@ test "colors anywhere in the output change nothing about what's asked" (
   colors: [Color?; 24],
 ) {
   var colored = ""
-  for at, char in output.text.char_list() { colored.add("{char}{colors[at]?.code else ""}") }
+  for at, char in output.text.char_list() {
+    colored.push_char(char)
+
+    // `grep` adds the code that erases to the right, which at the margin erases the whole line.
+    if char != '\r' or colors[at] != :grep { colored.add(colors[at]?.code else "") }
+  }
+
   expect spot_in(colored) == spot_in(output.text)
 }
 

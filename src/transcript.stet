@@ -1,6 +1,7 @@
 // Keeps the last few lines of a script's output, much as a terminal would show them. Blank lines,
 // colors and other escape sequences are left out. It also keeps the latest warning, which is a line
 // with a destructive wording, until the script gets an answer.
+import ./columns
 import ./wordings
 
 // A line this long loses its first half, so that a script can't use up the memory.
@@ -19,6 +20,10 @@ fn is_left_out(byte: u8) -> Bool {
 
 pub type Line {
   bytes: List<u8> = [],
+  // Where the text that was printed last ends. What's beyond it is left over from earlier text.
+  cursor: Size = 0,
+  // The line had already been dealt with when it was printed over.
+  has_stale_end: Bool = false,
   pub readonly is_cut: Bool = false,
   // Something visible has been added to it since the last `mark_seen`.
   is_new: Bool = false,
@@ -30,10 +35,19 @@ pub type Line {
 
 pub fn is_shown_as_is(char: Char) -> Bool { char == '\t' or not char.is_unsafe_to_print() }
 
+pub fn Line.text(self) -> Text { @text_before(@bytes.size) }
+
+// Returns the line up to each place where a prompt could end, since one may be printed over a
+// longer line. What's left of an earlier question isn't a new one.
+pub fn Line.prompt_candidates(self) -> List<Text> {
+  if @cursor == @bytes.size { return [@text()] }
+  if @has_stale_end { [@text_before(@cursor)] } else { [@text_before(@cursor), @text()] }
+}
+
 // Returns text that's safe to print. Other bytes are spelled out, and not replaced by one mark, so
 // that lines which differ only in those bytes still differ.
-pub fn Line.text(self) -> Text {
-  bytes = @bytes.trim()
+fn Line.text_before(self, end: Size) -> Text {
+  bytes = @bytes[..end].trim()
   var text = if @is_cut { "[...]" } else { "" }, at = 0
   while at < bytes.size {
     if bytes.decode_char(at) is some((char, size)) and is_shown_as_is(char) {
@@ -71,11 +85,53 @@ fn Line.drop_first_half(edit self, destructive: [Text]) {
     if wordings.unmatched(wording, text) is some(rest) { @begun.push_unique(rest) }
   }
 
-  @bytes.remove_range(0, @bytes.size / 2)
+  lost_bytes = @cursor / 2
+  @bytes.remove_range(0, lost_bytes)
+  @cursor -= lost_bytes
   @is_cut = true
 }
 
-type Mode = text | escape | control_sequence | control_string
+// Gets ready to print at that column.
+fn Line.seek(edit self, column: Size) {
+  if column == 0 { @begun.clear() }
+  if not @is_new and not @is_blank() { @has_stale_end = true }
+  @cursor = columns.position(@bytes, column)
+  @bytes.grow_to(@cursor, ' ')
+}
+
+// A character's first byte takes the place of the whole character that's at the cursor.
+fn Line.put(edit self, byte: u8) {
+  if @cursor == @bytes.size { @bytes.push(byte) } else { @bytes.insert(@cursor, byte) }
+  @cursor += 1
+  if @cursor < @bytes.size and not columns.is_inside_char(@bytes, @cursor - 1) {
+    @bytes.remove_range(@cursor, @cursor + columns.position(@bytes[@cursor..], 1))
+  }
+}
+
+// Blanks the columns from `first` up to `end`, or to the end of the line.
+fn Line.erase(edit self, first: Size, end: Size?) {
+  if first == 0 and end is none {
+    self = Line {}
+    return
+  }
+
+  cursor_column = columns.width(@bytes[..@cursor])
+  start = min(columns.position(@bytes, first), @bytes.size)
+  if end is some(column) and columns.position(@bytes, column) < @bytes.size {
+    @bytes.replace_range(
+      start,
+      columns.position(@bytes, column),
+      List.filled(column - first, u8(' ')),
+    )
+  } else {
+    @bytes.truncate(start)
+  }
+
+  @cursor = min(columns.position(@bytes, cursor_column), @bytes.size)
+}
+
+// A control sequence has its number so far, or none if it has anything but digits.
+type Mode = text | escape | control_sequence(Size?) | control_string
 
 pub type Transcript {
   kept_lines: Size,
@@ -85,8 +141,8 @@ pub type Transcript {
   finished: Deque<Line> = Deque(),
   current: Line = Line {},
   mode: Mode = :text,
-  // A carriage return has come, so more text would replace the current line.
-  is_at_margin: Bool = false,
+  // The column where more text would go, unless that just follows the last.
+  moved_to: Size? = none,
   // Nothing since `mark_asked` has added text, left the line or erased anything.
   pub readonly is_at_question: Bool = false,
 }
@@ -106,7 +162,7 @@ pub fn Transcript.add(edit self, output: [u8]) {
     } else if @mode is :text {
       @add_text(byte)
     } else {
-      if @mode is :control_sequence and byte is 'J' | 'K' { @is_at_question = false }
+      if @mode is :control_sequence(number) { @obey(byte, number) }
       @mode = @mode.after(byte)
     }
   }
@@ -117,38 +173,73 @@ fn Mode.after(self, byte: u8) -> Mode {
   match self {
     :text => :text
     :escape => match byte {
-      '[' => :control_sequence
+      '[' => :control_sequence(0)
       ']' => :control_string
       ' '..='/' => :escape
       else => :text
     }
-    :control_sequence => if byte is '@'..='~' { :text } else { :control_sequence }
+    // A terminal stops at its last column too.
+    :control_sequence(some(number)) if byte.is_digit() =>
+      :control_sequence(min(number * 10 + Int(byte - '0'), max_line_bytes))
+    :control_sequence(_) => if byte is '@'..='~' { :text } else { :control_sequence(none) }
     :control_string => if byte == bell_byte { :text } else { :control_string }
   }
 }
 
+// Acts on a byte of a control sequence, if it ends one that moves to a column or erases.
+fn Transcript.obey(edit self, byte: u8, parameter: Size?) {
+  if byte is 'J' | 'K' | 'X' { @is_at_question = false }
+  number = parameter else return
+  match (byte, number) {
+    ('G', _) => @moved_to = max(number, 1) - 1
+    // This follows each of `grep`'s colors, and has nothing to erase there.
+    ('J' | 'K', 0) if @moved_to is none and @current.cursor == @current.bytes.size => {}
+    ('J' | 'K', 0) => @erase(@column(), none)
+    ('J' | 'K', 1) => @erase(0, @column() + 1)
+    ('J' | 'K', 2) => @erase(0, none)
+    ('X', _) => @erase(@column(), @column() + max(number, 1))
+    else => {}
+  }
+}
+
+fn Transcript.column(self) -> Size {
+  @moved_to else columns.width(@current.bytes[..@current.cursor])
+}
+
+fn Transcript.erase(edit self, first: Size, end: Size?) {
+  // A warning is kept before it's erased.
+  claim if (old @current).is_warning(@destructive) { @past_warning == old @current }
+
+  @note_warning()
+  @moved_to = @column()
+  @current.erase(first, end)
+}
+
 fn Transcript.add_text(edit self, byte: u8) {
-  // A warning is kept before it's overwritten or cut.
+  // A warning is kept before its line is cut, or printing goes back to overwrite it.
   claim if (old @current).is_warning(@destructive) {
-    @past_warning == old @current or @current.bytes.starts_with(old @current.bytes)
+    @past_warning == old @current
+      or @current.bytes.starts_with(old @current.bytes.first_items(@current.cursor))
+        and @current.bytes.size - @current.cursor <= old (@current.bytes.size - @current.cursor)
   }
 
   if byte == escape_byte {
     @mode = :escape
   } else if byte == '\r' {
-    (@is_at_margin, @is_at_question) = (true, false)
+    (@moved_to, @is_at_question) = (0, false)
   } else if not is_left_out(byte) {
-    if replace(edit @is_at_margin, false) {
+    if @moved_to.take() is some(column) {
       @note_warning()
-      @current = Line {}
+      @current.seek(column)
+      @is_at_question = false
     }
 
-    if @current.bytes.size == max_line_bytes {
+    if @current.cursor >= max_line_bytes {
       @note_warning()
       @current.drop_first_half(@destructive)
     }
 
-    @current.bytes.push(byte)
+    @current.put(byte)
     if not byte.is_space() { (@current.is_new, @is_at_question) = (true, false) }
   }
 }
@@ -158,7 +249,7 @@ fn Transcript.end_line(edit self) {
   claim @past_warning
     == if (old @current).is_warning(@destructive) { some(old @current) } else { old @past_warning }
 
-  (@mode, @is_at_margin, @is_at_question) = (:text, false, false)
+  (@mode, @moved_to, @is_at_question) = (:text, none, false)
   @note_warning()
   line = replace(edit @current, Line {})
   if not line.is_blank() { @finished.push_back(line) }
@@ -194,7 +285,8 @@ fn Transcript.mark_seen(edit self) {
 
 // Adds an answer as a terminal would echo it, which makes it context for the next question.
 pub fn Transcript.echo(edit self, answer: Str) {
-  if @is_at_margin { @end_line() }
+  // It takes a line of its own if it would overwrite anything that the script printed.
+  if @column() < columns.width(@current.bytes.trim_end()) { @end_line() }
   @mode = :text
   @add("{answer}\n")
   for at in 0..@finished.size { @finished[at].is_answered = true }

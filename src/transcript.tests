@@ -27,6 +27,20 @@ test "text is overwritten a column at a time" {
   expect shown("10%\r100%\r\n") == ["100%"]
 }
 
+test "other codes move and erase nothing, and no code makes a huge line" {
+  expect shown("abc\r\u{1b}[" + each("3K", "3J", "?2K", "2C", "A") + "X") == ["Xbc"]
+  expect shown("a\u{1b}[{"9".repeat(40)}Gb") == ["a{" ".repeat(65_534)}b"]
+}
+
+test "an answer's echo overwrites nothing that the script printed" {
+  var transcript = Transcript.new(3)
+  transcript.add("Waiting for db1\rGo? ")
+  transcript.echo("not now")
+  transcript.add("wait\r        \rGo? ")
+  transcript.echo("y")
+  expect transcript.texts() == ["Go? ing for db1", "not now", "Go? y"]
+}
+
 test "bytes that aren't safe to print are spelled out" {
   expect shown([0xe9, 'a', 0x08]) == [`\xe9a\x08`]
   expect shown([0x01, 0x10]) == [`\x01\x10`]
