@@ -13,6 +13,10 @@ import ./stopping { Freezing, Stopping }
 // How much is read from one script in one turn, so that a chatty one can't starve the others.
 const turn_bytes = 65_536
 
+// Each carriage return or escape code may redraw a 64 KB line, so a turn has at most this many.
+const turn_redraws = 256
+const redraw_starts = ascii_set("\r\u{1b}")
+
 // The most that a script can enlarge its pipe to, unless root has raised the system's limit.
 const max_pipe_bytes = 1 << 20
 
@@ -80,7 +84,8 @@ type Link {
   output: Pipe,
   // How much of what's in the output pipe is filler.
   filler_bytes: Size = 0,
-  // The script's output that came out with the filler, and that `poll` has yet to return.
+  // The script's output that came out with the filler or didn't fit in its turn, and that `poll`
+  // has yet to return.
   unreported: List<u8> = [],
   // How its processes stood when it last asked something.
   asked: Family = Family { members: [] },
@@ -231,9 +236,24 @@ fn Link.is_about_to_be_stopped(self) -> Bool {
   @stop_due_at is not none and @stop is not :cleaning_up(_, _)
 }
 
+// Reads until `max_bytes` are unreported, and returns a turn's worth of those.
 fn Link.take_output(edit self, max_bytes: Size) -> List<u8> {
-  replace(edit @unreported, []) + @output.drain(max_bytes)
+  @unreported += @output.drain(max(max_bytes - @unreported.size, 0))
+  later = @unreported.split_off(turn_size(@unreported))
+  replace(edit @unreported, later)
 }
+
+fn turn_size(output: [u8]) -> Size {
+  var size = 0
+  for _ in 0..turn_redraws {
+    at = output[size..].find_in(redraw_starts) else return output.size
+    size += at + 1
+  }
+
+  size
+}
+
+expect turn_size("a\r".repeat(300)) == 512 and turn_size("a\n".repeat(300)) == 600
 
 fn Link.note_exit(edit self, ending: Ending) {
   @exit = Exit { ending, closes_at: Clock.monotonic() + linger_time }
@@ -303,13 +323,16 @@ pub Pipes is Scripts {
       @observer.find_pipes()
     }
 
-    if @links.any((_, link) => link.has_news()) or not @failed_starts.is_empty() { return :ready }
+    if not @failed_starts.is_empty() { return :ready }
     outputs = @links.filter_map((_, link) => {
       if link.offer is none { some(link.output.reader.id()) } else { none }
     })
 
     var due = @links.filter_map((_, link) => link.exit?.closes_at)
     due += @links.filter_map((_, link) => link.stop_due_at)
+
+    // News doesn't skip the wait, since that's how the other scripts' exits are noticed.
+    if @links.any((_, link) => link.has_news()) { due.push(Clock.monotonic()) }
     patience = if due.min() is some(time) { max(time - Clock.monotonic(), 0s) } else { forever }
     _ = tasks.race(
       () => @processes.wait(),
@@ -330,9 +353,16 @@ pub Pipes is Scripts {
     var closed = Set<Text>()
     for name, edit link in @links {
       if link.offer is not none { continue }
-      output = link.take_output(if link.exit is none { turn_bytes } else { max_pipe_bytes })
+      output = link.take_output(match link.exit {
+        none => turn_bytes
+        // What the script left running could otherwise keep it from ever ending.
+        some(exit) if exit.closes_at <= Clock.monotonic() and link.has_news() => 0
+        some(_) => max_pipe_bytes
+      })
+
       if not output.is_empty() { events.push(:output(name, output)) }
       exit = link.exit else continue
+      if link.has_news() { continue }
       if link.stop is :freezing(_) { continue }  // What has been frozen has yet to be let go.
       if exit.closes_at <= Clock.monotonic() or link.is_at_end_of_output() {
         events.push(:ended(name, exit.ending))

@@ -25,6 +25,16 @@ class Crowd(Case):
         answered = {entry["script"] for entry in self.recorded("answered")}
         self.assertEqual(answered, {f"c{n}" for n in range(40) if n != 7})
 
+    def test_a_script_that_keeps_redrawing_a_long_line_holds_up_no_other(self):
+        self.start({
+            "spinner": "yes é | head -n 30000 | tr -d '\\n'; yes | tr '\\n' '\\r'",
+            "counter": "seq 300000; " + RESTART,  # That's 30 turns, or a minute if they're 64 KB each.
+        }, PROMPTS)
+        began = time.monotonic()
+        self.type(self.expect_listing(1, "Restart?") + ": yes")
+        self.expect("^counter finished$")
+        self.assertLess(time.monotonic() - began, 20)
+
     def test_a_hundred_listings_share_an_answer_but_not_with_a_destructive_one(self):
         scripts = {f"c{n}": f"echo note {n}; " + RESTART + f'echo "$a" > c{n}' for n in range(100)}
         scripts["risky"] = "printf 'Drop? '; read -r a; echo \"$a\" > risky"

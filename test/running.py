@@ -58,6 +58,11 @@ class Running(Case):
                 self.assertRegex(self.output, rf"\bs{n} failed .*\n(    \| .*\n)*    \| {count}\n")
                 self.assertEqual(self.read(f"log{n}").split(), [str(i + 1) for i in range(count)])
 
+    def test_output_that_takes_many_turns_is_all_read_before_the_end(self):
+        self.start({"a": "seq 100000 | tr '\\n' '\\r'; exit 3", "b": "yes | tr '\\n' '\\r' &"})
+        self.expect_exit(1)
+        self.assertIn("a failed with exit code 3\n    | 100000\n", self.output)
+
     def test_a_script_that_has_exited_is_neither_answered_nor_stopped(self):
         script = "printf 'Go? '; until [ -e go ]; do sleep 0.01; done; echo $$ > pid; sleep 4 &"
         self.start({"a": script}, [{"wording": "Go?"}])
