@@ -206,11 +206,10 @@ fn Link.tend(edit self, edit offer: Offer, observer: Observer) -> Bool {
   match readiness.judge_rest(given, now) {
     :ready => not @try_to_give(edit offer, now)
     :moved_on => true
-    :not_yet if readiness.has_woken(given, now) => false
     :not_yet => {
       // Its input is empty, so it may print, and that will show that it wanted no more.
-      offer.must_wake = false
       @remove_filler()
+      offer.must_wake = offer.must_wake and readiness.has_woken(given, now)
       @has_output()
     }
   }
