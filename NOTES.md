@@ -26,7 +26,7 @@
 - A script has left its question as soon as it prints anything more, exits or is told to stop. That includes output from a job that it runs in the background. If the output shows nothing, as with a bell or a space, the prompt is asked again as a new question. A script that pauses, ends its prompt's line and only then reads has to be queued by hand.
 - A script that can't be fully seen is still answered, so rule 2 holds only as far as it can be seen. README.md has to list every case in which an answer can land on a later question.
 - A script with a filter or non-blocking output isn't answered if it's never seen waiting, as when it only checks its input between sleeps. Nor is one that has written anything since its question, and prints into a pipe that nobody is seen to read.
-- A script that isn't in the wait that it was in when its question was spotted keeps an answer only if that wakes it.
+- A script that isn't in the wait that it was in when its question was spotted keeps an answer only if that wakes it. One that wasn't seen waiting then is let off, if it has no filter or non-blocking output and another of its processes may be checking the input.
 - If the operator is gone, because the terminal hung up or the input ended, each script runs on to its next declared question, and is stopped there. One at an undeclared prompt waits, so the program stays until it gets SIGTERM.
 - A paused terminal or a locked record may hold up the scripts, despite rule 7. No output is read and no signal is handled while the terminal is paused, or while the record is being written, which takes 2 seconds each time if it's locked. A script runs on until its pipe is full, and one that's being stopped may wait that much longer for its SIGTERM.
 - Answers are recorded in the clear. The record is created readable by its owner alone.

@@ -112,7 +112,7 @@ A filter, as in `upgrade.sh | tee log` or on any other descriptor, takes a scrip
 
 A shell, or anything else that's seen reading a byte at a time, may want just one key. So it gets the first character alone, and the rest only if it then waits for more. A timed read that runs out between the two, which are about a millisecond apart, gets just that character, and a loop around it reads the rest as its line.
 
-A process that polls the network looks just like one that polls its input, so one rule covers both. Unless a script is still in the very wait that it was in when its question was spotted, the answer has to wake it, or it's taken back at once. With a filter or non-blocking output, it always has to. So there a script that only checks its input between sleeps, while it polls something else, can't be answered.
+A process that polls the network looks just like one that polls its input, so one rule covers both. Unless a script is still in the very wait that it was in when its question was spotted, the answer has to wake it, or it's taken back at once. With a filter or non-blocking output, it always has to. The rule has two limits. A script can't be answered if it only checks its input between sleeps, while a poll of something else keeps changing. And a later wait can look the same as the first, as listed below.
 
 Other scripts are read and answered all the while.
 

@@ -25,7 +25,17 @@ pub fn has_woken(given: Family, now: Family) -> Bool {
 // Returns whether an answer that goes in now has to be taken back unless it wakes the script. One
 // that's in another wait than at its question may have given up, and be polling the network.
 pub fn must_wake(asked: Family, now: Family) -> Bool {
-  not readers(now).is_empty() and (can_bypass_hold(now) or waits(now) != waits(asked))
+  if readers(now).is_empty() { return false }
+  may_have_unseen_reader = readers(asked).is_empty() and has_other_work(now)
+  can_bypass_hold(now) or waits(now) != waits(asked) and not may_have_unseen_reader
+}
+
+// Returns whether there's more to the script than its readers and the idle shells above them.
+fn has_other_work(family: Family) -> Bool {
+  accounted_for = readers(family).flat_map(reader => [reader.pid] + reader.ancestors)
+  family.has_hidden or family.members.any(process => {
+    not accounted_for.has(process.pid) or process.is_running and not process.awaited.has(:ours)
+  })
 }
 
 fn waits(family: Family) -> List<(Int, List<Text>)> {

@@ -132,6 +132,12 @@ test "an answer has to wake a script that isn't in the waits that it was in at i
   expect must_wake(each(asked, family([]), family([polling, other])), family([other]))
 }
 
+test "a job that polls doesn't keep the answer from a script that's never seen waiting" {
+  checker = Process { ..polling, pid: 3, awaited: [], waits: [] }
+  expect not must_wake(family([checker]), family([checker, polling]))
+  expect must_wake(family([Process { ..polling, pid: 3 }]), family([checker, polling]))
+}
+
 test "a process hasn't been woken just because another of its threads is busy" {
   busy = Process { ..polling, is_running: true }
   expect not has_woken(family([polling]), family([each(polling, busy)]))
