@@ -31,6 +31,9 @@ const stop_interval = 20ms
 // millisecond. Its next turn comes only after every other script's, and after the record is saved.
 const quick_looks = 4
 
+// On a busy machine, a script can't read its first key until this program gives up the processor.
+const time_for_key = 50us
+
 // The number under which a script holds its own input open. It's above those that scripts use.
 const spare_descriptor = 63
 
@@ -215,13 +218,20 @@ fn Link.tend(edit self, edit offer: Offer, observer: Observer) -> Bool {
   }
 }
 
-// Tends the offer up to that many times, and lets the script go as soon as it's over.
-fn Link.follow(edit self, edit offer: Offer, observer: Observer, times: Size) {
-  for _ in 0..times {
-    if not offer.is_over and @tend(edit offer, observer) {
-      @take_back(edit offer)
-      offer.is_over = true
-    }
+// Tends the offer, and lets the script go as soon as it's over.
+fn Link.advance(edit self, edit offer: Offer, observer: Observer) {
+  if not offer.is_over and @tend(edit offer, observer) {
+    @take_back(edit offer)
+    offer.is_over = true
+  }
+}
+
+// Stays for a moment with a script that has just been given something.
+fn Link.follow(edit self, edit offer: Offer, observer: Observer) {
+  for _ in 0..quick_looks {
+    if not offer.unsent.is_empty() and @has_unread_input() { _ = tasks.sleep(time_for_key) }
+
+    @advance(edit offer, observer)
   }
 }
 
@@ -391,7 +401,7 @@ pub Pipes is Scripts {
 
     var offer = Offer { unsent: concat([answer, "\n"]), last_look: link.asked }
     if not link.try_to_give(edit offer, @observer.look(link.pid)) { return :moved_on }
-    if offer.given is not none { link.follow(edit offer, @observer, quick_looks) }
+    if offer.given is not none { link.follow(edit offer, @observer) }
     link.offer = offer
     :offered
   }
@@ -400,9 +410,9 @@ pub Pipes is Scripts {
     edit link = @links[name]
     var offer = link.offer.take() else panic("{name} has no offer")
     unsent_bytes = offer.unsent.size
-    link.follow(edit offer, @observer, 1)
+    link.advance(edit offer, @observer)
     is_given = offer.unsent.size < unsent_bytes
-    if is_given { link.follow(edit offer, @observer, quick_looks) }
+    if is_given { link.follow(edit offer, @observer) }
     progress: Scripts.tend_offer = if offer.is_over {
       :over
     } else if is_given {

@@ -22,7 +22,10 @@ NEXT_STEPS = {
     "plain": DROP,
     "teed": TEED_DROP,
     "owntee": "exec > >(tee /dev/null); " + DROP,
-    "nonblocking": python("os.set_blocking(1, False); os.write(1, b'Drop 3 tables? [y/n] '); "
+    # As README.md says, it may find the pipe full just after an answer. It mustn't stay so.
+    "nonblocking": python("os.set_blocking(1, False); limit = time.monotonic() + 0.5\n"
+                          "while not select.select([], [1], [], 0)[1] and time.monotonic() < limit: 0\n"
+                          "os.write(1, b'Drop 3 tables? [y/n] ')\n"
                           "print(input(), file=open(me + '.b', 'w'))"),
 }
 
