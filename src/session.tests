@@ -1064,3 +1064,13 @@ test "a prompt that's printed over a longer line is spotted and answered" {
   expect screen().contains("[1] a b (2 scripts)\n    > Restart? [y/n]  database\n")
   expect Machine.answers() == "a=y b=y" and not screen().contains("[2]")
 }
+
+test "a prompt that ends its line has all of a long context" {
+  context_lines = each(20, 40)
+  rest = "{libs(context_lines - 1)}Restart? [y/n]\n"
+  declared = [Prompt { wording: "Restart? [y/n]", context_lines }]
+  run_pair("Backup: ok\n{rest}", "Backup: FAILED\n{rest}", declared)
+  expect screen().contains("[1] a (1 script)\n    | Backup: ok\n    | lib1\n")
+  expect screen().contains("[2] b (1 script)\n    | Backup: FAILED\n    | lib1\n")
+  expect contexts_asked().map(context => context.size) == [context_lines, context_lines]
+}
