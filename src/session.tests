@@ -1074,3 +1074,15 @@ test "a prompt that ends its line has all of a long context" {
   expect screen().contains("[2] b (1 script)\n    | Backup: FAILED\n    | lib1\n")
   expect contexts_asked().map(context => context.size) == [context_lines, context_lines]
 }
+
+test "scripts are listed apart just if they differ in the lines that the plan asks for" {
+  context_lines = each(0, 1, 2, 19, 20, 21, 60)
+  distance = max(context_lines + each(-2, -1, 0), 0)
+  rest = "{libs(distance)}Restart?" + each("", " \r", "\n", "\r\n\n  ", "\n...\r\u{1b}[K")
+  run_pair("one\n{rest}", "two\n{rest}", [Prompt { wording: "Restart?", context_lines }])
+  expect listed(1).0.size == if distance < context_lines { 1 } else { 2 }
+  for at, first in ["one", "two"] {
+    printed = "{first}\n{libs(distance)}"
+    expect contexts_asked()[at].join("\n") == printed.lines().last_items(context_lines).join("\n")
+  }
+}
