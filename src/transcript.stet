@@ -134,6 +134,7 @@ fn Line.erase(edit self, first: Size, end: Size?) {
 type Mode = text | escape | control_sequence(Size?) | control_string
 
 pub type Transcript {
+  // How many lines are kept before the last one, whether or not that has ended.
   kept_lines: Size,
   destructive: List<Text>,
   // The latest warning since the last answer, other than what's still in the current line.
@@ -253,7 +254,7 @@ fn Transcript.end_line(edit self) {
   @note_warning()
   line = replace(edit @current, Line {})
   if not line.is_blank() { @finished.push_back(line) }
-  if @finished.size > @kept_lines { _ = @finished.pop_front() }
+  if @finished.size > @kept_lines + 1 { _ = @finished.pop_front() }
 }
 
 // This has to come before any text leaves the current line.
@@ -298,5 +299,6 @@ pub fn Transcript.echo(edit self, answer: Str) {
 pub fn Transcript.lines(self) -> List<Line> {
   var lines = @finished.map(line => line)
   if not @current.is_blank() { lines.push(@current) }
+  if lines.size > @kept_lines + 1 { lines.remove(0) }
   lines
 }

@@ -8,7 +8,7 @@ fn shown(output: [u8]) -> List<Text> {
 
 test "the last line needs no line ending" {
   expect shown("one\n\n  \ntwo\r\nReady? ") == ["one", "two", "Ready?"]
-  expect shown("1\n2\n3\n4\n5") == ["2", "3", "4", "5"]
+  expect shown("1\n2\n3\n4\n5" + each("", "\n")) == ["2", "3", "4", "5"]
 }
 
 test "colors, titles and bells are left out" {
