@@ -1,15 +1,15 @@
 # Notes
 
 ## Open questions about the spec
-- **May a destructive question share an answer with other listings?** The ticket for `1 2: y` makes no exception for one, but SPEC.md and rule 3 say that it's answered individually. Here they win: a line that would reach a destructive question and any other is refused, and nothing is sent.
-- **May a question that's too long, or was queued by hand?** Here it may, since it's still listed alone and I have to name its number. But a prompt that I never declared may be destructive without being marked.
+- **Should a script that can't be seen to want one key get the first key alone too?** That's a program other than a shell that polls before it reads, or a script that's never seen waiting. Here it gets the whole line, since many such programs read just once and would lose the rest. So one that reads a single byte can still pass its Enter on, as README.md lists.
+- **Should a shell's timed read get the first key alone?** Here it does, since `read -t 1` can't be told from `read -t 1 -n1`. But if it runs out just after that key, a loop around it reads `o` for `no`, and the record says `no`.
 
 ## Rules that must always hold
 1. My answer goes only to scripts that I was shown under one of its numbers, and never to one that I left out.
 2. A script that has moved on doesn't get my answer, and an answer, Enter included, never lands on a later question, except in the cases that README.md lists.
 3. A destructive prompt is never answered for more than one script at a time. Nor is a question that follows a destructive warning, with no answer in between.
 4. No question gets two answers.
-5. Scripts are shown together only if they ask the same thing after the same lines, apart from the slots of my patterns.
+5. Scripts are shown together only if they ask the same thing and all of their context is the same, apart from the slots of my patterns.
 6. No script gets an answer that isn't in the record.
 7. A script that's waiting, chatty, broken or being stopped doesn't hold up the others.
 8. A script that I stop gets its grace to clean up, whether or not it logs through `tee`.
@@ -18,6 +18,7 @@
 11. Wherever a listing's scripts differ, the listing marks it. What it shows as plain text, every one of them printed.
 12. The record has what each script really printed.
 13. If I mistype a number or a name, so that it isn't one that I was shown, no script gets that answer.
+14. Colors never change whether a prompt is spotted, or is destructive.
 
 ## Other rules that a user would notice
 - For a pattern's slots, a letter is one of any alphabet, and a digit is 0 to 9. A combining mark is neither. Patterns read a line as it's shown, so `\xNN` is four characters to them.
@@ -37,7 +38,6 @@
 - If several wordings match a prompt, the largest `context_lines` is used.
 - A warning counts even if it was overwritten or erased, or it's in the part of a long line that was lost. The `!` line is then the text as it stood. In a line of over 64 KB, the parts of a wording with a `*` may count even if they're out of order.
 - An answer that a script read only the start of ends a warning. A destructive wording in the answer itself isn't one.
-- A line loses its start once it passes 64 KB. A question with such a line is listed alone, and so is one that was queued by hand. Either can share an answer with other numbers, unless it's destructive.
 - A script's name is one word, with no colon or comma. A plan with an unknown field or a repeated name is refused, and so is a wording with a color code, a direction mark or a control character other than a tab. A `*` can stand in for those.
 - An answer is what follows the colon and one space. It has at most 4,095 bytes and no control characters, and counts only once its line has ended. At a terminal the whole line has to be under 4,095 bytes, since a longer one is cut without a sign.
 - An answer with any number that hasn't been shown yet is refused. A listing counts as shown once its printing has begun, even if the terminal is paused.

@@ -39,7 +39,7 @@ A number always means the scripts and lines that were printed with it. If anothe
 | `queue NAME` | make a question of a prompt that wasn't declared |
 | `stop NAME`, `quit` | stop one script, or all. See "Stopping a script" |
 
-Numbers are separated by spaces or commas, in any order, and there are no ranges. Nothing is sent to anyone if a number hasn't been shown, if a name is in none of the listings, or if the answer would reach a destructive question along with any other.
+Numbers are separated by spaces or commas, in any order, and there are no ranges. Nothing is sent to anyone if a number hasn't been shown, if a name is in none of the listings, or if the answer would reach a destructive question along with any other. A question that's too long or queued by hand may share an answer, unless it's destructive. A slip that is itself a shown number isn't caught, such as `1 2: y` for `12: y`, or `1 02:30` for `1: 02:30`.
 
 It exits with 0 if every script did, 1 if one didn't, 2 if it couldn't begin, and 3 if the record is incomplete.
 
@@ -127,10 +127,29 @@ An answer can still land on a later question in these cases:
 
 A script that makes its output non-blocking just as it reads its answer may still find the pipe full.
 
+## What to watch out for
+- **Stopping a script can act as its default answer.** Under Dash, a TERM trap with no `exit` only interrupts its `read`, and it carries on. End the trap with `exit`.
+- **A filter such as `sed` can hold back the context and the warning,** while a prompt on standard error gets past it. Scripts that differ are then grouped. Use `2>&1 | tee log`, and filter the log later.
+- **`| tee log` can hide a prompt that's on standard error,** since the line before it may arrive second. Use `2>&1 | tee log`, or `queue NAME`.
+- **An answer that a script rejects still ends its warning,** so the question can be grouped when it's asked again. Declare the prompt itself destructive.
+- **`1: y except birch` sends `y except birch` to everyone.** Exceptions go before the colon.
+- A prompt that you never declared isn't marked, however destructive it is. Answer one that you queued by hand on its own.
+- Once your input has ended, a script is stopped at any declared prompt, even one that `yes |` has answered. Use the step's own option not to ask, or stay connected under tmux.
+- A service that a script starts dies if it writes to the script's output more than 3 seconds after the script exits. During those seconds, `stop` says `Stopping` but leaves it running. Send its output to a file, and stop it yourself.
+- A prompt that echoes each key, as with `*` for a password, gets only the first. Use `read -s`.
+- A script may not be answerable while the next stage of its pipeline is busy. Answer again once that has caught up.
+- A line from a background job takes its script out of the queue. Use `queue NAME`, or send the job's output to a file.
+- If two jobs of one script are both asking, either may read the answer. Run them as separate scripts.
+- Lines that differ only in color or indentation are grouped, such as a diff's `- db` and ` - db`.
+- A prompt that keeps being redrawn gets a new number each time, so have it printed once. One that's followed by its default and a backspace isn't spotted, unless its wording ends in `*`.
+- The record leaves out the `!` line. To have the warning there, raise `context_lines`.
+- Two runs at once can't be told apart in one record. Give each its own `--record`.
+- Ctrl-\ kills every script with no cleanup and no `ended` entry, so use `quit`. Under `answer-once plan.json | tee log`, one Ctrl-C ends the `tee`, and each script is then stopped at its question. Use `tee -i`.
+
 ## What's proved, and what's tested
 The numbers are those of the rules in NOTES.md.
 
-The proofs start from a script's lines, once colors, indentation and overwritten text have been taken out. Turning output into those lines, and matching a wording against them, are only tested. A slip there can hide a prompt, a warning or a difference between scripts, and REVIEWS.md has two such bugs. Reading what you type, printing to the screen, and reading /proc are only tested too.
+The proofs start from a script's lines, once colors, indentation and overwritten text have been taken out. Turning output into those lines, and matching a wording against them, are only tested. A slip there can hide a prompt, a warning or a difference between scripts. Reading what you type, printing to the screen, and reading /proc are only tested too.
 
 Proved:
 - An answer is for exactly the scripts that are in one of its listings, weren't left out, and still have that question in the queue. It's offered to no other, and at most once for each question, even if the listings overlap. A number that has no listing, or a name that's in none of them, refuses the whole answer. That the answer then reaches those scripts is only tested. (1, 13)
@@ -140,13 +159,14 @@ Proved:
   - One that's seen waiting for input, and prints into no filter, is always ready.
   - One that isn't seen waiting is ready only if it wasn't seen waiting at its question either. It must also have no filter or non-blocking output, unless one of its processes is hidden.
   - It's never ready if, since the question, a waiting process has written something and its filter has read something. The same check of the shells above that process, and waiting for a filter to catch up, are only tested.
+- A script is judged to want the rest of an answer only if a process is waiting that either was when it got the start, with its output going to the same place, or has written nothing. Giving the first key alone, acting on that judgment, and the rule that an answer has to wake a script are only tested. (2)
 - An answer that has been offered to a script is never forgotten: each check on it either ends the offer or keeps it for the next. Checking in time, and taking back what wasn't read, are only tested. (2)
 - A question at a declared prompt is marked destructive if such a wording is found in its line. So is any question that comes with a warning. It's then listed alone, and an answer that would reach it along with any other question is refused. (3)
-- A warning that has been found is kept, even if its line is overwritten or cut. Only an answer that the script read ends it. Telling whether it was read, passing the warning on to the script's question, and the `!` line are only tested. (3)
+- A warning that's in a line is kept when the line is ended, erased or cut, or printing goes back in it. Only an answer that the script read ends it. Telling whether it was read, passing the warning on to the script's question, and the `!` line are only tested. (3)
 - No question in the queue is given a second answer. That an answered prompt isn't queued again as a new question, and that one whose answer wasn't read is, are only tested. (4)
 - Questions that are listed together match the same declared prompts, and have the same wording and context outside their slots. Each slot is of a kind that one of the patterns has, so with no patterns their lines are the same. A `{name}` holds just that script's name, and a `{number}` only digits. Where a pattern fits, which one is taken, and what a `{word}` holds are only tested. (5)
 - `list` leaves out no waiting question, and splits no group of matching ones. The same goes for new questions when they're listed. (5)
-- When a script's lines are looked at, it's found to be asking just if a declared wording matches the last one. The context is the lines before that, as many as the plan asks for. Keeping enough lines, and choosing when to look, are only tested. (5)
+- When a script's lines are looked at, it's found to be asking just if a declared wording matches the last one, up to a place where a prompt could end. Finding those places in a redrawn line is only tested. The context is the lines before that, as many as the plan asks for. Keeping enough lines, and choosing when to look, are only tested. (5)
 - A listing has each of its scripts' own lines, except where a mark in braces stands for a part of one. A question that's listed alone has no marks. What a mark says, and that there's none where the scripts agree, are only tested. (11)
 - No answer is offered until the record has been written, with a `sending` entry for each recipient that has its name, its question and that answer. Entries that a write fails to save are kept. That the write reaches the disk, and the JSON reads back, are only tested. (6)
 - Each entry that's made for a question has that question's own wording, and an `asked` entry has its own context. (12)
@@ -157,6 +177,8 @@ Proved:
 Only tested, with fake scripts in simulated time and with real ones:
 - Parsing commands, that the screen says the right things, and the record's other entries.
 - Holding a script's output and taking an answer back, also behind filters, under wrappers that poll and with non-blocking output. Hidden processes are tested only with made-up looks.
+- That nothing reaches the next prompt after ten ways of reading one key and eleven of giving up, with four kinds of next step, and that scripts which really wait get all of their answer. (2)
+- That colors change no question, that a redrawn line matches a model of a terminal, and that just the lines that the plan asks for are compared. (3, 5, 14)
 - That scripts carry on beside waiting, flooding and failing ones, and ones that misuse their pipes. In simulated time, ten answers that nobody reads delay neither other scripts' output nor an eleventh answer by more than 20 ms, apart from writing the record. (7)
 - That a script is read and answered while others are slow to pause, and that those get no answer before their SIGTERM. (2, 7)
 - That a cleanup finishes behind `tee`, under six ways of starting the script, four of logging and four kinds of trap, and that orphans are killed and other scripts left alone. Only Dash has been tried as `/bin/sh`. (8, 9, 10)
