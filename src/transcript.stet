@@ -101,6 +101,10 @@ fn Line.seek(edit self, column: Size) {
 
 // A character's first byte takes the place of the whole character that's at the cursor.
 fn Line.put(edit self, byte: u8) {
+  // Only what's left over beyond the cursor is ever lost.
+  claim @bytes.starts_with(old @bytes.first_items(@cursor))
+  claim @bytes.size - @cursor <= old (@bytes.size - @cursor)
+
   if @cursor == @bytes.size { @bytes.push(byte) } else { @bytes.insert(@cursor, byte) }
   @cursor += 1
   if @cursor < @bytes.size and not columns.is_inside_char(@bytes, @cursor - 1) {
@@ -229,17 +233,13 @@ fn Transcript.add_text(edit self, byte: u8) {
   } else if byte == '\r' {
     (@moved_to, @is_at_question) = (0, false)
   } else if not is_left_out(byte) {
+    if @moved_to is not none or @current.cursor >= max_line_bytes { @note_warning() }
     if @moved_to.take() is some(column) {
-      @note_warning()
       @current.seek(column)
       @is_at_question = false
     }
 
-    if @current.cursor >= max_line_bytes {
-      @note_warning()
-      @current.drop_first_half(@destructive)
-    }
-
+    if @current.cursor >= max_line_bytes { @current.drop_first_half(@destructive) }
     @current.put(byte)
     if not byte.is_space() { (@current.is_new, @is_at_question) = (true, false) }
   }
