@@ -177,7 +177,7 @@ Proved:
 Only tested, with fake scripts in simulated time and with real ones:
 - Parsing commands, that the screen says the right things, and the record's other entries.
 - Holding a script's output and taking an answer back, also behind filters, under wrappers that poll and with non-blocking output. Hidden processes are tested only with made-up looks.
-- That nothing reaches the next prompt after ten ways of reading one key and eleven of giving up, with four kinds of next step, and that scripts which really wait get all of their answer. (2)
+- That nothing reaches the next prompt after twelve ways of reading one key and eleven of giving up, with four kinds of next step, and that scripts which really wait get all of their answer. (2)
 - That colors change no question, that a redrawn line matches a model of a terminal, and that just the lines that the plan asks for are compared. (3, 5, 14)
 - That scripts carry on beside waiting, flooding and failing ones, and ones that misuse their pipes. In simulated time, ten answers that nobody reads delay neither other scripts' output nor an eleventh answer by more than 20 ms, apart from writing the record. (7)
 - That a script is read and answered while others are slow to pause, and that those get no answer before their SIGTERM. (2, 7)

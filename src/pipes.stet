@@ -197,8 +197,13 @@ fn Link.tend(edit self, edit offer: Offer, observer: Observer) -> Bool {
       return not readiness.has_woken(given, observer.look(@pid)) and @has_unread_input()
     }
 
+    // One that still seems to wait for the rest, though it's there, is polling something else.
+    if offer.has_read_first_key {
+      return readiness.judge_rest(given, observer.look(@pid)) is :ready and @has_unread_input()
+    }
+
     // A poll doesn't show how much will be read, so what's left after a first read comes out again.
-    if offer.has_read_first_key or readiness.readers(given).is_empty() { return false }
+    if readiness.readers(given).is_empty() { return false }
     if not readiness.has_begun(given, observer.look(@pid)) { return false }
     @take_back(edit offer)
   }

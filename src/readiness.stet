@@ -170,6 +170,7 @@ pub fn judge_rest(given: Family, now: Family) -> Verdict {
 
 fn is_waiting_again(was: Process, reader: Process) -> Bool {
   reader.pid == was.pid
+    and (reader.reads_bytes or not was.reads_bytes)
     and reader.outputs == was.outputs
     and reader.has_non_blocking_output == was.has_non_blocking_output
 }

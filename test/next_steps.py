@@ -80,6 +80,8 @@ ONE_KEY = {
     "timed": RESTART + "read -t 99 -n1 a",
     "pausing": RESTART + "read -n1 a; sleep 0.3",
     "networked": RESTART + "read -n1 a; " + python("select.poll().poll(300)"),
+    "shellpolls": RESTART + "read -n1 a; read -t 0.5 -u 7",
+    "pythonpolls": python(PYTHON_RESTART + "os.read(0, 1); select.poll().poll(500)"),
     "dd": RESTART + "a=$(dd bs=1 count=1 status=none)",
     "head": RESTART + "head -c1 > /dev/null",
     "python": python(PYTHON_RESTART + "os.read(0, 1)"),
