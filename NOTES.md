@@ -44,7 +44,7 @@
 - A number that's typed twice counts once, and so does a question that's under several of the numbers. A script that's under them with an old question and a new one is reported for both: as answered, and as no longer on that question.
 - A destructive question refuses an answer only if it would get it along with another. One that's left out, or is no longer waiting, doesn't count. A wrong number is reported before a wrong name, and both before that.
 - A script that has printed into a filter since its question has moved on, even if the filter shows nothing. It can then be queued by hand.
-- If a script reads only the start of an answer, the rest is taken back, and the record has the part that it read. After a first key, the rest is given only when the same process waits again, or, if that has ended, a new one that reads a key and has printed nothing. It has a second for that, or 10 behind a filter so long as it doesn't stop reading.
+- If a script reads only the start of an answer, the rest is taken back, and the record has the part that it read. After a first key, the rest is given only when the same process waits again for a key, or, if that has ended, a new one that reads a key and has printed nothing. It has a second for that, or 10 behind a filter so long as it doesn't stop reading.
 - Answers are reported in the order they were typed. A script that's being answered can't be queued, and is stopped only once it has read the answer or that has been taken back.
 - If the record can't be written, no answer is sent, and its questions are listed again. The missing entries are saved with the next ones, after 4,096 spaces unless the file was only locked. The record can't be the plan's own file. Later runs add to the same file, and number their questions from 1 again.
 - One Ctrl-C only drops the half-typed line. At a terminal, so does a Ctrl-D, though after some text it takes two. Two Ctrl-Cs within 3 seconds, or SIGTERM, act as `quit`.

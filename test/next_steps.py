@@ -24,7 +24,8 @@ NEXT_STEPS = {
     "owntee": "exec > >(tee /dev/null); " + DROP,
     # As README.md says, it may find the pipe full just after an answer. It mustn't stay so.
     "nonblocking": python("os.set_blocking(1, False); limit = time.monotonic() + 0.5\n"
-                          "while not select.select([], [1], [], 0)[1] and time.monotonic() < limit: 0\n"
+                          "while time.monotonic() < limit:\n"
+                          "  if select.select([], [1], [], 0)[1]: break\n"
                           "os.write(1, b'Drop 3 tables? [y/n] ')\n"
                           "print(input(), file=open(me + '.b', 'w'))"),
 }
@@ -45,7 +46,8 @@ GIVING_UP = {
     **{kind: TIMED_READ + python(ON_NETWORK + poll) for kind, poll in POLLS.items()},
     **{f"{kind}twice": python(f"{PYTHON_RESTART}fds, t = [0], 3; {poll}; {ON_NETWORK}{poll}")
        for kind, poll in POLLS.items()},
-    "restless": TIMED_READ + python(ON_NETWORK + "while not select.select(fds, [], [], 5e-4)[0]: 0"),
+    "restless": TIMED_READ
+                + python(ON_NETWORK + "while not select.select(fds, [], [], 5e-4)[0]: pass"),
     "busy": TIMED_READ + python("def spin():\n  while True: pass\n"
                                 "threading.Thread(target=spin, daemon=True).start()\n"
                                 + ON_NETWORK + POLLS["poll"]),
