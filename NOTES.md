@@ -1,8 +1,7 @@
 # Notes
 
 ## Open questions about the spec
-- **Should a script that can't be seen to want one key get the first key alone too?** That's a program other than a shell that polls before it reads, or a script that's never seen waiting. Here it gets the whole line, since many such programs read just once and would lose the rest. So one that reads a single byte can still pass its Enter on, as README.md lists.
-- **Should a shell's timed read get the first key alone?** Here it does, since `read -t 1` can't be told from `read -t 1 -n1`. But if it runs out just after that key, a loop around it reads `o` for `no`, and the record says `no`.
+There are none.
 
 ## Rules that must always hold
 1. My answer goes only to scripts that I was shown under one of its numbers, and never to one that I left out.

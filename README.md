@@ -110,7 +110,7 @@ A script may give up on a prompt without a word, and its next prompt would then 
 
 A filter, as in `upgrade.sh | tee log` or on any other descriptor, takes a script's output even then. And output that's non-blocking isn't held, since its writes would fail. So the script's processes are also looked at, in /proc. In both cases the answer goes in only when one of them is seen waiting for input, and none that's waiting has printed anything since the question, even into the filter. Any other script that was seen waiting at its question has to be seen waiting again.
 
-A shell, or anything else that's seen reading a byte at a time, may want just one key. So it gets the first character alone, and the rest only if it then waits for more. A timed read that runs out between the two, which are about a millisecond apart, gets just that character, and a loop around it reads the rest as its line.
+A shell, or anything else that's seen reading a byte at a time, may want just one key. So it gets the first character alone, and the rest only if it then waits for more. That includes a shell's timed read, since `read -t 1` can't be told from `read -t 1 -n1`. A script that can't be seen to want one key gets the whole line, since many programs read just once and would lose the rest.
 
 A process that polls the network looks just like one that polls its input, so one rule covers both. Unless a script is still in the very wait that it was in when its question was spotted, the answer has to wake it, or it's taken back at once. With a filter or non-blocking output, it always has to. The rule has two limits. A script can't be answered if it only checks its input between sleeps, while a poll of something else keeps changing. And a later wait can look the same as the first, as listed below.
 
@@ -133,6 +133,7 @@ A script that makes its output non-blocking just as it reads its answer may stil
 - **`| tee log` can hide a prompt that's on standard error,** since the line before it may arrive second. Use `2>&1 | tee log`, or `queue NAME`.
 - **An answer that a script rejects still ends its warning,** so the question can be grouped when it's asked again. Declare the prompt itself destructive.
 - **`1: y except birch` sends `y except birch` to everyone.** Exceptions go before the colon.
+- **A loop around `read -t` can lose its answer.** If the read runs out during an answer, the loop may read only the answer's end or an empty line, or keep waiting with no question listed, while the record says that it was answered. With `read -t 1`, 3 of 2,000 scripts read an empty line for `n`. One read with a long timeout avoids the loop.
 - A prompt that you never declared isn't marked, however destructive it is. Answer one that you queued by hand on its own.
 - Once your input has ended, a script is stopped at any declared prompt, even one that `yes |` has answered. Use the step's own option not to ask, or stay connected under tmux.
 - A service that a script starts dies if it writes to the script's output more than 3 seconds after the script exits. During those seconds, `stop` says `Stopping` but leaves it running. Send its output to a file, and stop it yourself.
