@@ -1086,3 +1086,52 @@ test "scripts are listed apart just if they differ in the lines that the plan as
     expect contexts_asked()[at].join("\n") == printed.lines().last_items(context_lines).join("\n")
   }
 }
+
+test "an answer that leaves out every script sends nothing" {
+  for at, line in ["1 except acme birch: y", "1: y", "1 except acme birch: y"] {
+    Stdin.after(5s * (at + 1), "{line}\n")
+  }
+
+  steps = asks("Restart?") + [Step.sleep(1m)]
+  run_varying([], [("acme", steps), ("birch", steps)])
+  expect screen().contains("""
+        > Restart? [y/n]
+    Still waiting: acme birch
+    Answered "y": acme birch
+    Nothing was sent: that leaves out every script.
+
+    """)
+
+  expect Machine.answers() == "acme=y birch=y"
+}
+
+test "an exception after the colon is a part of the answer" {
+  Stdin.after(10s, "1: y except birch\n")
+  run_varying([], [("acme", asks("Restart?")), ("birch", asks("Restart?"))])
+  expect screen().contains("\nAnswered \"y except birch\": acme birch\n")
+  expect Machine.answers() == "acme=y except birch birch=y except birch"
+}
+
+test "questions that are too long to compare are listed alone, but can share an answer" {
+  Stdin.after(10s, "1 2: y\n")
+  steps = asks("{"x".repeat(70_000)}\nRestart?")
+  run_varying([], [("acme", steps), ("birch", steps)])
+  for heading in ["[1] acme", "[2] birch"] {
+    expect screen().contains("{heading} (too long to compare)\n    | [...]x")
+  }
+
+  expect Machine.answers() == "acme=y birch=y"
+}
+
+const default_under_cursor: List<Step> = [:print("Go? [y/n] n\u{8}"), :read(1m)]
+
+test "a prompt that's followed by its default and a backspace isn't spotted" {
+  Stdin.after(10s, "list\n")
+  _ = run_scripts([("acme", default_under_cursor)], [Prompt { wording: "Go? [y/n]" }])
+  expect screen().starts_with("No questions are waiting.") and not screen().contains("[1]")
+}
+
+test "a wording that ends in a star spots a prompt that's followed by its default" {
+  _ = run_scripts([("acme", default_under_cursor)], [Prompt { wording: "Go? [y/n]*" }])
+  expect screen().starts_with("\n[1] acme (1 script)\n    > Go? [y/n] n\\x08\n")
+}

@@ -87,6 +87,14 @@ class Answering(Case):
         self.expect_exit(0)
         self.assertEqual(self.read("x"), "yes\n")
 
+    def test_a_script_that_has_printed_nothing_can_be_queued_and_answered(self):
+        self.start({"acme": 'read -r a; echo "$a" > got'}, PROMPTS)
+        self.type("queue acme")
+        self.expect(r"^\[1\] acme \(not a declared prompt\)\n    > \(it has printed nothing\)\n")
+        self.type("1: go")
+        self.expect_exit(0)
+        self.assertEqual(self.read("got"), "go\n")
+
     def test_a_paused_script_is_listed_again(self):
         self.start({"x": "echo $$ > pid; printf 'Restart? '; kill -STOP $$; read -r a"}, PROMPTS)
         self.type(self.expect_listing(1, "Restart?") + ": yes")

@@ -1,6 +1,7 @@
 #!/usr/bin/env python3
 """What real scripts see when they're stopped, or when the operator or this program goes away."""
 import os
+import subprocess
 import time
 import unittest
 
@@ -31,6 +32,29 @@ class Stopping(Case):
         self.expect("^a was stopped$")
         self.expect_exit(1)
         self.assertFalse(is_running(self.read("pid")) or os.path.exists("dropped"))
+
+    def test_a_script_is_said_to_be_stopping_until_its_grace_is_over(self):
+        self.start({"acme": "trap '' TERM; : > trapped; sleep 30"}, options=["--grace", "3s"])
+        self.until(lambda: os.path.exists("trapped"))
+        began = time.monotonic()
+        self.type("stop acme")
+        self.expect("^Stopping acme$")
+        for command in ["stop acme", "scripts"]:
+            self.type(command)
+            self.expect("^acme is stopping$")
+        self.expect("^acme was stopped$")
+        self.assertTrue(3 <= time.monotonic() - began < 20)
+        self.expect_exit(1)
+        self.assertTrue(self.output.endswith("\n0 of 1 script finished. These didn't: acme\n"))
+
+    def test_the_grace_can_be_at_most_a_minute(self):
+        self.start({"acme": ": > ran"}, options=["--grace", "61s"], stderr=subprocess.PIPE)
+        self.assertIn(b"--grace must be 0s to 1m", self.process.stderr.read())
+        self.assertEqual((self.process.wait(60), os.path.exists("ran")), (2, False))
+
+        self.start({"acme": ": > ran"}, options=["--grace", "1m"])
+        self.expect_exit(0)
+        self.assertTrue(os.path.exists("ran"))
 
     def check_upgrade_was_rolled_back(self):
         self.expect(r"^a was stopped\n(    \| .*\n)*    \| rolling back\n    \| lifting maintenance\n")
