@@ -8,9 +8,9 @@ import net
 import sockets
 import unix
 import ./delivery
-import ./pipes { Pipes }
 import ./plan
 import ./record { Record }
+import ./runner { Runner }
 import ./scripts { Scripts }
 import ./session
 import ./stopping
@@ -25,7 +25,7 @@ claim never uses transcript.Transcript.echo except [session.Session.settle]
 
 // Nothing is written to a script's pipes except once it has been judged ready. `Children` isn't
 // given those pipes.
-claim never uses net.Net.write_some except [pipes.Link.try_to_give, children.Children.wait]
+claim never uses net.Net.write_some except [runner.Link.try_to_give, children.Children.wait]
 
 // No process is signaled by its pid except here, where a `tee` is spared.
 claim never uses unix.ProcessControl except [stopping.send]
@@ -59,7 +59,9 @@ fn main() -> u8 {
   }
 
   outcome = sockets.receive_signals([:int, :term, :hup], signals => {
-    with Scripts = Pipes.new(options.grace) { session.run(work, Record.open(record_path), signals) }
+    with Scripts = Runner.new(options.grace) {
+      session.run(work, Record.open(record_path), signals)
+    }
   }) catch e {
     return io.report(2, "answer-once: {e}")
   }

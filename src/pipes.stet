@@ -1,58 +1,23 @@
-// Runs each script as a child process, with one pipe for its input and one for all of its output.
-import children { Children }
-import exec
+// A script's two pipes: one for its input, and one for all of its output.
+//
+// This program keeps both ends of both. That lets it read back an answer, and hold up the script's
+// output by leaving no room for it.
 import net { Conn }
-import tasks
-import ./commands { Answer }
-import ./keeper
-import ./processes { Family, Observer }
-import ./readiness
-import ./scripts { Ending, Event, Scripts }
-import ./stopping { Freezing, Stopping }
 
 // How much is read from one script in one turn, so that a chatty one can't starve the others.
-const turn_bytes = 65_536
+pub const turn_bytes = 65_536
 
 // Each carriage return or escape code may redraw a 64 KB line, so a turn has at most this many.
 const turn_redraws = 256
 const redraw_starts = ascii_set("\r\u{1b}")
 
 // The most that a script can enlarge its pipe to, unless root has raised the system's limit.
-const max_pipe_bytes = 1 << 20
-
-// How long a script's output stays open after it exits, if something else still holds it. A filter
-// needs that to finish, and a service would hold it for good.
-const linger_time = 3s
-
-// How often to look at whether the scripts that were told to stop have frozen or cleaned up.
-const stop_interval = 20ms
-
-// How many times a script is looked at straight after it's given something, which takes about a
-// millisecond. Its next turn comes only after every other script's, and after the record is saved.
-const quick_looks = 4
-
-// On a busy machine, a script can't read its first key until this program gives up the processor.
-const time_for_key = 50us
-
-// The number under which a script holds its own input open. It's above those that scripts use.
-const spare_descriptor = 63
-
-// How many pipes' worth of descriptors are left over for the rest of the program.
-const spare_pipes = 4
+pub const max_pipe_bytes = 1 << 20
 
 // One page, which a pipe takes whole or not at all. A terminal shows nothing for these bytes.
 const filler: [u8; 4096] = [0; 4096]
 
-type Pipe { reader: Conn, writer: Conn }
-
-type NoPipe { reason: Text }
-
-fn Pipe.new() -> Pipe {
-  match Exec.pipe() {
-    :ok(reader, writer) => Pipe { reader, writer }
-    :failed(reason) => fail NoPipe { reason: "{reason}" }
-  }
-}
+pub data Pipe { reader: Conn, writer: Conn }
 
 // Returns what's in the pipe now, up to `max_bytes`.
 fn Pipe.drain(self, max_bytes: Size) -> List<u8> {
@@ -61,50 +26,47 @@ fn Pipe.drain(self, max_bytes: Size) -> List<u8> {
   bytes
 }
 
-type Offer {
-  // What has been neither read nor left in the script's input.
-  unsent: List<u8>,
-  has_read_first_key: Bool = false,
-  last_look: Family,
-  // How the script stood when it was last given something.
-  given: Family? = none,
-  // What it was given is taken back as soon as it isn't awake to read it.
-  must_wake: Bool = false,
-  is_over: Bool = false,
-}
-
-// How far the stopping of a script has got.
-type Stop = not_begun | freezing(Freezing) | cleaning_up(Stopping, grace_ends_at: MonotonicTime)
-
-type Exit { ending: Ending, closes_at: MonotonicTime }
-
-// This program keeps both ends of both pipes. That lets it read back an answer, and hold up the
-// script's output by leaving no room for it.
-type Link {
-  // The pid of the script's outer keeper.
-  pid: Int = 0,
-  input: Pipe,
-  output: Pipe,
+pub type Pipes {
+  pub readonly input: Pipe,
+  pub readonly output: Pipe,
   // How much of what's in the output pipe is filler.
   filler_bytes: Size = 0,
-  // The script's output that came out with the filler or didn't fit in its turn, and that `poll`
-  // has yet to return.
+  // The script's output that came out with the filler or didn't fit in its turn, and that
+  // `take_output` has yet to return.
   unreported: List<u8> = [],
-  // How its processes stood when it last asked something.
-  asked: Family = Family { members: [] },
-  offer: Offer? = none,
-  stop: Stop = :not_begun,
-  // When there's next something to do toward stopping it.
-  stop_due_at: MonotonicTime? = none,
-  // How the script ended, if `poll` has yet to say so.
-  exit: Exit? = none,
 }
 
-fn Link.has_news(self) -> Bool { @offer is none and not @unreported.is_empty() }
+pub fn Pipes.new(take input: Pipe, take output: Pipe) -> Pipes { Pipes { input, output } }
+
+// Returns whether the bytes went in. A pipe takes a short line whole, unless the script has filled
+// its own input.
+pub fn Pipes.write_input(self, bytes: [u8]) -> Bool {
+  Net.write_some(@input.writer, bytes) == :sent(bytes.size)
+}
+
+pub fn Pipes.has_unread_input(self) -> Bool { Net.peek(@input.reader) is not :quiet }
+
+pub fn Pipes.take_unread_input(self) -> List<u8> { @input.drain(max_pipe_bytes) }
+
+pub fn Pipes.is_held(self) -> Bool { @filler_bytes > 0 }
+
+// Blocks the script's output, but only if there's none that hasn't been reported. The first fill
+// flushes out any that there is, and measures the pipe. The second takes as much only if the script
+// still hasn't written a byte, and from then on it can't.
+pub fn Pipes.hold_if_quiet(edit self) -> Bool {
+  capacity = @fill()
+  @release()
+  if 0 < capacity <= max_pipe_bytes and @unreported.is_empty() and @fill() == capacity {
+    return true
+  }
+
+  @release()
+  false
+}
 
 // Fills the output pipe, and returns how much that took. A script can open its own output for
 // reading, so the pipe may never fill, and the filler may not all come back.
-fn Link.fill(edit self) -> Size {
+fn Pipes.fill(edit self) -> Size {
   while @filler_bytes <= max_pipe_bytes
       and Net.write_some(@output.writer, filler) is :sent(count)
       and count > 0 {
@@ -114,7 +76,8 @@ fn Link.fill(edit self) -> Size {
   @filler_bytes
 }
 
-fn Link.remove_filler(edit self) {
+// Takes out any filler, so that the script can print again.
+pub fn Pipes.release(edit self) {
   var unread_filler = replace(edit @filler_bytes, 0), drained_bytes = 0
   while unread_filler > 0 and drained_bytes < max_pipe_bytes {
     bytes = @output.drain(unread_filler)
@@ -126,132 +89,15 @@ fn Link.remove_filler(edit self) {
   }
 }
 
-// Blocks the script's output, but only if there's none that hasn't been reported. The first fill
-// flushes out any that there is, and measures the pipe. The second takes as much only if the script
-// still hasn't written a byte, and from then on it can't.
-fn Link.hold_if_quiet(edit self) -> Bool {
-  capacity = @fill()
-  @remove_filler()
-  if 0 < capacity <= max_pipe_bytes and @unreported.is_empty() and @fill() == capacity {
-    return true
-  }
+// Returns whether there's output that has left the pipe, so that no wait on the pipe would find it.
+pub fn Pipes.has_unreported(self) -> Bool { not @unreported.is_empty() }
 
-  @remove_filler()
-  false
-}
-
-fn Link.has_unread_input(self) -> Bool { Net.peek(@input.reader) is not :quiet }
-
-fn Link.is_held(self) -> Bool { @filler_bytes > 0 }
-
-fn Link.has_output(self) -> Bool {
-  not @is_held() and (not @unreported.is_empty() or Net.peek(@output.reader) is not :quiet)
-}
-
-// Puts the answer in the script's input if it's ready. Returns false if it has moved on.
-fn Link.try_to_give(edit self, edit offer: Offer, now: Family) -> Bool {
-  claim before Net.write_some(_, _) { readiness.judge(_, _, now) returned :ready }
-  claim before Link.fill(_) {
-    now.members.all(process => not process.has_non_blocking_output)
-  }
-
-  match readiness.judge(@asked, replace(edit offer.last_look, now), now) {
-    :moved_on => return false
-    :not_yet => return not @has_output()
-    :ready => {}
-  }
-
-  needs_hold = readiness.may_hold(now) and not @is_held()
-  is_quiet = if needs_hold { @hold_if_quiet() } else { not @has_output() }
-  if not is_quiet { return false }
-
-  offer.given = now
-  offer.must_wake = if offer.has_read_first_key {
-    readiness.can_bypass_hold(now)
-  } else {
-    readiness.must_wake(@asked, now)
-  }
-
-  // If it wants just one key, its next step could read the rest at a prompt that's behind a filter.
-  var size = offer.unsent.size
-  if readiness.reads_keys(now) and not offer.has_read_first_key {
-    size = (offer.unsent.decode_char(0) else panic("an answer is a line of text")).1
-  }
-
-  // A pipe takes a short line whole, unless the script has filled its own input.
-  if Net.write_some(@input.writer, offer.unsent[..size]) != :sent(size) {
-    if needs_hold { @remove_filler() }
-    return false
-  }
-
-  offer.unsent.remove_range(0, size)
-  true
-}
-
-// Returns whether the offer is over.
-fn Link.tend(edit self, edit offer: Offer, observer: Observer) -> Bool {
-  if @exit is not none { return true }
-  given = offer.given else return not @try_to_give(edit offer, observer.look(@pid))
-  if @has_unread_input() {
-    if offer.must_wake {
-      return not readiness.has_woken(given, observer.look(@pid)) and @has_unread_input()
-    }
-
-    // One that still seems to wait for the rest, though it's there, is polling something else.
-    if offer.has_read_first_key {
-      return readiness.judge_rest(given, observer.look(@pid)) is :ready and @has_unread_input()
-    }
-
-    // A poll doesn't show how much will be read, so what's left after a first read comes out again.
-    if readiness.readers(given).is_empty() { return false }
-    if not readiness.has_begun(given, observer.look(@pid)) { return false }
-    @take_back(edit offer)
-  }
-
-  if offer.unsent.is_empty() { return true }
-  offer.has_read_first_key = true
-  now = observer.look(@pid)
-  match readiness.judge_rest(given, now) {
-    :ready => not @try_to_give(edit offer, now)
-    :moved_on => true
-    :not_yet => {
-      // Its input is empty, so it may print, and that will show that it wanted no more.
-      @remove_filler()
-      offer.must_wake = offer.must_wake and readiness.has_woken(given, now)
-      @has_output()
-    }
-  }
-}
-
-// Tends the offer, and lets the script go as soon as it's over.
-fn Link.advance(edit self, edit offer: Offer, observer: Observer) {
-  if not offer.is_over and @tend(edit offer, observer) {
-    @take_back(edit offer)
-    offer.is_over = true
-  }
-}
-
-// Stays for a moment with a script that has just been given something.
-fn Link.follow(edit self, edit offer: Offer, observer: Observer) {
-  for _ in 0..quick_looks {
-    if not offer.unsent.is_empty() and @has_unread_input() { _ = tasks.sleep(time_for_key) }
-
-    @advance(edit offer, observer)
-  }
-}
-
-// The order matters: the answer has to be gone before the script can print its next prompt.
-fn Link.take_back(edit self, edit offer: Offer) {
-  offer.unsent = @input.drain(max_pipe_bytes) + offer.unsent
-  @remove_filler()
-}
-
-fn Link.is_about_to_be_stopped(self) -> Bool {
-  @stop_due_at is not none and @stop is not :cleaning_up(_, _)
+pub fn Pipes.has_output(self) -> Bool {
+  not @is_held() and (@has_unreported() or Net.peek(@output.reader) is not :quiet)
 }
 
 // Reads until `max_bytes` are unreported, and returns a turn's worth of those.
-fn Link.take_output(edit self, max_bytes: Size) -> List<u8> {
+pub fn Pipes.take_output(edit self, max_bytes: Size) -> List<u8> {
   @unreported += @output.drain(max(max_bytes - @unreported.size, 0))
   later = @unreported.split_off(turn_size(@unreported))
   replace(edit @unreported, later)
@@ -269,238 +115,10 @@ fn turn_size(output: [u8]) -> Size {
 
 expect turn_size("a\r".repeat(300)) == 512 and turn_size("a\n".repeat(300)) == 600
 
-fn Link.note_exit(edit self, ending: Ending) {
-  @exit = Exit { ending, closes_at: Clock.monotonic() + linger_time }
-  Net.close(@output.writer)
-}
+// The output can't end while this program could still write to it.
+pub fn Pipes.let_output_end(self) { Net.close(@output.writer) }
 
 // Only a read finds the end of a pipe, so this keeps whatever it finds instead.
-fn Link.is_at_end_of_output(edit self) -> Bool {
+pub fn Pipes.is_at_end_of_output(edit self) -> Bool {
   Net.read_some(@output.reader, edit @unreported, turn_bytes) is not :ok(_)
-}
-
-pub type Pipes {
-  processes: Children<Text>,
-  // How long a script has to clean up, between SIGTERM and SIGKILL.
-  grace: Duration,
-  observer: Observer,
-  links: Map<Text, Link> = Map(),
-  failed_starts: List<Event> = [],
-  // These only hold descriptors while the scripts start. Otherwise too large a plan would leave
-  // none for waiting on its scripts or for saving the record, and so nobody could be answered.
-  reserve: List<Pipe> = [],
-}
-
-pub fn Pipes.new(grace: Duration) -> Pipes {
-  Pipes { processes: Children<Text>.new(max_queued_bytes: 0), grace, observer: Observer.new() }
-}
-
-fn Pipes.new_link(edit self) -> Link {
-  // Waiting on a script takes as many descriptors as a pipe does.
-  while @reserve.size <= @links.size + spare_pipes { @reserve.push(Pipe.new()) }
-  Link { input: Pipe.new(), output: Pipe.new() }
-}
-
-pub Pipes is Scripts {
-  fn start(edit self, name: Str, shell_line: Str) -> Scripts.start {
-    var link = @new_link() catch e {
-      @failed_starts.push(:ended(name, :not_started(e.reason)))
-      return :tried
-    }
-
-    options = exec.Start {
-      input: :conn(link.input.reader.id()),
-      output: :conn(link.output.writer.id()),
-      error: :same_as_output,
-      // Many scripts take the end of their input for the default answer. With a writer of its own,
-      // a script never sees that end, even if this program is killed.
-      extra_fds: [link.input.writer.id()],
-      first_extra_fd: spare_descriptor,
-      // A script can't reach the operator's terminal, and a service that it restarts outlives it.
-      group: :tree_until_exit,
-      input_permit: exec.any_input(),
-      settings: [exec.any_env(keeper.line_variable, shell_line)],
-    }
-
-    started = exec.start(exec.any_shell("/bin/sh", keeper.outer_code), options)
-    is_new = @processes.add(name, started, stop: exec.StopOptions { grace: @grace })
-    if not is_new { panic("a plan's names are all different") }
-    if @processes.child(name) is some(child) { link.pid = Exec.pid(child) }
-    @links[name] = link
-    :tried
-  }
-
-  fn wait(edit self) -> Scripts.wait {
-    // The first wait comes once every script has started.
-    if not @reserve.is_empty() {
-      @reserve.clear()
-      @observer.find_pipes()
-    }
-
-    if not @failed_starts.is_empty() { return :ready }
-    outputs = @links.filter_map((_, link) => {
-      if link.offer is none { some(link.output.reader.id()) } else { none }
-    })
-
-    var due = @links.filter_map((_, link) => link.exit?.closes_at)
-    due += @links.filter_map((_, link) => link.stop_due_at)
-
-    // News doesn't skip the wait, since that's how the other scripts' exits are noticed.
-    if @links.any((_, link) => link.has_news()) { due.push(Clock.monotonic()) }
-    patience = if due.min() is some(time) { max(time - Clock.monotonic(), 0s) } else { forever }
-    _ = tasks.race(
-      () => @processes.wait(),
-      () => Net.wait_for_any(outputs, []),
-      () => tasks.sleep(patience),
-    )
-    :ready
-  }
-
-  fn poll(edit self) -> List<Event> {
-    var events = replace(edit @failed_starts, [])
-    while @processes.next() is some(event) {
-      :exited(name, result) = event else panic("the children's streams are all handled here")
-      edit link = @links[name]
-      link.note_exit(if link.stop is :not_begun { ending_of(result.status) } else { :stopped })
-    }
-
-    var closed = Set<Text>()
-    for name, edit link in @links {
-      if link.offer is not none { continue }
-      output = link.take_output(match link.exit {
-        none => turn_bytes
-        // What the script left running could otherwise keep it from ever ending.
-        some(exit) if exit.closes_at <= Clock.monotonic() and link.has_news() => 0
-        some(_) => max_pipe_bytes
-      })
-
-      if not output.is_empty() { events.push(:output(name, output)) }
-      exit = link.exit else continue
-      if link.has_news() { continue }
-      if link.stop is :freezing(_) { continue }  // What has been frozen has yet to be let go.
-      if exit.closes_at <= Clock.monotonic() or link.is_at_end_of_output() {
-        events.push(:ended(name, exit.ending))
-        closed.add(name)
-      }
-    }
-
-    @links.retain((name, _) => not closed.has(name))
-    events
-  }
-
-  fn note_question(edit self, name: Str) -> Scripts.note_question {
-    edit link = @links[name]
-    link.asked = @observer.look(link.pid)
-    :noted
-  }
-
-  fn offer(edit self, name: Str, answer: Answer) -> Scripts.offer {
-    process = @processes.child(name) else return :moved_on
-    edit link = @links[name]
-    if link.offer is not none {
-      panic("a script that's being answered has no question in the queue")
-    }
-
-    // An answer that was put in just ahead of SIGTERM could be read by the script's cleanup.
-    if Exec.has_ended(process) or link.is_about_to_be_stopped() { return :moved_on }
-
-    var offer = Offer { unsent: concat([answer, "\n"]), last_look: link.asked }
-    if not link.try_to_give(edit offer, @observer.look(link.pid)) { return :moved_on }
-    if offer.given is not none { link.follow(edit offer, @observer) }
-    link.offer = offer
-    :offered
-  }
-
-  fn tend_offer(edit self, name: Str) -> Scripts.tend_offer {
-    edit link = @links[name]
-    var offer = link.offer.take() else panic("{name} has no offer")
-    unsent_bytes = offer.unsent.size
-    link.advance(edit offer, @observer)
-    is_given = offer.unsent.size < unsent_bytes
-    if is_given { link.follow(edit offer, @observer) }
-    progress: Scripts.tend_offer = if offer.is_over {
-      :over
-    } else if is_given {
-      :given
-    } else if offer.has_read_first_key and offer.must_wake {
-      :begun
-    } else {
-      :open
-    }
-
-    link.offer = offer
-    progress
-  }
-
-  fn end_offer(edit self, name: Str) -> Size {
-    edit link = @links[name]
-    var offer = link.offer.take() else panic("{name} has no offer")
-    link.take_back(edit offer)
-    offer.unsent.size
-  }
-
-  fn stop(edit self, name: Str) -> Scripts.stop {
-    if @processes.child(name) is not none { @links[name].stop_due_at = Clock.monotonic() }
-    :asked
-  }
-
-  fn tend_stops(edit self) -> Scripts.tend_stops {
-    now = Clock.monotonic()
-    due = @links.filter_map((name, link) => {
-      if link.stop_due_at is some(time) and time <= now { some((time, name)) } else { none }
-    })
-
-    // After `quit` there's no other script to serve, and a slow record or terminal shouldn't leave
-    // some of them running.
-    has_others = @links.any((_, link) => link.stop_due_at is none and link.exit is none)
-    for (_, name) in due.sorted() {
-      next = @tend_stop(name)
-      @links[name].stop_due_at = next
-      if has_others and now + stopping.turn_time <= Clock.monotonic() { break }
-    }
-
-    :tended
-  }
-}
-
-// Returns when to call it again, if there's more to do.
-fn Pipes.tend_stop(edit self, name: Str) -> MonotonicTime? {
-  edit link = @links[name]
-  if link.stop is :not_begun {
-    if Exec.has_ended(try @processes.child(name)) { return none }
-    begun = stopping.begin(link.pid) else {
-      @processes.stop(name)  // The runtime can stop what we can't see, though it spares no `tee`.
-      return none
-    }
-
-    link.stop = :freezing(begun)
-  }
-
-  if edit link.stop is :freezing(freezing) {
-    match freezing.take_turn(@observer) {
-      :unfinished => return Clock.monotonic()
-      :stuck => return Clock.monotonic() + stop_interval
-      :frozen => link.stop = :cleaning_up(freezing.finish(), Clock.monotonic() + @grace)
-    }
-  }
-
-  keeper = try @processes.child(name)
-  if link.stop is :cleaning_up(cleanup, grace_ends_at)
-      and (grace_ends_at <= Clock.monotonic() or cleanup.is_over()) {
-    _ = Exec.signal(keeper, :kill, true)  // The runtime then kills all that's left.
-    return none
-  }
-
-  Clock.monotonic() + stop_interval
-}
-
-fn ending_of(status: exec.ExitStatus) -> Ending {
-  match status {
-    :exited(code) => :exited(code)
-    :killed(signal) => :killed(signal)
-    :canceled => :stopped
-    :not_runnable => :not_started("its command can't be run")
-    :failed(reason) => :not_started("{reason}")
-    :timed_out | :too_large | :needs_terminal => panic("a script has no limits and no terminal")
-  }
 }

@@ -1,4 +1,4 @@
-// What a session needs from the operating system. pipes.stet provides it.
+// What a session needs from the operating system. runner.stet provides it.
 import ./commands { Answer }
 
 pub type Ending = exited(Int) | killed(Int) | stopped | not_started(Text)
