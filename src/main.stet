@@ -8,6 +8,7 @@ import net
 import sockets
 import unix
 import ./delivery
+import ./offers
 import ./plan
 import ./record { Record }
 import ./runner { Runner }
@@ -25,7 +26,7 @@ claim never uses transcript.Transcript.echo except [session.Session.settle]
 
 // Nothing is written to a script's pipes except once it has been judged ready. `Children` isn't
 // given those pipes.
-claim never uses net.Net.write_some except [runner.Link.try_to_give, children.Children.wait]
+claim never uses net.Net.write_some except [offers.Offer.give_if_ready, children.Children.wait]
 
 // No process is signaled by its pid except here, where a `tee` is spared.
 claim never uses unix.ProcessControl except [stopping.send]

@@ -4,9 +4,9 @@ import exec
 import tasks
 import ./commands { Answer }
 import ./keeper
+import ./offers { Offer }
 import ./pipes { Pipe, Pipes }
 import ./processes { Family, Observer }
-import ./readiness
 import ./scripts { Ending, Event, Scripts }
 import ./stopping { Freezing, Stopping }
 
@@ -16,13 +16,6 @@ const linger_time = 3s
 
 // How often to look at whether the scripts that were told to stop have frozen or cleaned up.
 const stop_interval = 20ms
-
-// How many times a script is looked at straight after it's given something, which takes about a
-// millisecond. Its next turn comes only after every other script's, and after the record is saved.
-const quick_looks = 4
-
-// On a busy machine, a script can't read its first key until this program gives up the processor.
-const time_for_key = 50us
 
 // The number under which a script holds its own input open. It's above those that scripts use.
 const spare_descriptor = 63
@@ -37,18 +30,6 @@ fn new_pipe() -> Pipe {
     :ok(reader, writer) => Pipe { reader, writer }
     :failed(reason) => fail NoPipe { reason: "{reason}" }
   }
-}
-
-type Offer {
-  // What has been neither read nor left in the script's input.
-  unsent: List<u8>,
-  has_read_first_key: Bool = false,
-  last_look: Family,
-  // How the script stood when it was last given something.
-  given: Family? = none,
-  // What it was given is taken back as soon as it isn't awake to read it.
-  must_wake: Bool = false,
-  is_over: Bool = false,
 }
 
 // How far the stopping of a script has got.
@@ -72,104 +53,6 @@ type Link {
 }
 
 fn Link.has_news(self) -> Bool { @offer is none and @pipes.has_unreported() }
-
-// Puts the answer in the script's input if it's ready. Returns false if it has moved on.
-fn Link.try_to_give(edit self, edit offer: Offer, now: Family) -> Bool {
-  claim before Net.write_some(_, _) { readiness.judge(_, _, now) returned :ready }
-  claim before Pipes.fill(_) {
-    now.members.all(process => not process.has_non_blocking_output)
-  }
-
-  match readiness.judge(@asked, replace(edit offer.last_look, now), now) {
-    :moved_on => return false
-    :not_yet => return not @pipes.has_output()
-    :ready => {}
-  }
-
-  needs_hold = readiness.may_hold(now) and not @pipes.is_held()
-  is_quiet = if needs_hold { @pipes.hold_if_quiet() } else { not @pipes.has_output() }
-  if not is_quiet { return false }
-
-  offer.given = now
-  offer.must_wake = if offer.has_read_first_key {
-    readiness.can_bypass_hold(now)
-  } else {
-    readiness.must_wake(@asked, now)
-  }
-
-  // If it wants just one key, its next step could read the rest at a prompt that's behind a filter.
-  var size = offer.unsent.size
-  if readiness.reads_keys(now) and not offer.has_read_first_key {
-    size = (offer.unsent.decode_char(0) else panic("an answer is a line of text")).1
-  }
-
-  if not @pipes.write_input(offer.unsent[..size]) {
-    if needs_hold { @pipes.release() }
-    return false
-  }
-
-  offer.unsent.remove_range(0, size)
-  true
-}
-
-// Returns whether the offer is over.
-fn Link.tend(edit self, edit offer: Offer, observer: Observer) -> Bool {
-  if @exit is not none { return true }
-  given = offer.given else return not @try_to_give(edit offer, observer.look(@pid))
-  if @pipes.has_unread_input() {
-    if offer.must_wake {
-      return not readiness.has_woken(given, observer.look(@pid)) and @pipes.has_unread_input()
-    }
-
-    // One that still seems to wait for the rest, though it's there, is polling something else.
-    if offer.has_read_first_key {
-      return readiness.judge_rest(given, observer.look(@pid)) is :ready
-        and @pipes.has_unread_input()
-    }
-
-    // A poll doesn't show how much will be read, so what's left after a first read comes out again.
-    if readiness.readers(given).is_empty() { return false }
-    if not readiness.has_begun(given, observer.look(@pid)) { return false }
-    @take_back(edit offer)
-  }
-
-  if offer.unsent.is_empty() { return true }
-  offer.has_read_first_key = true
-  now = observer.look(@pid)
-  match readiness.judge_rest(given, now) {
-    :ready => not @try_to_give(edit offer, now)
-    :moved_on => true
-    :not_yet => {
-      // Its input is empty, so it may print, and that will show that it wanted no more.
-      @pipes.release()
-      offer.must_wake = offer.must_wake and readiness.has_woken(given, now)
-      @pipes.has_output()
-    }
-  }
-}
-
-// Tends the offer, and lets the script go as soon as it's over.
-fn Link.advance(edit self, edit offer: Offer, observer: Observer) {
-  if not offer.is_over and @tend(edit offer, observer) {
-    @take_back(edit offer)
-    offer.is_over = true
-  }
-}
-
-// Stays for a moment with a script that has just been given something.
-fn Link.follow(edit self, edit offer: Offer, observer: Observer) {
-  for _ in 0..quick_looks {
-    if not offer.unsent.is_empty() and @pipes.has_unread_input() { _ = tasks.sleep(time_for_key) }
-
-    @advance(edit offer, observer)
-  }
-}
-
-// The order matters: the answer has to be gone before the script can print its next prompt.
-fn Link.take_back(edit self, edit offer: Offer) {
-  offer.unsent = @pipes.take_unread_input() + offer.unsent
-  @pipes.release()
-}
 
 fn Link.is_about_to_be_stopped(self) -> Bool {
   @stop_due_at is not none and @stop is not :cleaning_up(_, _)
@@ -305,39 +188,21 @@ pub Runner is Scripts {
     // An answer that was put in just ahead of SIGTERM could be read by the script's cleanup.
     if Exec.has_ended(process) or link.is_about_to_be_stopped() { return :moved_on }
 
-    var offer = Offer { unsent: concat([answer, "\n"]), last_look: link.asked }
-    if not link.try_to_give(edit offer, @observer.look(link.pid)) { return :moved_on }
-    if offer.given is not none { link.follow(edit offer, @observer) }
-    link.offer = offer
-    :offered
+    link.offer = offers.make(answer, link.asked, edit link.pipes, () => @observer.look(link.pid))
+    if link.offer is none { :moved_on } else { :offered }
   }
 
   fn tend_offer(edit self, name: Str) -> Scripts.tend_offer {
     edit link = @links[name]
-    var offer = link.offer.take() else panic("{name} has no offer")
-    unsent_bytes = offer.unsent.size
-    link.advance(edit offer, @observer)
-    is_given = offer.unsent.size < unsent_bytes
-    if is_given { link.follow(edit offer, @observer) }
-    progress: Scripts.tend_offer = if offer.is_over {
-      :over
-    } else if is_given {
-      :given
-    } else if offer.has_read_first_key and offer.must_wake {
-      :begun
-    } else {
-      :open
-    }
-
-    link.offer = offer
-    progress
+    edit offer = link.offer else panic("{name} has no offer")
+    if link.exit is not none { return :over }
+    offer.tend(edit link.pipes, () => @observer.look(link.pid))
   }
 
   fn end_offer(edit self, name: Str) -> Size {
     edit link = @links[name]
     var offer = link.offer.take() else panic("{name} has no offer")
-    link.take_back(edit offer)
-    offer.unsent.size
+    offer.end(edit link.pipes)
   }
 
   fn stop(edit self, name: Str) -> Scripts.stop {
