@@ -8,14 +8,11 @@ import ./offers { Offer }
 import ./pipes { Pipe, Pipes }
 import ./processes { Family, Observer }
 import ./scripts { Ending, Event, Scripts }
-import ./stopping { Freezing, Stopping }
+import ./stopping { Stop }
 
 // How long a script's output stays open after it exits, if something else still holds it. A filter
 // needs that to finish, and a service would hold it for good.
 const linger_time = 3s
-
-// How often to look at whether the scripts that were told to stop have frozen or cleaned up.
-const stop_interval = 20ms
 
 // The number under which a script holds its own input open. It's above those that scripts use.
 const spare_descriptor = 63
@@ -32,9 +29,6 @@ fn new_pipe() -> Pipe {
   }
 }
 
-// How far the stopping of a script has got.
-type Stop = not_begun | freezing(Freezing) | cleaning_up(Stopping, grace_ends_at: MonotonicTime)
-
 type Exit { ending: Ending, closes_at: MonotonicTime }
 
 // All that's kept about one script.
@@ -45,18 +39,12 @@ type Link {
   // How its processes stood when it last asked something.
   asked: Family = Family { members: [] },
   offer: Offer? = none,
-  stop: Stop = :not_begun,
-  // When there's next something to do toward stopping it.
-  stop_due_at: MonotonicTime? = none,
+  stop: Stop = :not_asked,
   // How the script ended, if `poll` has yet to say so.
   exit: Exit? = none,
 }
 
 fn Link.has_news(self) -> Bool { @offer is none and @pipes.has_unreported() }
-
-fn Link.is_about_to_be_stopped(self) -> Bool {
-  @stop_due_at is not none and @stop is not :cleaning_up(_, _)
-}
 
 fn Link.note_exit(edit self, ending: Ending) {
   @exit = Exit { ending, closes_at: Clock.monotonic() + linger_time }
@@ -64,7 +52,8 @@ fn Link.note_exit(edit self, ending: Ending) {
 }
 
 pub type Runner {
-  processes: Children<Text>,
+  // Each script's outer keeper, by the script's name.
+  keepers: Children<Text>,
   // How long a script has to clean up, between SIGTERM and SIGKILL.
   grace: Duration,
   observer: Observer,
@@ -76,7 +65,7 @@ pub type Runner {
 }
 
 pub fn Runner.new(grace: Duration) -> Runner {
-  Runner { processes: Children<Text>.new(max_queued_bytes: 0), grace, observer: Observer.new() }
+  Runner { keepers: Children<Text>.new(max_queued_bytes: 0), grace, observer: Observer.new() }
 }
 
 fn Runner.new_link(edit self) -> Link {
@@ -107,9 +96,9 @@ pub Runner is Scripts {
     }
 
     started = exec.start(exec.any_shell("/bin/sh", keeper.outer_code), options)
-    is_new = @processes.add(name, started, stop: exec.StopOptions { grace: @grace })
+    is_new = @keepers.add(name, started, stop: exec.StopOptions { grace: @grace })
     if not is_new { panic("a plan's names are all different") }
-    if @processes.child(name) is some(child) { link.pid = Exec.pid(child) }
+    if @keepers.child(name) is some(child) { link.pid = Exec.pid(child) }
     @links[name] = link
     :tried
   }
@@ -127,13 +116,13 @@ pub Runner is Scripts {
     })
 
     var due = @links.filter_map((_, link) => link.exit?.closes_at)
-    due += @links.filter_map((_, link) => link.stop_due_at)
+    due += @links.filter_map((_, link) => link.stop.due_at())
 
     // News doesn't skip the wait, since that's how the other scripts' exits are noticed.
     if @links.any((_, link) => link.has_news()) { due.push(Clock.monotonic()) }
     patience = if due.min() is some(time) { max(time - Clock.monotonic(), 0s) } else { forever }
     _ = tasks.race(
-      () => @processes.wait(),
+      () => @keepers.wait(),
       () => Net.wait_for_any(outputs, []),
       () => tasks.sleep(patience),
     )
@@ -142,10 +131,10 @@ pub Runner is Scripts {
 
   fn poll(edit self) -> List<Event> {
     var events = replace(edit @failed_starts, [])
-    while @processes.next() is some(event) {
+    while @keepers.next() is some(event) {
       :exited(name, result) = event else panic("the children's streams are all handled here")
       edit link = @links[name]
-      link.note_exit(if link.stop is :not_begun { ending_of(result.status) } else { :stopped })
+      link.note_exit(if link.stop.has_begun() { :stopped } else { ending_of(result.status) })
     }
 
     var closed = Set<Text>()
@@ -161,7 +150,7 @@ pub Runner is Scripts {
       if not output.is_empty() { events.push(:output(name, output)) }
       exit = link.exit else continue
       if link.has_news() { continue }
-      if link.stop is :freezing(_) { continue }  // What has been frozen has yet to be let go.
+      if link.stop is :freezing(_, _) { continue }  // What has been frozen has yet to be let go.
       if exit.closes_at <= Clock.monotonic() or link.pipes.is_at_end_of_output() {
         events.push(:ended(name, exit.ending))
         closed.add(name)
@@ -179,14 +168,14 @@ pub Runner is Scripts {
   }
 
   fn offer(edit self, name: Str, answer: Answer) -> Scripts.offer {
-    process = @processes.child(name) else return :moved_on
+    outer_keeper = @keepers.child(name) else return :moved_on
     edit link = @links[name]
     if link.offer is not none {
       panic("a script that's being answered has no question in the queue")
     }
 
     // An answer that was put in just ahead of SIGTERM could be read by the script's cleanup.
-    if Exec.has_ended(process) or link.is_about_to_be_stopped() { return :moved_on }
+    if Exec.has_ended(outer_keeper) or link.stop.is_awaiting_sigterm() { return :moved_on }
 
     link.offer = offers.make(answer, link.asked, edit link.pipes, () => @observer.look(link.pid))
     if link.offer is none { :moved_on } else { :offered }
@@ -206,58 +195,29 @@ pub Runner is Scripts {
   }
 
   fn stop(edit self, name: Str) -> Scripts.stop {
-    if @processes.child(name) is not none { @links[name].stop_due_at = Clock.monotonic() }
+    if @keepers.child(name) is not none and @links[name].stop is :not_asked {
+      @links[name].stop = :asked(Clock.monotonic())
+    }
+
     :asked
   }
 
   fn tend_stops(edit self) -> Scripts.tend_stops {
     now = Clock.monotonic()
     due = @links.filter_map((name, link) => {
-      if link.stop_due_at is some(time) and time <= now { some((time, name)) } else { none }
+      if link.stop.due_at() is some(time) and time <= now { some((time, name)) } else { none }
     })
 
     // After `quit` there's no other script to serve, and a slow record or terminal shouldn't leave
     // some of them running.
-    has_others = @links.any((_, link) => link.stop_due_at is none and link.exit is none)
+    has_others = @links.any((_, link) => link.stop.due_at() is none and link.exit is none)
     for (_, name) in due.sorted() {
-      next = @tend_stop(name)
-      @links[name].stop_due_at = next
+      @links[name].stop.take_turn(name, edit @keepers, @observer, @grace)
       if has_others and now + stopping.turn_time <= Clock.monotonic() { break }
     }
 
     :tended
   }
-}
-
-// Returns when to call it again, if there's more to do.
-fn Runner.tend_stop(edit self, name: Str) -> MonotonicTime? {
-  edit link = @links[name]
-  if link.stop is :not_begun {
-    if Exec.has_ended(try @processes.child(name)) { return none }
-    begun = stopping.begin(link.pid) else {
-      @processes.stop(name)  // The runtime can stop what we can't see, though it spares no `tee`.
-      return none
-    }
-
-    link.stop = :freezing(begun)
-  }
-
-  if edit link.stop is :freezing(freezing) {
-    match freezing.take_turn(@observer) {
-      :unfinished => return Clock.monotonic()
-      :stuck => return Clock.monotonic() + stop_interval
-      :frozen => link.stop = :cleaning_up(freezing.finish(), Clock.monotonic() + @grace)
-    }
-  }
-
-  keeper = try @processes.child(name)
-  if link.stop is :cleaning_up(cleanup, grace_ends_at)
-      and (grace_ends_at <= Clock.monotonic() or cleanup.is_over()) {
-    _ = Exec.signal(keeper, :kill, true)  // The runtime then kills all that's left.
-    return none
-  }
-
-  Clock.monotonic() + stop_interval
 }
 
 fn ending_of(status: exec.ExitStatus) -> Ending {

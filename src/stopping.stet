@@ -2,6 +2,7 @@
 //
 // They're all frozen first. Otherwise a step could see its input end, or a shell go on to its next
 // command, before its own signal came, and a process that was just starting could be missed.
+import children { Children }
 import tasks
 import unix { ProcessControl, SignalKind }
 import ./processes { Observer, Status }
@@ -11,6 +12,73 @@ const freeze_time = 2s
 
 // How long to spend on stopping at a time, before the other scripts are read and answered again.
 pub const turn_time = 10ms
+
+// How often to look at whether a script has frozen or cleaned up.
+const check_interval = 20ms
+
+// How far the stopping of a script has got. `due_at` is when there's next something to do.
+pub type Stop =
+  | not_asked
+  | asked(due_at: MonotonicTime)
+  | freezing(Freezing, due_at: MonotonicTime)
+  | cleaning_up(Cleanup, grace_ends_at: MonotonicTime, due_at: MonotonicTime)
+  | over
+  // It was asked to stop, but had ended by then, or its processes couldn't be seen.
+  | left_to_runtime
+
+pub fn Stop.due_at(self) -> MonotonicTime? {
+  match self {
+    :asked(time) | :freezing(_, time) | :cleaning_up(_, _, time) => time
+    :not_asked | :over | :left_to_runtime => none
+  }
+}
+
+pub fn Stop.is_awaiting_sigterm(self) -> Bool { self is :asked(_) | :freezing(_, _) }
+
+// Once it has, the script counts as stopped, whatever its exit status.
+pub fn Stop.has_begun(self) -> Bool { self is :freezing(_, _) | :cleaning_up(_, _, _) | :over }
+
+// Does what's due toward stopping the script of that name. One turn may pass several stages.
+pub fn Stop.take_turn(
+  edit self,
+  name: Str,
+  edit keepers: Children<Text>,
+  observer: Observer,
+  grace: Duration,
+) {
+  if self is :asked(_) { self = begin(name, edit keepers) }
+  if edit self is :freezing(freezing, due_at) {
+    match freezing.take_turn(observer) {
+      :unfinished => due_at = Clock.monotonic()
+      :stuck => due_at = Clock.monotonic() + check_interval
+      :frozen => self = :cleaning_up(freezing.finish(), Clock.monotonic() + grace, due_at)
+    }
+  }
+
+  if edit self is :cleaning_up(cleanup, grace_ends_at, due_at) {
+    if keepers.child(name) is some(keeper) {
+      if Clock.monotonic() < grace_ends_at and not cleanup.is_over() {
+        due_at = Clock.monotonic() + check_interval
+        return
+      }
+
+      _ = Exec.signal(keeper, :kill, true)  // The runtime then kills all that's left.
+    }
+
+    self = :over
+  }
+}
+
+fn begin(name: Str, edit keepers: Children<Text>) -> Stop {
+  keeper = keepers.child(name) else return :left_to_runtime
+  if Exec.has_ended(keeper) { return :left_to_runtime }
+  freezing = Freezing.begin(Exec.pid(keeper)) else {
+    keepers.stop(name)  // The runtime can stop what we can't see, though it spares no `tee`.
+    return :left_to_runtime
+  }
+
+  :freezing(freezing, Clock.monotonic())
+}
 
 // A parent is frozen before its children are looked for, since a shell or `su` would act on seeing
 // one stop.
@@ -31,7 +99,7 @@ pub type Freezing {
 }
 
 // Returns none if the script's processes can't be seen.
-pub fn begin(keeper: Int) -> Freezing? {
+fn Freezing.begin(keeper: Int) -> Freezing? {
   tracker = try processes.status((try processes.status(keeper)).parent)
   if not processes.children(tracker.pid).has(keeper) { return none }
   now = Clock.monotonic()
@@ -39,9 +107,9 @@ pub fn begin(keeper: Int) -> Freezing? {
 }
 
 // `stuck` means that it's still waiting for the same process as at the end of its last turn.
-pub type Progress = frozen | unfinished | stuck
+type Progress = frozen | unfinished | stuck
 
-pub fn Freezing.take_turn(edit self, observer: Observer) -> Progress {
+fn Freezing.take_turn(edit self, observer: Observer) -> Progress {
   began_at = Clock.monotonic()
   absence = began_at - replace(edit @last_turn_ended_at, began_at)
   if not @try_step(observer) { return :stuck }
@@ -105,7 +173,7 @@ fn may_start_another(observer: Observer, process: Status) -> Bool {
 }
 
 // Sends the script SIGTERM, and leaves its keepers frozen until they're killed.
-pub fn Freezing.finish(self) -> Stopping {
+fn Freezing.finish(self) -> Cleanup {
   frozen = @found.values()
   inner = frozen.first_where(process => process.parent == @keeper)?.pid
 
@@ -118,15 +186,15 @@ pub fn Freezing.finish(self) -> Stopping {
 
   terminate(own)
   shell = own.first_where(process => process.parent == inner)?.pid
-  Stopping { tracker: @tracker.pid, keeper: @keeper, shell }
+  Cleanup { tracker: @tracker.pid, keeper: @keeper, shell }
 }
 
 // A script that has been sent SIGTERM.
-pub type Stopping { tracker: Int, keeper: Int, shell: Int? }
+pub type Cleanup { tracker: Int, keeper: Int, shell: Int? }
 
 // Returns whether only the keepers are left. The shell comes first, since its children pass to the
 // tracker as it ends.
-pub fn Stopping.is_over(self) -> Bool {
+fn Cleanup.is_over(self) -> Bool {
   if @shell is some(pid) and processes.status(pid)?.state != :ended { return false }
   processes.children(@tracker) == [@keeper]
 }
