@@ -5,4 +5,4 @@ limits src/main.stet
   may read $1, /proc
   may edit $--record, answers.jsonl
   may run /bin/sh -c *
-  only src/runner, src/stopping may use programs
+  only src/runner, src/starting, src/stopping may use programs

@@ -1,40 +1,27 @@
-// Provides the `Scripts` port, by running each script as a child process on pipes.
+// Provides the `Scripts` port, by running each script as a child process on pipes. It keeps them
+// all, waits on them and reports their output and their ends. The work of starting, answering and
+// stopping one is in starting.stet, offers.stet and stopping.stet.
 import children { Children }
 import exec
 import tasks
 import ./commands { Answer }
-import ./keeper
 import ./offers { Offer }
-import ./pipes { Pipe, Pipes }
+import ./pipes { Pipes }
 import ./processes { Family, Observer }
 import ./scripts { Ending, Event, Scripts }
+import ./starting { Reserve }
 import ./stopping { Stop }
 
 // How long a script's output stays open after it exits, if something else still holds it. A filter
 // needs that to finish, and a service would hold it for good.
 const linger_time = 3s
 
-// The number under which a script holds its own input open. It's above those that scripts use.
-const spare_descriptor = 63
-
-// How many pipes' worth of descriptors are left over for the rest of the program.
-const spare_pipes = 4
-
-type NoPipe { reason: Text }
-
-fn new_pipe() -> Pipe {
-  match Exec.pipe() {
-    :ok(reader, writer) => Pipe { reader, writer }
-    :failed(reason) => fail NoPipe { reason: "{reason}" }
-  }
-}
-
 type Exit { ending: Ending, closes_at: MonotonicTime }
 
 // All that's kept about one script.
 type Link {
-  // The pid of the script's outer keeper.
-  pid: Int = 0,
+  // The pid of the script's outer keeper, or 0 if that didn't start.
+  pid: Int,
   pipes: Pipes,
   // How its processes stood when it last asked something.
   asked: Family = Family { members: [] },
@@ -59,47 +46,25 @@ pub type Runner {
   observer: Observer,
   links: Map<Text, Link> = Map(),
   failed_starts: List<Event> = [],
-  // These only hold descriptors while the scripts start. Otherwise too large a plan would leave
-  // none for waiting on its scripts or for saving the record, and so nobody could be answered.
-  reserve: List<Pipe> = [],
+  reserve: Reserve = Reserve.new(),
 }
 
 pub fn Runner.new(grace: Duration) -> Runner {
   Runner { keepers: Children<Text>.new(max_queued_bytes: 0), grace, observer: Observer.new() }
 }
 
-fn Runner.new_link(edit self) -> Link {
-  // Waiting on a script takes as many descriptors as a pipe does.
-  while @reserve.size <= @links.size + spare_pipes { @reserve.push(new_pipe()) }
-  Link { pipes: Pipes.new(new_pipe(), new_pipe()) }
-}
-
 pub Runner is Scripts {
   fn start(edit self, name: Str, shell_line: Str) -> Scripts.start {
-    var link = @new_link() catch e {
+    own_pipes = @reserve.make_pipes(@links.size) catch e {
       @failed_starts.push(:ended(name, :not_started(e.reason)))
       return :tried
     }
 
-    options = exec.Start {
-      input: :conn(link.pipes.input.reader.id()),
-      output: :conn(link.pipes.output.writer.id()),
-      error: :same_as_output,
-      // Many scripts take the end of their input for the default answer. With a writer of its own,
-      // a script never sees that end, even if this program is killed.
-      extra_fds: [link.pipes.input.writer.id()],
-      first_extra_fd: spare_descriptor,
-      // A script can't reach the operator's terminal, and a service that it restarts outlives it.
-      group: :tree_until_exit,
-      input_permit: exec.any_input(),
-      settings: [exec.any_env(keeper.line_variable, shell_line)],
-    }
-
-    started = exec.start(exec.any_shell("/bin/sh", keeper.outer_code), options)
+    started = starting.start(shell_line, own_pipes)
     is_new = @keepers.add(name, started, stop: exec.StopOptions { grace: @grace })
     if not is_new { panic("a plan's names are all different") }
-    if @keepers.child(name) is some(child) { link.pid = Exec.pid(child) }
-    @links[name] = link
+    pid = if @keepers.child(name) is some(child) { Exec.pid(child) } else { 0 }
+    @links[name] = Link { pid, pipes: own_pipes }
     :tried
   }
 
@@ -168,14 +133,14 @@ pub Runner is Scripts {
   }
 
   fn offer(edit self, name: Str, answer: Answer) -> Scripts.offer {
-    outer_keeper = @keepers.child(name) else return :moved_on
+    keeper = @keepers.child(name) else return :moved_on
     edit link = @links[name]
     if link.offer is not none {
       panic("a script that's being answered has no question in the queue")
     }
 
     // An answer that was put in just ahead of SIGTERM could be read by the script's cleanup.
-    if Exec.has_ended(outer_keeper) or link.stop.is_awaiting_sigterm() { return :moved_on }
+    if Exec.has_ended(keeper) or link.stop.is_awaiting_sigterm() { return :moved_on }
 
     link.offer = offers.make(answer, link.asked, edit link.pipes, () => @observer.look(link.pid))
     if link.offer is none { :moved_on } else { :offered }
