@@ -1,46 +1,9 @@
 // Whole sessions, with fake scripts and simulated time. The scripts in test/ use real ones.
-import clock { FakeRandom }
-import json
 import sim
-import sockets { FakeSignals }
-import system { FakeDisk, FakeStdin, FakeStdout }
-import unix { FakeTerminal }
-import ./fake_scripts { FakeMachine, FakeScripts, Machine, Step }
+import ./fake_scripts { Machine, Step }
 import ./prompts { Prompt }
-import ./record { Entry }
 
-with Machine = FakeMachine.new(),
-  Scripts = FakeScripts {},
-  Fs, Disk, FileInfo, FileControl = FakeDisk.new(),
-  Signals = FakeSignals.new(),
-  Terminal = FakeTerminal { attached: false },
-  Random = FakeRandom.new(),
-  Stdout, Console = FakeStdout.new(),
-  Stdin = FakeStdin { input: [], stays_open: true }
-
-const restart: List<Step> = [:print("Restart? "), :read(1h)]
-const drop: List<Step> = [:print("Drop logs? "), :read(1h)]
-
-const usual_prompts: List<Prompt> = [
-  Prompt { wording: "Restart?" },
-  Prompt { wording: "Drop *?", destructive: true },
-]
-
-fn run_scripts(
-  programs: [(Text, List<Step>)],
-  declared: [Prompt] = usual_prompts,
-  sources: [Text] = [],
-) -> Outcome {
-  for (name, steps) in programs { Machine.define(name, steps) }
-  vary = sources.map(source => patterns.parse(source) else panic("{source} isn't a pattern"))
-  plan = Plan { scripts: Map.of(programs, ((name, _)) => (name, Text())), prompts: declared, vary }
-  sockets.receive_signals([:int, :term, :hup], signals => run(plan, Record.open("record"), signals))
-}
-
-// Everything after the greeting.
-fn screen() -> Text {
-  Stdout.out.utf8_lossy().cut('\n').1 else panic("there's a greeting")
-}
+with session
 
 test "questions that come at about the same time are listed together" {
   _ = run_scripts([
@@ -158,8 +121,6 @@ test "scripts are grouped again once their destructive prompts have been answere
 const removal = "The following packages will be REMOVED:"
 const go_on: List<Step> = [:print("Continue? [Y/n] "), :read(1h)]
 
-fn libs(count: Size) -> Text { List.filled_by(count, n => "lib{n + 1}\n").join("") }
-
 // The scripts a and b both take these steps.
 fn run_removals(steps: List<Step>) {
   _ = run_scripts(
@@ -169,12 +130,6 @@ fn run_removals(steps: List<Step>) {
       Prompt { wording: "will be REMOVED", destructive: true },
     ],
   )
-}
-
-// Whether a and b are each listed alone as destructive, with just these lines.
-fn are_listed_alone(lines: [Text]) -> Bool {
-  body = lines.map(line => "    {line}\n").join("")
-  screen().contains("[1] a (DESTRUCTIVE)\n{body}\n[2] b (DESTRUCTIVE)\n{body}")
 }
 
 test "a distant warning is shown, and its question is answered for one script" {
@@ -275,20 +230,6 @@ test "scripts that got different answers are asked their next question apart" {
   _ = run_scripts([("a", restart + restart), ("b", restart + restart), ("c", restart + restart)])
   expect screen().contains("[2] a (1 script)\n    | Restart? no\n")
   expect screen().contains("[3] b c (2 scripts)\n    | Restart? yes\n")
-}
-
-fn entries() -> List<Entry> {
-  io.read_text("record").lines().map(line => json.decode<Entry>(line))
-}
-
-fn history(script: Str) -> Text {
-  own = entries().filter(entry => entry.script == script)
-  steps = own.map(entry => {
-    subject = entry.answer else entry.wording
-    if subject is some(text) { "{entry.event.name} {text}" } else { Text(entry.event.name) }
-  })
-
-  steps.join(", ")
 }
 
 test "the record shows who was asked what, and what they got" {
@@ -457,14 +398,6 @@ fn steps_for(stages: [Stage]) -> List<Step> {
   }
 
   steps
-}
-
-// Reads a listing's scripts and wording back from the screen.
-fn listed(number: Int) -> (List<Text>, Text) {
-  text = screen()
-  (_, some(rest)) = text.cut_text("\n[{number}] ") else panic("[{number}] was never shown")
-  wording = rest.lines().first_where(line => line.starts_with("    > ")) else panic("no wording")
-  (rest.cut('(').0.words().map(name => Text(name)), Text(wording.trim_prefix("    > ")))
 }
 
 test "whatever the timing, a script reads only what was meant for that question" (
@@ -1020,8 +953,6 @@ test "a warning that's colored as under tmux counts" {
   run_pair(output, output, upgrade_prompts + [warning])
   expect are_listed_alone(["| These will be REMOVED:", "> Restart? [y/n]"])
 }
-
-fn contexts_asked() -> List<List<Text>> { entries().filter_map(entry => entry.context) }
 
 test "text that a carriage return didn't overwrite is compared, shown and recorded" {
   Stdin.after(10s, "show 2\ntail b\n")
