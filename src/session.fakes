@@ -17,22 +17,41 @@ with Machine = FakeMachine.new(),
   Stdout, Console = FakeStdout.new(),
   Stdin = FakeStdin { input: [], stays_open: true }
 
-pub const restart: List<Step> = [:print("Restart? "), :read(1h)]
-pub const drop: List<Step> = [:print("Drop logs? "), :read(1h)]
-
 pub const usual_prompts: List<Prompt> = [
-  Prompt { wording: "Restart?" },
-  Prompt { wording: "Drop *?", destructive: true },
+  Prompt { wording: "Restart? [y/n]" },
+  Prompt { wording: "Reboot? [y/n]" },
+  Prompt { wording: "Continue? [Y/n]" },
+  Prompt { wording: "Enable cache on *? [y/n]" },
+  Prompt { wording: "Drop * tables? [y/n]", destructive: true },
+  Prompt { wording: "will be REMOVED", destructive: true },
 ]
 
+// A script's name, and what it does.
+pub type Program = (Text, List<Step>)
+
+// These wait for an hour, and `asks` for a minute.
+pub const restart: List<Step> = [:print("Restart? [y/n] "), :read(1h)]
+pub const drop: List<Step> = [:print("Drop 3 tables? [y/n] "), :read(1h)]
+
+pub fn asks(output: Text) -> List<Step> { [:print(output), :read(1m)] }
+
+// The scripts a and b, which both take these steps.
+pub fn both(steps: List<Step>) -> List<Program> { [("a", steps), ("b", steps)] }
+
+// Runs a session to its end. What the operator types has to be set up first, by `Stdin.after`.
 pub fn run_scripts(
-  programs: [(Text, List<Step>)],
+  programs: [Program],
   declared: [Prompt] = usual_prompts,
-  sources: [Text] = [],
+  vary: [Text] = [],
 ) -> Outcome {
   for (name, steps) in programs { Machine.define(name, steps) }
-  vary = sources.map(source => patterns.parse(source) else panic("{source} isn't a pattern"))
-  plan = Plan { scripts: Map.of(programs, ((name, _)) => (name, Text())), prompts: declared, vary }
+  parsed = vary.map(source => patterns.parse(source) else panic("{source} isn't a pattern"))
+  plan = Plan {
+    scripts: Map.of(programs, ((name, _)) => (name, Text())),
+    prompts: declared,
+    vary: parsed,
+  }
+
   sockets.receive_signals([:int, :term, :hup], signals => run(plan, Record.open("record"), signals))
 }
 

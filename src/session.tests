@@ -7,18 +7,18 @@ with session
 
 test "questions that come at about the same time are listed together" {
   _ = run_scripts([
-    ("a", [:print("Installed\nRest"), :sleep(200ms), :print("art? "), :sleep(5s)]),
-    ("b", [:print("Installed\nRestart?\n"), :sleep(6s)]),
-    ("c", [:print("Drop logs? "), :sleep(7s)]),
+    ("a", [:print("Installed\nRest"), :sleep(200ms), :print("art? [y/n] "), :sleep(5s)]),
+    ("b", [:print("Installed\nRestart? [y/n]\n"), :sleep(6s)]),
+    ("c", [:print("Drop 3 tables? [y/n] "), :sleep(7s)]),
   ])
   expect screen() == """
 
     [1] b a (2 scripts)
         | Installed
-        > Restart?
+        > Restart? [y/n]
 
     [2] c (DESTRUCTIVE)
-        > Drop logs?
+        > Drop 3 tables? [y/n]
     a left its question unanswered
     a finished
     b left its question unanswered
@@ -31,18 +31,20 @@ test "questions that come at about the same time are listed together" {
 }
 
 test "a line that only passes through a prompt's wording isn't a question" {
-  _ = run_scripts([("a", [:print("Restart?"), :sleep(20ms), :print(" Not needed"), :sleep(5s)])])
+  _ = run_scripts([
+    ("a", [:print("Restart? [y/n]"), :sleep(20ms), :print(" Not needed"), :sleep(5s)]),
+  ])
   expect screen() == "a finished\n1 of 1 script finished.\n"
 }
 
 test "a script that gives up and ends its line isn't asking again" {
-  _ = run_scripts([("a", [:print("Restart? "), :sleep(5s), :print("\n"), :sleep(5s)])])
-  expect screen().count("> Restart?") == 1 and screen().count("left its question") == 1
+  _ = run_scripts([("a", [:print("Restart? [y/n] "), :sleep(5s), :print("\n"), :sleep(5s)])])
+  expect screen().count("> Restart? [y/n]") == 1 and screen().count("left its question") == 1
 }
 
 test "a prompt that's followed by a bell is still asked" {
   Stdin.after(10s, "1: yes\n")
-  _ = run_scripts([("a", [:print("Restart? "), :sleep(200ms), :print("\u{7}"), :read(1h)])])
+  _ = run_scripts([("a", [:print("Restart? [y/n] "), :sleep(200ms), :print("\u{7}"), :read(1h)])])
   expect Machine.answers() == "a=yes"
 }
 
@@ -61,7 +63,7 @@ test "a script whose screen still shows its prompt is in the list, and can be an
   ends_line: Bool,
   afterthoughts: Afterthoughts,
 ) {
-  var steps: List<Step> = [:print(if ends_line { "Restart?\n" } else { "Restart?" })]
+  var steps: List<Step> = [:print(if ends_line { "Restart? [y/n]\n" } else { "Restart? [y/n]" })]
   for (pause, unseen) in afterthoughts { steps += [:sleep(333ms * pause), :print(unseen.text)] }
 
   // It's listed at most four times, and only its last number counts.
@@ -72,7 +74,7 @@ test "a script whose screen still shows its prompt is in the list, and can be an
 
 test "a steady stream of questions doesn't put off the listing" {
   _ = run_scripts(List.filled_by(30, n => {
-    steps: List<Step> = [:sleep(300ms * n), :print("Restart? "), :sleep(20s)]
+    steps: List<Step> = [:sleep(300ms * n), :print("Restart? [y/n] "), :sleep(20s)]
     ("s{n}", steps)
   }))
 
@@ -91,7 +93,7 @@ test "an answer goes to those that were shown and are still asking" {
   Stdin.after(10s, "1: yes\n1: again\n")
   _ = run_scripts([
     ("stays", restart + restart),
-    ("leaves", [:print("Restart? "), :read(3s), :print("\n")] + restart),
+    ("leaves", [:print("Restart? [y/n] "), :read(3s), :print("\n")] + restart),
     ("late", [:sleep(5s)] + restart),
   ])
   expect Machine.answers() == "stays=yes"
@@ -100,42 +102,32 @@ test "an answer goes to those that were shown and are still asking" {
 
 test "each destructive question takes its own answer" {
   Stdin.after(10s, "2: yes\n")
-  _ = run_scripts([("a", drop), ("b", drop)])
+  _ = run_scripts(both(drop))
   expect Machine.answers() == "b=yes"
 }
 
 test "a destructive prompt that takes two lines isn't grouped" {
-  two_lines: List<Step> = [:print("Drop logs?\nRestart? "), :read(1h)]
+  two_lines: List<Step> = [:print("Drop 3 tables? [y/n]\nRestart? [y/n] "), :read(1h)]
   Stdin.after(10s, "1: yes\n")
-  _ = run_scripts([("a", two_lines), ("b", two_lines)])
+  _ = run_scripts(both(two_lines))
   expect Machine.readings().size == 1
 }
 
 test "scripts are grouped again once their destructive prompts have been answered" {
-  steps: List<Step> = [:print(each("Drop logs? ", "Drop logs?\n")), :read(1h)] + restart
+  steps: List<Step> =
+    [:print(each("Drop 3 tables? [y/n] ", "Drop 3 tables? [y/n]\n")), :read(1h)] + restart
   Stdin.after(10s, "1: yes\n2: yes\n")
-  _ = run_scripts([("a", steps), ("b", steps)])
+  _ = run_scripts(both(steps))
   expect screen().contains("[3] a b (2 scripts)\n")
 }
 
 const removal = "The following packages will be REMOVED:"
 const go_on: List<Step> = [:print("Continue? [Y/n] "), :read(1h)]
 
-// The scripts a and b both take these steps.
-fn run_removals(steps: List<Step>) {
-  _ = run_scripts(
-    [("a", steps), ("b", steps)],
-    [
-      Prompt { wording: "Continue? [Y/n]" },
-      Prompt { wording: "will be REMOVED", destructive: true },
-    ],
-  )
-}
-
 test "a distant warning is shown, and its question is answered for one script" {
   count = each(18, 19, 30)
   Stdin.after(10s, "1: y\n")
-  run_removals([Step.print("{removal}\n{libs(count)}3 MB will be freed.\n")] + go_on)
+  _ = run_scripts(both([Step.print("{removal}\n{libs(count)}3 MB will be freed.\n")] + go_on))
   expect Machine.answers() == "a=y"
   expect are_listed_alone([
     "! {removal}",
@@ -146,20 +138,20 @@ test "a distant warning is shown, and its question is answered for one script" {
 }
 
 test "a warning that's in the context isn't shown twice" {
-  run_removals([Step.print("{removal}\nlib1\n")] + go_on)
+  _ = run_scripts(both([Step.print("{removal}\nlib1\n")] + go_on))
   expect are_listed_alone(["| {removal}", "| lib1", "> Continue? [Y/n]"])
 }
 
 test "scripts are grouped again once a distant warning has been answered" {
   Stdin.after(10s, "1: y\n2: y\n")
   warned = [Step.print("{removal}\n{libs(30)}3 MB will be freed.\n")] + go_on
-  run_removals(warned + [:print("Removed\nNext step\n")] + go_on)
+  _ = run_scripts(both(warned + [:print("Removed\nNext step\n")] + go_on))
   expect screen().contains("[3] a b (2 scripts)\n    | Removed\n    | Next step\n    > Continue?")
 }
 
 test "the latest of several warnings is shown" {
   given_up: List<Step> = [:print("{removal}\nContinue? [Y/n] "), :read(1s)]
-  run_removals(given_up + [:print("\nCache will be REMOVED too\n{libs(30)}")] + go_on)
+  _ = run_scripts(both(given_up + [:print("\nCache will be REMOVED too\n{libs(30)}")] + go_on))
   for heading in ["[3] a", "[4] b"] {
     expect screen()
       .contains("{heading} (DESTRUCTIVE)\n    ! Cache will be REMOVED too\n    | lib29")
@@ -169,14 +161,14 @@ test "the latest of several warnings is shown" {
 test "an answer that was taken back doesn't end a warning" {
   Stdin.after(2s, "1: y\n")
   deaf_at_first: List<Step> = [:print("{removal}\n{libs(30)}Continue? [Y/n] "), :sleep(5s)]
-  run_removals(deaf_at_first + [:print("\n{libs(30)}")] + go_on)
+  _ = run_scripts(both(deaf_at_first + [:print("\n{libs(30)}")] + go_on))
   expect screen().contains("Not read, so taken back: a\n")
   expect screen().count(" a (DESTRUCTIVE)\n    ! {removal}\n") == 3
 }
 
 test "a question that's queued by hand shows a warning that's above its lines" {
   Stdin.after(10s, "queue a\n")
-  run_removals([:print("{removal}\n{libs(each(4, 30))}Sure? "), :read(1m)])
+  _ = run_scripts(both([:print("{removal}\n{libs(each(4, 30))}Sure? "), :read(1m)]))
   expect screen().contains("[1] a (DESTRUCTIVE)\n    ! {removal}\n    | lib")
 }
 
@@ -190,11 +182,11 @@ test "an answer that's typed before its listing is shown, or never ended, isn't 
 test "a script that isn't reading yet is listed again" {
   Stdin.after(2s, "1: early\n")
   Stdin.after(10s, "2: yes\n")
-  _ = run_scripts([("a", [:print("Restart? "), :sleep(5s), :read(1h)])])
+  _ = run_scripts([("a", [:print("Restart? [y/n] "), :sleep(5s), :read(1h)])])
   expect Machine.answers() == "a=yes" and screen().contains("Not read, so taken back: a\n")
 }
 
-const deaf: List<Step> = [:print("Drop logs? "), :sleep(1m)]
+const deaf: List<Step> = [:print("Drop 3 tables? [y/n] "), :sleep(1m)]
 
 test "answers that nobody reads hold up neither the output nor a later answer" {
   sim.set_max_delay(0ms)  // Writing the record then takes no time.
@@ -213,39 +205,39 @@ test "answers that nobody reads hold up neither the output nor a later answer" {
 
 test "a script that has read its answer doesn't wait for the rest of its group" {
   Stdin.after(10s, "1: yes\n")
-  _ = run_scripts([("deaf", [:print("Restart? "), :sleep(1m)]), ("a", restart)])
+  _ = run_scripts([("deaf", [:print("Restart? [y/n] "), :sleep(1m)]), ("a", restart)])
   expect screen().contains("a finished\nNot read, so taken back: deaf\nAnswered \"yes\": a\n")
 }
 
 test "a script that's being answered can't be queued, and is stopped only afterward" {
   Stdin.after(10s, "1: yes\nqueue a\n" + each("quit\n", "stop a\nstop b\n"))
-  _ = run_scripts([("a", restart + [:sleep(1m)]), ("b", [:print("Restart? "), :sleep(1m)])])
+  _ = run_scripts([("a", restart + [:sleep(1m)]), ("b", [:print("Restart? [y/n] "), :sleep(1m)])])
   expect screen().contains("a is being answered\n") and not screen().contains("[2]")
-  expect history("a") == "started, asked Restart?, sending yes, answered yes, ended"
+  expect history("a") == "started, asked Restart? [y/n], sending yes, answered yes, ended"
   expect screen().ends_with("These didn't: a b\n")
 }
 
 test "scripts that got different answers are asked their next question apart" {
   Stdin.after(10s, "1 only a: no\n1: yes\n")
   _ = run_scripts([("a", restart + restart), ("b", restart + restart), ("c", restart + restart)])
-  expect screen().contains("[2] a (1 script)\n    | Restart? no\n")
-  expect screen().contains("[3] b c (2 scripts)\n    | Restart? yes\n")
+  expect screen().contains("[2] a (1 script)\n    | Restart? [y/n] no\n")
+  expect screen().contains("[3] b c (2 scripts)\n    | Restart? [y/n] yes\n")
 }
 
 test "the record shows who was asked what, and what they got" {
   Stdin.after(2s, "1: yes\n")
-  _ = run_scripts([("a", restart), ("b", [:print("Restart? "), :sleep(1m)])])
-  expect history("a") == "started, asked Restart?, sending yes, answered yes, ended"
+  _ = run_scripts([("a", restart), ("b", [:print("Restart? [y/n] "), :sleep(1m)])])
+  expect history("a") == "started, asked Restart? [y/n], sending yes, answered yes, ended"
   expect history("b")
-    == "started, asked Restart?, sending yes, taken_back Restart?, asked Restart?, "
-      + "withdrawn Restart?, ended"
+    == "started, asked Restart? [y/n], sending yes, taken_back Restart? [y/n], "
+      + "asked Restart? [y/n], withdrawn Restart? [y/n], ended"
 }
 
 // Runs the scripts while the record can't be written for a time.
 fn run_with_locked_record(
   from: Duration,
   length: Duration,
-  programs: [(Text, List<Step>)] = [("a", restart)],
+  programs: [Program] = [("a", restart)],
 ) -> Outcome {
   tasks.cancel_when(
     () => run_scripts(programs),
@@ -261,21 +253,24 @@ fn run_with_locked_record(
 
 test "an answer that's typed while a slow record holds up its listing isn't sent" {
   Stdin.after(3s, "1: unseen\n")
-  programs: List<(Text, List<Step>)> = [("a", drop), ("b", [:sleep(1s)])]
+  programs: List<Program> = [("a", drop), ("b", [:sleep(1s)])]
   (_, seen) =
     tasks.all(() => run_with_locked_record(80ms, 3500ms, programs), () => screen_after(3s))
   expect seen.contains("[1]") or Machine.answers() == ""
 }
 
+// A length of time, in steps of about a second.
+type Delay = Int where 1 <= it <= 6
+
 test "however slow the record is, only a number that's on the screen can be answered" (
-  locked_for: Number,
+  locked_for: Delay,
   asks_at: Moments,
   ends_at: Moments,
-  typed_at: Number,
+  typed_at: Delay,
 ) {
   Stdin.after(900ms * typed_at, "1: yes\n")
-  asker: List<Step> = [:sleep(333ms * asks_at), :print("Drop logs? "), :read(10s)]
-  programs: List<(Text, List<Step>)> = [("a", asker), ("b", [:sleep(333ms * ends_at)])]
+  asker: List<Step> = [:sleep(333ms * asks_at), :print("Drop 3 tables? [y/n] "), :read(10s)]
+  programs: List<Program> = [("a", asker), ("b", [:sleep(333ms * ends_at)])]
   (_, seen) = tasks.all(
     () => run_with_locked_record(80ms, 1s * locked_for, programs),
     // The simulation may hand over the typing a little late.
@@ -296,8 +291,8 @@ test "an answer that can't be recorded isn't sent, and can be given again later"
   expect run_with_locked_record(5s, 30s) == :all_finished
   expect Machine.answers() == "a=kept"
   expect history("a")
-    == "started, asked Restart?, sending lost, not_sent Restart?, asked Restart?, "
-      + "sending kept, answered kept, ended"
+    == "started, asked Restart? [y/n], sending lost, not_sent Restart? [y/n], "
+      + "asked Restart? [y/n], sending kept, answered kept, ended"
 }
 
 test "a record that's still unsaved at the end is reported" {
@@ -307,7 +302,7 @@ test "a record that's still unsaved at the end is reported" {
 
 test "a script that's stopped leaves its group" {
   Stdin.after(10s, "stop b\nstop nobody\n1: yes\n")
-  expect run_scripts([("a", restart), ("b", restart)]) == :some_failed
+  expect run_scripts(both(restart)) == :some_failed
   expect Machine.answers() == "a=yes" and screen().contains("There is no script named nobody.")
   expect screen().ends_with("1 of 2 scripts finished. These didn't: b\n")
 }
@@ -334,14 +329,15 @@ test "without an operator, each script runs on until it asks something" {
   if each(true, false) { Signals.after(10s, :hup) } else { Stdin.stays_open = false }
   _ = run_scripts([("now", restart), ("later", [:sleep(1m)] + drop), ("never", [:sleep(2m)])])
   expect Machine.answers() == "" and screen().ends_with("These didn't: now later\n")
-  expect history("later") == "started, asked Drop logs?, withdrawn Drop logs?, ended"
+  expect history("later")
+    == "started, asked Drop 3 tables? [y/n], withdrawn Drop 3 tables? [y/n], ended"
 }
 
 test "the operator can see what each script is doing" {
   Stdin.after(10500ms, "scripts\ntail busy\n")
   _ = run_scripts([("a", restart), ("busy", [:print("one\ntwo"), :sleep(1m)]), ("bad", [:exit(3)])])
   expect screen().contains("""
-    a is asking: Restart?
+    a is asking: Restart? [y/n]
     busy is running, quiet for 10s: two
     bad failed with exit code 3
         | one
@@ -361,7 +357,7 @@ test "an undeclared prompt can be queued by hand, once, and is answered alone" {
 
 test "a prompt that's queued by hand is still marked if it has a destructive wording" {
   Stdin.after(10s, "queue a\n")
-  _ = run_scripts([("a", [:print("Drop logs? [y/n] "), :read(1m)])])
+  _ = run_scripts([("a", [:print("Drop 3 tables? [y/n] (n) "), :read(1m)])])
   expect screen().contains("[1] a (DESTRUCTIVE)\n")
 }
 
@@ -374,7 +370,7 @@ type Moments = Int where 0 <= it <= 6
 
 type Pick = everyone | only_a | except_a
 
-data Typing { pause: Moments, number: Number, other_number: Number?, pick: Pick }
+data Typing { pause: Moments, number: ListingNumber, other_number: ListingNumber?, pick: Pick }
 
 fn Typing.numbers(self) -> List<Int> {
   if @other_number is some(other) { [@number, other] } else { [@number] }
@@ -387,7 +383,8 @@ type Typings = [Typing; 12]
 fn steps_for(stages: [Stage]) -> List<Step> {
   var steps = List<Step>()
   for index, stage in stages {
-    steps.push(:print(if stage.is_destructive { "\nDrop {index}?" } else { "\n{index} Restart?" }))
+    subject: Text = if stage.is_destructive { "Drop {index} tables?" } else { "{index} Restart?" }
+    steps.push(:print("\n{subject} [y/n]"))
     steps.push(match stage.patience {
       :waits => :read(15s)
       :times_out => :read(1s)
@@ -445,8 +442,8 @@ test "whatever the timing, a script reads only what was meant for that question"
     == readings.map(reading => "{reading.script} {reading.prompt.trim()} {reading.line}").sorted()
 }
 
-type Number = Int where 1 <= it <= 6
-type Order = answer(Number) | queue | stop | list
+type ListingNumber = Int where 1 <= it <= 6
+type Order = answer(ListingNumber) | queue | stop | list
 
 data TimedOrder { pause: Int where 0 <= it <= 3, order: Order }
 
@@ -484,18 +481,18 @@ test "whatever is typed while answers wait, each question is closed once" (
   }
 }
 
-// The ways in which a script may print the wording "Drop *?".
+// The ways in which a script may print the wording "Drop * tables? [y/n]".
 type Warning = plain | colored | overwritten | before_long | within_long | around_long
 
 fn Warning.printed(self) -> Text {
   long = "x".repeat(70_000)
   match self {
-    :plain => "Drop logs?\n"
-    :colored => "Drop\u{1b}[31m logs?\u{1b}[0m\r\n"
-    :overwritten => "Drop logs?\rWorking...\n"
-    :before_long => "Drop logs? {long}\n"
-    :within_long => "{long} Drop logs? {long}\n"
-    :around_long => "Drop {long}?\n"
+    :plain => "Drop 3 tables? [y/n]\n"
+    :colored => "Drop\u{1b}[31m 3 tables? [y/n]\u{1b}[0m\r\n"
+    :overwritten => "Drop 3 tables? [y/n]\rWorking on the upgrade...\n"
+    :before_long => "Drop 3 tables? [y/n] {long}\n"
+    :within_long => "{long} Drop 3 tables? [y/n] {long}\n"
+    :around_long => "Drop {long} tables? [y/n]\n"
   }
 }
 
@@ -516,11 +513,11 @@ test "a question is destructive just if a warning has come since the last answer
       is_warned = true
     }
 
-    steps.push(:print("\n{libs(chapter.distance)}Restart? "))
+    steps.push(:print("\n{libs(chapter.distance)}Restart? [y/n] "))
     expected.push(is_warned)
 
     // Each takes three seconds. Every number is tried, and only the latest is still open.
-    answers = List.filled_by(8, n => "{n + 1}: Drop it?\n").join("")
+    answers = List.filled_by(8, n => "{n + 1}: Drop 3 tables? [y/n]\n").join("")
     match chapter.fate {
       :answered => {
         Stdin.after(3s * index + 3s, answers)
@@ -541,19 +538,6 @@ test "a question is destructive just if a warning has come since the last answer
   expect asked.map(entry => entry.kind == :destructive) == expected
 }
 
-const upgrade_prompts: List<Prompt> = [
-  Prompt { wording: "Restart? [y/n]" },
-  Prompt { wording: "Reboot? [y/n]" },
-  Prompt { wording: "Enable cache on *? [y/n]" },
-  Prompt { wording: "Drop * tables? [y/n]", destructive: true },
-]
-
-fn run_varying(sources: [Text], programs: [(Text, List<Step>)]) {
-  _ = run_scripts(programs, upgrade_prompts, sources)
-}
-
-fn asks(text: Text) -> List<Step> { [:print(text + " [y/n] "), :read(1m)] }
-
 fn run_backups() {
   customers: List<(Text, Int, Int)> = [
     ("acme", 9, 0),
@@ -562,10 +546,11 @@ fn run_backups() {
     ("dune", 5, 2),
   ]
   programs = customers.map(((name, seconds, warnings)) => {
-    (name, asks("{name}: backup done in {seconds}s\nHealth check: {warnings} warnings\nRestart?"))
+    report = "{name}: backup done in {seconds}s\nHealth check: {warnings} warnings\n"
+    (name, asks("{report}Restart? [y/n] "))
   })
 
-  run_varying([`{name}`, `done in {number}s`], programs)
+  _ = run_scripts(programs, vary: [`{name}`, `done in {number}s`])
 }
 
 test "questions that differ only in their slots are listed and answered together" {
@@ -615,21 +600,21 @@ test "show prints each script's own lines, even if it has moved on" {
 
 test "show includes a listing's warning" {
   Stdin.after(10s, "show 2\n")
-  run_removals([Step.print("{removal}\n{libs(30)}")] + go_on)
+  _ = run_scripts(both([Step.print("{removal}\n{libs(30)}")] + go_on))
   expect screen().contains("\nb\n    ! {removal}\n    | lib29\n    | lib30\n    > Continue?")
 }
 
 test "a name's slot holds only the script's own name, and the record has each one's wording" {
   Stdin.after(10s, "2: y\n")
-  run_varying(
-    [`{name}`],
+  _ = run_scripts(
     [
-      ("acme", asks("Enable cache on acme?")),
-      ("birch", asks("Enable cache on db-birch?")),
-      ("cobalt", asks("Enable cache on db-cobalt?")),
-      ("dune", asks("Enable cache on db-birch?")),
-      ("elm", asks(`Enable cache on db-{name}?`)),
+      ("acme", asks("Enable cache on acme? [y/n] ")),
+      ("birch", asks("Enable cache on db-birch? [y/n] ")),
+      ("cobalt", asks("Enable cache on db-cobalt? [y/n] ")),
+      ("dune", asks("Enable cache on db-birch? [y/n] ")),
+      ("elm", asks(`Enable cache on db-{name}? [y/n] `)),
     ],
+    vary: [`{name}`],
   )
   expect screen()
     .contains("[2] birch cobalt (2 scripts)\n    > Enable cache on db-\{name}? [y/n]\n")
@@ -641,12 +626,12 @@ test "a name's slot holds only the script's own name, and the record has each on
 
 test "destructive questions are listed alone despite a pattern, but can be shared context" {
   Stdin.after(10s, "1: y\n2: y\n")
-  run_varying(
-    [`{number}`],
+  _ = run_scripts(
     [
-      ("a", asks("Drop 3 tables?") + asks("Restart?")),
-      ("b", asks("Drop 4 tables?") + asks("Restart?")),
+      ("a", asks("Drop 3 tables? [y/n] ") + asks("Restart? [y/n] ")),
+      ("b", asks("Drop 4 tables? [y/n] ") + asks("Restart? [y/n] ")),
     ],
+    vary: [`{number}`],
   )
   expect screen().contains("[1] a (DESTRUCTIVE)\n    > Drop 3 tables? [y/n]\n")
   expect screen().contains("[2] b (DESTRUCTIVE)\n    > Drop 4 tables? [y/n]\n")
@@ -657,17 +642,23 @@ test "destructive questions are listed alone despite a pattern, but can be share
 test "questions that are too long or queued by hand are listed alone despite a pattern" {
   Stdin.after(10s, "queue a\nqueue b\n")
   ending: Text = each("Sure?", "{"x".repeat(70_000)}\nRestart?")
-  run_varying([`{number}`], [("a", asks("step 1\n{ending}")), ("b", asks("step 2\n{ending}"))])
+  _ = run_scripts(
+    [("a", asks("step 1\n{ending} [y/n] ")), ("b", asks("step 2\n{ending} [y/n] "))],
+    vary: [`{number}`],
+  )
   expect listed(1).0 == ["a"] and listed(2).0 == ["b"]
   expect screen().contains("| step 1\n") and screen().contains("| step 2\n")
 }
 
 fn run_builds(sources: [Text]) {
-  run_varying(sources, [
-    ("a", asks("build 17\nRestart?")),
-    ("b", asks("build 4f\nRestart?")),
-    ("c", asks("build 17\nReboot?")),
-  ])
+  _ = run_scripts(
+    [
+      ("a", asks("build 17\nRestart? [y/n] ")),
+      ("b", asks("build 4f\nRestart? [y/n] ")),
+      ("c", asks("build 17\nReboot? [y/n] ")),
+    ],
+    vary: sources,
+  )
 }
 
 test "a number isn't grouped with a word" {
@@ -682,8 +673,9 @@ test "words are grouped, but not different prompts" {
 }
 
 test "a broad prompt that matches both doesn't group two different ones" {
-  declared = upgrade_prompts + [Prompt { wording: "[y/n]" }]
-  _ = run_scripts([("a", asks("Restart?")), ("b", asks("Wipe?"))], declared, [`{word}`])
+  declared = usual_prompts + [Prompt { wording: "[y/n]" }]
+  programs: List<Program> = [("a", asks("Restart? [y/n] ")), ("b", asks("Wipe? [y/n] "))]
+  _ = run_scripts(programs, declared, vary: [`{word}`])
   expect listed(1).0 == ["a"] and listed(2).0 == ["b"]
 }
 
@@ -693,14 +685,11 @@ test "what's waiting is regrouped, and earlier numbers can still be answered" {
     Stdin.after(5s * (at + 1), "{line}\n")
   }
 
-  run_varying(
-    [],
-    [
-      ("a", asks("[03:00:58] ready\nRestart?")),
-      ("b", asks("[03:00:59] ready\nRestart?")),
-      ("c", asks("[03:01:02] ready\nRestart?")),
-    ],
-  )
+  _ = run_scripts([
+    ("a", asks("[03:00:58] ready\nRestart? [y/n] ")),
+    ("b", asks("[03:00:59] ready\nRestart? [y/n] ")),
+    ("c", asks("[03:01:02] ready\nRestart? [y/n] ")),
+  ])
   expect screen().contains("""
     No patterns.
 
@@ -731,7 +720,8 @@ test "what's waiting is regrouped, and earlier numbers can still be answered" {
 test "the same scripts get a new number only if they're shown with other lines" {
   Stdin.after(5s, "vary \{word}\n")
   Stdin.after(10s, "unvary \{number}\n")
-  run_varying([`{number}`], [("a", asks("3\nRestart?")), ("b", asks("4\nRestart?"))])
+  programs: List<Program> = [("a", asks("3\nRestart? [y/n] ")), ("b", asks("4\nRestart? [y/n] "))]
+  _ = run_scripts(programs, vary: [`{number}`])
   expect screen().count("[1] a b (2 scripts)\n    | \{3..4}\n") == 2
   expect screen().count("[1]") == 2 and screen().contains("[2] a b (2 scripts)\n    | \{word}\n")
 }
@@ -739,21 +729,24 @@ test "the same scripts get a new number only if they're shown with other lines" 
 test "a pattern holds for later questions" {
   Stdin.after(5s, "vary \{name}\n")
   wait = [Step.sleep(10s)]
-  run_varying([], [("a", wait + asks("a: Restart?")), ("b", wait + asks("b: Restart?"))])
+  _ = run_scripts([
+    ("a", wait + asks("a: Restart? [y/n] ")),
+    ("b", wait + asks("b: Restart? [y/n] ")),
+  ])
   expect screen().starts_with("No questions are waiting.")
   expect listed(1) == (["a", "b"], `{name}: Restart? [y/n]`)
 }
 
 test "an answer that's typed ahead of a regrouping isn't sent" {
   Stdin.after(5s, "vary \{name}\n3: y\n")
-  run_varying([], [("a", asks("a: Restart?")), ("b", asks("b: Restart?"))])
+  _ = run_scripts([("a", asks("a: Restart? [y/n] ")), ("b", asks("b: Restart? [y/n] "))])
   expect Machine.answers() == "" and listed(3).0 == ["a", "b"]
 }
 
 test "a bad or unknown pattern is refused, and changes nothing" {
   line = each("vary ready", `vary {time}`, `vary {name} {`, `unvary {word}`)
   Stdin.after(5s, "vary\n{line}\nvary\n")
-  run_varying([`{name}`, `{number}s`], [("a", [:sleep(10s)])])
+  _ = run_scripts([("a", [:sleep(10s)])], vary: [`{name}`, `{number}s`])
   expect screen().lines()
       is [`{name}`, `{number}s`, refusal, `{name}`, `{number}s`, "a finished", _]
     and refusal.starts_with(if line.starts_with("vary") { "A pattern must" } else { "There is no" })
@@ -761,7 +754,7 @@ test "a bad or unknown pattern is refused, and changes nothing" {
 
 test "a pattern is added at the end, and only once" {
   Stdin.after(5s, "vary \{word}\nvary  \{name} \nvary\nunvary \{name}\nvary\n")
-  run_varying([`{name}`, `{number}`, ` {name}`], [("a", [:sleep(10s)])])
+  _ = run_scripts([("a", [:sleep(10s)])], vary: [`{name}`, `{number}`, ` {name}`])
   expect screen().lines()[..5] == [`{name}`, `{number}`, `{word}`, `{number}`, `{word}`]
 }
 
@@ -788,7 +781,7 @@ test "however the patterns change, a number keeps its lines, and those mark just
   words = Map.of_pairs(List.filled_by(4, at => (names[at], samples[at].map(s => Text(s.printed)))))
   for at, change in changes { Stdin.after(1s * (at + 1), "{change.typed}\n") }
   Stdin.after(7s, "quit\n")
-  run_varying([], names.map(name => (name, asks("{words[name].join(" ")}\nRestart?"))))
+  _ = run_scripts(names.map(name => (name, asks("{words[name].join(" ")}\nRestart? [y/n] "))))
 
   output = screen()
   lines = output.lines()
@@ -819,8 +812,8 @@ fn run_health_checks(lines: [Text], second_name: Text = "birch") -> Text {
     ("cobalt", "ok, 1 note\nRestart?"),
     ("dune", "ok\nReboot?"),
   ]
-  run_varying([], customers.map(((name, text)) => {
-    (name, asks("Health check: {text}") + [Step.sleep(1m)])
+  _ = run_scripts(customers.map(((name, text)) => {
+    (name, asks("Health check: {text} [y/n] ") + [Step.sleep(1m)])
   }))
 
   output = screen()
@@ -910,7 +903,7 @@ test "a number that follows only or except is a script's name" {
 }
 
 test "a destructive question, or one after a warning, is refused a shared answer" {
-  risky = each(drop, [Step.print("Drop logs?\n{libs(30)}")] + restart)
+  risky = each(drop, [Step.print("Drop 3 tables? [y/n]\n{libs(30)}")] + restart)
   Stdin.after(10s, each("1 2: y\n", "3 2: y\n", "1 2 3 except c: y\n"))
   Stdin.after(20s, "1 2 only b: n\n")
   _ = run_scripts([("a", restart), ("b", risky), ("c", risky)])
@@ -928,38 +921,35 @@ test "a script is named once in a line, however many of its questions are under 
   expect screen().contains("Answered \"three\": a\nNot sent, no longer on that question: a\n")
 }
 
-// The scripts a and b print these, and then wait for an answer.
-fn run_pair(a: Text, b: Text, declared: [Prompt] = upgrade_prompts) {
-  _ = run_scripts([("a", [:print(a), :read(1m)]), ("b", [:print(b), :read(1m)])], declared)
-}
-
 test "a destructive prompt that's colored as under tmux is answered for one script" {
   Stdin.after(10s, "1: y\n")
   output = "\u{1b}[31mDrop\u{1b}[m\u{f} 3 tables? [y/n] "
-  run_pair(output, output, upgrade_prompts + [Prompt { wording: "[y/n]" }])
+  _ = run_scripts(both(asks(output)), usual_prompts + [Prompt { wording: "[y/n]" }])
   expect are_listed_alone(["> Drop 3 tables? [y/n]"]) and Machine.answers() == "a=y"
 }
 
 const bold_restart = "\u{1b}[1mRestart? [y/n]\u{1b}[m\u{f} "
 
 test "a prompt that's colored as under tmux is spotted" {
-  run_pair(bold_restart, bold_restart)
+  _ = run_scripts(both(asks(bold_restart)))
   expect screen().contains("[1] a b (2 scripts)\n    > Restart? [y/n]\n")
 }
 
 test "a warning that's colored as under tmux counts" {
   output = "These will be \u{1b}[31mREMOVED\u{1b}[m\u{f}:\n{bold_restart}"
+
+  // The usual wording would be found without the colon that follows the color.
   warning = Prompt { wording: "will be REMOVED:", destructive: true }
-  run_pair(output, output, upgrade_prompts + [warning])
+  _ = run_scripts(both(asks(output)), [Prompt { wording: "Restart? [y/n]" }, warning])
   expect are_listed_alone(["| These will be REMOVED:", "> Restart? [y/n]"])
 }
 
 test "text that a carriage return didn't overwrite is compared, shown and recorded" {
   Stdin.after(10s, "show 2\ntail b\n")
-  run_pair(
-    "[    ] backup: 912 files\r[done]\nRestart? [y/n] ",
-    "[    ] backup: 0 files\r[done]\nRestart? [y/n] ",
-  )
+  _ = run_scripts([
+    ("a", asks("[    ] backup: 912 files\r[done]\nRestart? [y/n] ")),
+    ("b", asks("[    ] backup: 0 files\r[done]\nRestart? [y/n] ")),
+  ])
   expect screen().starts_with("""
 
     [1] a (1 script)
@@ -981,17 +971,17 @@ test "text that a carriage return didn't overwrite is compared, shown and record
 }
 
 test "lines that differ only in what was erased are grouped" {
-  run_pair(
-    "copying acme\r\u{1b}[Kdone\nRestart? [y/n] ",
-    "copying birch\u{1b}[2K\rdone\nRestart? [y/n] ",
-  )
+  _ = run_scripts([
+    ("a", asks("copying acme\r\u{1b}[Kdone\nRestart? [y/n] ")),
+    ("b", asks("copying birch\u{1b}[2K\rdone\nRestart? [y/n] ")),
+  ])
   expect screen().contains("[1] a b (2 scripts)\n    | done\n    > Restart? [y/n]\n")
 }
 
 test "a prompt that's printed over a longer line is spotted and answered" {
   Stdin.after(10s, "1: y\n")
   output = "Waiting for the database\rRestart? [y/n] " + each("", "\r", "\n", "\r\n")
-  run_pair(output, output)
+  _ = run_scripts(both(asks(output)))
   expect screen().contains("[1] a b (2 scripts)\n    > Restart? [y/n]  database\n")
   expect Machine.answers() == "a=y b=y" and not screen().contains("[2]")
 }
@@ -1000,7 +990,10 @@ test "a prompt that ends its line has all of a long context" {
   context_lines = each(20, 40)
   rest = "{libs(context_lines - 1)}Restart? [y/n]\n"
   declared = [Prompt { wording: "Restart? [y/n]", context_lines }]
-  run_pair("Backup: ok\n{rest}", "Backup: FAILED\n{rest}", declared)
+  _ = run_scripts(
+    [("a", asks("Backup: ok\n{rest}")), ("b", asks("Backup: FAILED\n{rest}"))],
+    declared,
+  )
   expect screen().contains("[1] a (1 script)\n    | Backup: ok\n    | lib1\n")
   expect screen().contains("[2] b (1 script)\n    | Backup: FAILED\n    | lib1\n")
   expect contexts_asked().map(context => context.size) == [context_lines, context_lines]
@@ -1010,7 +1003,10 @@ test "scripts are listed apart just if they differ in the lines that the plan as
   context_lines = each(0, 1, 2, 19, 20, 21, 60)
   distance = max(context_lines + each(-2, -1, 0), 0)
   rest = "{libs(distance)}Restart?" + each("", " \r", "\n", "\r\n\n  ", "\n...\r\u{1b}[K")
-  run_pair("one\n{rest}", "two\n{rest}", [Prompt { wording: "Restart?", context_lines }])
+  _ = run_scripts(
+    [("a", asks("one\n{rest}")), ("b", asks("two\n{rest}"))],
+    [Prompt { wording: "Restart?", context_lines }],
+  )
   expect listed(1).0.size == if distance < context_lines { 1 } else { 2 }
   for at, first in ["one", "two"] {
     printed = "{first}\n{libs(distance)}"
@@ -1023,8 +1019,8 @@ test "an answer that leaves out every script sends nothing" {
     Stdin.after(5s * (at + 1), "{line}\n")
   }
 
-  steps = asks("Restart?") + [Step.sleep(1m)]
-  run_varying([], [("acme", steps), ("birch", steps)])
+  steps = asks("Restart? [y/n] ") + [Step.sleep(1m)]
+  _ = run_scripts([("acme", steps), ("birch", steps)])
   expect screen().contains("""
         > Restart? [y/n]
     Still waiting: acme birch
@@ -1038,15 +1034,15 @@ test "an answer that leaves out every script sends nothing" {
 
 test "an exception after the colon is a part of the answer" {
   Stdin.after(10s, "1: y except birch\n")
-  run_varying([], [("acme", asks("Restart?")), ("birch", asks("Restart?"))])
+  _ = run_scripts([("acme", asks("Restart? [y/n] ")), ("birch", asks("Restart? [y/n] "))])
   expect screen().contains("\nAnswered \"y except birch\": acme birch\n")
   expect Machine.answers() == "acme=y except birch birch=y except birch"
 }
 
 test "questions that are too long to compare are listed alone, but can share an answer" {
   Stdin.after(10s, "1 2: y\n")
-  steps = asks("{"x".repeat(70_000)}\nRestart?")
-  run_varying([], [("acme", steps), ("birch", steps)])
+  steps = asks("{"x".repeat(70_000)}\nRestart? [y/n] ")
+  _ = run_scripts([("acme", steps), ("birch", steps)])
   for heading in ["[1] acme", "[2] birch"] {
     expect screen().contains("{heading} (too long to compare)\n    | [...]x")
   }
