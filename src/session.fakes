@@ -29,6 +29,9 @@ pub const usual_prompts: List<Prompt> = [
 // A script's name, and what it does.
 pub type Program = (Text, List<Step>)
 
+// Pauses are in thirds of a second, so that scripts and commands often cross.
+pub type Moments = Int where 0 <= it <= 6
+
 // These wait for an hour, and `asks` for a minute.
 pub const restart: List<Step> = [:print("Restart? [y/n] "), :read(1h)]
 pub const drop: List<Step> = [:print("Drop 3 tables? [y/n] "), :read(1h)]
