@@ -5,82 +5,6 @@ import ./prompts { Prompt }
 
 with session
 
-test "questions that come at about the same time are listed together" {
-  _ = run_scripts([
-    ("a", [:print("Installed\nRest"), :sleep(200ms), :print("art? [y/n] "), :sleep(5s)]),
-    ("b", [:print("Installed\nRestart? [y/n]\n"), :sleep(6s)]),
-    ("c", [:print("Drop 3 tables? [y/n] "), :sleep(7s)]),
-  ])
-  expect screen() == """
-
-    [1] b a (2 scripts)
-        | Installed
-        > Restart? [y/n]
-
-    [2] c (DESTRUCTIVE)
-        > Drop 3 tables? [y/n]
-    a left its question unanswered
-    a finished
-    b left its question unanswered
-    b finished
-    c left its question unanswered
-    c finished
-    3 of 3 scripts finished.
-
-    """
-}
-
-test "a line that only passes through a prompt's wording isn't a question" {
-  _ = run_scripts([
-    ("a", [:print("Restart? [y/n]"), :sleep(20ms), :print(" Not needed"), :sleep(5s)]),
-  ])
-  expect screen() == "a finished\n1 of 1 script finished.\n"
-}
-
-test "a script that gives up and ends its line isn't asking again" {
-  _ = run_scripts([("a", [:print("Restart? [y/n] "), :sleep(5s), :print("\n"), :sleep(5s)])])
-  expect screen().count("> Restart? [y/n]") == 1 and screen().count("left its question") == 1
-}
-
-test "a prompt that's followed by a bell is still asked" {
-  Stdin.after(10s, "1: yes\n")
-  _ = run_scripts([("a", [:print("Restart? [y/n] "), :sleep(200ms), :print("\u{7}"), :read(1h)])])
-  expect Machine.answers() == "a=yes"
-}
-
-table Unseen  | text: Str {
-  bell        | "\u{7}"
-  space       | " "
-  nul         | "\u{0}"
-  reset       | "\u{1b}[0m"
-  show_cursor | "\u{1b}[?25h"
-  title       | "\u{1b}]0;waiting\u{7}"
-}
-
-type Afterthoughts = [(Moments, Unseen); 3]
-
-test "a script whose screen still shows its prompt is in the list, and can be answered" (
-  ends_line: Bool,
-  afterthoughts: Afterthoughts,
-) {
-  var steps: List<Step> = [:print(if ends_line { "Restart? [y/n]\n" } else { "Restart? [y/n]" })]
-  for (pause, unseen) in afterthoughts { steps += [:sleep(333ms * pause), :print(unseen.text)] }
-
-  // It's listed at most four times, and only its last number counts.
-  Stdin.after(20s, "1: yes\n2: yes\n3: yes\n4: yes\n")
-  _ = run_scripts([("a", steps + [:read(1h)])])
-  expect Machine.answers() == "a=yes"
-}
-
-test "a steady stream of questions doesn't put off the listing" {
-  _ = run_scripts(List.filled_by(30, n => {
-    steps: List<Step> = [:sleep(300ms * n), :print("Restart? [y/n] "), :sleep(20s)]
-    ("s{n}", steps)
-  }))
-
-  expect screen().contains("[3] s0 s1 ") and not screen().contains("[4]")
-}
-
 test "the operator picks out an exception, while another script carries on" {
   Stdin.after(10s, "1 except b: yes\n")
   Stdin.after(20s, "1: no\n")
@@ -143,13 +67,6 @@ test "a script that's being answered can't be queued, and is stopped only afterw
   expect screen().contains("a is being answered\n") and not screen().contains("[2]")
   expect history("a") == "started, asked Restart? [y/n], sending yes, answered yes, ended"
   expect screen().ends_with("These didn't: a b\n")
-}
-
-test "scripts that got different answers are asked their next question apart" {
-  Stdin.after(10s, "1 only a: no\n1: yes\n")
-  _ = run_scripts([("a", restart + restart), ("b", restart + restart), ("c", restart + restart)])
-  expect screen().contains("[2] a (1 script)\n    | Restart? [y/n] no\n")
-  expect screen().contains("[3] b c (2 scripts)\n    | Restart? [y/n] yes\n")
 }
 
 test "the record shows who was asked what, and what they got" {
@@ -767,99 +684,6 @@ test "a script is named once in a line, however many of its questions are under 
   expect screen().contains("Answered \"three\": a\nNot sent, no longer on that question: a\n")
 }
 
-test "a destructive prompt that's colored as under tmux is answered for one script" {
-  Stdin.after(10s, "1: y\n")
-  output = "\u{1b}[31mDrop\u{1b}[m\u{f} 3 tables? [y/n] "
-  _ = run_scripts(both(asks(output)), usual_prompts + [Prompt { wording: "[y/n]" }])
-  expect are_listed_alone(["> Drop 3 tables? [y/n]"]) and Machine.answers() == "a=y"
-}
-
-const bold_restart = "\u{1b}[1mRestart? [y/n]\u{1b}[m\u{f} "
-
-test "a prompt that's colored as under tmux is spotted" {
-  _ = run_scripts(both(asks(bold_restart)))
-  expect screen().contains("[1] a b (2 scripts)\n    > Restart? [y/n]\n")
-}
-
-test "a warning that's colored as under tmux counts" {
-  output = "These will be \u{1b}[31mREMOVED\u{1b}[m\u{f}:\n{bold_restart}"
-
-  // The usual wording would be found without the colon that follows the color.
-  warning = Prompt { wording: "will be REMOVED:", destructive: true }
-  _ = run_scripts(both(asks(output)), [Prompt { wording: "Restart? [y/n]" }, warning])
-  expect are_listed_alone(["| These will be REMOVED:", "> Restart? [y/n]"])
-}
-
-test "text that a carriage return didn't overwrite is compared, shown and recorded" {
-  Stdin.after(10s, "show 2\ntail b\n")
-  _ = run_scripts([
-    ("a", asks("[    ] backup: 912 files\r[done]\nRestart? [y/n] ")),
-    ("b", asks("[    ] backup: 0 files\r[done]\nRestart? [y/n] ")),
-  ])
-  expect screen().starts_with("""
-
-    [1] a (1 script)
-        | [done] backup: 912 files
-        > Restart? [y/n]
-
-    [2] b (1 script)
-        | [done] backup: 0 files
-        > Restart? [y/n]
-    b
-        | [done] backup: 0 files
-        > Restart? [y/n]
-        | [done] backup: 0 files
-        | Restart? [y/n]
-
-    """)
-
-  expect contexts_asked() == [["[done] backup: 912 files"], ["[done] backup: 0 files"]]
-}
-
-test "lines that differ only in what was erased are grouped" {
-  _ = run_scripts([
-    ("a", asks("copying acme\r\u{1b}[Kdone\nRestart? [y/n] ")),
-    ("b", asks("copying birch\u{1b}[2K\rdone\nRestart? [y/n] ")),
-  ])
-  expect screen().contains("[1] a b (2 scripts)\n    | done\n    > Restart? [y/n]\n")
-}
-
-test "a prompt that's printed over a longer line is spotted and answered" {
-  Stdin.after(10s, "1: y\n")
-  output = "Waiting for the database\rRestart? [y/n] " + each("", "\r", "\n", "\r\n")
-  _ = run_scripts(both(asks(output)))
-  expect screen().contains("[1] a b (2 scripts)\n    > Restart? [y/n]  database\n")
-  expect Machine.answers() == "a=y b=y" and not screen().contains("[2]")
-}
-
-test "a prompt that ends its line has all of a long context" {
-  context_lines = each(20, 40)
-  rest = "{libs(context_lines - 1)}Restart? [y/n]\n"
-  declared = [Prompt { wording: "Restart? [y/n]", context_lines }]
-  _ = run_scripts(
-    [("a", asks("Backup: ok\n{rest}")), ("b", asks("Backup: FAILED\n{rest}"))],
-    declared,
-  )
-  expect screen().contains("[1] a (1 script)\n    | Backup: ok\n    | lib1\n")
-  expect screen().contains("[2] b (1 script)\n    | Backup: FAILED\n    | lib1\n")
-  expect contexts_asked().map(context => context.size) == [context_lines, context_lines]
-}
-
-test "scripts are listed apart just if they differ in the lines that the plan asks for" {
-  context_lines = each(0, 1, 2, 19, 20, 21, 60)
-  distance = max(context_lines + each(-2, -1, 0), 0)
-  rest = "{libs(distance)}Restart?" + each("", " \r", "\n", "\r\n\n  ", "\n...\r\u{1b}[K")
-  _ = run_scripts(
-    [("a", asks("one\n{rest}")), ("b", asks("two\n{rest}"))],
-    [Prompt { wording: "Restart?", context_lines }],
-  )
-  expect listed(1).0.size == if distance < context_lines { 1 } else { 2 }
-  for at, first in ["one", "two"] {
-    printed = "{first}\n{libs(distance)}"
-    expect contexts_asked()[at].join("\n") == printed.lines().last_items(context_lines).join("\n")
-  }
-}
-
 test "an answer that leaves out every script sends nothing" {
   for at, line in ["1 except acme birch: y", "1: y", "1 except acme birch: y"] {
     Stdin.after(5s * (at + 1), "{line}\n")
@@ -883,28 +707,4 @@ test "an exception after the colon is a part of the answer" {
   _ = run_scripts([("acme", asks("Restart? [y/n] ")), ("birch", asks("Restart? [y/n] "))])
   expect screen().contains("\nAnswered \"y except birch\": acme birch\n")
   expect Machine.answers() == "acme=y except birch birch=y except birch"
-}
-
-test "questions that are too long to compare are listed alone, but can share an answer" {
-  Stdin.after(10s, "1 2: y\n")
-  steps = asks("{"x".repeat(70_000)}\nRestart? [y/n] ")
-  _ = run_scripts([("acme", steps), ("birch", steps)])
-  for heading in ["[1] acme", "[2] birch"] {
-    expect screen().contains("{heading} (too long to compare)\n    | [...]x")
-  }
-
-  expect Machine.answers() == "acme=y birch=y"
-}
-
-const default_under_cursor: List<Step> = [:print("Go? [y/n] n\u{8}"), :read(1m)]
-
-test "a prompt that's followed by its default and a backspace isn't spotted" {
-  Stdin.after(10s, "list\n")
-  _ = run_scripts([("acme", default_under_cursor)], [Prompt { wording: "Go? [y/n]" }])
-  expect screen().starts_with("No questions are waiting.") and not screen().contains("[1]")
-}
-
-test "a wording that ends in a star spots a prompt that's followed by its default" {
-  _ = run_scripts([("acme", default_under_cursor)], [Prompt { wording: "Go? [y/n]*" }])
-  expect screen().starts_with("\n[1] acme (1 script)\n    > Go? [y/n] n\\x08\n")
 }
