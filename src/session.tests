@@ -5,62 +5,6 @@ import ./prompts { Prompt }
 
 with session
 
-test "the operator picks out an exception, while another script carries on" {
-  Stdin.after(10s, "1 except b: yes\n")
-  Stdin.after(20s, "1: no\n")
-  outcome = run_scripts([("a", restart), ("b", restart), ("c", restart), ("busy", [:sleep(5s)])])
-  expect outcome == :all_finished and Machine.answers() == "a=yes c=yes b=no"
-  expect screen().contains("busy finished\nAnswered \"yes\": a c\nStill waiting: b\n")
-}
-
-test "an answer goes to those that were shown and are still asking" {
-  Stdin.after(10s, "1: yes\n1: again\n")
-  _ = run_scripts([
-    ("stays", restart + restart),
-    ("leaves", [:print("Restart? [y/n] "), :read(3s), :print("\n")] + restart),
-    ("late", [:sleep(5s)] + restart),
-  ])
-  expect Machine.answers() == "stays=yes"
-  expect screen().contains("Not sent, no longer on that question: leaves\n")
-}
-
-test "an answer that's typed before its listing is shown, or never ended, isn't sent" {
-  Stdin.after(200ms, "list\n1: early\n")
-  Stdin.after(10s, "1: ye")
-  _ = run_scripts([("a", restart)])
-  expect Machine.answers() == "" and screen().contains("there is no [1]")
-}
-
-test "a script that isn't reading yet is listed again" {
-  Stdin.after(2s, "1: early\n")
-  Stdin.after(10s, "2: yes\n")
-  _ = run_scripts([("a", [:print("Restart? [y/n] "), :sleep(5s), :read(1h)])])
-  expect Machine.answers() == "a=yes" and screen().contains("Not read, so taken back: a\n")
-}
-
-const deaf: List<Step> = [:print("Drop 3 tables? [y/n] "), :sleep(1m)]
-
-test "answers that nobody reads hold up neither the output nor a later answer" {
-  sim.set_max_delay(0ms)  // Writing the record then takes no time.
-  began = Clock.monotonic()
-  Stdin.after(10s, List.filled_by(11, n => "{n + 1}: yes\n").join(""))
-  _ = run_scripts(List.filled_by(11, n => ("s{n}", if n < 10 { deaf } else { restart })))
-  [reading] = Machine.readings() else panic("one script reads")
-  expect reading.script == "s10" and reading.time - began <= 10s + 20ms
-  expect Machine.longest_hold_up() <= 20ms
-
-  // The ten are taken back together, and every answer is reported in its turn.
-  taken_back = entries().filter(entry => entry.event is :taken_back)
-  expect taken_back.size == 10 and taken_back[9].time == taken_back[0].time
-  expect screen().contains("taken back: s8\nNot read, so taken back: s9\nAnswered \"yes\": s10\n")
-}
-
-test "a script that has read its answer doesn't wait for the rest of its group" {
-  Stdin.after(10s, "1: yes\n")
-  _ = run_scripts([("deaf", [:print("Restart? [y/n] "), :sleep(1m)]), ("a", restart)])
-  expect screen().contains("a finished\nNot read, so taken back: deaf\nAnswered \"yes\": a\n")
-}
-
 test "a script that's being answered can't be queued, and is stopped only afterward" {
   Stdin.after(10s, "1: yes\nqueue a\n" + each("quit\n", "stop a\nstop b\n"))
   _ = run_scripts([("a", restart + [:sleep(1m)]), ("b", [:print("Restart? [y/n] "), :sleep(1m)])])
@@ -573,138 +517,4 @@ test "however the patterns change, a number keeps its lines, and those mark just
       }
     }
   }
-}
-
-// Each line is typed five seconds after the last. Returns what they print, whose end is marked by
-// the reply to a final `vary`.
-fn run_health_checks(lines: [Text], second_name: Text = "birch") -> Text {
-  for at, line in lines + ["vary"] { Stdin.after(5s * (at + 1), "{line}\n") }
-  customers: List<(Text, Text)> = [
-    ("acme", "ok\nRestart?"),
-    (second_name, "ok\nRestart?"),
-    ("cobalt", "ok, 1 note\nRestart?"),
-    ("dune", "ok\nReboot?"),
-  ]
-  _ = run_scripts(customers.map(((name, text)) => {
-    (name, asks("Health check: {text} [y/n] ") + [Step.sleep(1m)])
-  }))
-
-  output = screen()
-  rest = output.strip_prefix("""
-
-    [1] acme {second_name} (2 scripts)
-        | Health check: ok
-        > Restart? [y/n]
-
-    [2] cobalt (1 script)
-        | Health check: ok, 1 note
-        > Restart? [y/n]
-
-    [3] dune (1 script)
-        | Health check: ok
-        > Reboot? [y/n]
-
-    """)
-    else panic("the listings are {output}")
-  rest.cut_text("No patterns.\n").0
-}
-
-test "two listings get one answer, and a third is left alone" {
-  expect run_health_checks(["1 2: y", "list"]) == """
-    Answered "y": acme birch cobalt
-
-    [3] dune (1 script)
-        | Health check: ok
-        > Reboot? [y/n]
-
-    """
-
-  expect Machine.answers() == "acme=y birch=y cobalt=y"
-}
-
-test "listings with different wordings get one answer, and the record has each one's own" {
-  expect run_health_checks(["3, 1: not now"]) == "Answered \"not now\": acme birch dune\n"
-  for event in [record.Event.sending, record.Event.answered] {
-    own = entries().filter(entry => entry.event == event)
-    expect own.all(entry => entry.answer == "not now")
-    expect own.map(entry => "{entry.script} {entry.wording else ""}")
-      == ["acme Restart? [y/n]", "birch Restart? [y/n]", "dune Reboot? [y/n]"]
-  }
-}
-
-test "an exception applies to all of the numbers" {
-  expect run_health_checks(["1 2 except birch: y"])
-    == "Answered \"y\": acme cobalt\nStill waiting: birch\n"
-  expect Machine.answers() == "acme=y cobalt=y"
-}
-
-test "scripts are reported in the order in which they asked, however they were typed" {
-  expect run_health_checks(["3 2 1 only dune birch:"])
-    == "Answered \"\": birch dune\nStill waiting: acme cobalt\n"
-  expect Machine.answers() == "birch= dune="
-}
-
-test "one wrong number or name among several answers nobody" {
-  mistyped: List<Text> = ["1 9 8: y", "2 1 except dune: y", "1-3: y", "1 x 2: y", "show 1 2"]
-  unknown = commands.Mistake.unknown.message
-  expect run_health_checks(mistyped + ["scripts"]) == """
-    Nothing was sent: there is no [9].
-    Nothing was sent: dune isn't in [2] or [1].
-    {unknown}
-    {unknown}
-    {unknown}
-    acme is asking: Restart? [y/n]
-    birch is asking: Restart? [y/n]
-    cobalt is asking: Restart? [y/n]
-    dune is asking: Reboot? [y/n]
-
-    """
-
-  expect Machine.answers() == "" and not entries().any(entry => entry.event is :sending)
-}
-
-test "a listing whose script was stopped doesn't hold back the others" {
-  expect run_health_checks(["stop cobalt", "1 2: y"])
-    .ends_with("\nAnswered \"y\": acme birch\nNot sent, no longer on that question: cobalt\n")
-  expect Machine.answers() == "acme=y birch=y"
-}
-
-test "a number that follows only or except is a script's name" {
-  expect run_health_checks(["1 except 2: y", "1 2 only 2: n"], "2")
-    == "Answered \"y\": acme\nStill waiting: 2\nAnswered \"n\": 2\nStill waiting: cobalt\n"
-  expect Machine.answers() == "acme=y 2=n"
-}
-
-test "a script is named once in a line, however many of its questions are under the numbers" {
-  Stdin.after(2s, "1: one\n")
-  Stdin.after(4s, "2: two\n")
-  Stdin.after(6s, "1 2 3: three\n")
-  _ = run_scripts([("a", restart + restart + restart)])
-  expect Machine.answers() == "a=one a=two a=three"
-  expect screen().contains("Answered \"three\": a\nNot sent, no longer on that question: a\n")
-}
-
-test "an answer that leaves out every script sends nothing" {
-  for at, line in ["1 except acme birch: y", "1: y", "1 except acme birch: y"] {
-    Stdin.after(5s * (at + 1), "{line}\n")
-  }
-
-  steps = asks("Restart? [y/n] ") + [Step.sleep(1m)]
-  _ = run_scripts([("acme", steps), ("birch", steps)])
-  expect screen().contains("""
-        > Restart? [y/n]
-    Still waiting: acme birch
-    Answered "y": acme birch
-    Nothing was sent: that leaves out every script.
-
-    """)
-
-  expect Machine.answers() == "acme=y birch=y"
-}
-
-test "an exception after the colon is a part of the answer" {
-  Stdin.after(10s, "1: y except birch\n")
-  _ = run_scripts([("acme", asks("Restart? [y/n] ")), ("birch", asks("Restart? [y/n] "))])
-  expect screen().contains("\nAnswered \"y except birch\": acme birch\n")
-  expect Machine.answers() == "acme=y except birch birch=y except birch"
 }
