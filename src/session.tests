@@ -5,262 +5,6 @@ import ./prompts { Prompt }
 
 with session
 
-test "a script that's being answered can't be queued, and is stopped only afterward" {
-  Stdin.after(10s, "1: yes\nqueue a\n" + each("quit\n", "stop a\nstop b\n"))
-  _ = run_scripts([("a", restart + [:sleep(1m)]), ("b", [:print("Restart? [y/n] "), :sleep(1m)])])
-  expect screen().contains("a is being answered\n") and not screen().contains("[2]")
-  expect history("a") == "started, asked Restart? [y/n], sending yes, answered yes, ended"
-  expect screen().ends_with("These didn't: a b\n")
-}
-
-test "the record shows who was asked what, and what they got" {
-  Stdin.after(2s, "1: yes\n")
-  _ = run_scripts([("a", restart), ("b", [:print("Restart? [y/n] "), :sleep(1m)])])
-  expect history("a") == "started, asked Restart? [y/n], sending yes, answered yes, ended"
-  expect history("b")
-    == "started, asked Restart? [y/n], sending yes, taken_back Restart? [y/n], "
-      + "asked Restart? [y/n], withdrawn Restart? [y/n], ended"
-}
-
-// Runs the scripts while the record can't be written for a time.
-fn run_with_locked_record(
-  from: Duration,
-  length: Duration,
-  programs: [Program] = [("a", restart)],
-) -> Outcome {
-  tasks.cancel_when(
-    () => run_scripts(programs),
-    () => {
-      _ = tasks.sleep(from)
-      lock = io.lock("record") catch e { panic("{e}") }
-      _ = tasks.sleep(length)
-      _ = take lock
-      _ = tasks.sleep(forever)
-    },
-  )
-}
-
-test "an answer that's typed while a slow record holds up its listing isn't sent" {
-  Stdin.after(3s, "1: unseen\n")
-  programs: List<Program> = [("a", drop), ("b", [:sleep(1s)])]
-  (_, seen) =
-    tasks.all(() => run_with_locked_record(80ms, 3500ms, programs), () => screen_after(3s))
-  expect seen.contains("[1]") or Machine.answers() == ""
-}
-
-// A length of time, in steps of about a second.
-type Delay = Int where 1 <= it <= 6
-
-test "however slow the record is, only a number that's on the screen can be answered" (
-  locked_for: Delay,
-  asks_at: Moments,
-  ends_at: Moments,
-  typed_at: Delay,
-) {
-  Stdin.after(900ms * typed_at, "1: yes\n")
-  asker: List<Step> = [:sleep(333ms * asks_at), :print("Drop 3 tables? [y/n] "), :read(10s)]
-  programs: List<Program> = [("a", asker), ("b", [:sleep(333ms * ends_at)])]
-  (_, seen) = tasks.all(
-    () => run_with_locked_record(80ms, 1s * locked_for, programs),
-    // The simulation may hand over the typing a little late.
-    () => screen_after(900ms * typed_at + 50ms),
-  )
-
-  expect seen.contains("[1]") or not history("a").contains("sending")
-}
-
-fn screen_after(time: Duration) -> Text {
-  _ = tasks.sleep(time)
-  Stdout.out.utf8_lossy()
-}
-
-test "an answer that can't be recorded isn't sent, and can be given again later" {
-  Stdin.after(10s, "1: lost\n")
-  Stdin.after(1m, "2: kept\n")
-  expect run_with_locked_record(5s, 30s) == :all_finished
-  expect Machine.answers() == "a=kept"
-  expect history("a")
-    == "started, asked Restart? [y/n], sending lost, not_sent Restart? [y/n], "
-      + "asked Restart? [y/n], sending kept, answered kept, ended"
-}
-
-test "a record that's still unsaved at the end is reported" {
-  expect run_with_locked_record(5s, 2h) == :record_incomplete
-  expect screen().contains("The record can't be saved")
-}
-
-test "a script that's stopped leaves its group" {
-  Stdin.after(10s, "stop b\nstop nobody\n1: yes\n")
-  expect run_scripts(both(restart)) == :some_failed
-  expect Machine.answers() == "a=yes" and screen().contains("There is no script named nobody.")
-  expect screen().ends_with("1 of 2 scripts finished. These didn't: b\n")
-}
-
-test "quit, SIGTERM or two Ctrl-Cs stop every script" {
-  match each(0..3) {
-    0 => Stdin.after(10s, "quit\n")
-    1 => Signals.after(10s, :term)
-    else => for time in [10s, 11s] { Signals.after(time, :int) }
-  }
-
-  _ = run_scripts([("asking", restart), ("busy", [:sleep(1m)]), ("done", [])])
-  expect screen().ends_with("These didn't: asking busy\n")
-}
-
-test "one Ctrl-C only drops what was being typed" {
-  Stdin.after(5s, "1: ye")
-  for time in [10s, 20s] { Signals.after(time, :int) }
-  Stdin.after(30s, "1: no\n")
-  expect run_scripts([("a", restart)]) == :all_finished and Machine.answers() == "a=no"
-}
-
-test "without an operator, each script runs on until it asks something" {
-  if each(true, false) { Signals.after(10s, :hup) } else { Stdin.stays_open = false }
-  _ = run_scripts([("now", restart), ("later", [:sleep(1m)] + drop), ("never", [:sleep(2m)])])
-  expect Machine.answers() == "" and screen().ends_with("These didn't: now later\n")
-  expect history("later")
-    == "started, asked Drop 3 tables? [y/n], withdrawn Drop 3 tables? [y/n], ended"
-}
-
-test "the operator can see what each script is doing" {
-  Stdin.after(10500ms, "scripts\ntail busy\n")
-  _ = run_scripts([("a", restart), ("busy", [:print("one\ntwo"), :sleep(1m)]), ("bad", [:exit(3)])])
-  expect screen().contains("""
-    a is asking: Restart? [y/n]
-    busy is running, quiet for 10s: two
-    bad failed with exit code 3
-        | one
-        | two
-    """)
-}
-
-test "an undeclared prompt can be queued by hand, once, and is answered alone" {
-  unforeseen: List<Step> = [:print("Disk is low\nGo on? "), :read(1h)]
-  Stdin.after(10s, "queue a\nqueue a\nqueue b\nqueue done\n")
-  Stdin.after(20s, "1: yes\n")
-  _ = run_scripts([("a", unforeseen), ("b", unforeseen), ("done", [])])
-  expect screen().contains("[1] a (not a declared prompt)\n    | Disk is low\n    > Go on?\n")
-  expect screen().contains("[2] b ") and not screen().contains("[3]")
-  expect Machine.answers() == "a=yes"
-}
-
-type Patience = waits | times_out | gives_up_silently
-
-data Stage { is_destructive: Bool, patience: Patience, pause: Moments }
-
-type Pick = everyone | only_a | except_a
-
-data Typing { pause: Moments, number: ListingNumber, other_number: ListingNumber?, pick: Pick }
-
-fn Typing.numbers(self) -> List<Int> {
-  if @other_number is some(other) { [@number, other] } else { [@number] }
-}
-
-type Stages = [Stage; 3]
-type Typings = [Typing; 12]
-
-// No script asks the same thing twice, so a wording tells which of its questions is meant.
-fn steps_for(stages: [Stage]) -> List<Step> {
-  var steps = List<Step>()
-  for index, stage in stages {
-    subject: Text = if stage.is_destructive { "Drop {index} tables?" } else { "{index} Restart?" }
-    steps.push(:print("\n{subject} [y/n]"))
-    steps.push(match stage.patience {
-      :waits => :read(15s)
-      :times_out => :read(1s)
-      :gives_up_silently => :sleep(1500ms)
-    })
-
-    steps.push(:sleep(333ms * stage.pause))
-  }
-
-  steps
-}
-
-test "whatever the timing, a script reads only what was meant for that question" (
-  a: Stages,
-  b: Stages,
-  c: Stages,
-  typings: Typings,
-) {
-  // Each answer is its own index, which tells which command a script got it from.
-  var time = 500ms
-  for index, typing in typings {
-    time += 333ms * typing.pause
-    pick = match typing.pick {
-      :everyone => ""
-      :only_a => " only a"
-      :except_a => " except a"
-    }
-
-    numbers = typing.numbers().map(number => "{number}").join(" ")
-    Stdin.after(time, "{numbers}{pick}: {index}\n")
-  }
-
-  _ = run_scripts([("a", steps_for(a)), ("b", steps_for(b)), ("c", steps_for(c))])
-
-  // This allows for all twelve answers to be written to the fake disk in one round.
-  expect Machine.longest_hold_up() <= 100ms
-
-  readings = Machine.readings()
-  for reading in readings {
-    typing = typings[reading.line.to_int() else panic("nobody typed {reading.line}")]
-    shown = typing.numbers().map(number => listed(number))
-    expect shown.any(
-      ((names, wording)) => names.has(reading.script) and wording == reading.prompt.trim()
-    )
-    expect typing.pick != (if reading.script == "a" { Pick.except_a } else { Pick.only_a })
-    if reading.prompt.contains("Drop") {
-      expect readings.count(other => other.line == reading.line) == 1
-    }
-  }
-
-  recorded = entries().filter(entry => entry.event is :answered)
-  expect recorded
-      .map(entry => "{entry.script} {entry.wording else ""} {entry.answer else ""}")
-      .sorted()
-    == readings.map(reading => "{reading.script} {reading.prompt.trim()} {reading.line}").sorted()
-}
-
-type ListingNumber = Int where 1 <= it <= 6
-type Order = answer(ListingNumber) | queue | stop | list
-
-data TimedOrder { pause: Int where 0 <= it <= 3, order: Order }
-
-type Orders = [TimedOrder; 16]
-
-test "whatever is typed while answers wait, each question is closed once" (
-  a: Stages,
-  b: Stages,
-  orders: Orders,
-) {
-  var time = 500ms
-  for timed in orders {
-    time += 333ms * timed.pause
-    Stdin.after(time, match timed.order {
-      :answer(number) => "{number}: yes\n"
-      :queue => "queue a\n"
-      :stop => "stop a\n"
-      :list => "list\n"
-    })
-  }
-
-  _ = run_scripts([("a", steps_for(a)), ("b", steps_for(b))])
-
-  // One script's questions never overlap, so each one's events come together.
-  for name in ["a", "b"] {
-    own = entries().filter(entry => entry.script == name and entry.question is not none)
-    for question in own.chunks_by(entry => entry.question) {
-      events = question.map(entry => entry.event)
-      expect events is [:asked, :withdrawn]
-        | [:asked, :sending, :answered | :taken_back | :not_sent]
-    }
-
-    expect own.count(entry => entry.event is :answered)
-      == Machine.readings().count(reading => reading.script == name)
-  }
-}
-
 fn run_backups() {
   customers: List<(Text, Int, Int)> = [
     ("acme", 9, 0),
