@@ -1,4 +1,5 @@
-// Runs whole sessions, with fake scripts and simulated time. The scripts in test/ use real ones.
+// Runs whole sessions, with fake scripts and simulated time, for the tests in sessions/. Those have
+// a file for each subject. The scripts in test/ use real processes.
 import clock { FakeRandom }
 import json
 import sockets { FakeSignals }

@@ -1,7 +1,7 @@
-// Whole sessions, with fake scripts and simulated time. The scripts in test/ use real ones.
-import sim
-import ./fake_scripts { Machine, Step }
-import ./prompts { Prompt }
+// Rules 5, 11 and 12: grouping by patterns, and changing the patterns while questions wait.
+import ../fake_scripts { Machine, Step }
+import ../prompts { Prompt }
+import ../session { Program, asks, entries, history, listed, run_scripts, screen, usual_prompts }
 
 with session
 
@@ -18,6 +18,32 @@ fn run_backups() {
   })
 
   _ = run_scripts(programs, vary: [`{name}`, `done in {number}s`])
+}
+
+fn run_builds(sources: [Text]) {
+  _ = run_scripts(
+    [
+      ("a", asks("build 17\nRestart? [y/n] ")),
+      ("b", asks("build 4f\nRestart? [y/n] ")),
+      ("c", asks("build 17\nReboot? [y/n] ")),
+    ],
+    vary: sources,
+  )
+}
+
+table Sample | printed: Str {
+  name_a     | "a"
+  name_b     | "b"
+  seven      | "7"
+  twelve     | "12"
+}
+
+table Change | typed: Str {
+  name       | `vary {name}`
+  number     | `vary {number}`
+  word       | `vary {word}`
+  no_number  | `unvary {number}`
+  no_word    | `unvary {word}`
 }
 
 test "questions that differ only in their slots are listed and answered together" {
@@ -109,17 +135,6 @@ test "questions that are too long or queued by hand are listed alone despite a p
   )
   expect listed(1).0 == ["a"] and listed(2).0 == ["b"]
   expect screen().contains("| step 1\n") and screen().contains("| step 2\n")
-}
-
-fn run_builds(sources: [Text]) {
-  _ = run_scripts(
-    [
-      ("a", asks("build 17\nRestart? [y/n] ")),
-      ("b", asks("build 4f\nRestart? [y/n] ")),
-      ("c", asks("build 17\nReboot? [y/n] ")),
-    ],
-    vary: sources,
-  )
 }
 
 test "a number isn't grouped with a word" {
@@ -217,21 +232,6 @@ test "a pattern is added at the end, and only once" {
   Stdin.after(5s, "vary \{word}\nvary  \{name} \nvary\nunvary \{name}\nvary\n")
   _ = run_scripts([("a", [:sleep(10s)])], vary: [`{name}`, `{number}`, ` {name}`])
   expect screen().lines()[..5] == [`{name}`, `{number}`, `{word}`, `{number}`, `{word}`]
-}
-
-table Sample | printed: Str {
-  name_a     | "a"
-  name_b     | "b"
-  seven      | "7"
-  twelve     | "12"
-}
-
-table Change | typed: Str {
-  name       | `vary {name}`
-  number     | `vary {number}`
-  word       | `vary {word}`
-  no_number  | `unvary {number}`
-  no_word    | `unvary {word}`
 }
 
 test "however the patterns change, a number keeps its lines, and those mark just what differs" (
