@@ -2,21 +2,11 @@
 // colors and other escape sequences are left out. It also keeps the latest warning, which is a line
 // with a destructive wording, until the script gets an answer.
 import ./columns
+import ./escapes { Action, Erasure, Parser }
 import ./wordings
 
 // A line this long loses its first half, so that a script can't use up the memory.
 const max_line_bytes = 65_536
-
-const escape_byte = 0x1b
-const bell_byte = 0x07
-
-// These switch between character sets, and are a part of the color codes under tmux and screen.
-const shift_out_byte = 0x0e
-const shift_in_byte = 0x0f
-
-fn is_left_out(byte: u8) -> Bool {
-  byte == 0 or byte == bell_byte or byte == shift_out_byte or byte == shift_in_byte
-}
 
 pub type Line {
   bytes: List<u8> = [],
@@ -134,9 +124,6 @@ fn Line.erase(edit self, first: Size, end: Size?) {
   @cursor = min(columns.position(@bytes, cursor_column), @bytes.size)
 }
 
-// A control sequence has its number so far, or none if it has anything but digits.
-type Mode = text | escape | control_sequence(Size?) | control_string
-
 pub type Transcript {
   // How many lines are kept before the last one, whether or not that has ended.
   kept_lines: Size,
@@ -145,7 +132,7 @@ pub type Transcript {
   past_warning: Line? = none,
   finished: Deque<Line> = Deque(),
   current: Line = Line {},
-  mode: Mode = :text,
+  parser: Parser = Parser.new(),
   // The column where more text would go, unless that just follows the last.
   moved_to: Size? = none,
   // Nothing since `mark_asked` has added text, left the line or erased anything.
@@ -161,49 +148,40 @@ pub fn Transcript.add(edit self, output: [u8]) {
   // No amount of output ends a warning.
   claim if old @past_warning is not none { @past_warning is not none }
 
-  for byte in output {
-    if byte == '\n' {
-      @end_line()
-    } else if @mode is :text {
-      @add_text(byte)
-    } else {
-      if @mode is :control_sequence(number) { @obey(byte, number) }
-      @mode = @mode.after(byte)
+  for byte in output { @obey(@parser.read(byte)) }
+}
+
+fn Transcript.obey(edit self, action: Action) {
+  // A warning is kept before its line is cut, or printing goes back to overwrite it.
+  claim if (old @current).is_warning(@destructive) {
+    @past_warning == old @current
+      or @current.bytes.starts_with(old @current.bytes.first_items(@current.cursor))
+        and @current.bytes.size - @current.cursor <= old (@current.bytes.size - @current.cursor)
+  }
+
+  match action {
+    :print(byte) => @print(byte)
+    :end_line => @end_line()
+    :carriage_return => (@moved_to, @is_at_question) = (0, false)
+    :move_to(column) => @moved_to = column
+    :erase(erasure) => {
+      @is_at_question = false
+      if @columns_to_erase(erasure) is some((first, end)) { @erase(first, end) }
     }
+    :nothing => {}
   }
 }
 
-fn Mode.after(self, byte: u8) -> Mode {
-  if byte == escape_byte { return :escape }
-  match self {
-    :text => :text
-    :escape => match byte {
-      '[' => :control_sequence(0)
-      ']' => :control_string
-      ' '..='/' => :escape
-      else => :text
-    }
-    // A terminal stops at its last column too.
-    :control_sequence(some(number)) if byte.is_digit() =>
-      :control_sequence(min(number * 10 + Int(byte - '0'), max_line_bytes))
-    :control_sequence(_) => if byte is '@'..='~' { :text } else { :control_sequence(none) }
-    :control_string => if byte == bell_byte { :text } else { :control_string }
-  }
-}
-
-// Acts on a byte of a control sequence, if it ends one that moves to a column or erases.
-fn Transcript.obey(edit self, byte: u8, parameter: Size?) {
-  if byte is 'J' | 'K' | 'X' { @is_at_question = false }
-  number = parameter else return
-  match (byte, number) {
-    ('G', _) => @moved_to = max(number, 1) - 1
+// Returns the first column, and the one after the last unless that's the end of the line.
+fn Transcript.columns_to_erase(self, erasure: Erasure) -> (Size, Size?)? {
+  match erasure {
     // This follows each of `grep`'s colors, and has nothing to erase there.
-    ('J' | 'K', 0) if @moved_to is none and @current.cursor == @current.bytes.size => {}
-    ('J' | 'K', 0) => @erase(@column(), none)
-    ('J' | 'K', 1) => @erase(0, @column() + 1)
-    ('J' | 'K', 2) => @erase(0, none)
-    ('X', _) => @erase(@column(), @column() + max(number, 1))
-    else => {}
+    :to_end if @moved_to is none and @current.cursor == @current.bytes.size => none
+    :to_end => (@column(), none)
+    :from_start => (0, @column() + 1)
+    :whole_row => (0, none)
+    :chars(count) => (@column(), @column() + count)
+    :unknown => none
   }
 }
 
@@ -220,37 +198,23 @@ fn Transcript.erase(edit self, first: Size, end: Size?) {
   @current.erase(first, end)
 }
 
-fn Transcript.add_text(edit self, byte: u8) {
-  // A warning is kept before its line is cut, or printing goes back to overwrite it.
-  claim if (old @current).is_warning(@destructive) {
-    @past_warning == old @current
-      or @current.bytes.starts_with(old @current.bytes.first_items(@current.cursor))
-        and @current.bytes.size - @current.cursor <= old (@current.bytes.size - @current.cursor)
+fn Transcript.print(edit self, byte: u8) {
+  if @moved_to is not none or @current.cursor >= max_line_bytes { @note_warning() }
+  if @moved_to.take() is some(column) {
+    @current.seek(column)
+    @is_at_question = false
   }
 
-  if byte == escape_byte {
-    @mode = :escape
-  } else if byte == '\r' {
-    (@moved_to, @is_at_question) = (0, false)
-  } else if not is_left_out(byte) {
-    if @moved_to is not none or @current.cursor >= max_line_bytes { @note_warning() }
-    if @moved_to.take() is some(column) {
-      @current.seek(column)
-      @is_at_question = false
-    }
-
-    if @current.cursor >= max_line_bytes { @current.drop_first_half(@destructive) }
-    @current.put(byte)
-    if not byte.is_space() { (@current.is_new, @is_at_question) = (true, false) }
-  }
+  if @current.cursor >= max_line_bytes { @current.drop_first_half(@destructive) }
+  @current.put(byte)
+  if not byte.is_space() { (@current.is_new, @is_at_question) = (true, false) }
 }
 
-// This ends an escape sequence too, so that a broken one can't hide all the later prompts.
 fn Transcript.end_line(edit self) {
   claim @past_warning
     == if (old @current).is_warning(@destructive) { some(old @current) } else { old @past_warning }
 
-  (@mode, @moved_to, @is_at_question) = (:text, none, false)
+  (@moved_to, @is_at_question) = (none, false)
   @note_warning()
   line = replace(edit @current, Line {})
   if not line.is_blank() { @finished.push_back(line) }
@@ -288,7 +252,7 @@ fn Transcript.mark_seen(edit self) {
 pub fn Transcript.echo(edit self, answer: Str) {
   // It takes a line of its own if it would overwrite anything that the script printed.
   if @column() < columns.width(@current.bytes.trim_end()) { @end_line() }
-  @mode = :text
+  @parser = Parser.new()
   @add("{answer}\n")
   for at in 0..@finished.size { @finished[at].is_answered = true }
   @past_warning = none
