@@ -31,6 +31,9 @@ pub type Parser { mode: Mode = :text }
 pub fn Parser.new() -> Parser { Parser {} }
 
 pub fn Parser.read(edit self, byte: u8) -> Action {
+  // Nearly every byte is plain text, so that's tested first.
+  if @mode is :text and byte >= ' ' { return :print(byte) }
+
   // This ends an escape code too, so that a broken one can't hide all the later prompts.
   if byte == '\n' {
     @mode = :text
@@ -42,7 +45,7 @@ pub fn Parser.read(edit self, byte: u8) -> Action {
     return :nothing
   }
 
-  if @mode is :text { return plain_action(byte) }
+  if @mode is :text { return control_char_action(byte) }
   action: Action = if @mode is :control_sequence(number) {
     coded_action(byte, number)
   } else {
@@ -53,7 +56,7 @@ pub fn Parser.read(edit self, byte: u8) -> Action {
   action
 }
 
-fn plain_action(byte: u8) -> Action {
+fn control_char_action(byte: u8) -> Action {
   if byte == '\r' { :carriage_return } else if is_left_out(byte) { :nothing } else { :print(byte) }
 }
 

@@ -1,6 +1,6 @@
 // The operator's patterns, which say where the lines of grouped questions may differ.
 import unicode
-import ./transcript
+import ./rows
 
 pub type Slot = name | number | word
 
@@ -20,7 +20,7 @@ pub Pattern is FromText {
 }
 
 pub fn parse(typed: Str) -> Pattern? {
-  if not typed.char_list().all(char => transcript.is_shown_as_is(char)) { return none }
+  if not typed.char_list().all(char => rows.is_shown_as_is(char)) { return none }
   source = typed.trim_chars(" ")
   var parts = List<Part>(), rest = source
   loop {

@@ -2,6 +2,7 @@
 import glob
 import json { Json }
 import ./desk { Ask, Kind }
+import ./rows
 import ./transcript { Line }
 import ./wordings
 
@@ -15,7 +16,7 @@ type Wording = Text
 // A script's lines never have such characters, so a destructive wording with one would mark
 // nothing.
 fn is_wording(text: Str) -> Bool {
-  not text.is_blank() and text.char_list().all(char => transcript.is_shown_as_is(char))
+  not text.is_blank() and text.char_list().all(char => rows.is_shown_as_is(char))
 }
 
 // The wording has to end the line, but may follow a timestamp or an unfinished "Checking...".
@@ -123,7 +124,7 @@ pub fn spot(declared: [Prompt], lines: [Line], warning: Text?) -> Ask? {
   claim if result is some(ask) {
     is_destructive =
       declared.any(prompt => prompt.marks_destructive(ask.wording)) or warning is not none
-    is_cut = any at in lines.size - 1 - ask.context.size..lines.size { lines[at].is_cut }
+    is_cut = any at in lines.size - 1 - ask.context.size..lines.size { lines[at].is_cut() }
     ask.kind
       == if is_destructive {
         Kind.destructive
@@ -141,7 +142,7 @@ pub fn spot(declared: [Prompt], lines: [Line], warning: Text?) -> Ask? {
   shown = lines.last_items(context.size + 1)
   kind: Kind = if found.is_destructive or warning is not none {
     :destructive
-  } else if shown.any(line => line.is_cut) {
+  } else if shown.any(line => line.is_cut()) {
     :too_long
   } else {
     :ordinary

@@ -51,7 +51,7 @@ test "a very long line keeps its end, and is marked" {
   var transcript = Transcript.new(3)
   transcript.add("x".repeat(200_000) + "Ready?")
   [line] = transcript.lines() else panic("there is one line")
-  expect line.is_cut and line.text().ends_with("xReady?") and line.bytes.size <= 65_536
+  expect line.is_cut() and line.text().ends_with("xReady?") and line.row.bytes.size <= 65_536
 }
 
 test "a warning is found on either side of each cut in a long line, and across it" {
@@ -140,9 +140,9 @@ fn Stroke.code(self) -> Text {
 }
 
 // One row of a terminal, with a cell for each column.
-type Row { cells: List<Char> = List.filled(200, ' '), cursor: Int = 0 }
+type ModelRow { cells: List<Char> = List.filled(200, ' '), cursor: Int = 0 }
 
-fn Row.apply(edit self, stroke: Stroke) {
+fn ModelRow.apply(edit self, stroke: Stroke) {
   match stroke {
     :print(word) => for char in word.text.chars {
       @cells[@cursor] = char
@@ -164,7 +164,7 @@ fn text_of(cells: [Char]) -> Text { cells.map(char => "{char}").join("").trim() 
 test "a line reads as it would on a terminal, and any warning that it ever showed counts" (
   steps: [(Stroke, Word?); 16],
 ) {
-  var transcript = Transcript.new(3, ["DROP"]), row = Row {}, warnings = List<Text>()
+  var transcript = Transcript.new(3, ["DROP"]), row = ModelRow {}, warnings = List<Text>()
   for (first, word) in steps {
     for stroke in [first, if word is some(printed) { Stroke.print(printed) } else { :color }] {
       for byte in stroke.code().bytes { transcript.add([byte]) }
