@@ -114,7 +114,7 @@ fn Offer.take_step(edit self, edit pipes: Pipes, look: fn() -> Family) -> Outcom
 
 fn Offer.give_start(edit self, edit pipes: Pipes, now: Family) -> Outcome {
   // If it wants just one key, its next step could read the rest at a prompt that's behind a filter.
-  size = if readiness.reads_keys(now) {
+  size = if readiness.has_key_reader(now) {
     (@unsent.decode_char(0) else panic("an answer is a line of text")).1
   } else {
     @unsent.size

@@ -17,24 +17,28 @@ pub data Process {
   // A write to our pipe would fail if that were full, in place of waiting.
   has_non_blocking_output: Bool = false,
   // What its threads are asleep on. For a poll, which can't be seen into, that's its input.
-  awaited: List<Route> = [],
-  // Those threads' system calls, with their arguments, which tell one wait from another.
-  waits: List<Text> = [],
+  asleep_on: List<Route> = [],
+  // Those threads' system calls, with their arguments, which tell one wait for input from another.
+  input_calls: List<Text> = [],
   is_running: Bool = false,
   // It reads a byte at a time, as a shell does, and so may stop after one key.
-  reads_bytes: Bool = false,
+  may_want_one_key: Bool = false,
   // These count every file, and the children that it has waited for.
   bytes_read: Int = 0,
   bytes_written: Int = 0,
 }
 
+// Returns whether it may be asleep on the script's input. One that polls other files can't be told
+// from one that is.
+pub fn Process.is_waiting_for_input(self) -> Bool { @asleep_on.has(:ours) }
+
 // A script's shell and its descendants. One that belongs to another user, as under sudo, is hidden.
 pub data Family { members: List<Process>, has_hidden: Bool = false }
 
-type Call = read | bulk_read | select | poll | other
+type CallKind = read | bulk_read | select | poll | other
 
 // The system calls that wait for input.
-table x86_call(number: Int) -> Call {
+table x86_call(number: Int) -> CallKind {
   0                             => :read
   19 or 275                     => :bulk_read
   23 or 270                     => :select
@@ -42,7 +46,7 @@ table x86_call(number: Int) -> Call {
   else                          => :other
 }
 
-table arm_call(number: Int) -> Call {
+table arm_call(number: Int) -> CallKind {
   63              => :read
   65 or 76        => :bulk_read
   72              => :select
@@ -52,24 +56,25 @@ table arm_call(number: Int) -> Call {
 
 type Machine = x86_64 | aarch64
 
-// `max_bytes` is none if the thread isn't in a plain read.
-data Wait { descriptors: List<Int>, max_bytes: Int? = none }
+// The descriptors that a thread's call waits on, if any. `max_bytes` is none if the thread isn't in
+// a plain read.
+data SystemCall { descriptors: List<Int>, max_bytes: Int? = none }
 
 // Returns what a thread is asleep on, given its line from /proc, or none if it's running. A line
 // that begins with -1 is for a pause outside any call, such as a page fault.
-fn parse_wait(machine: Machine, line: Str) -> Wait? {
+fn parse_system_call(machine: Machine, line: Str) -> SystemCall? {
   words = line.words().list()
   number = try words.first()?.parse_digits(10)
   arguments = words[1..].map(word => word.trim_prefix("0x").parse_digits(16) else -1)
-  [first, _, third, ..] = arguments else return Wait { descriptors: [] }
-  call = if machine is :x86_64 { x86_call(number) } else { arm_call(number) }
-  match call {
-    :read => Wait { descriptors: [first], max_bytes: third }
-    :bulk_read => Wait { descriptors: [first] }
+  [first, _, third, ..] = arguments else return SystemCall { descriptors: [] }
+  kind = if machine is :x86_64 { x86_call(number) } else { arm_call(number) }
+  match kind {
+    :read => SystemCall { descriptors: [first], max_bytes: third }
+    :bulk_read => SystemCall { descriptors: [first] }
     // Its argument is one more than the highest descriptor, and with none it's just a sleep.
-    :select if first > 0 => Wait { descriptors: [0, first - 1] }
-    :poll => Wait { descriptors: [0] }
-    :select | :other => Wait { descriptors: [] }
+    :select if first > 0 => SystemCall { descriptors: [0, first - 1] }
+    :poll => SystemCall { descriptors: [0] }
+    :select | :other => SystemCall { descriptors: [] }
   }
 }
 
@@ -135,8 +140,9 @@ fn shell_below(keeper: Int) -> Int? {
   children_of(inner, [inner]).first()
 }
 
-// `ended` means that it has exited, and its parent has yet to wait for it.
-pub type State = running | asleep | frozen | ended
+// `in_kernel` is a sleep that no signal interrupts, as on a disk. `ended` means that it has exited,
+// and its parent has yet to wait for it.
+pub type State = running | in_kernel | asleep | frozen | ended
 
 pub data Status {
   pid: Int,
@@ -160,6 +166,7 @@ fn parse_status(line: Str) -> Status? {
   fields = (try rest).words().list()
   state: State = match try fields.first() {
     "R" => :running
+    "D" => :in_kernel
     "T" | "t" => :frozen
     "Z" if fields.get(17) == "1" => :ended  // Other threads can outlive the first.
     else => :asleep
@@ -178,7 +185,7 @@ fn parse_status(line: Str) -> Status? {
 // A thread that has just been woken still shows the call that it slept in.
 fn is_asleep(pid: Int, thread: Int) -> Bool {
   line = read_entry("/proc/{pid}/task/{thread}/stat") else return false
-  line.cut_last(')').1?.words().first() is some(state) and state != "R" and state != "D"
+  parse_status(line)?.state is some(:asleep | :frozen | :ended)
 }
 
 fn descriptors(pid: Int) -> List<Descriptor> {
@@ -266,19 +273,22 @@ fn Observer.find_side_outputs(self, edit members: List<Process>) {
 fn Observer.examine(self, found: Process, threads: [Int]) -> Process? {
   if @our_pipes.is_empty() { return none }
   pid = found.pid
-  var awaited = List<Int>(), waits = List<Text>(), is_running = false, reads_bytes = false
+  var numbers = List<Int>()
+  var input_calls = List<Text>()
+  var is_running = false
+  var may_want_one_key = false
   for thread in threads {
     line = read_entry("/proc/{pid}/task/{thread}/syscall") else {
       if thread == pid { return none }
       continue
     }
 
-    match parse_wait(try @machine, line) {
-      some(wait) if wait.descriptors.is_empty() => {}
-      some(wait) if is_asleep(pid, thread) => {
-        for number in wait.descriptors { awaited.push_unique(number) }
-        waits.push(line)
-        reads_bytes = if wait.max_bytes is some(count) { count == 1 } else { is_shell(pid) }
+    match parse_system_call(try @machine, line) {
+      some(call) if call.descriptors.is_empty() => {}
+      some(call) if is_asleep(pid, thread) => {
+        for number in call.descriptors { numbers.push_unique(number) }
+        input_calls.push(line)
+        may_want_one_key = if call.max_bytes is some(count) { count == 1 } else { is_shell(pid) }
       }
       else => is_running = true
     }
@@ -294,10 +304,10 @@ fn Observer.examine(self, found: Process, threads: [Int]) -> Process? {
     has_non_blocking_output: outputs.any(open => {
       @our_pipes.has(open.file) and (open.flags & non_blocking) != 0
     }),
-    awaited: @routes(pid, awaited),
-    waits,
+    asleep_on: @routes(pid, numbers),
+    input_calls,
     is_running,
-    reads_bytes,
+    may_want_one_key,
     bytes_read: try field(counts, "rchar")?.to_int(),
     bytes_written: try field(counts, "wchar")?.to_int(),
   }

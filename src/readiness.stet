@@ -8,17 +8,19 @@ import ./processes { Family, Process, Route }
 
 pub type Verdict = ready | not_yet | moved_on
 
-// Returns the processes that may be asleep on the script's input. One that polls other files can't
-// be told from those that are, so a wrapper is often among them.
+// Returns the processes that seem to wait for the script's input. A wrapper that polls is often
+// among them.
 pub fn readers(family: Family) -> List<Process> {
-  family.members.filter(process => process.awaited.has(:ours))
+  family.members.filter(process => process.is_waiting_for_input())
 }
 
 // Returns whether a process that was waiting at the look `given` has left that wait, and is
 // running.
 pub fn has_woken(given: Family, now: Family) -> Bool {
   readers(given).any(was => now.members.any(process => {
-    process.pid == was.pid and process.is_running and process.waits.size < was.waits.size
+    process.pid == was.pid
+      and process.is_running
+      and process.input_calls.size < was.input_calls.size
   }))
 }
 
@@ -26,20 +28,25 @@ pub fn has_woken(given: Family, now: Family) -> Bool {
 // that's in another wait than at its question may have given up, and be polling the network.
 pub fn must_wake(asked: Family, now: Family) -> Bool {
   if readers(now).is_empty() { return false }
+  if can_bypass_hold(now) { return true }
+  is_in_same_wait = calls_of_readers(now) == calls_of_readers(asked)
+  if is_in_same_wait { return false }
+
+  // The wait may be a job's, beside a script that only checks its input between sleeps.
   may_have_unseen_reader = readers(asked).is_empty() and has_other_work(now)
-  can_bypass_hold(now) or waits(now) != waits(asked) and not may_have_unseen_reader
+  not may_have_unseen_reader
 }
 
 // Returns whether there's more to the script than its readers and the idle shells above them.
 fn has_other_work(family: Family) -> Bool {
   accounted_for = readers(family).flat_map(reader => [reader.pid] + reader.ancestors)
   family.has_hidden or family.members.any(process => {
-    not accounted_for.has(process.pid) or process.is_running and not process.awaited.has(:ours)
+    not accounted_for.has(process.pid) or process.is_running and not process.is_waiting_for_input()
   })
 }
 
-fn waits(family: Family) -> List<(Int, List<Text>)> {
-  readers(family).map(reader => (reader.pid, reader.waits))
+fn calls_of_readers(family: Family) -> List<(Int, List<Text>)> {
+  readers(family).map(reader => (reader.pid, reader.input_calls))
 }
 
 // Returns whether the script's output pipe can be filled without making its writes fail.
@@ -57,8 +64,9 @@ pub fn can_bypass_hold(family: Family) -> Bool {
   })
 }
 
+// These spec functions, and the claims below, share no helper with the code that they check.
 spec fn is_waiting(family: Family) -> Bool {
-  any process in family.members { process.awaited.has(:ours) }
+  any process in family.members { process.asleep_on.has(:ours) }
 }
 
 spec fn has_no_filter(process: Process) -> Bool {
@@ -93,7 +101,7 @@ pub fn judge(asked: Family, previous: Family, now: Family) -> Verdict {
   claim if result is :ready {
     every process in now.members {
       every filter in now.members {
-        if process.awaited.has(:ours)
+        if process.asleep_on.has(:ours)
             and filter.input is some(route)
             and route is :pipe(_)
             and (process.outputs.has(route) or process.side_outputs.has(route)) {
@@ -120,7 +128,7 @@ pub fn judge(asked: Family, previous: Family, now: Family) -> Verdict {
 
   // The prompt may come from a shell above the process that reads its answer.
   speakers = now.members.filter(process => {
-    process.awaited.has(:ours) or waiting.any(reader => reader.ancestors.has(process.pid))
+    process.is_waiting_for_input() or waiting.any(reader => reader.ancestors.has(process.pid))
   })
 
   if speakers.any(speaker => has_fed_filter(asked, now, speaker)) { return :moved_on }
@@ -128,7 +136,9 @@ pub fn judge(asked: Family, previous: Family, now: Family) -> Verdict {
 }
 
 // Returns whether a process that's waiting may want just one key.
-pub fn reads_keys(family: Family) -> Bool { readers(family).any(reader => reader.reads_bytes) }
+pub fn has_key_reader(family: Family) -> Bool {
+  family.members.any(process => process.is_waiting_for_input() and process.may_want_one_key)
+}
 
 // Returns whether a process that was waiting at the look `given` has since read something or ended.
 pub fn has_begun(given: Family, now: Family) -> Bool {
@@ -143,34 +153,41 @@ pub fn judge_rest(given: Family, now: Family) -> Verdict {
   // The rest never goes in just because another process has printed something and is waiting.
   claim if result is :ready {
     any reader in now.members {
-      reader.awaited.has(:ours)
+      reader.asleep_on.has(:ours)
         and (reader.bytes_written == 0 or any was in given.members {
-          was.pid == reader.pid and was.awaited.has(:ours) and was.outputs == reader.outputs
+          was.pid == reader.pid and was.asleep_on.has(:ours) and was.outputs == reader.outputs
         })
     }
   }
 
   // Those that read keys can be told from a wrapper that only polls.
-  takers = readers(given).filter(was => was.reads_bytes or not reads_keys(given))
+  takers = readers(given).filter(was => was.may_want_one_key or not has_key_reader(given))
 
   // One that's exiting has no input.
-  is_gone = not now.members.any(process => {
+  have_takers_ended = not now.members.any(process => {
     takers.any(was => was.pid == process.pid and was.input == process.input)
   })
 
-  wants_more = readers(now).any(reader => if is_gone {
-    reader.reads_bytes and reader.bytes_written == 0  // A loop may run `dd` for each key.
-  } else {
-    takers.any(was => is_waiting_again(was, reader))
-  })
+  if have_takers_ended {
+    // A loop may run `dd` for each key, and be between two of them.
+    has_next_taker =
+      readers(now).any(reader => reader.may_want_one_key and reader.bytes_written == 0)
+    return if has_next_taker { :ready } else { :not_yet }
+  }
 
-  if wants_more { return :ready }
-  if is_gone or has_woken(given, now) or not can_bypass_hold(given) { :not_yet } else { :moved_on }
+  if readers(now).any(reader => takers.any(was => is_waiting_again(was, reader))) { return :ready }
+
+  // It may still be dealing with the start.
+  if has_woken(given, now) { return :not_yet }
+
+  // It has gone to sleep on something else. That's safe to wait out only if its next prompt would
+  // be seen at once.
+  if can_bypass_hold(given) { :moved_on } else { :not_yet }
 }
 
 fn is_waiting_again(was: Process, reader: Process) -> Bool {
   reader.pid == was.pid
-    and (reader.reads_bytes or not was.reads_bytes)
+    and (reader.may_want_one_key or not was.may_want_one_key)
     and reader.outputs == was.outputs
     and reader.has_non_blocking_output == was.has_non_blocking_output
 }
@@ -183,8 +200,7 @@ fn has_fed_filter(asked: Family, now: Family, speaker: Process) -> Bool {
   })
 }
 
-// A filter that's asleep on its pipe has read all that was written before the previous look. One
-// under sudo can't be seen, and a pipe that has none may be about to get one.
+// Returns whether nothing that the speaker has written can still be in a pipe to a filter.
 fn is_drained(asked: Family, previous: Family, now: Family, speaker: Process) -> Bool {
   // A helper on another descriptor may never read, which matters only if it's given something.
   has_written_since_asking = has_written(asked, speaker)
@@ -195,17 +211,22 @@ fn is_drained(asked: Family, previous: Family, now: Family, speaker: Process) ->
   }
 
   routes.all(route => {
-    route is not :pipe(_)
-      or not has_written(previous, speaker)
-        and (now.has_hidden
-          or now.members.any(process => process.awaited.has(route))
-          or not has_written_since_asking
-            and not now.members.any(process => is_filter(process, route)))
+    if route is not :pipe(_) { return true }
+
+    // A filter that's seen asleep may not have read what was written since the previous look.
+    if has_written(previous, speaker) { return false }
+    has_idle_filter = now.members.any(process => process.asleep_on.has(route))
+    may_have_hidden_filter = now.has_hidden
+
+    // A pipe that has no filter may be about to get one, which would show what has been written.
+    is_unused =
+      not has_written_since_asking and not now.members.any(process => is_filter(process, route))
+    has_idle_filter or may_have_hidden_filter or is_unused
   })
 }
 
 fn is_filter(process: Process, pipe: Route) -> Bool {
-  process.input == pipe or process.awaited.has(pipe)
+  process.input == pipe or process.asleep_on.has(pipe)
 }
 
 fn has_written(since: Family, process: Process) -> Bool {

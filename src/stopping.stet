@@ -169,7 +169,11 @@ fn current_status(process: Status) -> Status? {
 
 // One that's stuck on a disk isn't waited for, since it will freeze before it does anything more.
 fn may_start_another(observer: Observer, process: Status) -> Bool {
-  process.state is :running or process.state is :asleep and observer.may_be_forking(process.pid)
+  match process.state {
+    :running => true
+    :asleep | :in_kernel => observer.may_be_forking(process.pid)
+    :frozen | :ended => false
+  }
 }
 
 // Sends the script SIGTERM, and leaves its keepers frozen until they're killed.
