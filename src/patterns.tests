@@ -72,7 +72,7 @@ type Token = symbol(Symbol) | slot(Slot)
 
 fn spelled(symbols: [Symbol]) -> Text { symbols.map(symbol => "{symbol.char}").join("") }
 
-// The ticket's words for each slot.
+// What README.md's table says that each slot fits.
 fn model_fills(slot: Slot, script: [Symbol], line: [Symbol], from: Int, to: Int) -> Bool {
   (inside, beside) = (line[from..to], [from - 1, to].filter_map(at => line.get(at)))
   match slot {

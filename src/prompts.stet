@@ -1,5 +1,4 @@
 // Decides whether a script's output ends in one of the declared prompts.
-import glob
 import json { Json }
 import ./desk { Ask, Kind }
 import ./rows
@@ -20,7 +19,7 @@ fn is_wording(text: Str) -> Bool {
 }
 
 // The wording has to end the line, but may follow a timestamp or an unfinished "Checking...".
-pub fn Prompt.matches(self, line: Str) -> Bool { glob.matches_wildcard("*{@pattern()}", line) }
+pub fn Prompt.matches(self, line: Str) -> Bool { wordings.is_at_end(@wording.trim(), line) }
 
 fn Prompt.matches_any(self, candidates: [Text]) -> Bool { candidates.any(text => @matches(text)) }
 
@@ -34,36 +33,9 @@ pub fn destructive_wordings(declared: [Prompt]) -> List<Text> {
   declared.filter(prompt => prompt.destructive).map(prompt => Text(prompt.wording.trim()))
 }
 
-// Only * is special, since so many prompts have a question mark.
-fn Prompt.pattern(self) -> Text { @wording.trim().replace("\\", "\\\\").replace("?", "\\?") }
-
-// What the declarations say about a line.
-data Match { is_destructive: Bool, context_lines: Size }
-
-// If several prompts match, the most careful reading wins, whatever their order.
-fn classify(declared: [Prompt], line: Str, candidates: [Text]) -> Match? {
-  claim (result is not none) == declared.any(prompt => prompt.matches_any(candidates))
-  claim if result is some(found) {
-    found.is_destructive == declared.any(prompt => prompt.marks_destructive(line))
-  }
-
-  claim if result is some(found) {
-    declared.all(prompt => if prompt.matches_any(candidates) {
-      prompt.context_lines <= found.context_lines
-    } else {
-      true
-    })
-      and declared.any(
-        prompt => prompt.matches_any(candidates) and prompt.context_lines == found.context_lines
-      )
-  }
-
-  matching = declared.filter(prompt => prompt.matches_any(candidates))
-  widest = try matching.max_by(prompt => prompt.context_lines)
-  Match {
-    is_destructive: declared.any(prompt => prompt.marks_destructive(line)),
-    context_lines: widest.context_lines,
-  }
+// The claims on `spot` and `assume` spell this rule out for themselves, so that they check it.
+fn is_destructive(declared: [Prompt], line: Str, warning: Text?) -> Bool {
+  warning is not none or declared.any(prompt => prompt.marks_destructive(line))
 }
 
 // Returns the warning, unless the lines that are shown already say why their question is
@@ -122,11 +94,11 @@ pub fn spot(declared: [Prompt], lines: [Line], warning: Text?) -> Ask? {
 
   // It may be grouped unless it's destructive, or a part of what would be compared is missing.
   claim if result is some(ask) {
-    is_destructive =
+    is_marked_or_warned =
       declared.any(prompt => prompt.marks_destructive(ask.wording)) or warning is not none
     is_cut = any at in lines.size - 1 - ask.context.size..lines.size { lines[at].is_cut() }
     ask.kind
-      == if is_destructive {
+      == if is_marked_or_warned {
         Kind.destructive
       } else if is_cut {
         Kind.too_long
@@ -137,10 +109,13 @@ pub fn spot(declared: [Prompt], lines: [Line], warning: Text?) -> Ask? {
 
   last_line = try lines.last()
   (wording, candidates) = (last_line.text(), last_line.prompt_candidates())
-  found = try classify(declared, wording, candidates)
-  context = lines[..lines.size - 1].last_items(found.context_lines)
+  matching = declared.filter(prompt => prompt.matches_any(candidates))
+
+  // If several prompts match, the most careful reading wins, whatever their order.
+  widest = try matching.max_by(prompt => prompt.context_lines)
+  context = lines[..lines.size - 1].last_items(widest.context_lines)
   shown = lines.last_items(context.size + 1)
-  kind: Kind = if found.is_destructive or warning is not none {
+  kind: Kind = if is_destructive(declared, wording, warning) {
     :destructive
   } else if shown.any(line => line.is_cut()) {
     :too_long
@@ -153,20 +128,18 @@ pub fn spot(declared: [Prompt], lines: [Line], warning: Text?) -> Ask? {
     context: context.map(line => line.text()),
     kind,
     warning: warning_above(declared, shown, warning),
-    prompts: declared
-      .filter(prompt => prompt.matches_any(candidates))
-      .map(prompt => Text(prompt.wording)),
+    prompts: matching.map(prompt => Text(prompt.wording)),
   }
 }
 
 // Takes a script's last line for a question, because the operator says that it's one.
 pub fn assume(declared: [Prompt], lines: [Line], warning: Text?) -> Ask {
   claim result.kind is not :ordinary
-  claim if warning is not none { result.kind is :destructive }
+  claim (result.kind is :destructive)
+    == (warning is not none or declared.any(prompt => prompt.marks_destructive(result.wording)))
 
   var context = lines.map(line => line.text())
   wording = context.pop() else "(it has printed nothing)"
-  is_destructive = declared.any(prompt => prompt.marks_destructive(wording)) or warning is not none
-  kind: Kind = if is_destructive { :destructive } else { :undeclared }
+  kind: Kind = if is_destructive(declared, wording, warning) { :destructive } else { :undeclared }
   Ask { wording, context, kind, warning: warning_above(declared, lines, warning) }
 }

@@ -1,5 +1,16 @@
 import ./transcript { Transcript }
 
+const usual_prompts: List<Prompt> = [
+  Prompt { wording: "Restart?" },
+  Prompt { wording: "Drop *?", destructive: true },
+]
+
+fn spot_in(output: Str, declared: [Prompt] = usual_prompts) -> Ask? {
+  var printed = Transcript.new(9, destructive_wordings(declared))
+  printed.add(output)
+  spot(declared, printed.lines(), printed.warning())
+}
+
 fn matches(wording: Wording, line: Str) -> Bool { Prompt { wording }.matches(line) }
 
 test "a prompt has to end the line" {
@@ -16,26 +27,19 @@ test "only a star is special" {
   expect matches(`Use C:\*?`, `Use C:\data?`)
 }
 
-fn classify_line(declared: [Prompt], line: Text) -> Match? { classify(declared, line, [line]) }
-
 test "a line that matches nothing isn't a prompt" {
-  expect classify_line([Prompt { wording: "Continue?" }], "Copying files") is none
-  expect classify_line([], "Continue?") is none
+  expect spot_in("Copying files", [Prompt { wording: "Continue?" }]) is none
+  expect spot_in("Continue?", []) is none
 }
 
 test "a broad declaration doesn't hide a destructive one, in either order" {
   broad = Prompt { wording: "?", context_lines: 3 }
   drop = Prompt { wording: "Drop *?", destructive: true, context_lines: 0 }
   declared = each([broad, drop], [drop, broad])
-  expect classify_line(declared, "Drop users?") == Match { is_destructive: true, context_lines: 3 }
-  expect classify_line(declared, "Continue?") == Match { is_destructive: false, context_lines: 3 }
-}
-
-fn spot_in(output: Str) -> Ask? {
-  declared = [Prompt { wording: "Restart?" }, Prompt { wording: "Drop *?", destructive: true }]
-  var printed = Transcript.new(9, destructive_wordings(declared))
-  printed.add(output)
-  spot(declared, printed.lines(), printed.warning())
+  (line, kind) = each(("Drop users?", Kind.destructive), ("Continue?", Kind.ordinary))
+  expect spot_in("a\nb\nc\nd\n{line}", declared) is some(ask)
+    and ask.kind == kind
+    and ask.context == ["b", "c", "d"]
 }
 
 test "a prompt is spotted with or without a line ending, with the lines before it" {
@@ -70,12 +74,11 @@ test "a warning is shown unless one of the question's own lines has one" {
 }
 
 test "a warning in the context that was answered doesn't explain a later one" {
-  declared = [Prompt { wording: "Restart?" }, Prompt { wording: "Drop *?", destructive: true }]
-  var printed = Transcript.new(9, destructive_wordings(declared))
+  var printed = Transcript.new(9, destructive_wordings(usual_prompts))
   printed.add("Drop a? ")
   printed.echo("y")
   printed.add("Drop b?\rRestart?")
-  expect spot(declared, printed.lines(), printed.warning()) == Ask {
+  expect spot(usual_prompts, printed.lines(), printed.warning()) == Ask {
     wording: "Restart?",
     context: ["Drop a? y"],
     kind: :destructive,
