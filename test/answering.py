@@ -4,16 +4,12 @@ import os
 import time
 import unittest
 
-from harness import Case
-
-PROMPTS = [{"wording": "Restart?"}, {"wording": "Drop?", "destructive": True}]
-RESTART = "printf 'Restart? '; read -r a; "
-DROP = "printf 'Drop? '; read -r b; "
+from harness import ASK_DROP, ASK_RESTART, PRINT_RESTART, PROMPTS, UNTIL_GO, Case
 
 
 class Answering(Case):
     def test_a_group_with_an_exception(self):
-        self.start({name: RESTART + f'echo "$a" > {name}' for name in "xyz"}, PROMPTS)
+        self.start({name: ASK_RESTART + f'echo "$a" > {name}' for name in "xyz"}, PROMPTS)
         number = self.expect_listing(3, "Restart?")
         self.type(f"{number} except y: yes")
         self.expect("^Still waiting: y$")
@@ -23,7 +19,7 @@ class Answering(Case):
 
     def test_an_answer_from_a_terminal_is_sent_whole_or_not_at_all(self):
         sizes = [100, 4093, 4094, 4095, 4096, 4097, 5000]
-        keyboard = self.start_on_terminal({f"s{size}": RESTART for size in sizes}, PROMPTS)
+        keyboard = self.start_on_terminal({f"s{size}": ASK_RESTART for size in sizes}, PROMPTS)
         number = self.expect_listing(len(sizes), "Restart?")
         for size in sizes:
             head = f"{number} only s{size}: "
@@ -33,13 +29,14 @@ class Answering(Case):
             self.assertEqual(sent, answer if size < 4095 else None, size)
 
     def test_a_long_context_is_compared_in_full(self):
-        scripts = {name: f"echo {first}; seq 99; " + RESTART for name, first in zip("xyz", "aab")}
+        scripts = {name: f"echo {first}; seq 99; " + ASK_RESTART
+                   for name, first in zip("xyz", "aab")}
         self.start(scripts, [{"wording": "Restart?", "context_lines": 100}])
         self.type(self.expect_listing(2, "Restart?") + ": yes")
         self.expect('^Answered "yes": (x y|y x)$')
 
     def test_the_record_is_private_and_has_the_answer_before_the_script_does(self):
-        self.start({"x": "echo Done; " + RESTART + "cp answers.jsonl copy"}, PROMPTS)
+        self.start({"x": "echo Done; " + ASK_RESTART + "cp answers.jsonl copy"}, PROMPTS)
         self.type(self.expect_listing(1, "Restart?") + ": yes")
         self.expect_exit(0)
         self.assertRegex(self.read("copy"), '"sending".*"answer":"yes"')
@@ -52,7 +49,7 @@ class Answering(Case):
         })
 
     def test_a_record_that_is_moved_away_is_made_private_again(self):
-        self.start({"x": RESTART}, PROMPTS, umask=0o022)
+        self.start({"x": ASK_RESTART}, PROMPTS, umask=0o022)
         number = self.expect_listing(1, "Restart?")
         self.until(lambda: self.recorded("asked"))
         os.rename("answers.jsonl", "earlier.jsonl")
@@ -62,18 +59,18 @@ class Answering(Case):
         self.assertEqual(os.stat("answers.jsonl").st_mode & 0o777, 0o600)
 
     def test_a_script_that_silently_gave_up_does_not_read_it_at_the_next_prompt(self):
-        give_up = "printf 'Restart? '; until [ -e go ]; do sleep 0.01; done; echo; "
-        self.start({"x": give_up + DROP + 'echo "$b" > x'}, PROMPTS)
+        give_up = PRINT_RESTART + UNTIL_GO + "echo; "
+        self.start({"x": give_up + ASK_DROP + 'echo "$b" > x'}, PROMPTS)
         self.type(self.expect_listing(1, "Restart?") + ": yes")
         time.sleep(0.3)  # By now the answer is in the pipe.
-        open("go", "w").close()
+        self.go()
         self.type(self.expect_listing(1, "Drop?") + ": no")
         self.expect_exit(0)
         self.assertEqual(self.read("x"), "no\n")
 
     def test_what_a_single_key_prompt_leaves_is_taken_back(self):
         one_key = "printf 'Restart? '; a=$(dd bs=1 count=1 2> /dev/null); "
-        self.start({"x": one_key + DROP + 'echo "$a,$b" > x'}, PROMPTS)
+        self.start({"x": one_key + ASK_DROP + 'echo "$a,$b" > x'}, PROMPTS)
         self.type(self.expect_listing(1, "Restart?") + ": yes")
         self.expect('^Answered "y": x$')
         self.type(self.expect_listing(1, "Drop?") + ": no")

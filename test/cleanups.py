@@ -116,7 +116,7 @@ class Cleanups(Case):
 
     def test_a_script_that_has_barely_begun_is_not_missed(self):
         for _ in range(20):
-            self.setUp()
+            self.begin_afresh()
             self.start({"a": "sleep 100 | tee"}, options=["--grace", "1m"])
             began = time.monotonic()
             self.type("quit")

@@ -1,20 +1,16 @@
 #!/usr/bin/env python3
 """Many real scripts at once."""
-import os
 import resource
 import time
 import unittest
 from datetime import datetime
 
-from harness import Case
-
-PROMPTS = [{"wording": "Restart?"}, {"wording": "Drop?", "destructive": True}]
-RESTART = "printf 'Restart? '; read -r a; "
+from harness import ASK_DROP, ASK_RESTART, PRINT_RESTART, PROMPTS, UNTIL_GO, Case
 
 
 class Crowd(Case):
     def test_forty_customers_are_answered_while_others_flood_their_output(self):
-        scripts = {f"c{n}": RESTART + f'echo "$a" > c{n}' for n in range(40)}
+        scripts = {f"c{n}": ASK_RESTART + f'echo "$a" > c{n}' for n in range(40)}
         scripts["lines"] = "yes"
         scripts["endless-line"] = "yes | tr -d '\\n'"
         self.start(scripts, PROMPTS)
@@ -28,7 +24,8 @@ class Crowd(Case):
     def test_a_script_that_keeps_redrawing_a_long_line_holds_up_no_other(self):
         self.start({
             "spinner": "yes é | head -n 30000 | tr -d '\\n'; yes | tr '\\n' '\\r'",
-            "counter": "seq 300000; " + RESTART,  # That's 30 turns, or a minute if they're 64 KB each.
+            # That's 30 turns, or a minute if they're 64 KB each.
+            "counter": "seq 300000; " + ASK_RESTART,
         }, PROMPTS)
         began = time.monotonic()
         self.type(self.expect_listing(1, "Restart?") + ": yes")
@@ -36,10 +33,11 @@ class Crowd(Case):
         self.assertLess(time.monotonic() - began, 20)
 
     def test_a_hundred_listings_share_an_answer_but_not_with_a_destructive_one(self):
-        scripts = {f"c{n}": f"echo note {n}; " + RESTART + f'echo "$a" > c{n}' for n in range(100)}
+        scripts = {f"c{n}": f"echo note {n}; " + ASK_RESTART + f'echo "$a" > c{n}'
+                   for n in range(100)}
         scripts["risky"] = "printf 'Drop? '; read -r a; echo \"$a\" > risky"
         self.start(scripts, PROMPTS)
-        listed = dict(self.expect(r"^\[(\d+)\] (\S+) \(").groups()[::-1] for _ in scripts)
+        listed = self.expect_lone_listings(len(scripts))
         numbers = ", ".join(reversed(listed.values()))
         self.type(f"{numbers}: wrong")
         self.expect("^Nothing was sent: risky's question is destructive")
@@ -55,9 +53,9 @@ class Crowd(Case):
 
     def test_answers_that_nobody_reads_hold_up_no_other_script(self):
         scripts = {f"deaf{n}": "printf 'Drop? '; sleep 100" for n in range(30)}
-        scripts["chatty"] = RESTART + "head -c 1000000 /dev/zero"
+        scripts["chatty"] = ASK_RESTART + "head -c 1000000 /dev/zero"
         self.start(scripts, PROMPTS)
-        listed = dict(self.expect(r"^\[(\d+)\] (\S+) \(").groups()[::-1] for _ in scripts)
+        listed = self.expect_lone_listings(len(scripts))
         self.type("\n".join(f"{listed[name]}: yes" for name in scripts))
         self.expect("^chatty finished$")
         self.type("quit")
@@ -71,12 +69,12 @@ class Crowd(Case):
         # Each stops waiting at its own moment after "go", some before the answer and some after.
         self.start({
             f"s{n}": "printf 'Restart? '; exec 3<&0; head -n 1 <&3 > got%d & " % n
-                     + f"until [ -e go ]; do sleep 0.01; done; sleep 0.{n * 3:03}; kill -9 $!; wait; "
-                     + f"printf 'Drop? '; read -r b; echo \"$b\" > s{n}"
+                     + UNTIL_GO + f"sleep 0.{n * 3:03}; kill -9 $!; wait; "
+                     + ASK_DROP + f'echo "$b" > s{n}'
             for n in range(40)
         }, PROMPTS)
         number = self.expect_listing(40, "Restart?")
-        open("go", "w").close()
+        self.go()
         time.sleep(0.06)
         self.type(f"{number}: yes")
         for _ in range(40):
@@ -85,10 +83,10 @@ class Crowd(Case):
         self.assertEqual([self.read(f"s{n}") for n in range(40)], ["no\n"] * 40)
 
     def test_a_script_that_reads_its_own_output_does_not_end_the_others(self):
-        odd = "printf 'Restart? '; until [ -e go ]; do sleep 0.01; done; read -r a < /dev/stderr"
-        self.start({"odd": odd, "good": RESTART}, PROMPTS)
+        odd = PRINT_RESTART + UNTIL_GO + "read -r a < /dev/stderr"
+        self.start({"odd": odd, "good": ASK_RESTART}, PROMPTS)
         number = self.expect_listing(2, "Restart?")
-        open("go", "w").close()
+        self.go()
         time.sleep(0.2)
         self.type(f"{number}: yes")
         self.expect('^Answered "yes": good$')
@@ -96,7 +94,7 @@ class Crowd(Case):
 
     def test_running_out_of_descriptors_fails_only_the_scripts_that_do_not_fit(self):
         limit = lambda: resource.setrlimit(resource.RLIMIT_NOFILE, (128, 128))
-        self.start({f"s{n}": RESTART for n in range(40)}, PROMPTS, preexec_fn=limit)
+        self.start({f"s{n}": ASK_RESTART for n in range(40)}, PROMPTS, preexec_fn=limit)
         self.expect("^s39 didn't start: ")
         self.type(self.expect(r"^\[(\d+)\] s")[1] + ": yes")
         self.expect('^Answered "yes": s')

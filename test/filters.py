@@ -6,11 +6,10 @@ import time
 import tty
 import unittest
 
-from harness import Case, is_reading, run
+from harness import ASK_DROP, PRINT_RESTART, PROMPTS, UNTIL_GO, Case, is_reading, run
 
-PROMPTS = [{"wording": "Restart?"}, {"wording": "Drop?", "destructive": True}]
-DROP = "echo; printf 'Drop? '; read -r b; echo \"$b\" > got"
-UNTIL_GO = "until [ -e go ]; do sleep 0.01; done; "
+SAVE = 'echo "$b" > got'
+NEXT_STEP = "echo; " + ASK_DROP + SAVE
 # It stops reading at SIGUSR1, as it would at the end of `read -t`.
 GIVES_UP = "echo $$ > pid; trap : USR1; printf 'Restart? '; read -r a; : > gave-up; "
 NON_BLOCKING = "import os; os.set_blocking(1, False); os.write(1, b'Restart? '); "
@@ -24,7 +23,7 @@ class Filters(Case):
     def check_next_prompt_gets_its_own_answer(self, number):
         self.type(f"{number}: y")
         time.sleep(0.3)  # This is within the second that the answer is given to be read.
-        open("go", "w").close()
+        self.go()
         self.type(self.expect_listing(1, "Drop?") + ": no")
         self.expect_exit(0)
         self.assertEqual(self.read("got"), "no\n")
@@ -32,26 +31,26 @@ class Filters(Case):
                          [("Drop?", "no")])
 
     def test_a_timed_read_before_tee(self):
-        script = "printf 'Restart? '; read -t 1 a; : > gave-up; " + UNTIL_GO + DROP
+        script = "printf 'Restart? '; read -t 1 a; : > gave-up; " + UNTIL_GO + NEXT_STEP
         self.start({"x": run("bash", script) + " | tee log"}, PROMPTS)
         number = self.expect_listing(1, "Restart?")
         self.until(lambda: os.path.exists("gave-up"))
         self.check_next_prompt_gets_its_own_answer(number)
 
     def test_a_script_that_never_read_and_has_its_own_filter(self):
-        script = "exec > >(cat | tee log) 2>&1; printf 'Restart? '; x=$(" + UNTIL_GO + "); " + DROP
+        script = f"exec > >(cat | tee log) 2>&1; {PRINT_RESTART}x=$({UNTIL_GO}); {NEXT_STEP}"
         self.start({"x": run("bash", script)}, PROMPTS)
         self.check_next_prompt_gets_its_own_answer(self.expect_listing(1, "Restart?"))
 
     def test_a_filter_that_starts_only_with_the_next_step(self):
-        self.start({"x": GIVES_UP + UNTIL_GO + run("sh", DROP) + " | tee log"}, PROMPTS)
+        self.start({"x": GIVES_UP + UNTIL_GO + run("sh", NEXT_STEP) + " | tee log"}, PROMPTS)
         number = self.expect_listing(1, "Restart?")
         self.give_up()
         self.check_next_prompt_gets_its_own_answer(number)
 
     def test_a_filter_that_is_slow_to_start(self):
         late_filter = " | (exec 3<&0 < /dev/null; sleep 0.3; cat <&3)"
-        self.start({"x": GIVES_UP + UNTIL_GO + run("sh", DROP) + late_filter}, PROMPTS)
+        self.start({"x": GIVES_UP + UNTIL_GO + run("sh", NEXT_STEP) + late_filter}, PROMPTS)
         number = self.expect_listing(1, "Restart?")
         self.give_up()
         self.check_next_prompt_gets_its_own_answer(number)
@@ -64,7 +63,7 @@ class Filters(Case):
         self.check_next_prompt_gets_its_own_answer(self.expect_listing(1, "Restart?"))
 
     def test_a_prompt_that_a_filter_keeps_until_its_line_ends(self):
-        script = GIVES_UP.replace("Restart? ", "Restart?\\n") + DROP.removeprefix("echo; ")
+        script = GIVES_UP.replace("Restart? ", "Restart?\\n") + ASK_DROP + SAVE
         self.start({"x": run("sh", script) + ' | while read -r line; do echo "$line"; done'}, PROMPTS)
         number = self.expect_listing(1, "Restart?")
         self.give_up()
@@ -86,7 +85,7 @@ class Filters(Case):
         self.assertEqual(self.expect("^(Not sent|Answered).*: x$")[1], "Not sent")
 
     def test_a_kept_prompt_under_a_wrapper_that_polls(self):
-        script = GIVES_UP.replace("Restart? ", "Restart?\\n") + DROP.removeprefix("echo; ")
+        script = GIVES_UP.replace("Restart? ", "Restart?\\n") + ASK_DROP + SAVE
         line = run("sh", script) + ' | while read -r line; do echo "$line"; done'
         code = f"import subprocess; subprocess.run({line!r}, shell=True, stderr=-1, timeout=99)"
         self.start({"x": run("python3", code)}, PROMPTS)
@@ -98,7 +97,7 @@ class Filters(Case):
 
     def test_a_script_that_prints_into_its_filter_by_another_descriptor(self):
         script = ("exec 3> >(cat); printf 'Restart? ' >&3; " + UNTIL_GO
-                  + DROP.replace("echo; printf 'Drop? '", "printf '\\nDrop? ' >&3"))
+                  + NEXT_STEP.replace("echo; printf 'Drop? '", "printf '\\nDrop? ' >&3"))
         self.start({"x": run("bash", script)}, PROMPTS)
         self.check_next_prompt_gets_its_own_answer(self.expect_listing(1, "Restart?"))
 
@@ -107,8 +106,7 @@ class Filters(Case):
         # With five scripts, these counts take it from two digits to three, and so from the end of
         # /proc's sorted list to the start.
         for count in range(16):
-            with self.subTest(inherited=count):
-                self.setUp()
+            with self.fresh_subtest(inherited=count):
                 screen, terminal = pty.openpty()
                 inherited = [os.open(os.devnull, os.O_RDONLY) for _ in range(count)]
                 script = "printf 'Restart? '; read -n 1 a; printf '\\nDrop? '; read b"

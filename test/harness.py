@@ -1,4 +1,5 @@
 """Plays the operator, against the built program and real shell scripts."""
+import contextlib
 import fcntl
 import json
 import os
@@ -14,6 +15,14 @@ import unittest
 
 PROGRAM = os.path.abspath(os.environ["PROGRAM"])
 PATIENCE = 60  # Seconds. Only a test that fails waits this long.
+
+PROMPTS = [{"wording": "Restart?"}, {"wording": "Drop?", "destructive": True}]
+
+# Pieces of shell. In every file, PRINT_ only prints a prompt, and ASK_ also reads its answer.
+PRINT_RESTART = "printf 'Restart? '; "
+ASK_RESTART = PRINT_RESTART + "read -r a; "
+ASK_DROP = "printf 'Drop? '; read -r b; "
+UNTIL_GO = "until [ -e go ]; do sleep 0.01; done; "  # It waits for `Case.go`.
 
 
 def run(program, code):
@@ -36,6 +45,17 @@ def is_running(pid):
 
 class Case(unittest.TestCase):
     def setUp(self):
+        self.begin_afresh()
+
+    @contextlib.contextmanager
+    def fresh_subtest(self, *label, **parameters):
+        """A subtest that runs the program anew, which unittest wouldn't set up by itself."""
+        with self.subTest(*label, **parameters):
+            self.begin_afresh()
+            yield
+
+    def begin_afresh(self):
+        """Moves to an empty folder and forgets the screen, so that no earlier run shows."""
         folder = tempfile.TemporaryDirectory()
         self.addCleanup(folder.cleanup)
         os.chdir(folder.name)
@@ -63,6 +83,18 @@ class Case(unittest.TestCase):
 
     def type(self, line):
         self.process.stdin.write(line.encode() + b"\n")
+
+    def go(self):
+        """Lets the scripts that are in UNTIL_GO carry on."""
+        self.write("go", "")
+
+    def expect_lone_listings(self, count, rest=r"\("):
+        """Waits for that many listings of one script each, and returns their numbers by name.
+
+        `rest` is a pattern for what follows the name.
+        """
+        found = [self.expect(rf"^\[(?P<number>\d+)\] (?P<name>\S+) {rest}") for _ in range(count)]
+        return {listing["name"]: listing["number"] for listing in found}
 
     def expect_listing(self, count, wording):
         """Waits for a group of that many scripts, and returns its number."""

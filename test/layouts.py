@@ -7,7 +7,7 @@ import unittest
 from harness import Case, is_reading, run
 
 PROMPTS = [{"wording": "Restart?", "context_lines": 0}, {"wording": "Drop?", "destructive": True}]
-DROP = "printf 'Drop? ' >&${out:-1}; "
+PRINT_DROP = "printf 'Drop? ' >&${out:-1}; "
 BY_LINES = 'while read -r line; do echo "$line"; done'
 
 # It copies the script's output, and writes to a log of its own all the while.
@@ -66,7 +66,7 @@ class Layouts(Case):
         self.assertEqual(self.answered(), {name: "yes" for name in self.pids})
 
     def test_a_script_whose_next_prompt_is_in_the_filter_gets_nothing(self):
-        number = self.start_all("sh", "read -r a", DROP + ": > $me.moved; read -r b")
+        number = self.start_all("sh", "read -r a", PRINT_DROP + ": > $me.moved; read -r b")
         for name, pid in self.pids.items():
             os.kill(pid, signal.SIGUSR1)
             self.until(lambda: os.path.exists(f"{name}.moved") and is_reading(pid))
@@ -75,7 +75,7 @@ class Layouts(Case):
         self.assertEqual(self.answered(), {})
 
     def test_a_script_that_wants_one_key_gets_no_more(self):
-        self.type(self.start_all("bash", "read -n 1 a", DROP + "read -r b") + ": yes")
+        self.type(self.start_all("bash", "read -n 1 a", PRINT_DROP + "read -r b") + ": yes")
         self.expect("^(Answered|Not ).*")
         self.assertEqual(self.answered(), {name: "y" for name in self.pids})
 

@@ -4,9 +4,8 @@ import os
 import time
 import unittest
 
-from harness import Case, run
+from harness import ASK_RESTART, PRINT_RESTART, UNTIL_GO, Case, run
 
-ASK = "printf 'Restart? '; "
 RESIZE = "import fcntl, time; fcntl.fcntl(%d, 1031, %d); time.sleep(99)"  # F_SETPIPE_SZ
 
 MISUSES = {
@@ -26,13 +25,12 @@ MISUSES = {
 class Misuse(Case):
     def test_the_other_script_is_answered(self):
         for name, misuse in MISUSES.items():
-            with self.subTest(name):
-                self.setUp()
-                odd = ASK + "until [ -e go ]; do sleep 0.01; done; : > begun; " + misuse
-                self.start({"odd": odd, "good": ASK + "read -r a; echo $a > got"},
+            with self.fresh_subtest(name):
+                odd = PRINT_RESTART + UNTIL_GO + ": > begun; " + misuse
+                self.start({"odd": odd, "good": ASK_RESTART + "echo $a > got"},
                            [{"wording": "Restart?"}])
                 number = self.expect_listing(2, "Restart?")
-                open("go", "w").close()
+                self.go()
                 self.until(lambda: os.path.exists("begun"))
                 time.sleep(0.1)
                 self.type(f"{number}: yes")

@@ -5,13 +5,12 @@ import os
 import time
 import unittest
 
-from harness import Case, run
+from harness import PRINT_RESTART, Case, run
 
-PROMPTS = [{"wording": "Restart? [y/n]"}, {"wording": "Drop * tables? [y/n]", "destructive": True}]
-RESTART = "printf 'Restart? [y/n] '; "
-PYTHON_RESTART = "os.write(1, b'Restart? [y/n] '); "
-DROP = "printf 'Drop 3 tables? [y/n] '; read b; echo \"$b\" > $me.b"
-TEED_DROP = f"({DROP}) | tee /dev/null"
+PROMPTS = [{"wording": "Restart?"}, {"wording": "Drop * tables? [y/n]", "destructive": True}]
+PRINT_IN_PYTHON = "os.write(1, b'Restart? '); "
+ASK_DROP_TABLES = "printf 'Drop 3 tables? [y/n] '; read b; echo \"$b\" > $me.b"
+TEED_DROP = f"({ASK_DROP_TABLES}) | tee /dev/null"
 
 
 def python(code):
@@ -19,9 +18,9 @@ def python(code):
 
 
 NEXT_STEPS = {
-    "plain": DROP,
+    "plain": ASK_DROP_TABLES,
     "teed": TEED_DROP,
-    "owntee": "exec > >(tee /dev/null); " + DROP,
+    "owntee": "exec > >(tee /dev/null); " + ASK_DROP_TABLES,
     # As README.md says, it may find the pipe full just after an answer. It mustn't stay so.
     "nonblocking": python("os.set_blocking(1, False); limit = time.monotonic() + 0.5\n"
                           "while time.monotonic() < limit:\n"
@@ -41,10 +40,10 @@ POLLS = {
 
 # Each times out at its question, and then waits on descriptor 7, which stands for the network.
 ON_NETWORK = "open(me + '.gave-up', 'w').close(); fds, t = [7], 99\n"
-TIMED_READ = RESTART + "read -t 3 a; "
+TIMED_READ = PRINT_RESTART + "read -t 3 a; "
 GIVING_UP = {
     **{kind: TIMED_READ + python(ON_NETWORK + poll) for kind, poll in POLLS.items()},
-    **{f"{kind}twice": python(f"{PYTHON_RESTART}fds, t = [0], 3; {poll}; {ON_NETWORK}{poll}")
+    **{f"{kind}twice": python(f"{PRINT_IN_PYTHON}fds, t = [0], 3; {poll}; {ON_NETWORK}{poll}")
        for kind, poll in POLLS.items()},
     "restless": TIMED_READ
                 + python(ON_NETWORK + "while not select.select(fds, [], [], 5e-4)[0]: pass"),
@@ -58,36 +57,37 @@ GIVING_UP = {
 SAVE = '; echo "$a" > $me.a'
 PYTHON_SAVE = "; open(me + '.a', 'wb').write(os.read(0, 99))"
 WAITING = {
-    **{kind: python(f"{PYTHON_RESTART}fds, t = [7, 0], 99; {poll}{PYTHON_SAVE}")
+    **{kind: python(f"{PRINT_IN_PYTHON}fds, t = [7, 0], 99; {poll}{PYTHON_SAVE}")
        for kind, poll in POLLS.items()},
-    "slow": python(PYTHON_RESTART + "select.select([0], [], []); time.sleep(0.1)" + PYTHON_SAVE),
-    "line": RESTART + "read a" + SAVE,
-    "timed": RESTART + "read -t 99 a" + SAVE,
-    "keyandline": RESTART + "read -n1 key; sleep 0.1; read a; a=$key$a" + SAVE,
-    "keys": RESTART + 'while IFS= read -n1 key; [ "$key" ]; do a+=$(echo "$key"); done' + SAVE,
-    "polledkeys": python(PYTHON_RESTART + "a = b''\n"
+    "slow": python(PRINT_IN_PYTHON + "select.select([0], [], []); time.sleep(0.1)" + PYTHON_SAVE),
+    "line": PRINT_RESTART + "read a" + SAVE,
+    "timed": PRINT_RESTART + "read -t 99 a" + SAVE,
+    "keyandline": PRINT_RESTART + "read -n1 key; sleep 0.1; read a; a=$key$a" + SAVE,
+    "keys": PRINT_RESTART + 'while IFS= read -n1 key; [ "$key" ]; do a+=$(echo "$key"); done'
+            + SAVE,
+    "polledkeys": python(PRINT_IN_PYTHON + "a = b''\n"
                          "while not a.endswith(b'\\n'):\n"
                          "  select.select([0], [], []); a += os.read(0, 1); time.sleep(0.01)\n"
                          "open(me + '.a', 'wb').write(a)"),
     # It checks its input between sleeps, while another of its processes polls the network.
-    "beside": python("fds, t = [7], 99; " + POLLS["poll"]) + f" <&0 & {RESTART}"
+    "beside": python("fds, t = [7], 99; " + POLLS["poll"]) + f" <&0 & {PRINT_RESTART}"
               f"until read -t 0; do sleep 0.05; done; read a{SAVE}; echo >&7; wait",
 }
 
 # Each reads one key. The last two can't be seen to want just one, so the rest is taken back during
 # their pause.
 ONE_KEY = {
-    "plain": RESTART + "read -n1 a",
-    "exact": RESTART + "read -rsN1 a",
-    "timed": RESTART + "read -t 99 -n1 a",
-    "pausing": RESTART + "read -n1 a; sleep 0.3",
-    "networked": RESTART + "read -n1 a; " + python("select.poll().poll(300)"),
-    "shellpolls": RESTART + "read -n1 a; read -t 0.5 -u 7",
-    "pythonpolls": python(PYTHON_RESTART + "os.read(0, 1); select.poll().poll(500)"),
-    "dd": RESTART + "a=$(dd bs=1 count=1 status=none)",
-    "head": RESTART + "head -c1 > /dev/null",
-    "python": python(PYTHON_RESTART + "os.read(0, 1)"),
-    **{kind: python(f"{PYTHON_RESTART}fds, t = [0], 99; {POLLS[kind]}; os.read(0, 1)")
+    "plain": PRINT_RESTART + "read -n1 a",
+    "exact": PRINT_RESTART + "read -rsN1 a",
+    "timed": PRINT_RESTART + "read -t 99 -n1 a",
+    "pausing": PRINT_RESTART + "read -n1 a; sleep 0.3",
+    "networked": PRINT_RESTART + "read -n1 a; " + python("select.poll().poll(300)"),
+    "shellpolls": PRINT_RESTART + "read -n1 a; read -t 0.5 -u 7",
+    "pythonpolls": python(PRINT_IN_PYTHON + "os.read(0, 1); select.poll().poll(500)"),
+    "dd": PRINT_RESTART + "a=$(dd bs=1 count=1 status=none)",
+    "head": PRINT_RESTART + "head -c1 > /dev/null",
+    "python": python(PRINT_IN_PYTHON + "os.read(0, 1)"),
+    **{kind: python(f"{PRINT_IN_PYTHON}fds, t = [0], 99; {POLLS[kind]}; os.read(0, 1)")
              + "; sleep 0.5" for kind in ["select", "poll"]},
 }
 
@@ -100,7 +100,7 @@ class NextSteps(Case):
             os.mkfifo(f"{name}.network")
         self.start({name: f"me={name} 7<> {name}.network " + run("bash", lines)
                     for name, lines in scripts.items()}, PROMPTS)
-        return self.expect_listing(len(scripts), "Restart? [y/n]")
+        return self.expect_listing(len(scripts), "Restart?")
 
     def answered(self, wording):
         return {entry["script"]: entry["answer"]
@@ -121,7 +121,7 @@ class NextSteps(Case):
             self.assertEqual(self.read(f"{name}.b"), "n\n", name)
 
     def test_scripts_that_timed_out_and_then_waited_on_the_network(self):
-        script = (RESTART + "read -t 1 a; : > gave-up; "
+        script = (PRINT_RESTART + "read -t 1 a; : > gave-up; "
                   "python3 -c 'import select; select.poll().poll(2000)'; " + TEED_DROP)
         number = self.start_all({"acme": script, "birch": script})
         self.until(lambda: os.path.exists("gave-up"))
@@ -129,12 +129,11 @@ class NextSteps(Case):
         self.type(f"{number}: y")
         self.check_each_drop_gets_its_own_answer()
         self.assertNotIn('Answered "y"', self.output)
-        self.assertEqual(self.answered("Restart? [y/n]"), {})
+        self.assertEqual(self.answered("Restart?"), {})
 
     def test_no_other_wait_is_taken_for_waiting_at_the_question(self):
         for step in NEXT_STEPS:
-            with self.subTest(step):
-                self.setUp()
+            with self.fresh_subtest(step):
                 number = self.start_all({name: f"{lines}; {NEXT_STEPS[step]}"
                                          for name, lines in GIVING_UP.items()})
                 self.until(lambda: all(os.path.exists(f"{name}.gave-up") for name in self.names))
@@ -143,7 +142,7 @@ class NextSteps(Case):
                 for name in self.names:
                     self.write(f"{name}.network", "\n")
                 self.check_each_drop_gets_its_own_answer()
-                self.assertEqual(self.answered("Restart? [y/n]"), {})
+                self.assertEqual(self.answered("Restart?"), {})
 
     def test_a_script_that_is_waiting_gets_all_of_its_answer(self):
         number = self.start_all({name: f"{lines}; {TEED_DROP}" for name, lines in WAITING.items()})
@@ -151,13 +150,12 @@ class NextSteps(Case):
         self.check_each_drop_gets_its_own_answer()
         self.assertEqual({name: self.read(f"{name}.a") for name in WAITING},
                          dict.fromkeys(WAITING, "not now\n"))
-        self.assertEqual(self.answered("Restart? [y/n]"), dict.fromkeys(WAITING, "not now"))
+        self.assertEqual(self.answered("Restart?"), dict.fromkeys(WAITING, "not now"))
 
     def test_the_enter_after_one_key_is_taken_back_but_a_line_is_read_whole(self):
         for read, answer in [("read -n1 a", "y"), ("read a", "not now")]:
-            with self.subTest(read):
-                self.setUp()
-                script = f"{RESTART}{read}{SAVE}; {TEED_DROP}"
+            with self.fresh_subtest(read):
+                script = f"{PRINT_RESTART}{read}{SAVE}; {TEED_DROP}"
                 self.type(self.start_all({"acme": script, "birch": script}) + f": {answer}")
                 self.expect(f'^Answered "{answer}": (acme birch|birch acme)$')
                 self.check_each_drop_gets_its_own_answer()
@@ -165,13 +163,12 @@ class NextSteps(Case):
 
     def test_no_way_of_reading_one_key_leaves_anything_for_any_next_step(self):
         for step, answer in itertools.product(NEXT_STEPS, ["y", "yes"]):
-            with self.subTest(step=step, answer=answer):
-                self.setUp()
+            with self.fresh_subtest(step=step, answer=answer):
                 number = self.start_all({name: f"{lines}; {NEXT_STEPS[step]}"
                                          for name, lines in ONE_KEY.items()})
                 self.type(f"{number}: {answer}")
                 self.check_each_drop_gets_its_own_answer()
-                self.assertEqual(self.answered("Restart? [y/n]"), dict.fromkeys(ONE_KEY, "y"))
+                self.assertEqual(self.answered("Restart?"), dict.fromkeys(ONE_KEY, "y"))
 
 
 unittest.main()

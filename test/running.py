@@ -7,7 +7,7 @@ import subprocess
 import time
 import unittest
 
-from harness import Case, run
+from harness import UNTIL_GO, Case, run
 
 
 class Running(Case):
@@ -64,10 +64,10 @@ class Running(Case):
         self.assertIn("a failed with exit code 3\n    | 100000\n", self.output)
 
     def test_a_script_that_has_exited_is_neither_answered_nor_stopped(self):
-        script = "printf 'Go? '; until [ -e go ]; do sleep 0.01; done; echo $$ > pid; sleep 4 &"
+        script = "printf 'Go? '; " + UNTIL_GO + "echo $$ > pid; sleep 4 &"
         self.start({"a": script}, [{"wording": "Go?"}])
         number = self.expect_listing(1, "Go?")
-        open("go", "w").close()
+        self.go()
         self.until(lambda: os.path.exists("pid") and self.read("pid"))
         self.until(lambda: not os.path.exists(f"/proc/{int(self.read('pid'))}"))
         time.sleep(0.5)  # Its output is still open, for what it left running.
@@ -76,10 +76,10 @@ class Running(Case):
         self.expect_exit(0)
 
     def test_a_service_that_a_script_starts_outlives_it(self):
-        service = "timeout 60 sh -c 'until [ -e go ]; do sleep 0.05; done; touch alive'"
+        service = "timeout 60 " + run("sh", UNTIL_GO + "touch alive")
         self.start({"a": service + " &"})
         self.expect_exit(0)
-        open("go", "w").close()
+        self.go()
         self.until(lambda: os.path.exists("alive"))
 
 

@@ -5,10 +5,7 @@ import sys
 import time
 import unittest
 
-from harness import Case, is_running, run
-
-PROMPTS = [{"wording": "Restart?"}]
-RESTART = "printf 'Restart? '; read -r a; "
+from harness import ASK_RESTART, PROMPTS, Case, is_running, run
 
 MAPPER = run(sys.executable, """
 import mmap, os, time
@@ -36,7 +33,7 @@ class SlowStops(Case):
     def check_b_carries_on(self, names):
         scripts = {name: f"trap ': > {name}.cleaned > $!.fifo; exit' TERM; {STUCK} & wait"
                    for name in names}
-        self.start({**scripts, "b": RESTART + "head -c 1000000 /dev/zero; : > done"}, PROMPTS)
+        self.start({**scripts, "b": ASK_RESTART + "head -c 1000000 /dev/zero; : > done"}, PROMPTS)
         self.expect_listing(1, "Restart?")
         self.until(lambda: len(self.stuck_pids()) == len(names))
         pids = self.stuck_pids()
@@ -74,10 +71,10 @@ class SlowStops(Case):
 
     def test_an_answer_does_not_wait_for_memory_to_be_mapped(self):
         # It notes how much of that memory is filled in when it gets its answer.
-        self.start({"a": MAPPER, "b": RESTART + "cat /proc/$(cat pid)/statm > pages"}, PROMPTS)
+        self.start({"a": MAPPER, "b": ASK_RESTART + "cat /proc/$(cat pid)/statm > pages"}, PROMPTS)
         self.expect_listing(1, "Restart?")
         self.until(lambda: os.path.exists("pid") and self.read("pid"))
-        self.write("go", "")
+        self.go()
         self.until(lambda: self.resident_bytes(f"/proc/{self.read('pid')}/statm") > 50 << 20)
         self.type("stop a\n1: y")
         self.expect("^b finished$")

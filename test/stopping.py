@@ -5,9 +5,8 @@ import subprocess
 import time
 import unittest
 
-from harness import Case, is_running
+from harness import PROMPTS, UNTIL_GO, Case, is_running
 
-PROMPTS = [{"wording": "Drop?", "destructive": True}]
 # It takes the end of its input for a yes, as many scripts do.
 CARELESS = "printf 'Drop? '; read -r a; : > dropped"
 UPGRADE = """
@@ -136,20 +135,19 @@ class Stopping(Case):
         self.expect_exit(0)
 
     def test_after_a_hangup_scripts_run_until_they_ask(self):
-        busy = "until [ -e go ]; do sleep 0.01; done"
-        keyboard = self.start_on_terminal({"asking": CARELESS, "busy": busy}, PROMPTS)
+        keyboard = self.start_on_terminal({"asking": CARELESS, "busy": UNTIL_GO}, PROMPTS)
         self.expect_listing(1, "Drop?")
         keyboard.close()
         self.expect("^asking was stopped$")
-        open("go", "w").close()
+        self.go()
         self.expect("^busy finished$")
         self.expect_exit(1)
         self.assertFalse(os.path.exists("dropped"))
 
     def test_a_question_that_cannot_be_shown_stops_its_script(self):
-        self.start({"a": "until [ -e go ]; do sleep 0.01; done; " + CARELESS}, PROMPTS)
+        self.start({"a": UNTIL_GO + CARELESS}, PROMPTS)
         self.process.stdout.close()
-        open("go", "w").close()
+        self.go()
         self.assertEqual(self.process.wait(60), 1)
         self.assertEqual([entry["detail"] for entry in self.recorded("ended")], ["was stopped"])
 

@@ -2,9 +2,8 @@
 """Rules 5, 11 and 12, with forty real scripts and the longest lines that can be grouped."""
 import unittest
 
-from harness import Case
+from harness import PROMPTS, Case
 
-PROMPTS = [{"wording": "Restart?"}]
 NUMBERS = 32_000
 
 

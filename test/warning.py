@@ -14,9 +14,9 @@ class Warning(Case):
         script = (f"echo {WARNING}; seq -f lib%.0f 100000; echo 3 MB will be freed.; "
                   "printf 'Continue? [Y/n] '; read -r a; : > ")
         self.start({name: script + name for name in "ab"}, PROMPTS)
-        listing = (rf"^\[(\d)\] ([ab]) \(DESTRUCTIVE\)\n    ! {WARNING}\n    \| lib100000\n"
-                   r"    \| 3 MB will be freed\.\n    > Continue\? \[Y/n\]\n")
-        numbers = dict(self.expect(listing).groups()[::-1] for _ in "ab")
+        rest = (rf"\(DESTRUCTIVE\)\n    ! {WARNING}\n    \| lib100000\n"
+                r"    \| 3 MB will be freed\.\n    > Continue\? \[Y/n\]\n")
+        numbers = self.expect_lone_listings(2, rest)
         self.type(numbers["a"] + ": y")
         self.expect("^a finished$")
         self.type("quit")
