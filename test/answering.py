@@ -68,15 +68,6 @@ class Answering(Case):
         self.expect_exit(0)
         self.assertEqual(self.read("x"), "no\n")
 
-    def test_what_a_single_key_prompt_leaves_is_taken_back(self):
-        one_key = "printf 'Restart? '; a=$(dd bs=1 count=1 2> /dev/null); "
-        self.start({"x": one_key + ASK_DROP + 'echo "$a,$b" > x'}, PROMPTS)
-        self.type(self.expect_listing(1, "Restart?") + ": yes")
-        self.expect('^Answered "y": x$')
-        self.type(self.expect_listing(1, "Drop?") + ": no")
-        self.expect_exit(0)
-        self.assertEqual(self.read("x"), "y,no\n")
-
     def test_a_script_that_only_checks_its_input_between_sleeps(self):
         polls = "bash -c 'printf Restart?; until read -t 0; do sleep 0.02; done; read a; echo $a > x'"
         self.start({"x": polls}, PROMPTS)

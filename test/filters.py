@@ -119,20 +119,6 @@ class Filters(Case):
                 self.type(self.expect_listing(5, "Restart?") + ": yes")
                 self.assertEqual(self.expect('^Answered "(.*)"')[1], "y")
 
-    def test_a_single_key_prompt_leaves_nothing_for_the_next_one(self):
-        reads = {"plain": "read -n 1 a", "timed": "read -t 99 -n 1 a", "dd": "a=$(dd bs=1 count=1 status=none)"}
-        self.start({
-            name: run("bash", f"printf 'Restart? '; {read}; printf '\\nDrop? '; read b; echo $a,$b > {name}")
-                  + " | tee -a log"
-            for name, read in reads.items()
-        }, PROMPTS)
-        self.type(self.expect_listing(3, "Restart?") + ": yes")
-        for _ in reads:
-            self.type(self.expect_listing(1, "Drop?") + ": " + "n" * 4095)
-        self.expect_exit(0)
-        self.assertEqual([self.read(name) for name in reads], ["y," + "n" * 4095 + "\n"] * 3)
-        self.assertEqual([entry["answer"] for entry in self.recorded("answered")][:3], ["y"] * 3)
-
     def test_non_blocking_output_can_follow_an_answer_at_once(self):
         code = NON_BLOCKING + "line = input(); os.write(1, b'Restarting\\n'); exit(line != 'yes')"
         self.start({f"s{n}": run("python3", code) for n in range(10)}, PROMPTS)

@@ -75,6 +75,7 @@ class Layouts(Case):
         self.assertEqual(self.answered(), {})
 
     def test_a_script_that_wants_one_key_gets_no_more(self):
+        """Unlike in one_key.py, a filter keeps the next prompt, and a wrapper may be polling."""
         self.type(self.start_all("bash", "read -n 1 a", PRINT_DROP + "read -r b") + ": yes")
         self.expect("^(Answered|Not ).*")
         self.assertEqual(self.answered(), {name: "y" for name in self.pids})

@@ -153,6 +153,7 @@ class NextSteps(Case):
         self.assertEqual(self.answered("Restart?"), dict.fromkeys(WAITING, "not now"))
 
     def test_the_enter_after_one_key_is_taken_back_but_a_line_is_read_whole(self):
+        """The screen and the script agree on what was read, whether it took a key or a line."""
         for read, answer in [("read -n1 a", "y"), ("read a", "not now")]:
             with self.fresh_subtest(read):
                 script = f"{PRINT_RESTART}{read}{SAVE}; {TEED_DROP}"
@@ -162,6 +163,7 @@ class NextSteps(Case):
                 self.assertEqual([self.read("acme.a"), self.read("birch.a")], [answer + "\n"] * 2)
 
     def test_no_way_of_reading_one_key_leaves_anything_for_any_next_step(self):
+        """Unlike in one_key.py, a filter or non-blocking output begins only after the key."""
         for step, answer in itertools.product(NEXT_STEPS, ["y", "yes"]):
             with self.fresh_subtest(step=step, answer=answer):
                 number = self.start_all({name: f"{lines}; {NEXT_STEPS[step]}"
