@@ -2,7 +2,16 @@
 # A pretend upgrade for the customer $1. It changes nothing.
 set -e
 
+# The customers ask one after another, so that they're listed as README.md shows.
+case $1 in
+  birch) pause=0.1 ;;
+  cobalt) pause=0.2 ;;
+  dune) pause=0.3 ;;
+  *) pause=0 ;;
+esac
+
 ask() {
+  sleep $pause
   printf '%s ' "$1"
   read -r reply
 }

@@ -1,5 +1,5 @@
 #!/usr/bin/env python3
-"""Rules 5, 11 and 12, with forty real scripts and the longest lines that can be grouped."""
+"""Rules 5 and 6, with forty real scripts and the longest lines that can be grouped."""
 import unittest
 
 from harness import PROMPTS, Case

@@ -1,5 +1,4 @@
-// Rules 5 and 14: colors change no question, and a redrawn line counts as a terminal would leave
-// it.
+// Rules 5 and 10: colors change no question, and a redrawn line counts as a terminal leaves it.
 import ../fake_scripts { Machine }
 import ../prompts { Prompt }
 import ../session {

@@ -1,4 +1,4 @@
-// Rules 1 and 13: one answer for several listings. warnings.tests has those that are refused one.
+// Rule 1: one answer for several listings. warnings.tests has the destructive cases.
 import ../commands
 import ../fake_scripts { Machine, Step }
 import ../record

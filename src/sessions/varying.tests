@@ -1,4 +1,4 @@
-// Rules 5, 11 and 12: grouping by patterns, and changing the patterns while questions wait.
+// Rules 5 and 6: grouping by patterns, and changing the patterns while questions wait.
 import ../fake_scripts { Machine, Step }
 import ../prompts { Prompt }
 import ../session { Program, asks, entries, history, listed, run_scripts, screen, usual_prompts }
