@@ -67,7 +67,7 @@ fn Line.erase(edit self, stretch: Stretch) {
 
 pub type Transcript {
   // The most that `lines` returns.
-  max_lines: Size,
+  max_lines: Int,
   destructive: List<Text>,
   // The latest warning since the last answer, other than what's still in the current line.
   past_warning: Line? = none,

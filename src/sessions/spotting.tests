@@ -139,3 +139,9 @@ test "questions that are too long to compare are listed alone, but can share an 
 
   expect Machine.answers() == "acme=y birch=y"
 }
+
+test "a prompt may ask for the most context that a plan can give" {
+  declared = [Prompt { wording: "Restart? [y/n]", context_lines: 1 << 56 }]
+  _ = run_scripts([("a", asks("{libs(30)}Restart? [y/n] "))], declared)
+  expect contexts_asked().map(context => context.size) == [30]
+}
